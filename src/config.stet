@@ -1,0 +1,121 @@
+// Reads jobs.json, and checks that its jobs fit together.
+import graph
+import json { Json }
+import time { Date }
+import ./calendar { Calendar }
+import ./jobs { Job, Minutes, Name, Need }
+
+// In `jobs`, each job comes after those whose outputs it reads.
+pub type Config { pub readonly jobs: List<Job>, pub readonly max_running: Size }
+
+pub data Invalid { message: Text }
+
+type AtLeastOne = Int where 1 <= it <= 4_294_967_295
+
+// The file, as the operator writes it.
+data ConfigFile {
+  max_running: AtLeastOne = 4,
+  calendars: Map<Text, Calendar> = Map(),
+  jobs: Map<Text, JobEntry>,
+}
+
+data JobEntry {
+  command: List<Text>,
+  first_date: Date,
+  calendar: Text? = none,
+  inputs: Map<Text, Need>,
+  outputs: List<Text> = [],
+  needs_previous_day: Bool = false,
+  time_limit_minutes: AtLeastOne? = none,
+}
+
+ConfigFile is Json
+
+pub fn parse(text: [u8]) -> Config {
+  file = json.decode_strict<ConfigFile>(text) catch e { fail Invalid { message: "{e}" } }
+  for name, calendar in file.calendars {
+    if calendar.is_always_closed() { fail Invalid { message: "calendar {name} is never open" } }
+  }
+
+  all_jobs = file.jobs.map((name, entry) => read_job(name, entry, file.calendars))
+  Config { jobs: in_dependency_order(all_jobs), max_running: file.max_running }
+}
+
+pub fn Config.job(self, name: Str) -> read Job? { @jobs.first_where(job => job.name == name) }
+
+// Returns the job that writes this feed, or none if its files come from outside.
+pub fn Config.producer(self, feed: Str) -> read Job? {
+  @jobs.first_where(job => job.outputs.has(feed))
+}
+
+fn read_job(name: Str, entry: JobEntry, calendars: Map<Text, Calendar>) -> Job {
+  for word in [Text(name)] + entry.inputs.keys() + entry.outputs {
+    if not jobs.is_name(word) {
+      fail invalid_job(name, "{json.quote(word)} isn't 1 to 100 letters, digits, _ or -")
+    }
+  }
+
+  if entry.command.is_empty() { fail invalid_job(name, "its command is empty") }
+  if entry.inputs.is_empty() { fail invalid_job(name, "it has no inputs") }
+  if entry.needs_previous_day and entry.outputs.is_empty() {
+    fail invalid_job(name, "it needs the previous day's result, but has no outputs")
+  }
+
+  for feed, need in entry.inputs { check_need(name, feed, need) }
+  calendar = if entry.calendar is some(named) {
+    copy calendars.get(named) else fail invalid_job(name, "there's no calendar named {named}")
+  } else {
+    Calendar {}
+  }
+
+  Job {
+    name,
+    command: entry.command,
+    first_date: entry.first_date,
+    calendar,
+    inputs: entry.inputs,
+    outputs: entry.outputs,
+    needs_previous_day: entry.needs_previous_day,
+    time_limit: entry.time_limit_minutes.map(minutes => 1m * minutes) else forever,
+  }
+}
+
+fn check_need(job: Str, feed: Str, need: Need) {
+  if need.wait_minutes > 0 and not need.optional and need.carry_days == 0 {
+    fail invalid_job(job, "{feed} is always waited for, so wait_minutes means nothing")
+  }
+
+  if need.from is some(from) and not need.applies_on(from) {
+    fail invalid_job(job, "{feed} has a from that's after its until")
+  }
+}
+
+fn invalid_job(name: Str, problem: Str) -> Invalid { Invalid { message: "job {name}: {problem}" } }
+
+fn in_dependency_order(unordered: [Job]) -> List<Job> {
+  var producers = Map<Text, Int>()
+  for at, job in unordered {
+    for feed in job.outputs {
+      if producers.get(feed) is some(other) {
+        fail invalid_job(job.name, "{feed} is already an output of {unordered[other].name}")
+      }
+
+      producers[feed] = at
+    }
+  }
+
+  var reads_from = List<(Int, Int)>()
+  for at, job in unordered {
+    for feed, _ in job.inputs {
+      if producers.get(feed) is some(producer) { reads_from.push((at, producer)) }
+    }
+  }
+
+  match graph.dependency_order(List.filled_by(unordered.size, at => at), reads_from) {
+    :sorted(order) => order.map(at => unordered[at])
+    :cycle(members) => {
+      names = members.map(at => unordered[at].name).join(", ")
+      fail Invalid { message: "these jobs wait for their own outputs: {names}" }
+    }
+  }
+}

@@ -1,0 +1,60 @@
+import ./samples { billing, billing_json, feb }
+
+// Returns what's wrong with the sample once one part of it has been replaced.
+fn problem_with(part: Str, replacement: Str) -> Text {
+  _ = parse(billing_json.replace(part, replacement)) catch e { return e.message }
+  "nothing"
+}
+
+test "a job comes after the one whose output it reads" {
+  expect billing().jobs.map(job => job.name) == ["rate", "balance"]
+  expect billing().producer("rated")?.name == "rate" and billing().producer("calls") is none
+}
+
+test "a job runs from its first date, but not on weekends or holidays" {
+  rate = billing().jobs[0]
+  expect feb(15).through(feb(28)).filter(date => rate.runs_on(date))
+    == [feb(22), feb(23), feb(25), feb(26)]
+}
+
+test "a job can use a closed day's file only if it carries over to a business day" {
+  rate = billing().jobs[0]
+  expect rate.can_use("calls", feb(23)) and not rate.can_use("calls", feb(24))
+  expect rate.can_use("tariff", feb(24)) and rate.can_use("tariff", feb(15))
+  expect not rate.can_use("tariff", feb(14)) and not rate.can_use("texts", feb(23))
+}
+
+test "an input counts only between its from and its until" {
+  dates = `"calls": {"from": "2027-02-23", "until": "2027-02-25"}`
+  rate = parse(billing_json.replace(`"calls": {}`, dates)).jobs[0]
+  expect feb(15).through(feb(28)).filter(date => rate.can_use("calls", date)) == [feb(23), feb(25)]
+}
+
+test "jobs that don't fit together are refused" {
+  expect problem_with(`"calls"`, `"balances"`).starts_with("these jobs wait for their own outputs")
+  expect problem_with(`"calls"`, `"rated"`) == "these jobs wait for their own outputs: rate"
+  expect problem_with(`["balances"]`, `["rated"]`)
+    == "job rate: rated is already an output of balance"
+  expect problem_with(`"office":`, `"bank":`) == "job balance: there's no calendar named office"
+}
+
+test "a job that makes no sense by itself is refused" {
+  expect problem_with(`["rate"]`, "[]") == "job rate: its command is empty"
+  expect problem_with(`{"rated": {}}`, `{}`) == "job balance: it has no inputs"
+  expect problem_with(`["balances"]`, "[]").contains("has no outputs")
+  expect problem_with(`"calls"`, `"../calls"`).contains("isn't 1 to 100 letters")
+  expect problem_with(`"optional": true`, `"optional": false`).contains("always waited for")
+  expect problem_with(`"calls": {}`, `"calls": {"from": "2027-02-23", "until": "2027-02-22"}`)
+    .contains("after its until")
+  expect problem_with(
+    `"saturday"`,
+    `"monday", "tuesday", "wednesday", "thursday", "friday", "saturday"`,
+  ) == "calendar office is never open"
+}
+
+test "a misspelled, repeated or out-of-range setting is refused" {
+  expect problem_with("carry_days", "carry").contains("carry")
+  expect problem_with(`"roaming"`, `"calls"`).ends_with(`line 12": appears twice`)
+  expect problem_with(`"carry_days": 7`, `"carry_days": -1`).contains("carry_days")
+  expect problem_with("2027-02-24", "2027-02-30").contains("holidays")
+}
