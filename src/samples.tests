@@ -1,6 +1,9 @@
 // What the tests of several modules share.
 import time { Date }
 import ./config { Config }
+import ./envelope { Revision }
+import ./ledger { Delivery, Event }
+import ./runs { Version }
 
 // A date in February 2027, whose 1st is a Monday. Scenes begin on the 1st of March.
 pub fn feb(day: Int) -> Date {
@@ -32,4 +35,14 @@ pub const billing_json = `
 
 pub fn billing() -> Config {
   config.parse(billing_json) catch e { panic("the sample is invalid: {e.message}") }
+}
+
+pub fn version(day: Int, digest: Str) -> Version { Version { date: feb(day), digest } }
+
+// Noon on a day in February.
+pub fn noon(day: Int) -> Moment { feb(day).start_of_day() + 12h }
+
+// A file that comes at noon on its own date.
+pub fn delivery(feed: Str, day: Int, digest: Str, revision: Revision = 1) -> Event {
+  :delivered(Delivery { feed, version: version(day, digest), revision, name: feed, at: noon(day) })
 }

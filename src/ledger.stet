@@ -1,0 +1,71 @@
+// All that the watcher remembers: which files came, and which runs were made. It changes only by
+// events, so replaying the saved events rebuilds it.
+import bytes { Bytes }
+import time { Date }
+import ./envelope { Revision }
+import ./runs { Ending, Inputs, Runs, Version }
+
+// A file that came from outside. `name` is what it was called in the inbox.
+pub data Delivery { feed: Text, version: Version, revision: Revision, name: Text, at: Moment }
+
+pub data JobDay { job: Text, date: Date }
+
+pub data RunId { day: JobDay, number: Int }
+
+pub type Event =
+  | delivered(Delivery)
+  | started(day: JobDay, inputs: Inputs, at: Moment)
+  | ended(day: JobDay, ending: Ending)
+  | retried(RunId)
+
+pub Event is Bytes { is_saved = true }
+
+pub type Ledger {
+  // By feed and business date, in the order that they came.
+  pub readonly deliveries: Map<(Text, Date), List<Delivery>> = Map(),
+  pub readonly runs: Map<JobDay, Runs> = Map(),
+}
+
+pub fn Ledger.new() -> Ledger { Ledger {} }
+
+const no_runs = Runs.new()
+
+pub fn Ledger.runs_of(self, day: JobDay) -> read Runs { @runs.get(day) else no_runs }
+
+// Returns the delivery that counts. That's the highest revision, whenever it came.
+pub fn Ledger.newest(self, feed: Str, date: Date) -> read Delivery? {
+  claim (result is none) == (@deliveries.get((feed, date))?.is_empty() else true)
+  claim if result is some(newest) and @deliveries.get((feed, date)) is some(all) {
+    all.has(newest) and all.all(other => other.revision <= newest.revision)
+  }
+
+  @deliveries.get((feed, date))?.max_by(delivery => delivery.revision)
+}
+
+pub fn Ledger.revision(self, feed: Str, date: Date, revision: Int) -> read Delivery? {
+  @deliveries.get((feed, date))?.first_where(delivery => delivery.revision == revision)
+}
+
+pub fn Ledger.running(self) -> List<JobDay> {
+  @runs.filter_map((day, runs) => if runs.is_running() { copy day } else { none })
+}
+
+pub fn Ledger.allows(self, event: Event) -> Bool {
+  match event {
+    :delivered(file) => @revision(file.feed, file.version.date, file.revision) is none
+    :started(day, inputs, _) => @runs_of(day).may_start(inputs)
+    :ended(day, _) => @runs_of(day).is_running()
+    :retried(run) => @runs_of(run.day).may_retry(run.number)
+  }
+}
+
+pub fn Ledger.apply(edit self, event: Event) {
+  require @allows(event)
+
+  match event {
+    :delivered(file) => @deliveries.get_or_insert((file.feed, file.version.date), []).push(file)
+    :started(day, inputs, at) => @runs.get_or_insert(day, Runs.new()).start(inputs, at)
+    :ended(day, ending) => @runs[day].end(ending)
+    :retried(run) => @runs[run.day].retry(run.number)
+  }
+}
