@@ -1,0 +1,96 @@
+// Picks the files for one job on one business date, or says what's missing.
+import time { Date }
+import ./jobs { Job, Need }
+import ./runs { Files, Version }
+
+// What a feed has for some date. `coming` is an output that its job is making or has to make again.
+pub type Offer = present(version: Version, since: Moment) | coming(date: Date)
+
+// Each feed's latest offer, up to the date that's being planned.
+pub type Shelf = Map<Text, Offer>
+
+pub type Wait =
+  | file(feed: Text)                      // a required file hasn't come
+  | output(feed: Text, date: Date)        // another job has to finish first
+  | late_file(feed: Text, until: Moment)  // the job can start without it, but not yet
+  | any_file                              // nothing is required, but nothing has come either
+  | previous_day(date: Date)
+
+// The job may start on `files` once `waits` is empty.
+pub data Match { files: Files = Map(), waits: List<Wait> = [] }
+
+// Every file is of the business date, or is no older than its rule allows.
+pub spec fn has_right_dates(job: Job, date: Date, files: Files) -> Bool {
+  every feed, version in files {
+    job.inputs.get(feed) is some(need)
+      and date.day_number() - need.carry_days <= version.date.day_number() <= date.day_number()
+  }
+}
+
+pub spec fn has_required_files(job: Job, date: Date, files: Files) -> Bool {
+  every feed, need in job.inputs {
+    if need.applies_on(date) and not need.optional { files.has(feed) }
+  }
+}
+
+// Pins each feed's latest file, if its rule accepts it.
+pub fn match_files(job: Job, date: Date, shelf: Shelf) -> Match {
+  claim has_right_dates(job, date, result.files)
+  claim if result.waits.is_empty() { has_required_files(job, date, result.files) }
+
+  // Nothing on the shelf that the job could use is passed over, even if it's optional.
+  claim every feed, need in job.inputs {
+    if need.applies_on(date)
+        and shelf.get(feed) is some(offer)
+        and need.accepts(offer.date(), date) {
+      match offer {
+        :present(version, _) => result.files.get(feed) == version
+        :coming(_) => not result.waits.is_empty()
+      }
+    }
+  }
+
+  var found = Match {}
+  for feed, need in job.inputs {
+    if not need.applies_on(date) { continue }
+    match shelf.get(feed) {
+      some(:present(version, _)) if need.accepts(version.date, date) => found.files[feed] = version
+      some(:coming(made_for)) if need.accepts(made_for, date) =>
+        found.waits.push(:output(feed, made_for))
+      else => if not need.optional { found.waits.push(:file(feed)) }
+    }
+  }
+
+  found
+}
+
+// Returns what a job whose required files are all there should still wait for. It never starts on
+// old files alone, and gives a late file its `wait_minutes`, counted from the day's latest arrival.
+pub fn late_files(job: Job, date: Date, shelf: Shelf, now: Moment) -> List<Wait> {
+  needs = job.inputs.entry_list().filter(need => need.value.applies_on(date))
+  arrivals = needs.filter_map(need => arrival(shelf, need.key, date))
+  latest = arrivals.max() else return [:any_file]
+
+  var waits = List<Wait>()
+  for need in needs {
+    until = latest + 1m * need.value.wait_minutes
+    if need.value.wait_minutes > 0 and now < until and arrival(shelf, need.key, date) is none {
+      waits.push(:late_file(need.key, until))
+    }
+  }
+
+  waits
+}
+
+// Returns when the feed's file for this very date came.
+fn arrival(shelf: Shelf, feed: Str, date: Date) -> Moment? {
+  some(:present(version, since)) = shelf.get(feed) else return none
+  if version.date == date { since } else { none }
+}
+
+pub fn Offer.date(self) -> Date {
+  match self {
+    :present(version, _) => version.date
+    :coming(date) => date
+  }
+}
