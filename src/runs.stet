@@ -49,11 +49,6 @@ pub fn Runs.is_running(self) -> Bool { @all.last() is some(run) and run.ending i
 
 pub fn Runs.has_any_success(self) -> Bool { @all.any(run => run.has_succeeded()) }
 
-// Returns the position of the latest run that was given these inputs.
-pub fn Runs.find(self, inputs: Inputs) -> Size? {
-  @all.find_last_where(run => run.inputs == inputs)
-}
-
 pub fn Runs.may_start(self, inputs: Inputs) -> Bool {
   not @is_running() and not @all.any(run => run.has_succeeded() and run.inputs == inputs)
 }

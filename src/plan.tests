@@ -1,0 +1,151 @@
+import ./envelope { Revision }
+import ./ledger { RunId }
+import ./runs { Ending, Files, Outcome, Version }
+import ./samples { billing, billing_json, delivery, feb, noon }
+import ./schedule { Standing }
+
+// A site whose jobs are pretend. An output's digest spells out all that it was made from.
+type Site { config: Config, ledger: Ledger = Ledger.new(), now: Moment = noon(28) }
+
+fn Site.deliver(edit self, feed: Str, day: Int, digest: Str, revision: Revision = 1) {
+  @ledger.apply(delivery(feed, day, digest, revision))
+}
+
+fn Site.plan(self) -> List<Schedule> { schedules(@config, @ledger, time.date(@now), @now) }
+
+fn Site.standing(self, job: Str, day: Int) -> Standing {
+  schedule = copy @plan().first_where(each => each.job.name == job) else panic("no such job")
+  schedule.days.first_where(each => each.date == feb(day))?.standing else panic("no such day")
+}
+
+fn Site.start_next(edit self) -> Work? {
+  work = copy try next_work(@plan(), @ledger.running()).first()
+  @ledger.apply(:started(work.day, work.inputs, @now))
+  work
+}
+
+fn Site.end(edit self, work: Work, outcome: Outcome) {
+  @ledger.apply(:ended(work.day, Ending { outcome, at: @now }))
+}
+
+fn digests(files: Files) -> List<Text> { files.keys().sorted().map(feed => files[feed].digest) }
+
+fn Site.succeed(edit self, work: Work) {
+  digest = "({(digests(work.inputs.previous) + digests(work.inputs.files)).join("+")})"
+  feeds = @config.job(work.day.job)?.outputs else panic("no such job")
+  outputs = Map.of(feeds, feed => (feed, Version { date: work.day.date, digest }))
+  @end(work, :succeeded(outputs))
+}
+
+// Runs all that's ready, and returns what ran, such as "rate 22".
+fn Site.run_all(edit self) -> List<Text> {
+  var ran = List<Text>()
+  while @start_next() is some(work) {
+    @succeed(work)
+    ran.push("{work.day.job} {work.day.date.day}")
+  }
+
+  ran
+}
+
+fn site_with_calls(days: [Int], config: Config = billing()) -> Site {
+  var site = Site { config }
+  site.deliver("tariff", 20, "t")
+  for day in days { site.deliver("calls", day, "c{day}") }
+  site
+}
+
+test "a late file holds up only the jobs that need the previous day" {
+  var site = site_with_calls([25, 22])
+  expect site.run_all() == ["rate 22", "balance 22", "rate 25"]
+  expect site.standing("rate", 23) == :waiting([:file("calls")])
+  expect site.standing("balance", 25) == :waiting([:previous_day(feb(23))])
+
+  site.deliver("calls", 23, "c23")
+  expect site.run_all() == ["rate 23", "balance 23", "balance 25"]
+  expect site.standing("balance", 25) is :done(1, outputs, _)
+    and digests(outputs) == ["((((c22+t))+(c23+t))+(c25+t))"]
+}
+
+test "a correction reruns its job, then what read its output, and then the days after" {
+  var site = site_with_calls([22, 23, 25])
+  _ = site.run_all()
+  site.deliver("calls", 23, "fixed", 2)
+  expect site.standing("balance", 23) == :waiting([:output("rated", feb(23))])
+  expect site.run_all() == ["rate 23", "balance 23", "balance 25"]
+}
+
+test "a new file to carry over reruns the days that it reaches" {
+  var site = site_with_calls([22, 23, 25])
+  _ = site.run_all()
+  site.deliver("tariff", 24, "holiday")
+  expect site.run_all() == ["rate 25", "balance 25"]
+}
+
+test "a rerun whose output is the same as before triggers nothing" {
+  var site = site_with_calls([22, 23])
+  _ = site.run_all()
+  :done(_, outputs, _) = site.standing("rate", 22) else panic("it has run")
+  site.deliver("calls", 22, "fixed", 2)
+  work = site.start_next() else panic("the correction is ready")
+  site.end(work, :succeeded(outputs))
+  expect site.run_all().is_empty()
+}
+
+test "a correction that's taken back restores the earlier results, and runs nothing" {
+  var site = site_with_calls([22])
+  _ = site.run_all()
+  site.deliver("calls", 22, "mistake", 2)
+  _ = site.run_all()
+  site.deliver("calls", 22, "c22", 3)
+  expect site.run_all().is_empty() and site.standing("balance", 22) is :done(1, _, _)
+}
+
+test "the output of a run that was corrected while it ran is never used" {
+  var site = site_with_calls([22])
+  stale = site.start_next() else panic("rate is ready")
+  site.deliver("calls", 22, "fixed", 2)
+  expect site.start_next() is none
+  site.succeed(stale)
+  expect site.run_all() == ["rate 22", "balance 22"]
+}
+
+test "an optional file is waited for once, and reruns the day if it comes after all" {
+  var site = site_with_calls([22])
+  site.now = noon(22) + 29m
+  expect site.run_all().is_empty()
+  site.now = noon(22) + 30m
+  expect site.run_all() == ["rate 22", "balance 22"]
+
+  site.now = noon(22)  // The clock is set back into the wait.
+  expect site.standing("rate", 22) is :done(_, _, _)
+  site.deliver("roaming", 22, "r")
+  expect site.run_all() == ["rate 22", "balance 22"]
+}
+
+test "a failed run waits for a retry, but an interrupted one doesn't" {
+  var site = site_with_calls([22])
+  first = site.start_next() else panic("rate is ready")
+  site.end(first, :interrupted)
+  second = site.start_next() else panic("rate is ready again")
+  site.end(second, :failed("exit code 3"))
+  expect site.run_all().is_empty() and site.standing("rate", 22) == :failed(2, "exit code 3")
+
+  site.ledger.apply(:retried(RunId { day: second.day, number: 2 }))
+  expect site.run_all() == ["rate 22", "balance 22"]
+}
+
+test "a file from the future waits for its date" {
+  var site = site_with_calls([26])
+  site.now = noon(25)
+  expect site.run_all().is_empty()
+  site.now = noon(27)
+  expect site.run_all() == ["rate 26"]
+}
+
+test "an optional output is waited for only while it's on its way" {
+  inputs = `{"rated": {"optional": true}, "payments": {}}`
+  var site = site_with_calls([22], config.parse(billing_json.replace(`{"rated": {}}`, inputs)))
+  for day in [22, 23] { site.deliver("payments", day, "p") }
+  expect site.run_all() == ["rate 22", "balance 22", "balance 23"]
+}

@@ -1,0 +1,153 @@
+// Where one job stands on each of its business days.
+import time { Date }
+import ./jobs { Job }
+import ./ledger { JobDay, Ledger }
+import ./matching { Shelf, Wait }
+import ./runs { Ending, Files, Inputs, Runs }
+
+// `failed` and `done` are about the inputs that the day should have now. So a correction needs no
+// handling of its own: it changes those inputs, and the day is ready again.
+pub type Standing =
+  | waiting(List<Wait>)
+  | ready(Inputs)
+  | running
+  | failed(run: Int, reason: Text)
+  | done(run: Int, outputs: Files, at: Moment)
+
+pub data Day {
+  date: Date,
+  standing: Standing,
+  // Whether jobs that could go without this day's outputs should wait for them anyway, because
+  // they're on their way, or have been used before and are now in doubt.
+  is_expected: Bool,
+}
+
+// `days` covers the dates before the day number `end`.
+pub type Schedule { pub readonly job: Job, pub readonly days: List<Day>, end: Int }
+  // It lists just the job's business days, in order, and skips none.
+  claim every day in @days { @job.runs_on(day.date) and day.date.day_number() < @end }
+  claim every later in 0..@days.size {
+    every earlier in 0..later {
+      @days[earlier].date.day_number() < @days[later].date.day_number()
+    }
+  }
+  claim every date: Date {
+    if @job.runs_on(date) and date.day_number() < @end {
+      any day in @days { day.date == date }
+    }
+  }
+
+  // A day is ready only with all its required files, and none of a wrong date.
+  claim every day in @days {
+    if day.standing is :ready(inputs) {
+      matching.has_right_dates(@job, day.date, inputs.files)
+        and matching.has_required_files(@job, day.date, inputs.files)
+    }
+  }
+
+  // A job that needs the previous day gets that day's result, and any other job gets none.
+  claim every at, day in @days {
+    if day.standing is :ready(inputs) {
+      if @job.needs_previous_day and at > 0 {
+        @days[at - 1].standing is :done(_, outputs, _) and inputs.previous == outputs
+      } else {
+        inputs.previous.is_empty()
+      }
+    }
+  }
+
+  // Such a job never gets ahead of any day that's unfinished, or has to be run again.
+  claim every later in 0..@days.size {
+    if @job.needs_previous_day and @days[later].standing is :ready(_) | :done(_, _, _) {
+      every earlier in 0..later { @days[earlier].standing is :done(_, _, _) }
+    }
+  }
+
+pub fn Schedule.new(job: Job) -> Schedule {
+  Schedule { job, days: [], end: job.first_date.day_number() }
+}
+
+// Call this for each date in turn, with the shelf as of that date.
+pub fn Schedule.add_date(edit self, date: Date, shelf: Shelf, ledger: Ledger, now: Moment) {
+  require date.day_number() <= @end
+
+  if date.day_number() < @end { return }
+  if @job.runs_on(date) {
+    runs = ledger.runs_of(JobDay { job: @job.name, date })
+    previous = if @job.needs_previous_day { @days.last() } else { none }
+    standing = standing_of(@job, date, previous, shelf, runs, now)
+    is_expected = runs.has_any_success() or is_on_its_way(standing, previous)
+    @days.push(Day { date, standing, is_expected })
+  }
+
+  @end += 1
+}
+
+// Puts the job's outputs for the date that was just added on the shelf, for the jobs after it.
+pub fn Schedule.offer_outputs(self, date: Date, edit shelf: Shelf) {
+  day = @days.last() else return
+  if day.date != date { return }
+  if day.standing is :done(_, outputs, at) {
+    for feed, version in outputs { shelf[feed] = :present(version, at) }
+  } else if day.is_expected {
+    for feed in @job.outputs { shelf[feed] = :coming(date) }
+  }
+}
+
+fn standing_of(
+  job: Job,
+  date: Date,
+  previous: read Day?,
+  shelf: Shelf,
+  runs: Runs,
+  now: Moment,
+) -> Standing {
+  // Inputs that have succeeded are never ready again.
+  claim if result is :ready(inputs) {
+    every run in runs.all { not (run.has_succeeded() and run.inputs == inputs) }
+  }
+
+  if runs.is_running() { return :running }
+
+  var found = matching.match_files(job, date, shelf)
+  if found.waits.is_empty() {
+    found.waits = matching.late_files(job, date, shelf, now)
+
+    // Once a day has run, a correction doesn't start the wait for a late file again.
+    if not runs.all.is_empty() { found.waits.retain(wait => wait is not :late_file(_, _)) }
+  }
+
+  var inputs = Inputs { files: take found.files }
+  if previous is some(day) {
+    if day.standing is :done(_, outputs, _) {
+      inputs.previous = outputs
+    } else {
+      found.waits.push(:previous_day(day.date))
+    }
+  }
+
+  if not found.waits.is_empty() { return :waiting(found.waits) }
+  for at, run in runs.all {
+    if run.inputs != inputs { continue }
+    if run.ending is some(Ending { outcome: :succeeded(outputs), at: ended }) {
+      return :done(at + 1, outputs, ended)
+    }
+
+    if run.open_failure() is some(reason) { return :failed(at + 1, reason) }
+  }
+
+  :ready(inputs)
+}
+
+// Whether the day will be run without anything more having to come from outside.
+fn is_on_its_way(standing: Standing, previous: read Day?) -> Bool {
+  match standing {
+    :ready(_) | :running | :done(_, _, _) => true
+    :failed(_, _) => false
+    :waiting(waits) => waits.all(wait => match wait {
+      :output(_, _) | :late_file(_, _) => true
+      :file(_) | :any_file => false
+      :previous_day(_) => previous?.is_expected == true
+    })
+  }
+}
