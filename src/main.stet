@@ -1,11 +1,14 @@
 // The command line. Every command works in the current folder, which holds jobs.json.
 import cli
+import error
 import io
 import system
 import ./config { Config }
+import ./watcher
 
 // Starts each job once all its inputs for one business date are present.
 type Command =
+  | watch  // take the files in inbox/
   | check  // check jobs.json, and list the jobs in the order that they run
 
 Command is cli.Cli
@@ -14,6 +17,7 @@ fn load_config() -> Config { config.parse(io.read("jobs.json")) }
 
 fn run(command: Command, setup: Config) {
   match command {
+    :watch => watcher.run(setup)
     :check => for job in setup.jobs { Console.print(job.name) }
   }
 }
@@ -22,7 +26,7 @@ fn report(exit_code: u8, message: Str) -> u8 {
   io.report(exit_code, "sameday: {system.unquoted_line(message)}")
 }
 
-fn main() -> u8 {
+pub fn main() -> u8 {
   command = cli.read<Command>("sameday") catch e { return cli.report(e) }
   setup = load_config() catch e {
     return match e {
@@ -31,6 +35,12 @@ fn main() -> u8 {
     }
   }
 
-  run(command, setup)
+  run(command, setup) catch e {
+    return match e {
+      io.Error(trouble) => report(1, trouble.unquoted())
+      error.Error(trouble) => report(1, trouble.operator_message())
+    }
+  }
+
   0
 }

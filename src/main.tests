@@ -1,10 +1,7 @@
 // These tests run the real main on a simulated machine.
 import server/scenarios { CommandResult, remove_file, run_command, write_file }
 import ./samples { billing_json }
-
-fn with_site(scene: fn()) {
-  scenarios.run(main, autostart: false, files: [("jobs.json", billing_json)], scene)
-}
+import ./site { with_site }
 
 test "check lists the jobs, or says what's wrong with jobs.json" with scenarios {
   with_site(() => {

@@ -1,0 +1,146 @@
+// Moves files from inbox/ to the store. A file that can't be accepted stays where it is, so an
+// upload that's only slow is never disturbed, and its sender can simply write over a bad one.
+import codec
+import io
+import system
+import ./config { Config }
+import ./envelope { Envelope }
+import ./journal { Journal }
+import ./ledger { Delivery, Ledger }
+import ./store
+
+// Why a file is left in the inbox. If it `is_final`, it holds until the file changes.
+data Refusal { reason: Text, is_final: Bool = true }
+
+data Refused { stat: io.Stat, refusal: Refusal }
+
+// Remembers the files that were refused, so that a large one isn't read over and over.
+pub type Inbox { refused: Map<Text, Refused> = Map() }
+
+pub fn Inbox.new() -> Inbox { Inbox {} }
+
+// Takes every file that's acceptable. Fails only for trouble that's no one file's fault.
+pub fn Inbox.take_files(edit self, config: Config, edit journal: Journal) {
+  folder = io.Folder.open_or_create("inbox")
+  var refused = Map<Text, Refused>()
+  for entry in list(folder) {
+    known = @refused.get(entry.name)
+    if known is some(before) and before.stat == entry.stat and before.refusal.is_final {
+      refused[entry.name] = before
+      continue
+    }
+
+    {
+      examine(folder, entry.name, config, journal.ledger)
+      take_file(folder, reserve(folder, entry.name), config, edit journal)
+    } catch Refusal(refusal) {
+      if known?.refusal != refusal {
+        Log.line("left {entry.name} in the inbox: {system.unquoted_line(refusal.reason)}")
+      }
+
+      refused[entry.name] = Refused { stat: entry.stat, refusal }
+    }
+  }
+
+  @refused = refused
+}
+
+// Senders often give a file one of these names until it's complete.
+fn is_temporary(name: Str) -> Bool {
+  name.starts_with(".") or [".tmp", ".part", ".filepart"].any(suffix => name.ends_with(suffix))
+}
+
+fn list(folder: io.Folder) -> List<io.Entry> {
+  folder.list().filter(entry => not is_temporary(entry.name))
+}
+
+// Fails with a Refusal unless the file is acceptable. It changes nothing.
+fn examine(folder: io.Folder, name: Str, config: Config, ledger: Ledger) {
+  found = envelope.read(open_finished(folder, name), _ => {}) catch e {
+    fail match e {
+      envelope.Defect(defect) => Refusal { reason: defect.explain() }
+      io.Error(trouble) => unreadable(trouble)
+      Refusal(refusal) => refusal
+    }
+  }
+
+  check_wanted(found, config, ledger)
+}
+
+fn unreadable(trouble: io.Error) -> Refusal {
+  Refusal { reason: "it can't be taken: {trouble.reason}", is_final: false }
+}
+
+fn open_finished(folder: io.Folder, name: Str) -> io.File {
+  if folder.is_open_for_writing(name) == true {
+    fail Refusal { reason: "it's still being written", is_final: false }
+  }
+
+  folder.open(name)
+}
+
+fn check_wanted(file: Envelope, config: Config, ledger: Ledger) {
+  envelope.Header { feed, date, revision } = file.header
+  if config.producer(feed) is some(job) {
+    fail Refusal { reason: "{feed} is made by the job {job.name}" }
+  }
+
+  if not config.jobs.any(job => job.can_use(feed, date)) {
+    fail Refusal { reason: "no job has a business day that uses {feed} dated {date}" }
+  }
+
+  if ledger.revision(feed, date, revision) is some(first) and first.version.digest != file.digest {
+    fail Refusal {
+      reason: "revision {revision} of {feed} for {date} came before with other records, and a correction needs a higher one",
+    }
+  }
+}
+
+const reserved_prefix = "taken-"
+
+// Gives the file a name that no sender uses. Otherwise a correction could replace it after it has
+// been read, and be removed in its place. After a crash it's just another file in the inbox.
+fn reserve(folder: io.Folder, name: Str) -> Text {
+  reserved = "{reserved_prefix}{codec.hex(Random.bytes(8))}-{senders_name(name).first_bytes(200)}"
+  folder.rename_new(name, reserved, durable: false) catch e {
+    if e.reason is :missing | :denied { fail unreadable(e) }
+    fail e
+  }
+
+  reserved
+}
+
+fn senders_name(name: Str) -> Str {
+  (tag, some(rest)) =
+    (name.strip_prefix(reserved_prefix) else return name).cut('-') else return name
+  if tag.size == 16 { rest } else { name }
+}
+
+// The file is checked again as it's copied, since it may have been replaced before it was reserved.
+fn take_file(folder: io.Folder, name: Str, config: Config, edit journal: Journal) {
+  // A file leaves the inbox only once it's in the store and in the ledger.
+  claim before io.Folder.remove(_, _, _) {
+    any store.add(_, _) returned kept { record_delivery(file: kept) returned _ }
+  }
+
+  file = store.add(
+    open_finished(folder, name),
+    found => check_wanted(found, config, journal.ledger),
+  ) catch envelope.Defect(defect) {
+    fail Refusal { reason: defect.explain() }
+  }
+
+  record_delivery(edit journal, file, senders_name(name))
+  folder.remove(name)
+}
+
+fn record_delivery(edit journal: Journal, file: Envelope, name: Str) {
+  envelope.Header { feed, date, revision } = file.header
+  if journal.ledger.revision(feed, date, revision) is not none {
+    return Log.line("dropped {name}: revision {revision} of {feed} for {date} came before")
+  }
+
+  version = store.version_of(file)
+  journal.record(:delivered(Delivery { feed, version, revision, name, at: Clock.now() }))
+  Log.line("took {name}: revision {revision} of {feed} for {date}")
+}

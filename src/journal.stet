@@ -1,0 +1,39 @@
+// The ledger on disk: a log of its events, each of which is synced before it takes effect.
+import bytes
+import error
+import server/wal
+import ./ledger { Event, Ledger }
+
+const log_name = "events"
+
+pub type Journal { pub readonly ledger: Ledger, log: wal.BlockingLog }
+
+pub fn Journal.open() -> Journal {
+  var ledger = Ledger.new()
+  log = wal.open_blocking("state/ledger", log_name, record => replay(edit ledger, record))
+  Journal { ledger, log }
+}
+
+// If this fails, the event hasn't happened.
+pub fn Journal.record(edit self, event: Event) {
+  claim if succeeds {
+    (old @ledger).allows(event) and wal.BlockingLog.append returned _
+  }
+
+  if not @ledger.allows(event) { panic("the ledger's rules forbid this event") }
+  @log.append(bytes.encode(event))
+  @ledger.apply(event)
+}
+
+// Fails unless a restart would find just what the ledger holds now. That can be in doubt after a
+// crash or a failed write, while the disk is full.
+pub fn Journal.check_durable(edit self) {
+  if not @log.repair() { fail error.other("the ledger can't be written") }
+}
+
+fn replay(edit ledger: Ledger, record: [u8]) -> Bool {
+  event = bytes.try_decode<Event>(record) else return false
+  if not ledger.allows(event) { return false }
+  ledger.apply(event)
+  true
+}
