@@ -1,6 +1,7 @@
 // All that the watcher remembers: which files came, and which runs were made. It changes only by
 // events, so replaying the saved events rebuilds it.
 import bytes { Bytes }
+import system
 import time { Date }
 import ./envelope { Revision }
 import ./runs { Ending, Inputs, Runs, Version }
@@ -11,6 +12,8 @@ pub data Delivery { feed: Text, version: Version, revision: Revision, name: Text
 pub data JobDay { job: Text, date: Date }
 
 pub data RunId { day: JobDay, number: Int }
+
+pub fn RunId.label(self) -> LogLine { system.unquoted_line("{@day.job} {@day.date} run {@number}") }
 
 pub type Event =
   | delivered(Delivery)

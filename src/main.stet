@@ -3,12 +3,13 @@ import cli
 import error
 import io
 import system
+import zone
 import ./config { Config }
 import ./watcher
 
 // Starts each job once all its inputs for one business date are present.
 type Command =
-  | watch  // take the files in inbox/
+  | watch  // take the files in inbox/, and run the jobs that are ready
   | check  // check jobs.json, and list the jobs in the order that they run
 
 Command is cli.Cli
@@ -17,7 +18,7 @@ fn load_config() -> Config { config.parse(io.read("jobs.json")) }
 
 fn run(command: Command, setup: Config) {
   match command {
-    :watch => watcher.run(setup)
+    :watch => watcher.run(setup, zone.local(system.time_zone()))
     :check => for job in setup.jobs { Console.print(job.name) }
   }
 }
@@ -38,6 +39,7 @@ pub fn main() -> u8 {
   run(command, setup) catch e {
     return match e {
       io.Error(trouble) => report(1, trouble.unquoted())
+      zone.UnknownZone(unknown) => report(2, "{unknown}")
       error.Error(trouble) => report(1, trouble.operator_message())
     }
   }

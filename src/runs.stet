@@ -12,6 +12,14 @@ pub data Inputs { files: Files, previous: Files = Map() }
 
 pub type Outcome = succeeded(outputs: Files) | failed(reason: Text) | interrupted
 
+pub fn Outcome.describe(self) -> Text {
+  match self {
+    :succeeded(_) => "succeeded"
+    :failed(reason) => "failed: {reason}"
+    :interrupted => "was interrupted"
+  }
+}
+
 pub data Ending { outcome: Outcome, at: Moment }
 
 pub data Run { inputs: Inputs, started: Moment, ending: Ending? = none, is_retried: Bool = false }

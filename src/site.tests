@@ -1,10 +1,48 @@
 // A simulated machine that runs the real main, with the sample's jobs.
-import server/scenarios { main_host, write_file }
+import io
+import system
+import tasks
+import time
+import server/scenarios { main_host, read_file, write_file }
 import ./main
 import ./samples { billing_json, feb }
 
 pub fn with_site(scene: fn()) {
-  scenarios.run(main.main, autostart: false, files: [("jobs.json", billing_json)], scene)
+  files: [(Str, [u8])] = [("jobs.json", billing_json)]
+  scenarios.run(main.main, autostart: false, files: files, other_programs: pretend_job, scene)
+}
+
+// Plays either job. It notes its start in a file, works for a minute, and writes one record that
+// spells out what it was given. Words in a record of its inputs make it misbehave.
+fn pretend_job(name: Str) -> u8 {
+  work(name) catch _ { 99 }
+}
+
+fn work(name: Str) -> u8 {
+  day = time.Date.parse(variable("SAMEDAY_DATE").bytes)?.day else panic("that's not a date")
+  record = "({(records_in("SAMEDAY_PREVIOUS") + records_in("SAMEDAY_INPUTS")).join("+")})"
+  io.append_lines("starts", "{name} {day} {record}\n")
+  _ = tasks.sleep(if record.contains("hang") { 24h } else { 1m })
+  if record.contains("flaky") and variable("SAMEDAY_RUN") == "1" { return 3 }
+  if record.contains("mute") { return 0 }
+
+  feed = if name == "rate" { "rated" } else { "balances" }
+  var output = data_file(feed, if record.contains("misdate") { day - 1 } else { day }, record)
+  if record.contains("miscount") { output = output.replace("TRL|1", "TRL|2") }
+  io.save("{variable("SAMEDAY_OUTPUTS")}/{feed}", output, durable: false)
+  0
+}
+
+fn variable(name: Literal) -> Setting { Env.get(name) else panic("a variable isn't set") }
+
+fn records_in(name: Literal) -> List<Text> {
+  folder: Path = "{variable(name)}"
+  io.list_names(folder).map(feed => Text(io.read_text("{folder}/{feed}").lines()[1]))
+}
+
+// The jobs that have started so far, such as "rate 22 (c+t)".
+pub fn starts() -> List<Text> {
+  (read_file("starts") else "").lines().map(line => Text(line))
 }
 
 // A file with one record.

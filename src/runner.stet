@@ -1,0 +1,134 @@
+// Starts jobs as child processes, and records how they end.
+import children
+import exec
+import io
+import system
+import ./config { Config }
+import ./jobs { Job }
+import ./journal { Journal }
+import ./ledger { JobDay, RunId }
+import ./plan { Work }
+import ./runs { Ending, Outcome }
+import ./workspace { BadFile }
+
+// How long a job has to clean up between SIGTERM and SIGKILL, and how long the processes that it
+// leaves behind have to exit.
+const grace = 10s
+
+pub type Runner {
+  commands: children.Children<RunId>,
+  // Runs that have ended, each with the reason if it failed. They stay here until that's recorded,
+  // even through a full disk.
+  ended: Deque<(RunId, Text?)> = Deque(),
+  // Every job's process tree shares this lock, so it outlasts a watcher that's killed.
+  lock: io.Lock,
+}
+
+// Waits until no job of an earlier watcher is left, and records its runs as interrupted.
+pub fn Runner.take_over(edit journal: Journal) -> Runner {
+  lock = io.lock("state/jobs.lock", 0s) catch io.Error { reason: :busy, .. } {
+    Log.line("waiting for the last watcher's jobs to end")
+    io.lock("state/jobs.lock")
+  }
+
+  for day in journal.ledger.running() {
+    end(edit journal, RunId { day, number: journal.ledger.runs_of(day).all.size }, :interrupted)
+  }
+
+  Runner { commands: children.Children<RunId>.new(0), lock }
+}
+
+pub fn Runner.start(edit self, job: Job, work: Work, edit journal: Journal) {
+  // The ledger has agreed to these inputs, and has them on disk, before any process starts.
+  claim before exec.start(_, _) {
+    any Journal.record(_, event) returned _ {
+      event is :started(day, inputs, _) and day == work.day and inputs == work.inputs
+    }
+  }
+
+  run = RunId { day: work.day, number: journal.ledger.runs_of(work.day).all.size + 1 }
+  var problem: BadFile? = none
+  workspace.prepare(run, work.inputs) catch BadFile(bad) { problem = bad }
+  shared_lock = match Exec.from_file(@lock.file, 0) {
+    :ok(descriptor) => descriptor
+    :failed(reason) => fail io.error("state/jobs.lock", reason)
+  }
+
+  options = exec.Start {
+    output: :file(workspace.log(run), :append),
+    error: :same_as_output,
+    env: variables(run),
+    group: :tree(grace),
+    extra_fds: [shared_lock.id()],
+  }
+
+  journal.record(:started(work.day, work.inputs, Clock.now()))
+  Log.line("{run.label()}: started")
+  if problem is some(bad) { return @ended.push_back((run, bad.reason)) }
+
+  command = exec.any_program(job.command[0], job.command[1..])
+  started = exec.start(command, options)
+  if not @commands.add(run, started, job.time_limit, exec.StopOptions { grace }) {
+    panic("no two runs have the same number")
+  }
+}
+
+// Returns when a job has ended, or when it's canceled.
+pub fn Runner.wait(edit self) {
+  if @ended.is_empty() { @commands.wait() }
+}
+
+pub fn Runner.record_endings(edit self, config: Config, edit journal: Journal) {
+  while @commands.next() is some(event) {
+    if event is :exited(run, result) { @ended.push_back((run, failure_of(result))) }
+  }
+
+  while @ended.first() is some((run, failure)) {
+    job = config.job(run.day.job) else panic("only the config's jobs are started")
+    outcome: Outcome = if failure is some(reason) {
+      :failed(reason)
+    } else {
+      Outcome.succeeded(workspace.collect(run, job.outputs)) catch BadFile(bad) {
+        :failed(bad.reason)
+      }
+    }
+
+    end(edit journal, run, outcome)
+    _ = @ended.pop_front()
+  }
+}
+
+fn end(edit journal: Journal, run: RunId, outcome: Outcome) {
+  journal.record(:ended(run.day, Ending { outcome, at: Clock.now() }))
+  Log.line("{run.label()}: {system.unquoted_line(outcome.describe())}")
+  workspace.tidy(run, outcome is :succeeded(_)) catch e {
+    Log.line("{run.label()}: can't tidy up: {e}")
+  }
+}
+
+fn variables(run: RunId) -> List<exec.Variable> {
+  [
+    exec.Variable { name: "SAMEDAY_JOB", value: run.day.job },
+    exec.Variable { name: "SAMEDAY_DATE", value: run.day.date.text() },
+    exec.Variable { name: "SAMEDAY_RUN", value: "{run.number}" },
+    exec.Variable { name: "SAMEDAY_INPUTS", value: io.real_path(workspace.folder(run, :inputs)) },
+    exec.Variable {
+      name: "SAMEDAY_PREVIOUS",
+      value: io.real_path(workspace.folder(run, :previous)),
+    },
+    exec.Variable { name: "SAMEDAY_OUTPUTS", value: io.real_path(workspace.folder(run, :outputs)) },
+  ]
+}
+
+fn failure_of(result: exec.RunResult) -> Text? {
+  match result.status {
+    :exited(0) => if result.complete { none } else { "it left a process running, which was killed" }
+    :exited(code) => "exit code {code}"
+    :killed(signal) => "killed by signal {signal}"
+    :timed_out => "it ran past its time limit"
+    :needs_terminal => "it needed a terminal"
+    :not_runnable => "its command isn't a program"
+    :failed(reason) => "its command didn't start: {reason}"
+    :too_large | :canceled => "it was stopped"
+  }
+}

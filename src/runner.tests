@@ -1,0 +1,99 @@
+import server/scenarios { main_host, run_command, write_file }
+import ./samples { billing_json }
+import ./site { data_file, files_at, send, starts, with_site }
+
+with scenarios
+
+// Returns the watcher's log.
+fn run_all() -> Text {
+  result = run_command("watch")
+  expect result.exit_code == 0
+  result.stderr
+}
+
+// With a roaming file, rating has nothing to wait for.
+fn send_day(day: Int, calls: Str) {
+  send("tariff", 20, "t")
+  send("roaming", day, "r")
+  send("calls", day, calls)
+}
+
+test "a job gets its pinned files, and its output starts the next job" {
+  with_site(() => {
+    send_day(22, "a")
+    send_day(23, "b")
+    _ = run_all()
+    expect starts().sorted() == [
+      "balance 22 ((a+r+t))",
+      "balance 23 (((a+r+t))+(b+r+t))",
+      "rate 22 (a+r+t)",
+      "rate 23 (b+r+t)",
+    ]
+    expect files_at("state/files/rated/2027-02-23") == [data_file("rated", 23, "(b+r+t)")]
+    expect files_at("state/runs/").all(log => log.is_empty())
+  })
+}
+
+test "a success isn't run again after a restart, a repeat or a new revision number" {
+  with_site(() => {
+    send_day(22, "a")
+    _ = run_all()
+    send_day(22, "a")
+    send("calls", 22, "a", revision: 2)
+    _ = run_all()
+    expect starts().size == 2
+  })
+}
+
+table Fault | reason: Str {
+  flaky     | "exit code 3"
+  hang      | "it ran past its time limit"
+  mute      | "its output rated can't be read"
+  misdate   | "its output rated is headed rated for 2027-02-21"
+  miscount  | "its output rated is damaged: its closing count is 2, but it has 1"
+}
+
+test "a job that goes wrong triggers nothing, and stays failed until a correction comes" {
+  fault = each(Fault.all)
+  with_site(() => {
+    send_day(22, fault.name)
+    expect run_all().contains("rate 2027-02-22 run 1: failed: {fault.reason}")
+    _ = run_all()
+    expect starts().size == 1
+
+    send("calls", 22, "a", revision: 2)
+    _ = run_all()
+    expect starts()[1..] == ["rate 22 (a+r+t)", "balance 22 ((a+r+t))"]
+  })
+}
+
+test "a stored file that has been altered is never given to a job" {
+  with_site(() => {
+    send("tariff", 20, "t")
+    _ = run_all()
+    main_host().edit_disk((edit disk) => {
+      for path in disk.files.keys().filter(path => path.starts_with("state/files/tariff/")) {
+        disk.files[path] = copy data_file("tariff", 20, "cheap").bytes
+      }
+    })
+
+    for feed in ["calls", "roaming"] { send(feed, 22, "a") }
+    expect run_all().contains("failed: the stored tariff for 2027-02-20 has been altered")
+    expect starts().is_empty()
+  })
+}
+
+test "no more jobs run at once than max_running" {
+  (max_running, minutes) = each((1, 4), (2, 3))
+  with_site(() => {
+    write_file(
+      "jobs.json",
+      billing_json.replace(`"jobs"`, "\"max_running\": {max_running}, \"jobs\""),
+    )
+    send_day(22, "a")
+    send_day(23, "b")
+    began = Clock.now()
+    _ = run_all()
+    expect (Clock.now() - began).seconds() / 60 == minutes
+  })
+}

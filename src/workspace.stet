@@ -1,0 +1,85 @@
+// A run's own folder. It has copies of the inputs, so that a job can't spoil the store's.
+import file_details
+import io
+import ./envelope { Envelope }
+import ./ledger { RunId }
+import ./runs { Files, Inputs, Version }
+import ./store
+
+// One of the run's files is missing or wrong, so the run has failed. Any other failure here is
+// trouble with the disk, which is no fault of the run's.
+pub data BadFile { reason: Text }
+
+pub type Part = inputs | previous | outputs
+
+fn top(run: RunId) -> Path {
+  "state/runs/{run.day.job}/{run.day.date.text()}/{run.number}"
+}
+
+pub fn folder(run: RunId, part: Part) -> Path { "{top(run)}/{part.name}" }
+
+pub fn log(run: RunId) -> Path { "{top(run)}/log" }
+
+pub fn prepare(run: RunId, inputs: Inputs) {
+  // A crash may have left one before the run was recorded.
+  io.remove_tree(top(run), durable: false)
+  for part in Part.all { io.make_folders(folder(run, part), durable: false) }
+  for feed, version in inputs.files { copy_pinned(feed, version, folder(run, :inputs)) }
+  for feed, version in inputs.previous { copy_pinned(feed, version, folder(run, :previous)) }
+}
+
+// Reads the file's date and count once more, so what the job gets is what the plan chose.
+fn copy_pinned(feed: Str, version: Version, to: Path) {
+  what = "the stored {feed} for {version.date}"
+  file = open(store.path(feed, version), what)
+  io.save_with("{to}/{feed}", durable: false, write => {
+    found = envelope.read(file, write) catch envelope.Defect(defect) {
+      fail defective(what, defect)
+    }
+
+    if found.header.feed != feed or store.version_of(found) != version {
+      fail BadFile { reason: "{what} has been altered" }
+    }
+  })
+}
+
+// Moves the run's outputs to the store. They're held to the same checks as a file from outside.
+pub fn collect(run: RunId, feeds: [Text]) -> Files {
+  var outputs = Map<Text, Version>()
+  for feed in feeds {
+    what = "its output {feed}"
+    kept = store.add(open("{folder(run, :outputs)}/{feed}", what), found => {
+      if found.header.feed != feed or found.header.date != run.day.date {
+        fail BadFile { reason: "{what} is headed {found.header.feed} for {found.header.date}" }
+      }
+    }) catch envelope.Defect(defect) {
+      fail defective(what, defect)
+    }
+
+    outputs[feed] = store.version_of(kept)
+  }
+
+  outputs
+}
+
+// Removes what the store has too. The outputs of a run that didn't succeed stay, to be looked at.
+pub fn tidy(run: RunId, has_succeeded: Bool) {
+  for part in Part.all {
+    if part is :outputs and not has_succeeded { continue }
+    io.remove_tree(folder(run, part), durable: false)
+  }
+}
+
+fn open(path: Path, what: Str) -> io.File {
+  file_details.open_regular_file(path) catch e {
+    if e.reason is :missing | :denied | :is_folder | :not_folder | :not_file | :link | :invalid {
+      fail BadFile { reason: "{what} can't be read: {e.reason}" }
+    }
+
+    fail e
+  }
+}
+
+fn defective(what: Str, defect: envelope.Defect) -> BadFile {
+  BadFile { reason: "{what} is damaged: {defect.explain()}" }
+}
