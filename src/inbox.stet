@@ -1,8 +1,10 @@
 // Moves files from inbox/ to the store. A file that can't be accepted stays where it is, so an
 // upload that's only slow is never disturbed, and its sender can simply write over a bad one.
 import codec
+import file_watch
 import io
 import system
+import tasks
 import ./config { Config }
 import ./envelope { Envelope }
 import ./journal { Journal }
@@ -14,14 +16,21 @@ data Refusal { reason: Text, is_final: Bool = true }
 
 data Refused { stat: io.Stat, refusal: Refusal }
 
-// Remembers the files that were refused, so that a large one isn't read over and over.
-pub type Inbox { refused: Map<Text, Refused> = Map() }
+pub type Inbox {
+  // Remembered, so that a large file isn't read over and over.
+  refused: Map<Text, Refused> = Map(),
+  watch: file_watch.TreeWatch? = none,
+  has_watch_failed: Bool = false,
+}
 
 pub fn Inbox.new() -> Inbox { Inbox {} }
 
 // Takes every file that's acceptable. Fails only for trouble that's no one file's fault.
 pub fn Inbox.take_files(edit self, config: Config, edit journal: Journal) {
   folder = io.Folder.open_or_create("inbox")
+
+  // The watch begins before the listing, so that no file can come unseen between the two.
+  if @watch is none { @start_watch() }
   var refused = Map<Text, Refused>()
   for entry in list(folder) {
     known = @refused.get(entry.name)
@@ -43,6 +52,38 @@ pub fn Inbox.take_files(edit self, config: Config, edit journal: Journal) {
   }
 
   @refused = refused
+}
+
+// Without a watch, files are still found by the watcher's regular rounds.
+fn Inbox.start_watch(edit self) {
+  @watch = file_watch.watch_tree("inbox", []) catch e {
+    if not @has_watch_failed {
+      Log.line("can't watch the inbox, so files will be found later: {e}")
+    }
+
+    @has_watch_failed = true
+    return
+  }
+}
+
+// Returns when a file may have come or gone, or when it's canceled.
+pub fn Inbox.wait(edit self) {
+  while edit @watch is some(watch) {
+    changes = (watch.next() else return) catch _ {
+      @watch = none
+      break
+    }
+
+    for change in changes {
+      @refused.swap_remove(system.decode_file_name(change.name))
+      if change.kind is :events_lost { @refused.clear() }
+      if change.kind is :watch_ended { @watch = none }
+    }
+
+    if changes.any(change => change.kind is not :created | :written) { return }
+  }
+
+  _ = tasks.sleep(forever)
 }
 
 // Senders often give a file one of these names until it's complete.

@@ -6,7 +6,7 @@ with scenarios
 
 // Returns the watcher's log.
 fn take_all() -> Text {
-  result = run_command("watch")
+  result = run_command("watch --once")
   expect result.exit_code == 0
   result.stderr
 }
@@ -66,15 +66,15 @@ test "a correction that replaces a file while it's being taken isn't lost" {
   with_site(() => {
     _ = take_all()
     write_file("inbox/calls", data_file("calls", 22, "first"))
-    operation = each(1..=150)
+    operation = each(1..=200)
     (_, replaced) = sim.pause_at_file_operation(
       operation,
       1m,
-      () => run_command("watch"),
+      () => run_command("watch --once"),
       _ => write_file("inbox/calls", data_file("calls", 22, "fixed", 2)),
     )
 
-    if operation == 150 { expect replaced is none }  // So no operation was left out.
+    if operation == 200 { expect replaced is none }  // So no operation was left out.
     _ = take_all()
     expect files_at("state/files/calls/").has(data_file("calls", 22, "fixed", 2))
       == (replaced is not none)

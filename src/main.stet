@@ -9,8 +9,12 @@ import ./watcher
 
 // Starts each job once all its inputs for one business date are present.
 type Command =
-  | watch  // take the files in inbox/, and run the jobs that are ready
-  | check  // check jobs.json, and list the jobs in the order that they run
+  | watch(Watch)  // take the files that come to inbox/, and run the jobs that are ready
+  | check         // check jobs.json, and list the jobs in the order that they run
+
+data Watch {
+  once: Bool,  // exit when there's nothing more to run
+}
 
 Command is cli.Cli
 
@@ -18,7 +22,7 @@ fn load_config() -> Config { config.parse(io.read("jobs.json")) }
 
 fn run(command: Command, setup: Config) {
   match command {
-    :watch => watcher.run(setup, zone.local(system.time_zone()))
+    :watch(options) => watcher.run(setup, zone.local(system.time_zone()), options.once)
     :check => for job in setup.jobs { Console.print(job.name) }
   }
 }

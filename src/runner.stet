@@ -75,14 +75,18 @@ pub fn Runner.start(edit self, job: Job, work: Work, edit journal: Journal) {
 
 // Returns when a job has ended, or when it's canceled.
 pub fn Runner.wait(edit self) {
-  if @ended.is_empty() { @commands.wait() }
-}
-
-pub fn Runner.record_endings(edit self, config: Config, edit journal: Journal) {
+  @commands.wait()
   while @commands.next() is some(event) {
     if event is :exited(run, result) { @ended.push_back((run, failure_of(result))) }
   }
+}
 
+// The next watcher finds these runs unfinished, and starts them again.
+pub fn Runner.stop_all(edit self) { @commands.stop_all() }
+
+pub fn Runner.has_endings(self) -> Bool { not @ended.is_empty() }
+
+pub fn Runner.record_endings(edit self, config: Config, edit journal: Journal) {
   while @ended.first() is some((run, failure)) {
     job = config.job(run.day.job) else panic("only the config's jobs are started")
     outcome: Outcome = if failure is some(reason) {

@@ -1,21 +1,14 @@
 import server/scenarios { main_host, run_command, write_file }
 import ./samples { billing_json }
-import ./site { data_file, files_at, send, starts, with_site }
+import ./site { data_file, files_at, send, send_day, starts, with_site }
 
 with scenarios
 
 // Returns the watcher's log.
 fn run_all() -> Text {
-  result = run_command("watch")
+  result = run_command("watch --once")
   expect result.exit_code == 0
   result.stderr
-}
-
-// With a roaming file, rating has nothing to wait for.
-fn send_day(day: Int, calls: Str) {
-  send("tariff", 20, "t")
-  send("roaming", day, "r")
-  send("calls", day, calls)
 }
 
 test "a job gets its pinned files, and its output starts the next job" {

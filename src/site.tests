@@ -61,3 +61,10 @@ pub fn files_at(prefix: Str) -> List<Text> {
     paths.map(path => disk.files[path].utf8_lossy())
   })
 }
+
+// With a roaming file, rating has nothing to wait for.
+pub fn send_day(day: Int, calls: Str) {
+  send("tariff", 20, "t")
+  send("roaming", day, "r")
+  send("calls", day, calls)
+}

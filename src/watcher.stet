@@ -2,6 +2,9 @@
 // disk and in the ledger, so one that fails partway can simply be tried again.
 import error
 import io
+import sockets { SignalQueue }
+import system
+import tasks
 import zone { Zone }
 import ./config { Config }
 import ./inbox { Inbox }
@@ -9,9 +12,25 @@ import ./journal { Journal }
 import ./plan
 import ./runner { Runner }
 
-type Watcher { config: Config, zone: Zone, journal: Journal, runner: Runner, inbox: Inbox }
+// The longest time between rounds. They notice what no event reports, such as a wait that has run
+// out, a new date, or a file that another machine wrote to a network disk.
+const tick = 10s
 
-pub fn run(config: Config, zone: Zone) {
+// The first signal lets the running jobs finish, and the second stops them.
+type Phase = working | finishing | stopping
+
+type Watcher {
+  config: Config,
+  zone: Zone,
+  journal: Journal,
+  runner: Runner,
+  inbox: Inbox = Inbox.new(),
+  phase: Phase = :working,
+  trouble: Text? = none,  // why the latest round failed
+}
+
+// Works until a signal comes or, with `once`, until there's nothing more to run.
+pub fn run(config: Config, zone: Zone, once: Bool) {
   io.make_folders("state")
 
   // The system releases the lock however this process ends, so it's never left stale.
@@ -21,20 +40,45 @@ pub fn run(config: Config, zone: Zone) {
 
   var journal = Journal.open()
   runner = Runner.take_over(edit journal)
-  var watcher = Watcher { config, zone, journal, runner, inbox: Inbox.new() }
+  var watcher = Watcher { config, zone, journal, runner }
+  sockets.receive_signals([:term, :int, :hup], signals => watcher.work(signals, once))
+  if watcher.trouble is some(message) { fail error.other(system.unquoted_line(message)) }
+}
+
+fn Watcher.work(edit self, signals: SignalQueue, once: Bool) {
   loop {
-    watcher.round()
-    if watcher.journal.ledger.running().is_empty() { return }
-    watcher.runner.wait()
+    @try_round(signals)
+    if @phase is :stopping { return @runner.stop_all() }
+    if @trouble is none and @runner.has_endings() { continue }
+    if (once or @phase is :finishing) and @journal.ledger.running().is_empty() { return }
+    @wait(signals)
   }
 }
 
-fn Watcher.round(edit self) {
+// Trouble such as a full disk doesn't end the watcher, since that would kill the running jobs.
+fn Watcher.try_round(edit self, signals: SignalQueue) {
+  @round(signals) catch e {
+    message = match e {
+      io.Error(trouble) => trouble.unquoted()
+      error.Error(trouble) => trouble.operator_message()
+    }
+
+    if @trouble != message { Log.line("held up: {system.unquoted_line(message)}") }
+    @trouble = message
+    return
+  }
+
+  if @trouble.take() is not none { Log.line("working again") }
+}
+
+fn Watcher.round(edit self, signals: SignalQueue) {
   @journal.check_durable()
   @runner.record_endings(@config, edit @journal)
+  if @phase is not :working { return }
 
   // The inbox comes before any start, so that no job runs on a file whose correction is there.
   @inbox.take_files(@config, edit @journal)
+  if signals.next(wait: 0s) is not none { return @handle_signal() }
 
   now = Clock.now()
   schedules = plan.schedules(@config, @journal.ledger, @zone.to_local(now).date, now)
@@ -42,5 +86,32 @@ fn Watcher.round(edit self) {
   for work in plan.next_work(schedules, busy).first_items(@config.max_running - busy.size) {
     job = @config.job(work.day.job) else panic("only the config's jobs are planned")
     @runner.start(job, work, edit @journal)
+  }
+}
+
+// Waits for a job to end, a file, a signal or the next tick.
+fn Watcher.wait(edit self, signals: SignalQueue) {
+  // A round that fails may itself change the inbox, and mustn't set off another at once.
+  watches_inbox = @trouble is none
+  edit inbox = @inbox
+  (_, signal, _) = tasks.cancel_when_with(
+    edit @runner,
+    () => tasks.race(
+      () => if watches_inbox { inbox.wait() } else { _ = tasks.sleep(forever) },
+      () => signals.next(),
+      () => tasks.sleep(tick),
+    ),
+    (edit runner) => runner.wait(),
+  )
+
+  if signal is not none { @handle_signal() }
+}
+
+fn Watcher.handle_signal(edit self) {
+  if @phase is :working {
+    @phase = :finishing
+    Log.line("stopping once the running jobs have ended. Another signal stops them")
+  } else {
+    @phase = :stopping
   }
 }

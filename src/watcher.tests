@@ -1,0 +1,92 @@
+import tasks
+import unix
+import server/scenarios {
+  HostProcess, becomes_true, consistently, run_command, set_disk_fault, start_command, wait,
+  write_file,
+}
+import ./site { data_file, files_at, send, send_day, starts, with_site }
+
+with scenarios
+
+// Returns once it's in the middle of rating the 22nd.
+fn busy_watcher() -> HostProcess {
+  send_day(22, "a")
+  watcher = start_command("watch")
+  expect becomes_true(5s, () => starts() == ["rate 22 (a+r+t)"])
+  watcher
+}
+
+test "a job starts as soon as its last file is complete" {
+  with_site(() => {
+    _ = start_command("watch")
+    for feed in ["tariff", "roaming"] { send(feed, 22, feed) }
+    whole = data_file("calls", 22, "a")
+    write_file("inbox/calls", whole.trim_suffix("TRL|1\n"))
+    expect consistently(25s, () => starts().is_empty())
+    write_file("inbox/calls", whole)
+    expect becomes_true(1s, () => starts() == ["rate 22 (a+roaming+tariff)"])
+  })
+}
+
+test "a job goes without its optional file when the wait runs out" {
+  with_site(() => {
+    for feed in ["tariff", "calls"] { send(feed, 22, feed) }
+    _ = start_command("watch")
+    wait(29m)
+    expect starts().is_empty()
+    expect becomes_true(80s, () => starts() == ["rate 22 (calls+tariff)"])
+  })
+}
+
+test "a signal lets the running job finish, and starts no other" {
+  with_site(() => {
+    watcher = busy_watcher()
+    watcher.signal(:term)
+    expect watcher.wait_for_exit(2m) == 0 and starts().size == 1
+    _ = run_command("watch --once")
+    expect starts() == ["rate 22 (a+r+t)", "balance 22 ((a+r+t))"]
+  })
+}
+
+test "after a second signal or a kill, the unfinished run starts again" {
+  signal = each<unix.SignalKind>(:int, :kill)
+  with_site(() => {
+    watcher = busy_watcher()
+    watcher.signal(:term)
+    wait(1s)
+    watcher.signal(signal)
+    expect watcher.wait_for_exit(15s) is not none
+    expect run_command("watch --once").stderr.contains("rate 2027-02-22 run 1: was interrupted")
+    expect starts() == ["rate 22 (a+r+t)", "rate 22 (a+r+t)", "balance 22 ((a+r+t))"]
+  })
+}
+
+test "a second watcher refuses to start" {
+  with_site(() => {
+    _ = busy_watcher()
+    second = run_command("watch")
+    expect second.exit_code == 1
+    expect second.stderr == "sameday: another watcher is using this folder\n"
+  })
+}
+
+test "a full disk loses no file, and the watcher carries on afterward" {
+  with_site(() => {
+    watcher = busy_watcher()
+    send("calls", 22, "fixed", revision: 2)
+    set_disk_fault(:full)
+    wait(25s)
+    expect watcher.stderr().count("held up") == 1 and files_at("inbox/").size == 1
+    set_disk_fault(:ok)
+    wait(4m)
+    expect starts() == ["rate 22 (a+r+t)", "rate 22 (fixed+r+t)", "balance 22 ((fixed+r+t))"]
+  })
+}
+
+test "watchers that start together run each job once" {
+  with_site(() => {
+    send_day(22, "a")
+    _ = simulate(only: [], () => tasks.map_index(2, _ => run_command("watch --once")))
+    expect starts() == ["rate 22 (a+r+t)", "balance 22 ((a+r+t))"]
+  })
+}
