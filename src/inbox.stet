@@ -16,6 +16,8 @@ data Refusal { reason: Text, is_final: Bool = true }
 
 data Refused { stat: io.Stat, refusal: Refusal }
 
+pub data Leftover { name: Text, reason: Text }
+
 pub type Inbox {
   // Remembered, so that a large file isn't read over and over.
   refused: Map<Text, Refused> = Map(),
@@ -84,6 +86,18 @@ pub fn Inbox.wait(edit self) {
   }
 
   _ = tasks.sleep(forever)
+}
+
+// Says why each file is still in the inbox, for a process that isn't the watcher.
+pub fn survey(config: Config, ledger: Ledger) -> List<Leftover> {
+  folder = io.Folder.open_to_read("inbox") catch io.Error { reason: :missing, .. } { return [] }
+  list(folder).map(entry => {
+    examine(folder, entry.name, config, ledger) catch refusal {
+      return Leftover { name: entry.name, reason: refusal.reason }
+    }
+
+    Leftover { name: entry.name, reason: "it's good, and hasn't been taken yet" }
+  })
 }
 
 // Senders often give a file one of these names until it's complete.

@@ -4,13 +4,14 @@ import error
 import server/wal
 import ./ledger { Event, Ledger }
 
+const log_folder: Path = "state/ledger"
 const log_name = "events"
 
 pub type Journal { pub readonly ledger: Ledger, log: wal.BlockingLog }
 
 pub fn Journal.open() -> Journal {
   var ledger = Ledger.new()
-  log = wal.open_blocking("state/ledger", log_name, record => replay(edit ledger, record))
+  log = wal.open_blocking(log_folder, log_name, record => replay(edit ledger, record))
   Journal { ledger, log }
 }
 
@@ -29,6 +30,20 @@ pub fn Journal.record(edit self, event: Event) {
 // crash or a failed write, while the disk is full.
 pub fn Journal.check_durable(edit self) {
   if not @log.repair() { fail error.other("the ledger can't be written") }
+}
+
+// Reads the ledger without changing it, even while a watcher is running.
+pub fn read() -> Ledger {
+  var ledger = Ledger.new()
+  wal.read(
+    log_folder,
+    log_name,
+    record => replay(edit ledger, record),
+  ) catch error.Error { cause: :missing, .. } {
+    return Ledger.new()
+  }
+
+  ledger
 }
 
 fn replay(edit ledger: Ledger, record: [u8]) -> Bool {

@@ -4,12 +4,14 @@ import error
 import io
 import system
 import zone
+import ./commands
 import ./config { Config }
 import ./watcher
 
 // Starts each job once all its inputs for one business date are present.
 type Command =
   | watch(Watch)  // take the files that come to inbox/, and run the jobs that are ready
+  | status        // say what each job is waiting for
   | check         // check jobs.json, and list the jobs in the order that they run
 
 data Watch {
@@ -20,9 +22,12 @@ Command is cli.Cli
 
 fn load_config() -> Config { config.parse(io.read("jobs.json")) }
 
+fn local_zone() -> zone.Zone { zone.local(system.time_zone()) }
+
 fn run(command: Command, setup: Config) {
   match command {
-    :watch(options) => watcher.run(setup, zone.local(system.time_zone()), options.once)
+    :watch(options) => watcher.run(setup, local_zone(), options.once)
+    :status => commands.print_status(setup, local_zone())
     :check => for job in setup.jobs { Console.print(job.name) }
   }
 }

@@ -16,6 +16,8 @@ import ./runner { Runner }
 // out, a new date, or a file that another machine wrote to a network disk.
 const tick = 10s
 
+const lock_file: Path = "state/watcher.lock"
+
 // The first signal lets the running jobs finish, and the second stops them.
 type Phase = working | finishing | stopping
 
@@ -33,8 +35,9 @@ type Watcher {
 pub fn run(config: Config, zone: Zone, once: Bool) {
   io.make_folders("state")
 
-  // The system releases the lock however this process ends, so it's never left stale.
-  _lock = io.lock("state/watcher.lock", 1s) catch io.Error { reason: :busy, .. } {
+  // The system releases the lock however this process ends, so it's never left stale. The wait is
+  // for `is_running`, which holds it for a moment.
+  _lock = io.lock(lock_file, 1s) catch io.Error { reason: :busy, .. } {
     fail error.other("another watcher is using this folder")
   }
 
@@ -43,6 +46,12 @@ pub fn run(config: Config, zone: Zone, once: Bool) {
   var watcher = Watcher { config, zone, journal, runner }
   sockets.receive_signals([:term, :int, :hup], signals => watcher.work(signals, once))
   if watcher.trouble is some(message) { fail error.other(system.unquoted_line(message)) }
+}
+
+pub fn is_running() -> Bool {
+  file = io.open(lock_file) catch io.Error { reason: :missing, .. } { return false }
+  file.lock(0s, shared: true) catch io.Error { reason: :busy, .. } { return true }
+  false
 }
 
 fn Watcher.work(edit self, signals: SignalQueue, once: Bool) {

@@ -1,0 +1,147 @@
+// What each job is waiting for, in words. The status command and the page both show this.
+import printf
+import time { Date }
+import zone { Zone }
+import ./config { Config }
+import ./inbox { Leftover }
+import ./jobs { Job }
+import ./ledger { JobDay, Ledger, RunId }
+import ./matching { Wait }
+import ./runs { Inputs }
+import ./schedule { Day, Schedule }
+import ./workspace
+
+pub type State = waiting | ready | running | failed | done
+
+pub data Row { date: Date, state: State, detail: Text }
+
+// `rows` has every day that isn't done, and the latest few that are.
+pub data JobStatus { name: Text, days_done: Int, rows: List<Row> }
+
+pub data Status {
+  as_of: Text,
+  warning: Text?,
+  jobs: List<JobStatus>,
+  leftovers: List<Leftover>,
+  early_files: List<Text>,  // those dated after today, which may be mistakes
+}
+
+// What a status is worked out from.
+pub data Facts { config: read Config, ledger: read Ledger, zone: read Zone, now: Moment }
+
+const done_days_shown = 3
+
+pub fn Facts.status(self, schedules: [Schedule], leftovers: [Leftover], warning: Text?) -> Status {
+  today = @zone.to_local(@now).date
+  early = @ledger.deliveries.keys().filter(((_, date)) => date > today).sorted()
+  Status {
+    as_of: @local_time(@now),
+    warning,
+    jobs: schedules.map(schedule => @job_status(schedule)),
+    leftovers,
+    early_files: early.map(((feed, date)) => "{feed} for {date}"),
+  }
+}
+
+fn Facts.local_time(self, moment: Moment) -> Text { @zone.format("%Y-%m-%d %H:%M %Z", moment) }
+
+fn Facts.job_status(self, schedule: Schedule) -> JobStatus {
+  var rows = List<Row>(), days_done = 0
+  for day in reverse schedule.days {
+    if day.standing is :done(_, _, _) {
+      days_done += 1
+      if days_done > done_days_shown { continue }
+    }
+
+    (state, detail) = @describe(schedule.job, day)
+    rows.push(Row { date: day.date, state, detail })
+  }
+
+  rows.reverse()
+  JobStatus { name: schedule.job.name, days_done, rows }
+}
+
+fn Facts.describe(self, job: Job, day: Day) -> (State, Text) {
+  job_day = JobDay { job: job.name, date: day.date }
+  runs = @ledger.runs_of(job_day)
+  match day.standing {
+    :waiting(waits) =>
+      (:waiting, "for {waits.map(wait => @describe_wait(job, day.date, wait)).join("; ")}")
+    :ready(inputs) => {
+      verb = if runs.has_any_success() { "rerun" } else { "run" }
+      (:ready, "to {verb} with {describe_inputs(job, day.date, inputs)}")
+    }
+    :running => {
+      run = runs.all.last() else panic("a day that's running has a run")
+      (:running, "run {runs.all.size}, since {@local_time(run.started)}")
+    }
+    :failed(number, reason) => {
+      log = workspace.log(RunId { day: job_day, number }).display()
+      (:failed, "run {number}: {reason} (see {log})")
+    }
+    :done(number, _, _) => {
+      var detail =
+        "run {number}, with {describe_inputs(job, day.date, runs.all[number - 1].inputs)}"
+      if number < runs.all.size {
+        detail += ". It stands again, in place of run {runs.all.size}"
+      }
+
+      (:done, detail)
+    }
+  }
+}
+
+fn Facts.describe_wait(self, job: Job, date: Date, wait: Wait) -> Text {
+  match wait {
+    :file(feed) => {
+      var text = copy feed
+      if @config.producer(feed) is some(producer) { text += " from the job {producer.name}" }
+      carry_days = job.inputs[feed].carry_days
+      if carry_days > 0 {
+        text += ", at most {carry_days.with_noun("day", "days")} old"
+      }
+
+      text
+    }
+    :output(feed, made_for) => {
+      producer = @config.producer(feed) else panic("an output has a job")
+      "the job {producer.name} to make {feed}{if made_for == date { "" } else { " for {made_for}" }}"
+    }
+    :late_file(feed, until) => "{feed}, but only until {@local_time(until)}"
+    :any_file => "any file of its own date"
+    :previous_day(previous) => "its own result for {previous}"
+  }
+}
+
+fn describe_inputs(job: Job, date: Date, inputs: Inputs) -> Text {
+  var text = inputs.files
+    .map((feed, version) => if version.date == date {
+      copy feed
+    } else {
+      "{feed} of {version.date}"
+    })
+    .join(", ")
+  absent = job.inputs.filter_map((feed, need) => {
+    if need.applies_on(date) and not inputs.files.has(feed) { copy feed } else { none }
+  })
+
+  if not absent.is_empty() { text += ", but no {absent.join(" or ")}" }
+  text
+}
+
+pub fn Status.text(self) -> Text {
+  var lines: List<Text> = ["As of {@as_of}"]
+  if @warning is some(warning) { lines.push(warning) }
+  for job in @jobs {
+    lines.append(["", "{job.name}: {job.days_done.with_noun("day", "days")} done"])
+    for row in job.rows { lines.push("  {row.date} {row.state.name} {row.detail}") }
+  }
+
+  if not @leftovers.is_empty() { lines.append(["", "In the inbox:"]) }
+  for file in @leftovers { lines.push("  {file.name}: {file.reason}") }
+  if not @early_files.is_empty() { lines.append(["", "Kept for a later date:"]) }
+  for file in @early_files { lines.push("  {file}") }
+
+  // Senders choose the names of files, so those could hold anything.
+  lines.map(line => "{printf.replace_control_chars(line)}\n").join("")
+}
