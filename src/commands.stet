@@ -4,7 +4,6 @@ import zone { Zone }
 import ./config { Config }
 import ./inbox
 import ./journal
-import ./plan
 import ./runs { Ending }
 import ./status { Facts }
 import ./watcher
@@ -20,8 +19,7 @@ pub fn print_status(config: Config, zone: Zone) {
     }
   }
 
-  schedules = plan.schedules(config, ledger, zone.to_local(now).date, now)
   warning: Text? = if is_watched { none } else { "No watcher is running." }
   facts = Facts { config, ledger, zone, now }
-  io.write_stdout(facts.status(schedules, inbox.survey(config, ledger), warning).text())
+  io.write_stdout(facts.status(inbox.survey(config, ledger), warning).text())
 }

@@ -56,6 +56,10 @@ pub fn Inbox.take_files(edit self, config: Config, edit journal: Journal) {
   @refused = refused
 }
 
+pub fn Inbox.leftovers(self) -> List<Leftover> {
+  @refused.map((name, refused) => Leftover { name, reason: refused.refusal.reason })
+}
+
 // Without a watch, files are still found by the watcher's regular rounds.
 fn Inbox.start_watch(edit self) {
   @watch = file_watch.watch_tree("inbox", []) catch e {

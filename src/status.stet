@@ -7,6 +7,7 @@ import ./inbox { Leftover }
 import ./jobs { Job }
 import ./ledger { JobDay, Ledger, RunId }
 import ./matching { Wait }
+import ./plan
 import ./runs { Inputs }
 import ./schedule { Day, Schedule }
 import ./workspace
@@ -31,8 +32,9 @@ pub data Facts { config: read Config, ledger: read Ledger, zone: read Zone, now:
 
 const done_days_shown = 3
 
-pub fn Facts.status(self, schedules: [Schedule], leftovers: [Leftover], warning: Text?) -> Status {
+pub fn Facts.status(self, leftovers: [Leftover], warning: Text?) -> Status {
   today = @zone.to_local(@now).date
+  schedules = plan.schedules(@config, @ledger, today, @now)
   early = @ledger.deliveries.keys().filter(((_, date)) => date > today).sorted()
   Status {
     as_of: @local_time(@now),

@@ -9,8 +9,10 @@ import zone { Zone }
 import ./config { Config }
 import ./inbox { Inbox }
 import ./journal { Journal }
+import ./page
 import ./plan
 import ./runner { Runner }
+import ./status { Facts }
 
 // The longest time between rounds. They notice what no event reports, such as a wait that has run
 // out, a new date, or a file that another machine wrote to a network disk.
@@ -29,6 +31,7 @@ type Watcher {
   inbox: Inbox = Inbox.new(),
   phase: Phase = :working,
   trouble: Text? = none,  // why the latest round failed
+  page_saved: MonotonicTime? = none,
 }
 
 // Works until a signal comes or, with `once`, until there's nothing more to run.
@@ -45,6 +48,7 @@ pub fn run(config: Config, zone: Zone, once: Bool) {
   runner = Runner.take_over(edit journal)
   var watcher = Watcher { config, zone, journal, runner }
   sockets.receive_signals([:term, :int, :hup], signals => watcher.work(signals, once))
+  watcher.save_page("The watcher has stopped.")
   if watcher.trouble is some(message) { fail error.other(system.unquoted_line(message)) }
 }
 
@@ -60,6 +64,10 @@ fn Watcher.work(edit self, signals: SignalQueue, once: Bool) {
     if @phase is :stopping { return @runner.stop_all() }
     if @trouble is none and @runner.has_endings() { continue }
     if (once or @phase is :finishing) and @journal.ledger.running().is_empty() { return }
+    if @is_page_due() {
+      @save_page(@trouble.map(message => "The watcher is held up: {message}"))
+    }
+
     @wait(signals)
   }
 }
@@ -96,6 +104,23 @@ fn Watcher.round(edit self, signals: SignalQueue) {
     job = @config.job(work.day.job) else panic("only the config's jobs are planned")
     @runner.start(job, work, edit @journal)
   }
+}
+
+// While many short jobs catch up, there's no use in a new page after each.
+fn Watcher.is_page_due(self) -> Bool {
+  saved = @page_saved else return true
+  Clock.monotonic() - saved >= 1s
+}
+
+// No job is held up for the sake of the page. It shows its time, so a stale one can be told.
+fn Watcher.save_page(edit self, warning: Text?) {
+  facts = Facts { config: @config, ledger: @journal.ledger, zone: @zone, now: Clock.now() }
+  html = page.render(facts.status(@inbox.leftovers(), warning))
+  io.save("state/status.html", html.text(), durable: false) catch e {
+    if @trouble is none { Log.line("can't save the status page: {e}") }
+  }
+
+  @page_saved = Clock.monotonic()
 }
 
 // Waits for a job to end, a file, a signal or the next tick.

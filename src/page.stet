@@ -1,0 +1,53 @@
+// The status as one web page, which needs no other file and reloads itself.
+import markup
+import ./status { JobStatus, Status }
+
+const style: Html = embed "page_style.html"
+
+pub fn render(status: Status) -> Html {
+  warning: Html = if status.warning is some(text) { "<p class='warning'>{text}</p>" } else { "" }
+  var sections = status.jobs.map(job => job_section(job))
+  if not status.leftovers.is_empty() {
+    sections.push(
+      list_section("In the inbox", status.leftovers.map(file => "{file.name}: {file.reason}"))
+    )
+  }
+
+  if not status.early_files.is_empty() {
+    sections.push(list_section("Kept for a later date", status.early_files))
+  }
+
+  """
+    <!doctype html>
+    <html lang="en">
+    <meta charset="utf-8">
+    <meta name="viewport" content="width=device-width">
+    <meta http-equiv="refresh" content="15">
+    <title>Nightly jobs</title>
+    {style}
+    <h1>Nightly jobs</h1>
+    <p class="note">As of {status.as_of}</p>
+    {warning}
+    {sections}
+    </html>
+    """
+}
+
+fn job_section(job: JobStatus) -> Html {
+  var rows = List<Html>()
+  for row in job.rows {
+    state = row.state.name
+    rows.push(
+      "<tr><td>{row.date}</td><td><b class='{state}'>{state}</b></td><td>{row.detail}</td></tr>\n"
+    )
+  }
+
+  days_done = job.days_done.with_noun("day", "days")
+  "<section><h2>{job.name} <span class='note'>{days_done} done</span></h2><table>{rows}</table></section>\n"
+}
+
+fn list_section(title: Str, lines: [Text]) -> Html {
+  var items = List<Html>()
+  for line in lines { items.push("<li>{line}</li>") }
+  "<section><h2>{title}</h2><ul>{items}</ul></section>\n"
+}
