@@ -1,9 +1,14 @@
 // The operator's commands. They only read the ledger, so they work with or without a watcher.
+import error
 import io
+import time { Date }
 import zone { Zone }
 import ./config { Config }
 import ./inbox
 import ./journal
+import ./ledger { JobDay, RunId }
+import ./plan
+import ./retries
 import ./runs { Ending }
 import ./status { Facts }
 import ./watcher
@@ -22,4 +27,23 @@ pub fn print_status(config: Config, zone: Zone) {
   warning: Text? = if is_watched { none } else { "No watcher is running." }
   facts = Facts { config, ledger, zone, now }
   io.write_stdout(facts.status(inbox.survey(config, ledger), warning).text())
+}
+
+// Asks for another try of the job's failed run for that date, or for every date.
+pub fn retry(config: Config, zone: Zone, job: Str, date: Date?) {
+  now = Clock.now()
+  schedules = plan.schedules(config, journal.read(), zone.to_local(now).date, now)
+  schedule = schedules.first_where(each => each.job.name == job)
+    else fail error.other("there's no job named {job}")
+  failed = schedule.days.filter_map(day => {
+    :failed(number, _) = day.standing else return none
+    if day.date != (date else day.date) { return none }
+    RunId { day: JobDay { job, date: day.date }, number }
+  })
+
+  if failed.is_empty() { fail error.other("there's no failed run to try again") }
+  for run in failed {
+    retries.ask(run)
+    Console.line("{run.label()} will be tried again")
+  }
 }

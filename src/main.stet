@@ -3,6 +3,7 @@ import cli
 import error
 import io
 import system
+import time { Date }
 import zone
 import ./commands
 import ./config { Config }
@@ -11,8 +12,9 @@ import ./watcher
 // Starts each job once all its inputs for one business date are present.
 type Command =
   | watch(Watch)  // take the files that come to inbox/, and run the jobs that are ready
-  | status        // say what each job is waiting for
-  | check         // check jobs.json, and list the jobs in the order that they run
+  | status  // say what each job is waiting for
+  | retry(job: Text, date: Date?)  // try a job's failed runs again, or just one date's
+  | check  // check jobs.json, and list the jobs in the order that they run
 
 data Watch {
   once: Bool,  // exit when there's nothing more to run
@@ -28,6 +30,7 @@ fn run(command: Command, setup: Config) {
   match command {
     :watch(options) => watcher.run(setup, local_zone(), options.once)
     :status => commands.print_status(setup, local_zone())
+    :retry(job, date) => commands.retry(setup, local_zone(), job, date)
     :check => for job in setup.jobs { Console.print(job.name) }
   }
 }

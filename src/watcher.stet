@@ -11,11 +11,12 @@ import ./inbox { Inbox }
 import ./journal { Journal }
 import ./page
 import ./plan
+import ./retries
 import ./runner { Runner }
 import ./status { Facts }
 
 // The longest time between rounds. They notice what no event reports, such as a wait that has run
-// out, a new date, or a file that another machine wrote to a network disk.
+// out, a new date, a retry, or a file that another machine wrote to a network disk.
 const tick = 10s
 
 const lock_file: Path = "state/watcher.lock"
@@ -95,6 +96,7 @@ fn Watcher.round(edit self, signals: SignalQueue) {
 
   // The inbox comes before any start, so that no job runs on a file whose correction is there.
   @inbox.take_files(@config, edit @journal)
+  retries.record_all(edit @journal)
   if signals.next(wait: 0s) is not none { return @handle_signal() }
 
   now = Clock.now()

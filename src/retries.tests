@@ -1,0 +1,42 @@
+import server/scenarios { CommandResult, becomes_true, run_command, start_command, wait }
+import ./site { send_day, starts, with_site }
+
+with scenarios
+
+test "a running watcher retries just the date that's asked for, once" {
+  with_site(() => {
+    for day in [22, 23] { send_day(day, "flaky") }
+    _ = start_command("watch")
+    wait(3m)
+    expect starts().size == 2
+    for _ in 0..2 {
+      expect run_command("retry rate 2027-02-23")
+        == CommandResult { stdout: "rate 2027-02-23 run 1 will be tried again\n" }
+    }
+
+    expect becomes_true(11s, () => starts().size == 3)
+    wait(3m)
+    expect starts()[2..] == ["rate 23 (flaky+r+t)"]
+  })
+}
+
+test "with no date, every failed day is retried, by the next watcher if none is running" {
+  with_site(() => {
+    for day in [22, 23] { send_day(day, "flaky") }
+    _ = run_command("watch --once")
+    expect run_command("retry rate").stdout.lines().size == 2
+    _ = run_command("watch --once")
+    expect run_command("status").stdout.contains("rate: 2 days done")
+  })
+}
+
+test "a success can't be retried" {
+  with_site(() => {
+    send_day(22, "a")
+    _ = run_command("watch --once")
+    expect run_command("retry rate 2027-02-22")
+      == CommandResult { exit_code: 1, stderr: "sameday: there's no failed run to try again\n" }
+    expect run_command("retry rats")
+      == CommandResult { exit_code: 1, stderr: "sameday: there's no job named rats\n" }
+  })
+}
