@@ -9,8 +9,9 @@ import ./journal
 import ./ledger { JobDay, RunId }
 import ./plan
 import ./retries
-import ./runs { Ending }
+import ./runs { Ending, Files }
 import ./status { Facts }
+import ./store
 import ./watcher
 
 pub fn print_status(config: Config, zone: Zone) {
@@ -45,5 +46,26 @@ pub fn retry(config: Config, zone: Zone, job: Str, date: Date?) {
   for run in failed {
     retries.ask(run)
     Console.line("{run.label()} will be tried again")
+  }
+}
+
+// Lists every run of a job for one date, with the stored files that it read and wrote.
+pub fn print_history(zone: Zone, day: JobDay) {
+  ledger = journal.read()
+  runs = ledger.runs_of(day).all
+  if runs.is_empty() { fail error.other("that job has no runs for {day.date}") }
+  for at, run in runs {
+    outcome = run.ending?.outcome
+    started = status.local_time(zone, run.started)
+    Console.print("run {at + 1}, started {started}, {outcome?.describe() else "hasn't ended"}")
+    print_files("input", run.inputs.files)
+    print_files("previous", run.inputs.previous)
+    if outcome is some(:succeeded(outputs)) { print_files("output", outputs) }
+  }
+}
+
+fn print_files(role: Str, files: Files) {
+  for feed, version in files {
+    Console.print("  {role} {store.path(feed, version).display()}")
   }
 }

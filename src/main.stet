@@ -7,6 +7,7 @@ import time { Date }
 import zone
 import ./commands
 import ./config { Config }
+import ./ledger { JobDay }
 import ./watcher
 
 // Starts each job once all its inputs for one business date are present.
@@ -14,6 +15,7 @@ type Command =
   | watch(Watch)  // take the files that come to inbox/, and run the jobs that are ready
   | status  // say what each job is waiting for
   | retry(job: Text, date: Date?)  // try a job's failed runs again, or just one date's
+  | history(job: Text, date: Date)  // list a job's runs for one date, with their files
   | check  // check jobs.json, and list the jobs in the order that they run
 
 data Watch {
@@ -31,6 +33,7 @@ fn run(command: Command, setup: Config) {
     :watch(options) => watcher.run(setup, local_zone(), options.once)
     :status => commands.print_status(setup, local_zone())
     :retry(job, date) => commands.retry(setup, local_zone(), job, date)
+    :history(job, date) => commands.print_history(local_zone(), JobDay { job, date })
     :check => for job in setup.jobs { Console.print(job.name) }
   }
 }

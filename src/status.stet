@@ -37,7 +37,7 @@ pub fn Facts.status(self, leftovers: [Leftover], warning: Text?) -> Status {
   schedules = plan.schedules(@config, @ledger, today, @now)
   early = @ledger.deliveries.keys().filter(((_, date)) => date > today).sorted()
   Status {
-    as_of: @local_time(@now),
+    as_of: local_time(@zone, @now),
     warning,
     jobs: schedules.map(schedule => @job_status(schedule)),
     leftovers,
@@ -45,7 +45,7 @@ pub fn Facts.status(self, leftovers: [Leftover], warning: Text?) -> Status {
   }
 }
 
-fn Facts.local_time(self, moment: Moment) -> Text { @zone.format("%Y-%m-%d %H:%M %Z", moment) }
+pub fn local_time(local: Zone, moment: Moment) -> Text { local.format("%Y-%m-%d %H:%M %Z", moment) }
 
 fn Facts.job_status(self, schedule: Schedule) -> JobStatus {
   var rows = List<Row>(), days_done = 0
@@ -75,7 +75,7 @@ fn Facts.describe(self, job: Job, day: Day) -> (State, Text) {
     }
     :running => {
       run = runs.all.last() else panic("a day that's running has a run")
-      (:running, "run {runs.all.size}, since {@local_time(run.started)}")
+      (:running, "run {runs.all.size}, since {local_time(@zone, run.started)}")
     }
     :failed(number, reason) => {
       log = workspace.log(RunId { day: job_day, number }).display()
@@ -109,7 +109,7 @@ fn Facts.describe_wait(self, job: Job, date: Date, wait: Wait) -> Text {
       producer = @config.producer(feed) else panic("an output has a job")
       "the job {producer.name} to make {feed}{if made_for == date { "" } else { " for {made_for}" }}"
     }
-    :late_file(feed, until) => "{feed}, but only until {@local_time(until)}"
+    :late_file(feed, until) => "{feed}, but only until {local_time(@zone, until)}"
     :any_file => "any file of its own date"
     :previous_day(previous) => "its own result for {previous}"
   }
