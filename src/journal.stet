@@ -22,7 +22,7 @@ pub fn Journal.record(edit self, event: Event) {
   }
 
   if not @ledger.allows(event) { panic("the ledger's rules forbid this event") }
-  @log.append(bytes.encode(event))
+  @log.append(bytes.encode(event)) catch e { fail error.other("the ledger: {e.detail()}") }
   @ledger.apply(event)
 }
 

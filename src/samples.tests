@@ -18,7 +18,7 @@ pub const billing_json = `
     "jobs": {
       "balance": {
         "command": ["balance"], "first_date": "2027-02-22", "calendar": "office",
-        "inputs": {"rated": {}}, "outputs": ["balances"], "needs_previous_day": true
+        "inputs": {"rated": {}}, "outputs": ["balances"], "needs_previous_day": true, "time_limit_minutes": 5
       },
       "rate": {
         "command": ["rate"], "first_date": "2027-02-22", "calendar": "office",
@@ -27,7 +27,7 @@ pub const billing_json = `
           "roaming": {"optional": true, "wait_minutes": 30},
           "tariff": {"carry_days": 7}
         },
-        "outputs": ["rated"], "time_limit_minutes": 60
+        "outputs": ["rated"], "time_limit_minutes": 5
       }
     }
   }
