@@ -1,5 +1,117 @@
 #!/bin/sh
-# Runs the built program, $PROGRAM, in an empty folder.
-set -e
+# Runs the built program, $PROGRAM, with real processes, signals and files, in an empty folder.
+set -eu
 
-"$PROGRAM" --help | grep -q usage
+day=$(date -d yesterday +%F)
+watcher=
+trap '[ -z "$watcher" ] || kill -9 "$watcher" 2> /dev/null || true' EXIT
+
+fail() {
+  echo "$1"
+  cat watcher.log
+  exit 1
+}
+
+# Waits up to 30 seconds for a command to succeed.
+eventually() {
+  for _ in $(seq 300); do
+    if "$@"; then return; fi
+    sleep 0.1
+  done
+  fail "this never came true: $*"
+}
+
+status_has() { "$PROGRAM" status | grep -qF -- "$1"; }
+starts_are() { [ "$(cat starts 2> /dev/null | xargs)" = "$1" ]; }
+
+start_watcher() {
+  "$PROGRAM" watch 2>> watcher.log &
+  watcher=$!
+}
+
+# send RECORD REVISION
+send() {
+  printf 'HDR|calls|%s|%s\n%s\nTRL|1\n' "$day" "$2" "$1" > inbox/calls.part
+  mv inbox/calls.part "inbox/calls-$2"
+}
+
+cat > jobs.json << END
+{"jobs": {"rate": {
+  "command": ["./rate"], "first_date": "$day", "inputs": {"calls": {}}, "outputs": ["rated"]
+}}}
+END
+
+# The job's record tells it how to behave.
+cat > rate << 'END'
+#!/bin/sh
+set -e
+record=$(sed -n 2p "$SAMEDAY_INPUTS/calls")
+if [ -f worker ] && kill -0 "$(cat worker)" 2> /dev/null; then record=overlapped; fi
+echo "$record" >> starts
+echo "working on $record" >&2
+echo spoiled > "$SAMEDAY_INPUTS/calls"
+case $record in
+  slow)
+    if [ ! -f worker ]; then
+      setsid sleep 300 &
+      echo $! > worker
+      wait
+    fi ;;
+  gated) while [ ! -f gate ]; do sleep 0.1; done ;;
+  leaves) setsid sleep 300 & ;;
+esac
+printf 'HDR|rated|%s\n%s\nTRL|1\n' "$SAMEDAY_DATE" "$record" > "$SAMEDAY_OUTPUTS/rated"
+END
+
+# A command that can't be run fails the day, until it's mended and retried.
+mkdir inbox
+send first 1
+start_watcher
+eventually status_has "$day failed run 1: its command"
+chmod +x rate
+"$PROGRAM" retry rate > /dev/null
+eventually status_has "$day done run 2"
+grep -q 'working on first' "state/runs/rate/$day/2/log" || fail "the log lacks the job's errors"
+grep -q first state/files/calls/* || fail "the job spoiled the stored file"
+
+# Neither a pipe nor a link is read, and neither holds the watcher up.
+mkfifo inbox/pipe
+printf 'HDR|calls|%s|99\nlinked\nTRL|1\n' "$day" > outside
+ln -s ../outside inbox/link
+
+# A slow upload is taken when it's complete.
+{
+  printf 'HDR|calls|%s|2\nupload\n' "$day"
+  sleep 1
+  starts_are first || fail "a job started on half a file" >&2
+  echo 'TRL|1'
+} > inbox/upload
+eventually status_has "$day done run 3"
+
+# A killed watcher's job dies with all that it started, before the next watcher runs it again.
+send slow 3
+eventually test -s worker
+kill -9 "$watcher"
+wait "$watcher" 2> /dev/null || true
+start_watcher
+eventually status_has "$day done run 5"
+starts_are "first upload slow slow" || fail "the starts were $(xargs < starts)"
+
+# A job that exits while its work goes on in the background hasn't succeeded.
+send leaves 4
+eventually status_has "$day failed run 6: it left a process running"
+
+# The inbox can be removed and made again.
+rm -r inbox
+eventually test -d inbox
+
+# SIGTERM lets the running job finish.
+send gated 5
+eventually starts_are "first upload slow slow leaves gated"
+kill "$watcher"
+eventually grep -q stopping watcher.log
+touch gate
+wait "$watcher" || fail "the watcher's exit code was $?"
+watcher=
+status_has "$day done run 7" || fail "the last run wasn't recorded"
+grep -q 'The watcher has stopped' state/status.html || fail "the page is stale"
