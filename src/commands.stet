@@ -21,6 +21,7 @@ pub fn print_status(config: Config, zone: Zone) {
   if not is_watched {
     // This is what the next watcher will record.
     for day in ledger.running() {
+      // allow(slow-guard): for an ending, the check looks only at the day's last run.
       ledger.apply(:ended(day, Ending { outcome: :interrupted, at: now }))
     }
   }

@@ -28,6 +28,10 @@ pub data Need {
 pub Need is Json
 
 pub fn Need.applies_on(self, date: Date) -> Bool {
+  claim result
+    == not (@from is some(from) and date.day_number() < from.day_number()
+      or @until is some(until) and date.day_number() > until.day_number())
+
   time.days_between(@from else date, date) >= 0 and time.days_between(date, @until else date) >= 0
 }
 
@@ -48,6 +52,12 @@ pub data Job {
 }
 
 pub fn Job.runs_on(self, date: Date) -> Bool {
+  // A job works on every date from its first, apart from its holidays and closed weekdays.
+  claim result
+    == (date.day_number() >= @first_date.day_number()
+      and not @calendar.holidays.has(date)
+      and @calendar.closed_on.all(weekday => Int(weekday) + 1 != date.weekday()))
+
   time.days_between(@first_date, date) >= 0 and @calendar.is_business_day(date)
 }
 

@@ -65,6 +65,14 @@ pub fn Ledger.allows(self, event: Event) -> Bool {
 pub fn Ledger.apply(edit self, event: Event) {
   require @allows(event)
 
+  // A success goes on record, and no event takes one off.
+  claim if event is :ended(day, ending) { @runs_of(day).all.last()?.ending == ending }
+  claim every day, before in old @runs {
+    every at, run in before.all {
+      if run.has_succeeded() { @runs_of(day).all.get(at) == run }
+    }
+  }
+
   match event {
     :delivered(file) => @deliveries.get_or_insert((file.feed, file.version.date), []).push(file)
     :started(day, inputs, at) => @runs.get_or_insert(day, Runs.new()).start(inputs, at)
