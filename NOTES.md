@@ -16,3 +16,19 @@ SPEC.md is a short brief. These are the places where another answer would change
 4. A set of inputs that has been recorded as successful is never run again, even after a crash.
 5. Whatever order files come in, the results end up made from the newest revisions, and no job starts on a result that a correction has put in doubt.
 6. A file never leaves the inbox until it's safely stored.
+
+## Other rules that a user would notice
+- Two files are the same input if their feed, date and records are. A new revision number alone reruns nothing, and nor does an output that comes out the same as before.
+- A job needs at least one file of the date itself, so it never starts on carried files alone.
+- A job runs one day at a time, with its earliest ready date first. Unless it needs the previous day, a late or failed day doesn't hold up later ones.
+- A failed run isn't tried again until someone asks, or its inputs change.
+- A correction doesn't stop a run that's under way. That run is recorded, but no job gets its outputs.
+- An optional or carried input that another job makes is waited for while that job's run is on its way, or has to be redone. If that job is itself missing a file, or has failed and never succeeded, the input is just late.
+- Once a day has run, a correction doesn't start its `wait_minutes` again.
+- Today is the date in the machine's time zone, or in TZ. A file with a later date is kept until that date comes.
+- A name in the inbox is ignored if it begins with a dot, or ends in .tmp, .part or .filepart. Links, pipes and folders are left alone. A file is renamed to begin with `taken-` while it's copied.
+- Lines end in LF or CR LF, and nothing may follow the trailer. The names of jobs and feeds are 1 to 100 letters, digits, _ or -.
+- A process that a job leaves behind gets 10 seconds to exit. Then it's killed, and the run fails.
+- The watcher may take 10 seconds to notice a retry, the end of a wait or a file that another machine wrote, and longer while it copies a large file.
+- If the disk is full or failing, the watcher starts nothing and keeps trying. It doesn't exit with a run's end unrecorded, even under `--once`, unless it gets a second signal.
+- A stored file that's been damaged fails the run that needs it. Sending the file again mends it, but an output can only be restored from a backup or remade by a correction.
