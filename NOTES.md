@@ -31,4 +31,4 @@ SPEC.md is a short brief. These are the places where another answer would change
 - A process that a job leaves behind gets 10 seconds to exit. Then it's killed, and the run fails.
 - The watcher may take 10 seconds to notice a retry, the end of a wait or a file that another machine wrote, and longer while it copies a large file.
 - If the disk is full or failing, the watcher starts nothing and keeps trying. It doesn't exit with a run's end unrecorded, even under `--once`, unless it gets a second signal.
-- A stored file that's been damaged fails the run that needs it. Sending the file again mends it, but an output can only be restored from a backup or remade by a correction.
+- A stored file that's been damaged fails the run that needs it. Sending the file again mends it, and the run can then be retried. A damaged output has to be restored from a backup.

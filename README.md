@@ -71,7 +71,7 @@ The watcher reads jobs.json when it starts, and applies it to past dates too. A 
 ## What's proved
 These hold for any jobs, files and history of runs:
 - A day is planned as ready only with every required file, and each file is of that date, or is no older than its `carry_days`. No file is ever from a later date.
-- A job's plan has every business day from its first date, in order, and no holiday or closed weekday.
+- A job's plan goes in order from its first date, skips no business day, and has no holiday or closed weekday.
 - A job that needs the previous day is ready only when all its earlier days are done, and it's planned with that day's outputs.
 - Inputs that have succeeded for a job and date are never planned as ready again. The ledger never holds a later run of them, and no event takes a success off its record.
 - Of a feed's revisions for one date, the ledger picks the highest.
@@ -81,7 +81,7 @@ These hold for any jobs, files and history of runs:
 Every event is checked against the ledger's rules before it's saved. Every input's feed, date, count and SHA-256 are checked again as it's copied for a job.
 
 The rest is only tested:
-- That ready work does get started, that the plan is offered the newest files, and that corrections reach every job. These are compared with a slow model, on random orders of events.
+- That the watcher starts what the plan says is ready, that the plan reaches today and is offered the newest files, and that corrections reach every job. The plan is compared with a slow model, on random orders of events.
 - Reading headers, counts and jobs.json, the waits for late files, retries and the status.
 - That nothing is lost, and no success is repeated, through kills, power cuts and disk faults. That's simulated.
 - Real processes, signals, slow uploads, a year's backlog and a 200 MB file, by the scripts in test/.

@@ -1,13 +1,16 @@
 // The command line. Every command works in the current folder, which holds jobs.json.
 import cli
 import error
+import exec
 import io
 import system
 import time { Date }
 import zone
 import ./commands
 import ./config { Config }
+import ./inbox
 import ./ledger { JobDay }
+import ./runner
 import ./watcher
 
 // Starts each job once all its inputs for one business date are present.
@@ -23,6 +26,11 @@ data Watch {
 }
 
 Command is cli.Cli
+
+// These two functions claim when a job may start and when a file may leave the inbox, and there's
+// no way around them.
+claim never uses exec.start except [runner.Runner.start]
+claim never uses io.Folder.remove except [inbox.take_file]
 
 fn load_config() -> Config { config.parse(io.read("jobs.json")) }
 

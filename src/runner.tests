@@ -60,7 +60,7 @@ test "a job that goes wrong triggers nothing, and stays failed until a correctio
   })
 }
 
-test "a stored file that has been altered is never given to a job" {
+test "a stored file that has been altered is never given to a job, and can be sent again" {
   with_site(() => {
     send("tariff", 20, "t")
     _ = run_all()
@@ -73,6 +73,11 @@ test "a stored file that has been altered is never given to a job" {
     for feed in ["calls", "roaming"] { send(feed, 22, "a") }
     expect run_all().contains("failed: the stored tariff for 2027-02-20 has been altered")
     expect starts().is_empty()
+
+    send("tariff", 20, "t")
+    expect run_command("retry rate").exit_code == 0
+    _ = run_all()
+    expect starts()[0] == "rate 22 (a+a+t)"
   })
 }
 

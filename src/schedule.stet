@@ -71,6 +71,15 @@ pub fn Schedule.new(job: Job) -> Schedule {
 pub fn Schedule.add_date(edit self, date: Date, shelf: Shelf, ledger: Ledger, now: Moment) {
   require date.day_number() <= @end
 
+  // Inputs that have succeeded are never ready again.
+  claim if @days.size > old @days.size and @days[@days.size - 1].standing is :ready(inputs) {
+    every run in ledger.runs_of(JobDay { job: @job.name, date }).all {
+      not (run.has_succeeded() and run.inputs == inputs)
+    }
+  }
+
+  claim @days.size <= old @days.size + 1 and @days[..old @days.size] == old @days
+
   if date.day_number() < @end { return }
   if @job.runs_on(date) {
     runs = ledger.runs_of(JobDay { job: @job.name, date })
@@ -102,7 +111,6 @@ fn standing_of(
   runs: Runs,
   now: Moment,
 ) -> Standing {
-  // Inputs that have succeeded are never ready again.
   claim if result is :ready(inputs) {
     every run in runs.all { not (run.has_succeeded() and run.inputs == inputs) }
   }
