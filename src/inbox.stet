@@ -23,6 +23,7 @@ pub type Inbox {
   refused: Map<Text, Refused> = Map(),
   watch: file_watch.TreeWatch? = none,
   has_watch_failed: Bool = false,
+  is_synced: Bool = false,
 }
 
 pub fn Inbox.new() -> Inbox { Inbox {} }
@@ -30,6 +31,10 @@ pub fn Inbox.new() -> Inbox { Inbox {} }
 // Takes every file that's acceptable. Fails only for trouble that's no one file's fault.
 pub fn Inbox.take_files(edit self, config: Config, edit journal: Journal) {
   folder = io.Folder.open_or_create("inbox")
+
+  // A watcher that was killed may not have synced its last removal.
+  if not @is_synced { folder.sync() }
+  @is_synced = true
 
   // The watch begins before the listing, so that no file can come unseen between the two.
   if @watch is none { @start_watch() }
