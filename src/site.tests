@@ -21,7 +21,7 @@ fn pretend_job(name: Str) -> u8 {
 fn work(name: Str) -> u8 {
   day = time.Date.parse(variable("SAMEDAY_DATE").bytes)?.day else panic("that's not a date")
   record = "({(records_in("SAMEDAY_PREVIOUS") + records_in("SAMEDAY_INPUTS")).join("+")})"
-  io.append_lines("starts", "{name} {day} {record}\n")
+  io.update("starts", earlier => concat([earlier else [], "{name} {day} {record}\n"]))
   _ = tasks.sleep(if record.contains("hang") { 24h } else { 1m })
   if record.contains("flaky") and variable("SAMEDAY_RUN") == "1" { return 3 }
   if record.contains("mute") { return 0 }
