@@ -39,6 +39,11 @@ pub fn Runner.take_over(edit journal: Journal) -> Runner {
 }
 
 pub fn Runner.start(edit self, job: Job, work: Work, edit journal: Journal) {
+  // No process starts unless all its inputs were copied, and so passed their checks once more.
+  claim before exec.start(_, _) {
+    any workspace.prepare(run, inputs) returned _ { run.day == work.day and inputs == work.inputs }
+  }
+
   // The ledger has agreed to these inputs, and has them on disk, before any process starts.
   claim before exec.start(_, _) {
     any Journal.record(_, event) returned _ {
@@ -87,6 +92,15 @@ pub fn Runner.stop_all(edit self) { @commands.stop_all() }
 pub fn Runner.has_endings(self) -> Bool { not @ended.is_empty() }
 
 pub fn Runner.record_endings(edit self, config: Config, edit journal: Journal) {
+  // A run is recorded as a success only with the outputs that were just checked and stored for it.
+  claim before end(_, run, outcome) {
+    if outcome is :succeeded(outputs) {
+      last workspace.collect(collected, _) returned kept
+        and collected == run
+        and identical(kept, outputs)
+    }
+  }
+
   while @ended.first() is some((run, failure)) {
     job = config.job(run.day.job) else panic("only the config's jobs are started")
     outcome: Outcome = if failure is some(reason) {
@@ -124,9 +138,16 @@ fn variables(run: RunId) -> List<exec.Variable> {
   ]
 }
 
-fn failure_of(result: exec.RunResult) -> Text? {
-  match result.status {
-    :exited(0) => if result.complete { none } else { "it left a process running, which was killed" }
+fn failure_of(process: exec.RunResult) -> Text? {
+  // The only way to end well is to exit with 0 and leave nothing running.
+  claim (result is none) == (process.status is :exited(0) and process.complete)
+
+  match process.status {
+    :exited(0) => if process.complete {
+      none
+    } else {
+      "it left a process running, which was killed"
+    }
     :exited(code) => "exit code {code}"
     :killed(signal) => "killed by signal {signal}"
     :timed_out => "it ran past its time limit"

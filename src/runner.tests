@@ -43,6 +43,7 @@ table Fault | reason: Str {
   hang      | "it ran past its time limit"
   mute      | "its output rated can't be read"
   misdate   | "its output rated is headed rated for 2027-02-21"
+  misname   | "its output rated is headed calls for 2027-02-22"
   miscount  | "its output rated is damaged: its closing count is 2, but it has 1"
 }
 
@@ -57,6 +58,17 @@ test "a job that goes wrong triggers nothing, and stays failed until a correctio
     send("calls", 22, "a", revision: 2)
     _ = run_all()
     expect starts()[1..] == ["rate 22 (a+r+t)", "balance 22 ((a+r+t))"]
+  })
+}
+
+test "any exit code but 0 fails a run, even one that wrote a good output" {
+  code = each(1, 2, 100, 101, 127, 137, 255)
+  with_site(() => {
+    send_day(22, "exit={code}")
+    expect run_all().contains("rate 2027-02-22 run 1: failed: exit code {code}\n")
+    expect starts().size == 1 and files_at("state/files/rated/").is_empty()
+    expect files_at("state/runs/rate/2027-02-22/1/outputs/")
+      == [data_file("rated", 22, "(exit={code}+r+t)")]
   })
 }
 

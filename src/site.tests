@@ -29,8 +29,15 @@ fn work(name: Str) -> u8 {
   feed = if name == "rate" { "rated" } else { "balances" }
   var output = data_file(feed, if record.contains("misdate") { day - 1 } else { day }, record)
   if record.contains("miscount") { output = output.replace("TRL|1", "TRL|2") }
+  if record.contains("misname") { output = output.replace("HDR|{feed}", "HDR|calls") }
   io.save("{variable("SAMEDAY_OUTPUTS")}/{feed}", output, durable: false)
-  0
+  exit_code_in(record)
+}
+
+// A record such as "exit=3" has the job exit with that code, after it has written a good output.
+fn exit_code_in(record: Str) -> u8 {
+  (_, some(rest)) = record.cut_text("exit=") else return 0
+  u8(rest.cut('+').0.to_int() else panic("that's not an exit code"))
 }
 
 fn variable(name: Literal) -> Setting { Env.get(name) else panic("a variable isn't set") }

@@ -20,7 +20,25 @@ pub fn folder(run: RunId, part: Part) -> Path { "{top(run)}/{part.name}" }
 
 pub fn log(run: RunId) -> Path { "{top(run)}/log" }
 
+// A file of this feed, with this date and digest, has passed the check of its closing count.
+spec fn was_read(feed: Str, version: Version) -> Bool {
+  any envelope.read(_, _) returned found {
+    found.header.feed == feed
+      and found.header.date == version.date
+      and found.digest == version.digest
+  }
+}
+
 pub fn prepare(run: RunId, inputs: Inputs) {
+  // It succeeds only if every pinned file was read, and was found to be the one that was pinned.
+  claim if succeeds {
+    every feed, version in inputs.files { was_read(feed, version) }
+  }
+
+  claim if succeeds {
+    every feed, version in inputs.previous { was_read(feed, version) }
+  }
+
   // A crash may have left one before the run was recorded.
   io.remove_tree(top(run), durable: false)
   for part in Part.all { io.make_folders(folder(run, part), durable: false) }
@@ -30,6 +48,8 @@ pub fn prepare(run: RunId, inputs: Inputs) {
 
 // Reads the file's date and count once more, so what the job gets is what the plan chose.
 fn copy_pinned(feed: Str, version: Version, to: Path) {
+  claim if succeeds { was_read(feed, version) }
+
   what = "the stored {feed} for {version.date}"
   file = open(store.path(feed, version), what)
   io.save_with("{to}/{feed}", durable: false, write => {
@@ -45,8 +65,22 @@ fn copy_pinned(feed: Str, version: Version, to: Path) {
 
 // Moves the run's outputs to the store. They're held to the same checks as a file from outside.
 pub fn collect(run: RunId, feeds: [Text]) -> Files {
+  // There's a file for every feed, and each was stored with that feed's name and the run's date.
+  claim if succeeds { feeds.all(feed => result.has(feed)) }
+  claim if succeeds {
+    every feed, version in result {
+      version.date == run.day.date and any store.add(_, _) returned kept {
+        kept.header.feed == feed
+          and kept.header.date == version.date
+          and kept.digest == version.digest
+      }
+    }
+  }
+
   var outputs = Map<Text, Version>()
   for feed in feeds {
+    invariant every _, version in outputs { version.date == run.day.date }
+
     what = "its output {feed}"
     kept = store.add(open("{folder(run, :outputs)}/{feed}", what), found => {
       if found.header.feed != feed or found.header.date != run.day.date {
