@@ -136,6 +136,13 @@ fn unreadable(trouble: io.Error) -> Refusal {
 }
 
 fn open_finished(folder: io.Folder, name: Str) -> io.File {
+  // A file is never opened once the system has said that its sender is still writing it.
+  claim before io.Folder.open(_, opened) {
+    last io.Folder.is_open_for_writing(_, asked) returned answer
+      and asked == opened
+      and answer != true
+  }
+
   if folder.is_open_for_writing(name) == true {
     fail Refusal { reason: "it's still being written", is_final: false }
   }
@@ -144,6 +151,17 @@ fn open_finished(folder: io.Folder, name: Str) -> io.File {
 }
 
 fn check_wanted(file: Envelope, config: Config, ledger: Ledger) {
+  // No file from outside passes for a job's output, whatever its revision.
+  claim if succeeds {
+    config.jobs.all(job => not job.outputs.has(file.header.feed))
+  }
+
+  // A revision that has come before can't be given other records.
+  claim if succeeds
+      and ledger.revision(file.header.feed, file.header.date, file.header.revision) is some(first) {
+    first.version.digest == file.digest
+  }
+
   envelope.Header { feed, date, revision } = file.header
   if config.producer(feed) is some(job) {
     fail Refusal { reason: "{feed} is made by the job {job.name}" }
@@ -187,6 +205,9 @@ fn take_file(folder: io.Folder, name: Str, config: Config, edit journal: Journal
     any store.add(_, _) returned kept { record_delivery(file: kept) returned _ }
   }
 
+  // What's recorded is a file that passed its checks as it was copied.
+  claim before record_delivery(_, file, _) { check_wanted(file: file) returned _ }
+
   file = store.add(
     open_finished(folder, name),
     found => check_wanted(found, config, journal.ledger),
@@ -199,6 +220,11 @@ fn take_file(folder: io.Folder, name: Str, config: Config, edit journal: Journal
 }
 
 fn record_delivery(edit journal: Journal, file: Envelope, name: Str) {
+  // Afterward the ledger has this revision, whether it came now or before.
+  claim if succeeds {
+    journal.ledger.revision(file.header.feed, file.header.date, file.header.revision) is not none
+  }
+
   envelope.Header { feed, date, revision } = file.header
   if journal.ledger.revision(feed, date, revision) is not none {
     return Log.line("dropped {name}: revision {revision} of {feed} for {date} came before")

@@ -1,5 +1,6 @@
+import io
 import sim
-import server/scenarios { read_file, run_command, write_file }
+import server/scenarios { main_host, read_file, run_command, write_file }
 import ./site { data_file, files_at, send, with_site }
 
 with scenarios
@@ -27,6 +28,7 @@ table Bad | contents: Str                      | reason: Str {
   holiday | "HDR|calls|2027-02-24\nTRL|0\n"    | "no job has a business day that uses calls"
   unknown | "HDR|texts|2027-02-22\nTRL|0\n"    | "no job has a business day that uses texts"
   forged  | "HDR|rated|2027-02-22\nTRL|0\n"    | "rated is made by the job rate"
+  revised | "HDR|rated|2027-02-22|2\nTRL|0\n"  | "rated is made by the job rate"
 }
 
 test "a bad file stays in the inbox, and doesn't hold up a good one" {
@@ -48,6 +50,22 @@ test "a temporary name and a folder are left alone" {
 
     _ = take_all()
     expect files_at("inbox/").size == 3 and files_at("state/files/").is_empty()
+  })
+}
+
+test "a file that looks complete isn't taken until its sender has closed it" {
+  with_site(() => {
+    send("calls", 22, "c")
+    var upload: io.File? = main_host().run_function(() => {
+      io.open_to_write("inbox/calls-22-1") catch e { panic("can't open it: {e}") }
+    })
+
+    expect take_all().contains("left calls-22-1 in the inbox: it's still being written")
+    expect read_file("inbox/calls-22-1") is not none and files_at("state/files/").is_empty()
+
+    main_host().run_function(() => { _ = upload.take() })
+    _ = take_all()
+    expect files_at("state/files/") == [data_file("calls", 22, "c")]
   })
 }
 
@@ -78,5 +96,32 @@ test "a correction that replaces a file while it's being taken isn't lost" {
     _ = take_all()
     expect files_at("state/files/calls/").has(data_file("calls", 22, "fixed", 2))
       == (replaced is not none)
+  })
+}
+
+test "a bad file that replaces a good one while it's being taken is neither stored nor lost" {
+  contents = each(Bad.short, :revised).contents
+  with_site(() => {
+    _ = take_all()
+    write_file("inbox/calls", data_file("calls", 22, "good"))
+    operation = each(1..=200)
+    (_, replaced) = sim.pause_at_file_operation(
+      operation,
+      1m,
+      () => run_command("watch --once"),
+      _ => write_file("inbox/calls", contents),
+    )
+
+    if operation == 200 { expect replaced is none }  // So no operation was left out.
+    _ = take_all()
+    expect files_at("state/files/").all(stored => stored == data_file("calls", 22, "good"))
+    expect files_at("inbox/") == if replaced is none { [] } else { [Text(contents)] }
+  })
+}
+
+test "a file that a crash left with a reserved name is taken under its sender's name" {
+  with_site(() => {
+    write_file("inbox/taken-0123456789abcdef-calls", data_file("calls", 22, "c"))
+    expect take_all().contains("took calls: revision 1") and files_at("inbox/").is_empty()
   })
 }

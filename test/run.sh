@@ -79,12 +79,14 @@ mkfifo inbox/pipe
 printf 'HDR|calls|%s|99\nlinked\nTRL|1\n' "$day" > outside
 ln -s ../outside inbox/link
 
-# A slow upload is taken when it's complete.
+# A slow upload is taken when it's complete, and its sender has closed it.
 {
   printf 'HDR|calls|%s|2\nupload\n' "$day"
   sleep 1
   starts_are first || fail "a job started on half a file" >&2
   echo 'TRL|1'
+  eventually status_has "upload: it's still being written" >&2
+  starts_are first || fail "a job started on a file that's still open" >&2
 } > inbox/upload
 eventually status_has "$day done run 3"
 
