@@ -27,9 +27,10 @@ data Watch {
 
 Command is cli.Cli
 
-// These two functions claim when a job may start and when a file may leave the inbox, and there's
-// no way around them.
+// These functions claim when a job may start and when a file may leave the inbox, and there's no
+// way around them.
 claim never uses exec.start except [runner.Runner.start]
+claim never uses runner.Runner.start except [watcher.Watcher.start_ready_work]
 claim never uses io.Folder.remove except [inbox.take_file]
 
 fn load_config() -> Config { config.parse(io.read("jobs.json")) }

@@ -32,18 +32,30 @@ pub fn schedules(config: Config, ledger: Ledger, today: Date, now: Moment) -> Li
   all
 }
 
+pub spec fn is_ready(all: [Schedule], work: Work) -> Bool {
+  any schedule in all {
+    schedule.job.name == work.day.job
+      and schedule.days.any(
+        day => day.date == work.day.date and day.standing == :ready(work.inputs)
+      )
+  }
+}
+
 // Returns the earliest ready day of each job that isn't busy, with the earliest dates first.
 pub fn next_work(all: [Schedule], busy: [JobDay]) -> List<Work> {
-  claim every work in result {
-    any schedule in all {
-      schedule.job.name == work.day.job
-        and schedule.days.any(
-          day => day.date == work.day.date and day.standing == :ready(work.inputs)
-        )
+  claim every work in result { is_ready(all, work) }
+  claim every work in result { not busy.any(day => day.job == work.day.job) }
+
+  // No job sits idle while it has a day that's ready, or takes a later day first.
+  claim every schedule in all {
+    every day in schedule.days {
+      if day.standing is :ready(_) and not busy.any(other => other.job == schedule.job.name) {
+        any work in result {
+          work.day.job == schedule.job.name and work.day.date.day_number() <= day.date.day_number()
+        }
+      }
     }
   }
-
-  claim every work in result { not busy.any(day => day.job == work.day.job) }
 
   var found = List<Work>()
   for schedule in all {

@@ -90,14 +90,35 @@ fn Watcher.try_round(edit self, signals: SignalQueue) {
 }
 
 fn Watcher.round(edit self, signals: SignalQueue) {
+  // The inbox comes before any start, so that no job runs on a file whose correction is there.
+  claim before Watcher.start_ready_work(_) { Inbox.take_files returned _ }
+
   @journal.check_durable()
   @runner.record_endings(@config, edit @journal)
   if @phase is not :working { return }
 
-  // The inbox comes before any start, so that no job runs on a file whose correction is there.
   @inbox.take_files(@config, edit @journal)
   retries.record_all(edit @journal)
   if signals.next(wait: 0s) is not none { return @handle_signal() }
+  @start_ready_work()
+}
+
+fn Watcher.start_ready_work(edit self) {
+  // The plan is made from the ledger as it stands, for the clock's time and the local date.
+  claim before plan.schedules(config, ledger, today, now) {
+    identical(config, old @config)
+      and identical(ledger, old @journal.ledger)
+      and last Clock.now returned time
+      and now == time
+      and today == (old @zone).to_local(now).date
+  }
+
+  // Only work that this plan has ready is started, and with its own job's command.
+  claim before Runner.start(_, job, work, _) {
+    job.name == work.day.job
+      and last plan.schedules returned schedules
+      and plan.is_ready(schedules, work)
+  }
 
   now = Clock.now()
   schedules = plan.schedules(@config, @journal.ledger, @zone.to_local(now).date, now)

@@ -1,9 +1,10 @@
 import tasks
 import unix
 import server/scenarios {
-  HostProcess, becomes_true, consistently, run_command, set_disk_fault, start_command, wait,
-  write_file,
+  HostProcess, becomes_true, consistently, main_host, move_clock, run_command, set_disk_fault,
+  start_command, wait, write_file,
 }
+import ./samples { feb }
 import ./site { data_file, files_at, send, send_day, starts, with_site }
 
 with scenarios
@@ -35,6 +36,37 @@ test "a job goes without its optional file when the wait runs out" {
     wait(29m)
     expect starts().is_empty()
     expect becomes_true(80s, () => starts() == ["rate 22 (calls+tariff)"])
+  })
+}
+
+test "a job starts at midnight of its business date, in the watcher's time zone" {
+  (zone, hours_ahead) = each(("UTC", 0), ("NZDT-13", 13), ("HST10", -10))
+  with_site(() => {
+    midnight = feb(23).start_of_day() - 1h * hours_ahead
+    move_clock(midnight - 1m - Clock.now())
+    send_day(23, "a")
+    _ = start_command("TZ={zone} watch")
+    expect consistently(55s, () => starts().is_empty())
+    status = run_command("TZ={zone} status").stdout
+    expect status.contains("Kept for a later date:\n  calls for 2027-02-23\n")
+    expect not status.contains("\n  2027-02-23")
+    expect becomes_true(16s, () => starts() == ["rate 23 (a+r+t)"])
+    expect run_command("TZ={zone} status").stdout.contains("\n  2027-02-23 running")
+  })
+}
+
+test "a correction that's in the inbox when a job ends is taken before the next job starts" {
+  with_site(() => {
+    _ = busy_watcher()
+
+    // Another machine's write to a network disk wakes nobody, and neither does this one.
+    wait(55s)
+    main_host().edit_disk((edit disk) => {
+      disk.files["inbox/fixed"] = copy data_file("calls", 22, "fixed", 2).bytes
+    })
+
+    wait(3m)
+    expect starts() == ["rate 22 (a+r+t)", "rate 22 (fixed+r+t)", "balance 22 ((fixed+r+t))"]
   })
 }
 
