@@ -37,6 +37,8 @@ pub fn Need.applies_on(self, date: Date) -> Bool {
 
 // Whether a file dated `file_date` is good for a run on `date`.
 pub fn Need.accepts(self, file_date: Date, date: Date) -> Bool {
+  claim result == (date.day_number() - @carry_days <= file_date.day_number() <= date.day_number())
+
   0 <= time.days_between(file_date, date) <= @carry_days
 }
 

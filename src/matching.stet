@@ -1,6 +1,6 @@
 // Picks the files for one job on one business date, or says what's missing.
 import time { Date }
-import ./jobs { Job, Need }
+import ./jobs { Job, Minutes, Need }
 import ./runs { Files, Version }
 
 // What a feed has for some date. `coming` is an output that its job is making or has to make again.
@@ -50,6 +50,16 @@ pub fn match_files(job: Job, date: Date, shelf: Shelf) -> Match {
     }
   }
 
+  // It waits only if a required file is missing, or a file that it could use is being made.
+  claim if not result.waits.is_empty() {
+    any feed, need in job.inputs {
+      need.applies_on(date) and match shelf.get(feed) {
+        some(offer) if need.accepts(offer.date(), date) => offer is :coming(_)
+        else => not need.optional
+      }
+    }
+  }
+
   var found = Match {}
   for feed, need in job.inputs {
     if not need.applies_on(date) { continue }
@@ -64,22 +74,73 @@ pub fn match_files(job: Job, date: Date, shelf: Shelf) -> Match {
   found
 }
 
+spec fn has_own_file(shelf: Shelf, feed: Str, date: Date) -> Bool {
+  shelf.get(feed) is some(:present(version, _)) and version.date == date
+}
+
+pub spec fn has_any_own_file(job: Job, date: Date, shelf: Shelf) -> Bool {
+  any feed, need in job.inputs { need.applies_on(date) and has_own_file(shelf, feed, date) }
+}
+
+// None of the job's files for this date has come in the last so many minutes.
+spec fn has_been_quiet(job: Job, date: Date, shelf: Shelf, now: Moment, minutes: Minutes) -> Bool {
+  every feed, need in job.inputs {
+    if need.applies_on(date)
+        and shelf.get(feed) is some(:present(version, since))
+        and version.date == date {
+      since + 1m * minutes <= now
+    }
+  }
+}
+
 // Returns what a job whose required files are all there should still wait for. It never starts on
 // old files alone, and gives a late file its `wait_minutes`, counted from the day's latest arrival.
 pub fn late_files(job: Job, date: Date, shelf: Shelf, now: Moment) -> List<Wait> {
-  needs = job.inputs.entry_list().filter(need => need.value.applies_on(date))
-  arrivals = needs.filter_map(need => arrival(shelf, need.key, date))
-  latest = arrivals.max() else return [:any_file]
+  claim if result.is_empty() { has_any_own_file(job, date, shelf) }
 
+  // Once one of the day's own files has come, it waits just while some rule's minutes haven't run
+  // out.
+  claim if has_any_own_file(job, date, shelf) {
+    result.is_empty() == every feed, need in job.inputs {
+      if need.applies_on(date) and need.wait_minutes > 0 and not has_own_file(shelf, feed, date) {
+        has_been_quiet(job, date, shelf, now, need.wait_minutes)
+      }
+    }
+  }
+
+  latest = latest_arrival(job, date, shelf) else return [:any_file]
   var waits = List<Wait>()
-  for need in needs {
-    until = latest + 1m * need.value.wait_minutes
-    if need.value.wait_minutes > 0 and now < until and arrival(shelf, need.key, date) is none {
-      waits.push(:late_file(need.key, until))
+  for feed, need in job.inputs {
+    if not need.applies_on(date) { continue }
+    until = latest + 1m * need.wait_minutes
+    if need.wait_minutes > 0 and now < until and arrival(shelf, feed, date) is none {
+      waits.push(:late_file(feed, until))
     }
   }
 
   waits
+}
+
+fn latest_arrival(job: Job, date: Date, shelf: Shelf) -> Moment? {
+  claim every feed, need in job.inputs {
+    if need.applies_on(date) and arrival(shelf, feed, date) is some(since) {
+      result is some(latest) and since <= latest
+    }
+  }
+
+  claim if result is some(latest) {
+    any feed, need in job.inputs {
+      need.applies_on(date) and arrival(shelf, feed, date) == latest
+    }
+  }
+
+  job.inputs
+    .filter_map((feed, need) => if need.applies_on(date) {
+      arrival(shelf, feed, date)
+    } else {
+      none
+    })
+    .max()
 }
 
 // Returns when the feed's file for this very date came.

@@ -33,11 +33,30 @@ test "an output that's being made is waited for, even if it's optional" {
   expect match_files(rate(), feb(23), shelf).waits == [:output("roaming", feb(23))]
 }
 
-test "a late file gets its wait, counted from the day's latest arrival" {
+test "a late file gets its wait, and no more" {
   shelf = shelf_with([("calls", 23), ("tariff", 20)])
   deadline = noon(23) + 30m
   expect late_files(rate(), feb(23), shelf, deadline - 1s) == [:late_file("roaming", deadline)]
   expect late_files(rate(), feb(23), shelf, deadline).is_empty()
+}
+
+test "the wait is counted from the latest arrival of the day's own files" {
+  (last_feed, last_date, minutes) = each(("calls", 23, 50), ("tariff", 23, 50), ("tariff", 22, 30))
+  var shelf = shelf_with([("calls", 23), ("tariff", 23)])
+  shelf[last_feed] = :present(version(last_date, last_feed), noon(23) + 20m)
+  deadline = noon(23) + 1m * minutes
+  expect late_files(rate(), feb(23), shelf, deadline - 1s) == [:late_file("roaming", deadline)]
+  expect late_files(rate(), feb(23), shelf, deadline).is_empty()
+}
+
+test "a rule that doesn't cover the date is neither met nor waited for" {
+  var job = rate()
+  job.inputs["tariff"].from = feb(25)
+  job.inputs["roaming"].until = feb(22)
+  shelf = shelf_with(each([("calls", 23)], [("calls", 23), ("tariff", 23), ("roaming", 23)]))
+  found = match_files(job, feb(23), shelf)
+  expect found.waits.is_empty() and found.files.keys() == ["calls"]
+  expect late_files(job, feb(23), shelf, noon(23)).is_empty()
 }
 
 test "a job doesn't start on carried files alone" {
