@@ -154,8 +154,35 @@ test "an optional output is waited for only while it's on its way" {
   expect site.run_all() == ["rate 22", "balance 22", "balance 23"]
 }
 
-// The rest compares the plan with a slow model of the sample's two jobs, which knows only the files
-// that have come, and nothing of runs.
+test "a job waits for an output whose rerun has failed, even if it could go without" {
+  rule = each(`{"optional": true}`, `{"carry_days": 7}`)
+  inputs = "\{\"rated\": {rule}, \"payments\": \{}}"
+  var site = site_with_calls([22, 23], config.parse(billing_json.replace(`{"rated": {}}`, inputs)))
+  for day in [22, 23] { site.deliver("payments", day, "p") }
+  _ = site.run_all()
+
+  site.deliver("calls", 23, "fixed", 2)
+  rerun = site.start_next() else panic("the correction is ready")
+  site.end(rerun, :failed("exit code 3"))
+  expect site.standing("balance", 23) == :waiting([:output("rated", feb(23))])
+  expect site.run_all().is_empty()
+
+  site.ledger.apply(:retried(RunId { day: rerun.day, number: 2 }))
+  expect site.run_all() == ["rate 23", "balance 23"]
+}
+
+test "an optional output is just late if its job has failed and never succeeded" {
+  inputs = `{"rated": {"optional": true}, "payments": {}}`
+  var site = site_with_calls([22], config.parse(billing_json.replace(`{"rated": {}}`, inputs)))
+  site.deliver("payments", 22, "p")
+  first = site.start_next() else panic("rate is ready")
+  expect site.start_next() is none
+  site.end(first, :failed("exit code 3"))
+  expect site.run_all() == ["balance 22"]
+}
+
+// The next test compares the plan with a slow model of the sample's two jobs, which knows only the
+// files that have come, and nothing of runs.
 
 type Feed = calls | roaming | tariff
 type FebruaryDay = Int where 19 <= it <= 26
@@ -239,4 +266,185 @@ fn Site.send(edit self, edit sent: List<Sent>, file: Sent) {
   if @ledger.revision(file.feed.name, feb(file.day), file.revision) is not none { return }
   @deliver(file.feed.name, file.day, file.digest(), file.revision)
   sent.push(file)
+}
+
+// The rest compares it with a model of three jobs whose rules are generated, and whose runs may
+// stay failed. Job n needs the outside feed "in{n}", makes "out{n}", and reads every earlier job's.
+
+type Stage = Int where 0 <= it <= 2
+type ChainDay = Int where 22 <= it <= 25
+type Carry = Int where 0 <= it <= 2
+
+data Rule { optional: Bool, carry_days: Carry }
+
+// `rules[a + b - 1]` is how job b reads job a's output.
+data Chain { rules: [Rule; 3], needs_previous_day: [Bool; 3], holidays: [ChainDay?; 3] }
+
+type Move =
+  | send(Stage, ChainDay, contents: Small)
+  | start
+  | succeed
+  | fail_next
+  | retry
+  | crash
+  | run_all
+
+fn Chain.config(self) -> Config {
+  var calendars = List<Text>(), jobs = List<Text>()
+
+  // They're listed last first, so that they have to be sorted.
+  for stage in reverse 0..3 {
+    var inputs: List<Text> = ["\"in{stage}\": \{}"]
+    for earlier in 0..stage {
+      Rule { optional, carry_days } = @rules[earlier + stage - 1]
+      inputs.push("\"out{earlier}\": \{\"optional\": {optional}, \"carry_days\": {carry_days}}")
+    }
+
+    holiday = @holidays[stage].map(day => "\"{feb(day)}\"") else ""
+    calendars.push("\"{stage}\": \{\"holidays\": [{holiday}]}")
+    jobs.push("""
+      "{stage}": \{
+        "command": ["job"], "first_date": "{feb(22)}", "calendar": "{stage}",
+        "inputs": \{{inputs.join(",")}}, "outputs": ["out{stage}"],
+        "needs_previous_day": {@needs_previous_day[stage]}
+      }
+      """)
+  }
+
+  config.parse("\{\"calendars\": \{{calendars.join(",")}}, \"jobs\": \{{jobs.join(",")}}}")
+}
+
+// What a job's day comes to if every run from now on succeeds, and nothing is sent or retried.
+// `held` is an output that's in doubt, or would be made but for one that is.
+type Fate = made(digest: Text) | held | absent
+
+type ChainModel {
+  chain: Chain,
+  newest: Map<(Int, Int), Text> = Map(),  // by job and day
+  has_succeeded: Set<(Int, Int)> = Set(),
+  failed: Set<Text> = Set(),  // the digests that the failed runs would have made
+}
+
+fn ChainModel.fate(self, stage: Int, day: Int) -> Fate {
+  if day < 22 or @chain.holidays[stage] == day { return :absent }
+  var parts = List<Fate>()
+  if @chain.needs_previous_day[stage] {
+    for before in reverse 22..day {
+      if @chain.holidays[stage] == before { continue }
+      parts.push(@fate(stage, before))
+      break
+    }
+  }
+
+  parts.push(@newest.get((stage, day)).map(digest => Fate.made(digest)) else :absent)
+  for earlier in 0..stage {
+    rule = @chain.rules[earlier + stage - 1]
+    by_age = List.filled_by(rule.carry_days + 1, age => @fate(earlier, day - age))
+    if by_age.first_where(fate => fate is not :absent) is some(latest) {
+      parts.push(latest)
+    } else if not rule.optional {
+      parts.push(:absent)
+    }
+  }
+
+  unmade: Fate = if @has_succeeded.has((stage, day)) { :held } else { :absent }
+  if parts.has(:absent) { return unmade }
+  if parts.has(:held) { return :held }
+  digest =
+    "({parts.filter_map(part => if part is :made(text) { copy text } else { none }).join("+")})"
+  if @failed.has(digest) { unmade } else { :made(digest) }
+}
+
+// Runs a site and its model side by side.
+type Trial {
+  site: Site,
+  model: ChainModel,
+  running: List<Work> = [],
+  to_retry: List<(RunId, Text)> = [],
+}
+
+fn stage_and_day(work: Work) -> (Int, Int) {
+  (work.day.job.to_int() else panic("the jobs are numbered"), work.day.date.day)
+}
+
+fn Trial.send(edit self, stage: Int, day: Int, contents: Int) {
+  digest = "{stage}-{day}.{contents}"
+  revision = (@site.ledger.newest("in{stage}", feb(day))?.revision else 0) + 1
+  @site.deliver("in{stage}", day, digest, revision)
+  @model.newest[(stage, day)] = digest
+}
+
+fn Trial.start(edit self) -> Bool {
+  work = @site.start_next() else return false
+  (stage, day) = stage_and_day(work)
+  expect @model.fate(stage, day) == :made(output_digest(work))
+  @running.push(work)
+  true
+}
+
+fn Trial.succeed(edit self) {
+  work = @running.pop() else return
+  @site.succeed(work)
+  @model.has_succeeded.add(stage_and_day(work))
+}
+
+fn Trial.fail_next(edit self) {
+  if @running.is_empty() { _ = @start() }
+  work = @running.pop() else return
+  @site.end(work, :failed("on purpose"))
+  number = @site.ledger.runs_of(work.day).all.size
+  @to_retry.push((RunId { day: work.day, number }, output_digest(work)))
+  @model.failed.add(output_digest(work))
+}
+
+fn Trial.retry(edit self) {
+  (run, digest) = @to_retry.pop() else return
+  @site.ledger.apply(:retried(run))
+  @model.failed.swap_remove(digest)
+}
+
+// Afterward, a day is done just if the model says so, and with the model's output.
+fn Trial.run_all(edit self) {
+  while not @running.is_empty() or @start() { @succeed() }
+  for schedule in @site.plan() {
+    stage = schedule.job.name.to_int() else panic("the jobs are numbered")
+    for day in schedule.days {
+      fate = @model.fate(stage, day.date.day)
+      if day.standing is :done(_, outputs, _) {
+        expect fate == :made(digests(outputs).join(""))
+      } else {
+        expect fate is not :made(_)
+      }
+    }
+  }
+}
+
+test "whatever the rules, no job starts without an output that's due, or on one that's in doubt" (
+  chain: Chain,
+  late: (Stage, ChainDay),
+  has_run: Bool,
+  moves: List<Move>,
+) {
+  site = Site { config: chain.config(), now: noon(25) }
+  var trial = Trial { site, model: ChainModel { chain } }
+  for stage in 0..3 {
+    for day in 22..=25 {
+      if (stage, day) != late { trial.send(stage, day, 0) }
+    }
+  }
+
+  if has_run { trial.run_all() }
+  for move in moves {
+    match move {
+      :send(stage, day, contents) => trial.send(stage, day, contents - 1)
+      :start => _ = trial.start()
+      :succeed => trial.succeed()
+      :fail_next => trial.fail_next()
+      :retry => trial.retry()
+      :crash => while trial.running.pop() is some(work) { trial.site.end(work, :interrupted) }
+      :run_all => trial.run_all()
+    }
+  }
+
+  trial.run_all()
 }
