@@ -24,6 +24,7 @@ SPEC.md is a short brief. These are the places where another answer would change
 - A failed run isn't tried again until someone asks, or its inputs change.
 - A correction doesn't stop a run that's under way. That run is recorded, but no job gets its outputs.
 - An optional or carried input that another job makes is waited for while that job's run is on its way, or has to be redone. If that job is itself missing a file, or has failed and never succeeded, the input is just late.
+- If a feed is taken out of a job's `outputs`, what the job made earlier is used only for dates that have no other file of that feed, from outside or from another job.
 - Once a day has run, a correction doesn't start its `wait_minutes` again.
 - Today is the date in the machine's time zone, or in TZ. A file with a later date is kept until that date comes.
 - A name in the inbox is ignored if it begins with a dot, or ends in .tmp, .part or .filepart. Links, pipes and folders are left alone. A file is renamed to begin with `taken-` while it's copied.

@@ -181,6 +181,39 @@ test "an optional output is just late if its job has failed and never succeeded"
   expect site.run_all() == ["balance 22"]
 }
 
+// Both jobs have run for the 22nd, when "rate" stops making "rated". `new_source` is any other job.
+fn site_after_handover(new_source: Str) -> Site {
+  var site = site_with_calls([22])
+  _ = site.run_all()
+  job = `"command": ["job"], "first_date": "2027-02-22"`
+  site.config = config.parse("""
+    \{"jobs": \{
+      {new_source}
+      "rate": \{{job}, "inputs": \{"calls": \{}, "tariff": \{"carry_days": 7}}},
+      "balance": \{{job}, "inputs": \{"rated": \{}}, "outputs": ["balances"]}
+    }}
+    """)
+  site
+}
+
+test "a job's old output doesn't hide a correction, once that feed comes from outside" {
+  var site = site_after_handover("")
+  expect site.run_all().is_empty()
+  site.deliver("rated", 22, "fixed", 2)
+  expect site.run_all() == ["balance 22"]
+  expect site.standing("balance", 22) is :done(_, outputs, _) and digests(outputs) == ["(fixed)"]
+}
+
+test "a job's old output doesn't stand in for that of the job that now makes the feed" {
+  var site = site_after_handover(`
+    "rerate": {
+      "command": ["job"], "first_date": "2027-02-22", "inputs": {"calls": {}}, "outputs": ["rated"]
+    },
+    `)
+  expect site.standing("balance", 22) == :waiting([:output("rated", feb(22))])
+  expect site.run_all() == ["rerate 22", "balance 22"]
+}
+
 // The next test compares the plan with a slow model of the sample's two jobs, which knows only the
 // files that have come, and nothing of runs.
 

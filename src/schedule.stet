@@ -97,7 +97,12 @@ pub fn Schedule.offer_outputs(self, date: Date, edit shelf: Shelf) {
   day = @days.last() else return
   if day.date != date { return }
   if day.standing is :done(_, outputs, at) {
-    for feed, version in outputs { shelf[feed] = :present(version, at) }
+    for feed, version in outputs {
+      // The job may no longer make this feed. Then whatever else has it for this date comes first.
+      if @job.outputs.has(feed) or shelf.get(feed)?.date() != date {
+        shelf[feed] = :present(version, at)
+      }
+    }
   } else if day.is_expected {
     for feed in @job.outputs { shelf[feed] = :coming(date) }
   }
