@@ -5,8 +5,20 @@ import time { Date }
 import ./calendar { Calendar }
 import ./jobs { Job, Minutes, Name, Need }
 
-// In `jobs`, each job comes after those whose outputs it reads.
+// The plan's proof relies on the order of the jobs, so that's checked once they've been sorted.
 pub type Config { pub readonly jobs: List<Job>, pub readonly max_running: Size }
+  where fit_together(@jobs)
+
+// No feed is made by two jobs, and each job comes after those whose outputs it reads.
+pub fn fit_together(jobs: [Job]) -> Bool {
+  every later, job in jobs {
+    job.outputs.all(feed => {
+      not job.inputs.has(feed) and every earlier in 0..later {
+        not jobs[earlier].inputs.has(feed) and not jobs[earlier].outputs.has(feed)
+      }
+    })
+  }
+}
 
 pub data Invalid { message: Text }
 

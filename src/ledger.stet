@@ -28,6 +28,15 @@ pub type Ledger {
   pub readonly deliveries: Map<(Text, Date), List<Delivery>> = Map(),
   pub readonly runs: Map<JobDay, Runs> = Map(),
 }
+  // Every file is kept under its own business date, whether it came from outside or from a run.
+  claim every (_, date), files in @deliveries {
+    not files.is_empty() and files.all(file => file.version.date == date)
+  }
+  claim every day, runs in @runs {
+    every run in runs.all {
+      if run.ending is some(ending) { ending.outcome.is_for(day.date) }
+    }
+  }
 
 pub fn Ledger.new() -> Ledger { Ledger {} }
 
@@ -57,13 +66,22 @@ pub fn Ledger.allows(self, event: Event) -> Bool {
   match event {
     :delivered(file) => @revision(file.feed, file.version.date, file.revision) is none
     :started(day, inputs, _) => @runs_of(day).may_start(inputs)
-    :ended(day, _) => @runs_of(day).is_running()
+    :ended(day, ending) => @runs_of(day).is_running() and ending.outcome.is_for(day.date)
     :retried(run) => @runs_of(run.day).may_retry(run.number)
   }
 }
 
 pub fn Ledger.apply(edit self, event: Event) {
   require @allows(event)
+
+  // A file goes on record, and no event takes one off.
+  claim if event is :delivered(file) {
+    @deliveries.get((file.feed, file.version.date)) is some(files) and files.has(file)
+  }
+
+  claim every key, before in old @deliveries {
+    @deliveries.get(key) is some(files) and before.is_prefix_of(files)
+  }
 
   // A success goes on record, and no event takes one off.
   claim if event is :ended(day, ending) { @runs_of(day).all.last()?.ending == ending }

@@ -45,6 +45,14 @@ test "a day has one run at a time" {
   expect ledger.running() == [monday] and not ledger.may_start(calls("b"))
 }
 
+test "a run's outputs have to be of its own date" {
+  day = each(21, 22, 23)
+  var ledger = Ledger.new()
+  ledger.apply(:started(monday, calls("a"), noon(22)))
+  outcome = Outcome.succeeded(Map.of_pairs([("rated", version(day, "r"))]))
+  expect ledger.allows(:ended(monday, Ending { outcome, at: noon(22) })) == (day == 22)
+}
+
 test "only a failed run can be retried, and only once" {
   var ledger = Ledger.new()
   ledger.run(calls("a"), :failed("exit code 1"))

@@ -20,6 +20,12 @@ pub fn Outcome.describe(self) -> Text {
   }
 }
 
+// Whether any outputs are all of this business date.
+pub fn Outcome.is_for(self, date: Date) -> Bool {
+  :succeeded(outputs) = self else return true
+  outputs.all((_, version) => version.date == date)
+}
+
 pub data Ending { outcome: Outcome, at: Moment }
 
 pub data Run { inputs: Inputs, started: Moment, ending: Ending? = none, is_retried: Bool = false }
