@@ -33,10 +33,26 @@ pub spec fn has_required_files(job: Job, date: Date, files: Files) -> Bool {
   }
 }
 
+// The files all come from the shelf, and it offers nothing else that the job could use or await.
+pub spec fn is_taken_from(shelf: Shelf, job: Job, date: Date, files: Files) -> Bool {
+  (every feed, version in files {
+    shelf.get(feed) is some(:present(offered, _)) and offered == version
+  })
+    and every feed, need in job.inputs {
+      if need.applies_on(date)
+          and shelf.get(feed) is some(offer)
+          and need.accepts(offer.date(), date) {
+        offer is :present(version, _) and files.get(feed) == version
+      }
+    }
+}
+
 // Pins each feed's latest file, if its rule accepts it.
 pub fn match_files(job: Job, date: Date, shelf: Shelf) -> Match {
   claim has_right_dates(job, date, result.files)
   claim if result.waits.is_empty() { has_required_files(job, date, result.files) }
+
+  claim if result.waits.is_empty() { is_taken_from(shelf, job, date, result.files) }
 
   // Nothing on the shelf that the job could use is passed over, even if it's optional.
   claim every feed, need in job.inputs {

@@ -23,7 +23,7 @@ pub data Day {
 }
 
 // `days` covers the dates before the day number `end`.
-pub type Schedule { pub readonly job: Job, pub readonly days: List<Day>, end: Int }
+pub type Schedule { pub readonly job: Job, pub readonly days: List<Day>, pub readonly end: Int }
   // It lists just the job's business days, in order, and skips none.
   claim every day in @days { @job.runs_on(day.date) and day.date.day_number() < @end }
   claim every later in 0..@days.size {
@@ -63,6 +63,36 @@ pub type Schedule { pub readonly job: Job, pub readonly days: List<Day>, end: In
     }
   }
 
+// What a day is about to be run on or, if it's done, what its result was made from.
+pub spec fn inputs_of(job: Job, day: Day, ledger: Ledger) -> Inputs? {
+  match day.standing {
+    :ready(inputs) => inputs
+    :done(run, _, _) =>
+      ledger.runs_of(JobDay { job: job.name, date: day.date }).all.get(run - 1)?.inputs
+    else => none
+  }
+}
+
+// A day is done only by a success that's on record, and ready only if its inputs have had none.
+// Once it has had any success, other jobs always wait for it.
+pub spec fn agrees_with(runs: Runs, day: Day) -> Bool {
+  (day.is_expected or not runs.all.any(run => run.has_succeeded())) and match day.standing {
+    :ready(inputs) => every run in runs.all { not (run.has_succeeded() and run.inputs == inputs) }
+    :done(number, outputs, _) => runs.all.get(number - 1)?.ending?.outcome == :succeeded(outputs)
+    else => true
+  }
+}
+
+// A job that needs the previous day has that day's result, in each day that's ready or done.
+pub spec fn follows_previous_days(schedule: Schedule, ledger: Ledger) -> Bool {
+  every at in 1..schedule.days.size {
+    if schedule.job.needs_previous_day
+        and inputs_of(schedule.job, schedule.days[at], ledger) is some(inputs) {
+      schedule.days[at - 1].standing is :done(_, outputs, _) and inputs.previous == outputs
+    }
+  }
+}
+
 pub fn Schedule.new(job: Job) -> Schedule {
   Schedule { job, days: [], end: job.first_date.day_number() }
 }
@@ -71,14 +101,19 @@ pub fn Schedule.new(job: Job) -> Schedule {
 pub fn Schedule.add_date(edit self, date: Date, shelf: Shelf, ledger: Ledger, now: Moment) {
   require date.day_number() <= @end
 
-  // Inputs that have succeeded are never ready again.
-  claim if @days.size > old @days.size and @days[@days.size - 1].standing is :ready(inputs) {
-    every run in ledger.runs_of(JobDay { job: @job.name, date }).all {
-      not (run.has_succeeded() and run.inputs == inputs)
-    }
+  claim identical(@job, old @job) and @end == max(old @end, date.day_number() + 1)
+  claim @days.size <= old @days.size + 1 and identical(@days[..old @days.size], old @days)
+
+  // The new day stands as the ledger says, and any files that it rests on are the shelf's.
+  claim if @days.size > old @days.size and @days.last() is some(day) {
+    day.date == date
+      and agrees_with(ledger.runs_of(JobDay { job: @job.name, date }), day)
+      and if inputs_of(@job, day, ledger) is some(inputs) {
+        matching.is_taken_from(shelf, @job, date, inputs.files)
+      }
   }
 
-  claim @days.size <= old @days.size + 1 and @days[..old @days.size] == old @days
+  claim if follows_previous_days(old self, ledger) { follows_previous_days(self, ledger) }
 
   if date.day_number() < @end { return }
   if @job.runs_on(date) {
