@@ -46,6 +46,7 @@ pub fn Ledger.runs_of(self, day: JobDay) -> read Runs { @runs.get(day) else no_r
 
 // Returns the delivery that counts. That's the highest revision, whenever it came.
 pub fn Ledger.newest(self, feed: Str, date: Date) -> read Delivery? {
+  claim if result is some(newest) { newest.version.date == date }
   claim (result is none) == (@deliveries.get((feed, date))?.is_empty() else true)
   claim if result is some(newest) and @deliveries.get((feed, date)) is some(all) {
     all.has(newest) and all.all(other => other.revision <= newest.revision)

@@ -1,9 +1,12 @@
 // Works out every job's schedule from the ledger, and which runs to start next. Nothing here is
 // saved, so a plan can't go stale.
+part plan_proof
+
 import time { Date }
 import ./config { Config }
+import ./freshness
 import ./ledger { JobDay, Ledger }
-import ./matching { Shelf }
+import ./matching { Offer, Shelf }
 import ./runs { Inputs }
 import ./schedule { Schedule }
 
@@ -27,44 +30,99 @@ pub fn schedules(config: Config, ledger: Ledger, today: Date, now: Moment) -> Li
   // Each day stands as the ledger's runs say.
   claim every each in result { agrees_with_ledger(each, ledger) }
 
+  // No day is ready or done without the newest files that have come from outside.
+  claim every reader in result { freshness.has_newest_deliveries(reader, config, ledger) }
+
   var all = config.jobs.map(job => Schedule.new(job))
   first_date = config.jobs.map(job => job.first_date).min() else return all
 
-  var shelf = Map<Text, matching.Offer>()
+  var shelf = Map<Text, Offer>()
   var unshelved = ledger.deliveries.keys().sorted_by(((_, date)) => -date.day_number())
   for passed, date in first_date.through(today) {
-    invariant all.size == config.jobs.size
-    invariant every at, each in all {
-      identical(each.job, config.jobs[at])
-        and each.end == max(each.job.first_date.day_number(), first_date.day_number() + passed)
-    }
-
+    invariant has_reached(all, config, first_date.day_number() + passed, 0)
+    invariant ends_before(shelf, first_date.day_number() + passed)
+    invariant is_latest_first(unshelved) and is_behind(shelf, unshelved, ledger)
+    invariant misses_no_delivery(shelf, unshelved, config, ledger)
     invariant every each in all { agrees_with_ledger(each, ledger) }
+    invariant every reader in all { freshness.has_newest_deliveries(reader, config, ledger) }
 
-    while unshelved.last() is some((feed, file_date)) and file_date <= date {
-      file = ledger.newest(feed, file_date) else panic("the ledger lists only what has come")
-      shelf[feed] = :present(file.version, file.at)
-      _ = unshelved.pop()
-    }
-
+    shelve_deliveries(edit shelf, edit unshelved, date, ledger)
     for next in 0..all.size {
-      invariant all.size == config.jobs.size
-      invariant every at, each in all {
-        identical(each.job, config.jobs[at])
-          and each.end == max(
-            each.job.first_date.day_number(),
-            date.day_number() + if at < next { 1 } else { 0 },
-          )
-      }
-
+      invariant has_reached(all, config, date.day_number(), next)
+      invariant ends_before(shelf, date.day_number() + 1)
+      invariant has_deliveries(shelf, date.day_number() + 1, config, ledger)
       invariant every each in all { agrees_with_ledger(each, ledger) }
+      invariant every reader in all { freshness.has_newest_deliveries(reader, config, ledger) }
 
-      all[next].add_date(date, shelf, ledger, now)
-      all[next].offer_outputs(date, edit shelf)
+      plan_day(edit all, next, date, edit shelf, config, ledger, now)
     }
   }
 
   all
+}
+
+// Plans one job for one date, and offers its outputs to the jobs after it.
+fn plan_day(
+  edit all: List<Schedule>,
+  next: Int,
+  date: Date,
+  edit shelf: Shelf,
+  config: Config,
+  ledger: Ledger,
+  now: Moment,
+) {
+  proved require 0 <= next < all.size and has_reached(all, config, date.day_number(), next)
+  proved require ends_before(shelf, date.day_number() + 1)
+  proved require has_deliveries(shelf, date.day_number() + 1, config, ledger)
+  proved require every each in all { agrees_with_ledger(each, ledger) }
+  proved require every reader in all { freshness.has_newest_deliveries(reader, config, ledger) }
+
+  claim has_reached(all, config, date.day_number(), next + 1)
+  claim ends_before(shelf, date.day_number() + 1)
+  claim has_deliveries(shelf, date.day_number() + 1, config, ledger)
+  claim every each in all { agrees_with_ledger(each, ledger) }
+  claim every reader in all { freshness.has_newest_deliveries(reader, config, ledger) }
+
+  all[next].add_date(date, shelf, ledger, now)
+  prove freshness.has_newest_deliveries(all[next], config, ledger)
+  all[next].offer_outputs(date, edit shelf)
+  prove every feed, offer in old shelf {
+    if not config.jobs[next].outputs.has(feed) { covers(shelf, feed, offer) }
+  }
+}
+
+// Moves the newest revision of each file up to this date from `unshelved` to the shelf.
+fn shelve_deliveries(
+  edit shelf: Shelf,
+  edit unshelved: List<(Text, Date)>,
+  date: Date,
+  ledger: Ledger,
+) {
+  proved require is_latest_first(unshelved) and is_behind(shelf, unshelved, ledger)
+  proved require ends_before(shelf, date.day_number() + 1)
+
+  claim ends_before(shelf, date.day_number() + 1)
+  claim unshelved.is_prefix_of(old unshelved)
+  claim every (_, file_date) in unshelved { file_date.day_number() > date.day_number() }
+  claim every (feed, file_date) in (old unshelved)[unshelved.size..] {
+    has_delivery(shelf, ledger, feed, file_date)
+  }
+
+  claim every feed, offer in old shelf { covers(shelf, feed, offer) }
+
+  while unshelved.last() is some((feed, file_date)) and file_date <= date {
+    invariant ends_before(shelf, date.day_number() + 1)
+    invariant unshelved.is_prefix_of(old unshelved) and is_behind(shelf, unshelved, ledger)
+    invariant every (each, each_date) in (old unshelved)[unshelved.size..] {
+      has_delivery(shelf, ledger, each, each_date)
+    }
+
+    invariant every each, offer in old shelf { covers(shelf, each, offer) }
+
+    file = ledger.newest(feed, file_date) else panic("the ledger lists only what has come")
+    shelf[feed] = :present(file.version, file.at)
+    _ = unshelved.pop()
+  }
 }
 
 pub spec fn is_ready(all: [Schedule], work: Work) -> Bool {

@@ -45,6 +45,13 @@ pub type Schedule { pub readonly job: Job, pub readonly days: List<Day>, pub rea
     }
   }
 
+  // A day's outputs are of its own date.
+  claim every day in @days {
+    if day.standing is :done(_, outputs, _) {
+      every _, version in outputs { version.date == day.date }
+    }
+  }
+
   // A job that needs the previous day gets that day's result, and any other job gets none.
   claim every at, day in @days {
     if day.standing is :ready(inputs) {
@@ -129,6 +136,13 @@ pub fn Schedule.add_date(edit self, date: Date, shelf: Shelf, ledger: Ledger, no
 
 // Puts the job's outputs for the date that was just added on the shelf, for the jobs after it.
 pub fn Schedule.offer_outputs(self, date: Date, edit shelf: Shelf) {
+  // It adds only offers of this date, and replaces one of this date only if it makes that feed.
+  claim every feed, _ in old shelf { shelf.has(feed) }
+  claim every feed, offer in shelf {
+    (old shelf).get(feed) == offer
+      or offer.date() == date and (@job.outputs.has(feed) or (old shelf).get(feed)?.date() != date)
+  }
+
   day = @days.last() else return
   if day.date != date { return }
   if day.standing is :done(_, outputs, at) {

@@ -1,0 +1,45 @@
+// Says what it means for a day's files to be the newest ones. Only claims use this, and it's
+// written in terms of the ledger and the finished plan, so it doesn't depend on the shelf.
+import time { Date }
+import ./config { Config }
+import ./jobs { Job }
+import ./ledger { Ledger }
+import ./runs { Files, Version }
+import ./schedule { Day, Schedule }
+
+// If the job's rule would accept a file of this feed and date, it has that version or a later
+// date's. With no version, only a later date's will do.
+pub spec fn keeps_up(
+  job: Job,
+  date: Date,
+  files: Files,
+  feed: Text,
+  file_date: Date,
+  version: Version?,
+) -> Bool {
+  if job.inputs.get(feed) is some(need)
+      and need.applies_on(date)
+      and need.accepts(file_date, date) {
+    files.get(feed) is some(used)
+      and (used.date.day_number() > file_date.day_number() or used == version)
+  } else {
+    true
+  }
+}
+
+pub spec fn comes_from_outside(config: Config, feed: Text) -> Bool {
+  every job in config.jobs { not job.outputs.has(feed) }
+}
+
+// No day that's ready or done has passed over a file from outside, or its highest revision.
+pub spec fn has_newest_deliveries(reader: Schedule, config: Config, ledger: Ledger) -> Bool {
+  every day in reader.days {
+    if schedule.inputs_of(reader.job, day, ledger) is some(inputs) {
+      every (feed, date), _ in ledger.deliveries {
+        if comes_from_outside(config, feed) and ledger.newest(feed, date) is some(file) {
+          keeps_up(reader.job, day.date, inputs.files, feed, date, file.version)
+        }
+      }
+    }
+  }
+}
