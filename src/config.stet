@@ -10,14 +10,26 @@ pub type Config { pub readonly jobs: List<Job>, pub readonly max_running: Size }
   where fit_together(@jobs)
 
 // No feed is made by two jobs, and each job comes after those whose outputs it reads.
-pub fn fit_together(jobs: [Job]) -> Bool {
-  every later, job in jobs {
-    job.outputs.all(feed => {
-      not job.inputs.has(feed) and every earlier in 0..later {
-        not jobs[earlier].inputs.has(feed) and not jobs[earlier].outputs.has(feed)
+fn fit_together(jobs: [Job]) -> Bool {
+  claim result == every at, job in jobs {
+    every other in 0..jobs.size {
+      every feed in job.outputs {
+        (other > at or not jobs[other].inputs.has(feed))
+          and (other == at or not jobs[other].outputs.has(feed))
       }
-    })
+    }
   }
+
+  for at, job in jobs {
+    for other in 0..jobs.size {
+      for feed in job.outputs {
+        if other <= at and jobs[other].inputs.has(feed) { return false }
+        if other != at and jobs[other].outputs.has(feed) { return false }
+      }
+    }
+  }
+
+  true
 }
 
 pub data Invalid { message: Text }

@@ -43,3 +43,29 @@ pub spec fn has_newest_deliveries(reader: Schedule, config: Config, ledger: Ledg
     }
   }
 }
+
+// No day of the reader's that's ready or done has passed over an output of the maker's, or gone
+// ahead of one that's expected. An output is expected if it's on its way, or a correction has put
+// it in doubt.
+pub spec fn has_newest_outputs(reader: Schedule, maker: Schedule, ledger: Ledger) -> Bool {
+  every day in reader.days {
+    if schedule.inputs_of(reader.job, day, ledger) is some(inputs) {
+      every made in maker.days {
+        every feed in maker.job.outputs {
+          if is_due(made, feed) {
+            keeps_up(reader.job, day.date, inputs.files, feed, made.date, output_of(made, feed))
+          }
+        }
+      }
+    }
+  }
+}
+
+// Only a day that's done has outputs, whatever its earlier runs made.
+pub spec fn output_of(made: Day, feed: Text) -> Version? {
+  if made.standing is :done(_, outputs, _) { outputs.get(feed) } else { none }
+}
+
+pub spec fn is_due(made: Day, feed: Text) -> Bool {
+  if made.standing is :done(_, outputs, _) { outputs.has(feed) } else { made.is_expected }
+}

@@ -5,10 +5,11 @@ part plan_proof
 import time { Date }
 import ./config { Config }
 import ./freshness
+import ./jobs { Job }
 import ./ledger { JobDay, Ledger }
 import ./matching { Offer, Shelf }
 import ./runs { Inputs }
-import ./schedule { Schedule }
+import ./schedule { Day, Schedule }
 
 pub data Work { day: JobDay, inputs: Inputs }
 
@@ -33,6 +34,11 @@ pub fn schedules(config: Config, ledger: Ledger, today: Date, now: Moment) -> Li
   // No day is ready or done without the newest files that have come from outside.
   claim every reader in result { freshness.has_newest_deliveries(reader, config, ledger) }
 
+  // Nor without the newest outputs of other jobs, nor while one that it could use is in doubt.
+  claim every reader in result {
+    every maker in result { freshness.has_newest_outputs(reader, maker, ledger) }
+  }
+
   var all = config.jobs.map(job => Schedule.new(job))
   first_date = config.jobs.map(job => job.first_date).min() else return all
 
@@ -45,6 +51,10 @@ pub fn schedules(config: Config, ledger: Ledger, today: Date, now: Moment) -> Li
     invariant misses_no_delivery(shelf, unshelved, config, ledger)
     invariant every each in all { agrees_with_ledger(each, ledger) }
     invariant every reader in all { freshness.has_newest_deliveries(reader, config, ledger) }
+    invariant every maker in all { has_outputs(shelf, maker) }
+    invariant every reader in all {
+      every maker in all { freshness.has_newest_outputs(reader, maker, ledger) }
+    }
 
     shelve_deliveries(edit shelf, edit unshelved, date, ledger)
     for next in 0..all.size {
@@ -53,6 +63,10 @@ pub fn schedules(config: Config, ledger: Ledger, today: Date, now: Moment) -> Li
       invariant has_deliveries(shelf, date.day_number() + 1, config, ledger)
       invariant every each in all { agrees_with_ledger(each, ledger) }
       invariant every reader in all { freshness.has_newest_deliveries(reader, config, ledger) }
+      invariant every maker in all { has_outputs(shelf, maker) }
+      invariant every reader in all {
+        every maker in all { freshness.has_newest_outputs(reader, maker, ledger) }
+      }
 
       plan_day(edit all, next, date, edit shelf, config, ledger, now)
     }
@@ -76,19 +90,46 @@ fn plan_day(
   proved require has_deliveries(shelf, date.day_number() + 1, config, ledger)
   proved require every each in all { agrees_with_ledger(each, ledger) }
   proved require every reader in all { freshness.has_newest_deliveries(reader, config, ledger) }
+  proved require every maker in all { has_outputs(shelf, maker) }
+  proved require every reader in all {
+    every maker in all { freshness.has_newest_outputs(reader, maker, ledger) }
+  }
 
   claim has_reached(all, config, date.day_number(), next + 1)
   claim ends_before(shelf, date.day_number() + 1)
   claim has_deliveries(shelf, date.day_number() + 1, config, ledger)
   claim every each in all { agrees_with_ledger(each, ledger) }
   claim every reader in all { freshness.has_newest_deliveries(reader, config, ledger) }
+  claim every maker in all { has_outputs(shelf, maker) }
+  claim every reader in all {
+    every maker in all { freshness.has_newest_outputs(reader, maker, ledger) }
+  }
 
   all[next].add_date(date, shelf, ledger, now)
-  prove freshness.has_newest_deliveries(all[next], config, ledger)
-  all[next].offer_outputs(date, edit shelf)
-  prove every feed, offer in old shelf {
-    if not config.jobs[next].outputs.has(feed) { covers(shelf, feed, offer) }
+  spec planned = all[next]
+  prove has_grown((old all)[next], planned, date)
+  prove freshness.has_newest_deliveries(planned, config, ledger)
+
+  // The new day was matched against a shelf that had every job's outputs.
+  prove every maker in old all { freshness.has_newest_outputs(planned, maker, ledger) } by {
+    reader_may_grow((old all)[next], planned, maker, date, shelf, ledger)
   }
+
+  // No job that reads this one's outputs has got as far as this date.
+  prove every at, reader in all { freshness.has_newest_outputs(reader, planned, ledger) } by {
+    jobs_are_apart(config, at, next)
+    maker_may_grow(reader, (old all)[next], planned, date, ledger)
+  }
+
+  all[next].offer_outputs(date, edit shelf)
+  prove is_restocked(old shelf, shelf, planned.job, date)
+  proof deliveries_stay(old shelf, shelf, planned.job, date, config, ledger)
+  prove every at, maker in old all { has_outputs(shelf, maker) } by {
+    jobs_are_apart(config, at, next)
+    outputs_stay(old shelf, shelf, planned.job, date, maker)
+  }
+
+  prove has_outputs(shelf, planned)
 }
 
 // Moves the newest revision of each file up to this date from `unshelved` to the shelf.

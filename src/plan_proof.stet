@@ -65,3 +65,104 @@ spec fn has_reached(all: [Schedule], config: Config, day_number: Int, next: Int)
       )
   }
 }
+
+// The shelf has each output that's due, or word that it's coming, unless it has a later one.
+spec fn has_outputs(shelf: Shelf, maker: Schedule) -> Bool {
+  every made in maker.days {
+    every feed in maker.job.outputs {
+      if freshness.is_due(made, feed) { covers(shelf, feed, offer_of(made, feed)) }
+    }
+  }
+}
+
+spec fn offer_of(made: Day, feed: Text) -> Offer {
+  if made.standing is :done(_, outputs, at) and outputs.get(feed) is some(version) {
+    :present(version, at)
+  } else {
+    :coming(made.date)
+  }
+}
+
+// The schedule is as it was, but for a day of this date that it may have gained.
+spec fn has_grown(before: Schedule, after: Schedule, date: Date) -> Bool {
+  identical(after.job, before.job)
+    and before.days.size <= after.days.size <= before.days.size + 1
+    and (every at, day in before.days { identical(after.days[at], day) })
+    and every at in before.days.size..after.days.size { after.days[at].date == date }
+}
+
+proof fn reader_may_grow(
+  before: Schedule,
+  after: Schedule,
+  maker: Schedule,
+  date: Date,
+  shelf: Shelf,
+  ledger: Ledger,
+) {
+  require has_grown(before, after, date) and freshness.has_newest_outputs(before, maker, ledger)
+  require has_outputs(shelf, maker) and ends_before(shelf, date.day_number() + 1)
+  require every at in before.days.size..after.days.size {
+    if schedule.inputs_of(after.job, after.days[at], ledger) is some(inputs) {
+      matching.is_taken_from(shelf, after.job, date, inputs.files)
+    }
+  }
+
+  claim freshness.has_newest_outputs(after, maker, ledger)
+}
+
+proof fn maker_may_grow(
+  reader: Schedule,
+  before: Schedule,
+  after: Schedule,
+  date: Date,
+  ledger: Ledger,
+) {
+  require has_grown(before, after, date) and freshness.has_newest_outputs(reader, before, ledger)
+  require after.job.outputs.all(feed => not reader.job.inputs.has(feed))
+    or every day in reader.days { day.date.day_number() < date.day_number() }
+
+  claim freshness.has_newest_outputs(reader, after, ledger)
+}
+
+proof fn jobs_are_apart(config: Config, at: Int, other: Int) {
+  require 0 <= at < config.jobs.size and 0 <= other < config.jobs.size
+
+  claim every feed in config.jobs[other].outputs {
+    (at > other or not config.jobs[at].inputs.has(feed))
+      and (at == other or not config.jobs[at].outputs.has(feed))
+  }
+}
+
+// The job has put its outputs for this date on the shelf, where nothing is of a later date.
+spec fn is_restocked(before: Shelf, after: Shelf, job: Job, date: Date) -> Bool {
+  every feed, offer in before {
+    offer.date().day_number() <= date.day_number()
+      and after.get(feed) is some(latest)
+      and (latest == offer
+        or latest.date() == date
+          and (job.outputs.has(feed) or offer.date().day_number() < date.day_number()))
+  }
+}
+
+proof fn deliveries_stay(
+  before: Shelf,
+  after: Shelf,
+  job: Job,
+  date: Date,
+  config: Config,
+  ledger: Ledger,
+) {
+  require is_restocked(before, after, job, date)
+    and any each in config.jobs { identical(each, job) }
+  require has_deliveries(before, date.day_number() + 1, config, ledger)
+
+  claim has_deliveries(after, date.day_number() + 1, config, ledger)
+}
+
+proof fn outputs_stay(before: Shelf, after: Shelf, job: Job, date: Date, maker: Schedule) {
+  require is_restocked(before, after, job, date) and has_outputs(before, maker)
+  require maker.job.outputs.all(feed => not job.outputs.has(feed))
+    or every day in maker.days { day.date.day_number() < date.day_number() }
+
+  claim has_outputs(after, maker)
+}

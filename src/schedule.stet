@@ -143,10 +143,25 @@ pub fn Schedule.offer_outputs(self, date: Date, edit shelf: Shelf) {
       or offer.date() == date and (@job.outputs.has(feed) or (old shelf).get(feed)?.date() != date)
   }
 
+  // A day that's done offers its outputs, and one that's expected says that they're coming.
+  claim if @days.last() is some(day) and day.date == date {
+    every feed in @job.outputs {
+      if day.standing is :done(_, outputs, at) {
+        if outputs.get(feed) is some(version) { shelf.get(feed) == :present(version, at) }
+      } else {
+        if day.is_expected { shelf.get(feed) == :coming(date) }
+      }
+    }
+  }
+
   day = @days.last() else return
   if day.date != date { return }
   if day.standing is :done(_, outputs, at) {
     for feed, version in outputs {
+      invariant every each, made in outputs {
+        if not _rest.has(each) and @job.outputs.has(each) { shelf.get(each) == :present(made, at) }
+      }
+
       // The job may no longer make this feed. Then whatever else has it for this date comes first.
       if @job.outputs.has(feed) or shelf.get(feed)?.date() != date {
         shelf[feed] = :present(version, at)
