@@ -69,3 +69,18 @@ pub spec fn output_of(made: Day, feed: Text) -> Version? {
 pub spec fn is_due(made: Day, feed: Text) -> Bool {
   if made.standing is :done(_, outputs, _) { outputs.has(feed) } else { made.is_expected }
 }
+
+// It's the highest revision of a file from outside, or an output of a day that's done.
+pub spec fn is_current(feed: Text, version: Version, all: [Schedule], ledger: Ledger) -> Bool {
+  ledger.newest(feed, version.date)?.version == version or any maker in all {
+    any made in maker.days { output_of(made, feed) == version }
+  }
+}
+
+pub spec fn has_only_current_files(reader: Schedule, all: [Schedule], ledger: Ledger) -> Bool {
+  every day in reader.days {
+    if schedule.inputs_of(reader.job, day, ledger) is some(inputs) {
+      every feed, version in inputs.files { is_current(feed, version, all, ledger) }
+    }
+  }
+}

@@ -8,7 +8,7 @@ import ./freshness
 import ./jobs { Job }
 import ./ledger { JobDay, Ledger }
 import ./matching { Offer, Shelf }
-import ./runs { Inputs }
+import ./runs { Inputs, Version }
 import ./schedule { Day, Schedule }
 
 pub data Work { day: JobDay, inputs: Inputs }
@@ -39,6 +39,10 @@ pub fn schedules(config: Config, ledger: Ledger, today: Date, now: Moment) -> Li
     every maker in result { freshness.has_newest_outputs(reader, maker, ledger) }
   }
 
+  // And it has no other files, such as an older revision or the output of a run that's been
+  // replaced.
+  claim every reader in result { freshness.has_only_current_files(reader, result, ledger) }
+
   var all = config.jobs.map(job => Schedule.new(job))
   first_date = config.jobs.map(job => job.first_date).min() else return all
 
@@ -49,24 +53,14 @@ pub fn schedules(config: Config, ledger: Ledger, today: Date, now: Moment) -> Li
     invariant ends_before(shelf, first_date.day_number() + passed)
     invariant is_latest_first(unshelved) and is_behind(shelf, unshelved, ledger)
     invariant misses_no_delivery(shelf, unshelved, config, ledger)
-    invariant every each in all { agrees_with_ledger(each, ledger) }
-    invariant every reader in all { freshness.has_newest_deliveries(reader, config, ledger) }
-    invariant every maker in all { has_outputs(shelf, maker) }
-    invariant every reader in all {
-      every maker in all { freshness.has_newest_outputs(reader, maker, ledger) }
-    }
+    invariant is_sound(all, config, ledger) and is_stocked(shelf, all, ledger)
 
     shelve_deliveries(edit shelf, edit unshelved, date, ledger)
     for next in 0..all.size {
       invariant has_reached(all, config, date.day_number(), next)
       invariant ends_before(shelf, date.day_number() + 1)
       invariant has_deliveries(shelf, date.day_number() + 1, config, ledger)
-      invariant every each in all { agrees_with_ledger(each, ledger) }
-      invariant every reader in all { freshness.has_newest_deliveries(reader, config, ledger) }
-      invariant every maker in all { has_outputs(shelf, maker) }
-      invariant every reader in all {
-        every maker in all { freshness.has_newest_outputs(reader, maker, ledger) }
-      }
+      invariant is_sound(all, config, ledger) and is_stocked(shelf, all, ledger)
 
       plan_day(edit all, next, date, edit shelf, config, ledger, now)
     }
@@ -88,27 +82,22 @@ fn plan_day(
   proved require 0 <= next < all.size and has_reached(all, config, date.day_number(), next)
   proved require ends_before(shelf, date.day_number() + 1)
   proved require has_deliveries(shelf, date.day_number() + 1, config, ledger)
-  proved require every each in all { agrees_with_ledger(each, ledger) }
-  proved require every reader in all { freshness.has_newest_deliveries(reader, config, ledger) }
-  proved require every maker in all { has_outputs(shelf, maker) }
-  proved require every reader in all {
-    every maker in all { freshness.has_newest_outputs(reader, maker, ledger) }
-  }
+  proved require is_sound(all, config, ledger) and is_stocked(shelf, all, ledger)
 
   claim has_reached(all, config, date.day_number(), next + 1)
   claim ends_before(shelf, date.day_number() + 1)
   claim has_deliveries(shelf, date.day_number() + 1, config, ledger)
-  claim every each in all { agrees_with_ledger(each, ledger) }
-  claim every reader in all { freshness.has_newest_deliveries(reader, config, ledger) }
-  claim every maker in all { has_outputs(shelf, maker) }
-  claim every reader in all {
-    every maker in all { freshness.has_newest_outputs(reader, maker, ledger) }
-  }
+  claim is_sound(all, config, ledger) and is_stocked(shelf, all, ledger)
 
   all[next].add_date(date, shelf, ledger, now)
   spec planned = all[next]
   prove has_grown((old all)[next], planned, date)
   prove freshness.has_newest_deliveries(planned, config, ledger)
+
+  proof files_stay_current(old all, all, next, date, ledger)
+  prove offers_only_current_files(shelf, all, ledger)
+  prove freshness.has_only_current_files(planned, all, ledger)
+  prove every reader in all { freshness.has_only_current_files(reader, all, ledger) }
 
   // The new day was matched against a shelf that had every job's outputs.
   prove every maker in old all { freshness.has_newest_outputs(planned, maker, ledger) } by {
@@ -150,6 +139,10 @@ fn shelve_deliveries(
   }
 
   claim every feed, offer in old shelf { covers(shelf, feed, offer) }
+  claim every feed, offer in shelf {
+    (old shelf).get(feed) == offer
+      or offer is :present(version, _) and ledger.newest(feed, version.date)?.version == version
+  }
 
   while unshelved.last() is some((feed, file_date)) and file_date <= date {
     invariant ends_before(shelf, date.day_number() + 1)

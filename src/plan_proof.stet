@@ -1,6 +1,20 @@
 // What's true of the shelf while a plan is being made.
 part of plan
 
+// What `schedules` claims, of the days that have been planned so far.
+spec fn is_sound(all: [Schedule], config: Config, ledger: Ledger) -> Bool {
+  every reader in all {
+    agrees_with_ledger(reader, ledger)
+      and freshness.has_newest_deliveries(reader, config, ledger)
+      and freshness.has_only_current_files(reader, all, ledger)
+      and every maker in all { freshness.has_newest_outputs(reader, maker, ledger) }
+  }
+}
+
+spec fn is_stocked(shelf: Shelf, all: [Schedule], ledger: Ledger) -> Bool {
+  offers_only_current_files(shelf, all, ledger) and every maker in all { has_outputs(shelf, maker) }
+}
+
 // The shelf has this offer for the feed, or one of a later date.
 spec fn covers(shelf: Shelf, feed: Text, offer: Offer) -> Bool {
   shelf.get(feed) is some(latest)
@@ -165,4 +179,30 @@ proof fn outputs_stay(before: Shelf, after: Shelf, job: Job, date: Date, maker: 
     or every day in maker.days { day.date.day_number() < date.day_number() }
 
   claim has_outputs(after, maker)
+}
+
+spec fn offers_only_current_files(shelf: Shelf, all: [Schedule], ledger: Ledger) -> Bool {
+  every feed, offer in shelf {
+    if offer is :present(version, _) { freshness.is_current(feed, version, all, ledger) }
+  }
+}
+
+proof fn files_stay_current(
+  before: [Schedule],
+  after: [Schedule],
+  next: Int,
+  date: Date,
+  ledger: Ledger,
+) {
+  require 0 <= next < before.size and after.size == before.size
+  require has_grown(before[next], after[next], date)
+  require every at, each in before { at == next or identical(after[at], each) }
+
+  claim every feed: Text {
+    every version: Version {
+      if freshness.is_current(feed, version, before, ledger) {
+        freshness.is_current(feed, version, after, ledger)
+      }
+    }
+  }
 }

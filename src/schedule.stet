@@ -143,6 +143,13 @@ pub fn Schedule.offer_outputs(self, date: Date, edit shelf: Shelf) {
       or offer.date() == date and (@job.outputs.has(feed) or (old shelf).get(feed)?.date() != date)
   }
 
+  // It offers no file but the outputs of a day that's done.
+  claim every feed, offer in shelf {
+    if offer is :present(version, _) and (old shelf).get(feed) != offer {
+      @days.last()?.standing is some(:done(_, outputs, _)) and outputs.get(feed) == version
+    }
+  }
+
   // A day that's done offers its outputs, and one that's expected says that they're coming.
   claim if @days.last() is some(day) and day.date == date {
     every feed in @job.outputs {
