@@ -30,6 +30,19 @@ test "an input counts only between its from and its until" {
   expect feb(15).through(feb(28)).filter(date => rate.can_use("calls", date)) == [feb(23), feb(25)]
 }
 
+test "a file from before a rule's from is of use if it carries over into it" {
+  rule = `"carry_days": 7, "from": "2027-02-25"`
+  rate = parse(billing_json.replace(`"carry_days": 7`, rule)).jobs[0]
+  expect rate.can_use("tariff", feb(18)) and not rate.can_use("tariff", feb(17))
+}
+
+test "by default a job runs every day with no time limit, and four run at once" {
+  plain =
+    parse(`{"jobs": {"a": {"command": ["a"], "first_date": "2027-02-22", "inputs": {"b": {}}}}}`)
+  expect plain.max_running == 4 and plain.jobs[0].time_limit == forever
+  expect feb(22).through(feb(28)).all(date => plain.jobs[0].runs_on(date))
+}
+
 test "jobs that don't fit together are refused" {
   expect problem_with(`"calls"`, `"balances"`).starts_with("these jobs wait for their own outputs")
   expect problem_with(`"calls"`, `"rated"`) == "these jobs wait for their own outputs: rate"

@@ -24,6 +24,12 @@ test "the digest covers the records and nothing else" {
     == codec.hex(sha256.sha256("a\nb\n"))
 }
 
+test "the digest of a large file covers every record, so a correction of its last is seen" {
+  records = "{"0123456789".repeat(100)}\n".repeat(3000)
+  expect envelope_of("HDR|calls|2027-02-22\n{records}TRL|3000\n").digest
+    == codec.hex(sha256.sha256(records))
+}
+
 test "a bad header is refused" {
   line = each(
     "",

@@ -181,6 +181,42 @@ test "an optional output is just late if its job has failed and never succeeded"
   expect site.run_all() == ["balance 22"]
 }
 
+// The sample's jobs, and a third that reports each day's payments, with its balances if it can.
+fn billing_with_report() -> Config {
+  report = `
+    "jobs": {
+      "report": {
+        "command": ["report"], "first_date": "2027-02-22",
+        "inputs": {"payments": {}, "balances": {"optional": true}}
+      },
+    `
+  config.parse(billing_json.replace(`"jobs": {`, report))
+}
+
+test "an output that's behind the previous day is on its way only if that day is" {
+  (days_with_calls, is_on_its_way) = each<(List<Int>, Bool)>(([22, 23], true), ([23], false))
+  var site = site_with_calls(days_with_calls, billing_with_report())
+  site.deliver("payments", 23, "p")
+  expect (site.standing("report", 23) == :waiting([:output("balances", feb(23))])) == is_on_its_way
+  expect site.run_all().has("report 23")
+}
+
+test "a job with only carried files isn't ready or waited for, even on a day that it has run" {
+  carrying = billing_json
+    .replace(`"calls": {}`, `"calls": {"carry_days": 7}`)
+    .replace(`{"rated": {}}`, `{"rated": {"optional": true}, "payments": {}}`)
+  var site = site_with_calls([21], config.parse(carrying))
+  site.deliver("payments", 22, "p")
+  expect site.standing("rate", 22) == :waiting([:any_file])
+  expect site.run_all() == ["balance 22"]
+
+  // The day runs on a roaming file, whose rule is then ended.
+  site.deliver("roaming", 22, "r")
+  expect site.run_all() == ["rate 22", "balance 22"]
+  site.config = config.parse(carrying.replace(`"wait_minutes": 30`, `"until": "2027-02-21"`))
+  expect site.standing("rate", 22) == :waiting([:any_file])
+}
+
 // Both jobs have run for the 22nd, when "rate" stops making "rated". `new_source` is any other job.
 fn site_after_handover(new_source: Str) -> Site {
   var site = site_with_calls([22])
