@@ -21,6 +21,10 @@ pub fn Journal.record(edit self, event: Event) {
     (old @ledger).allows(event) and wal.BlockingLog.append returned _
   }
 
+  // The log gets this very event, and the ledger changes only once it has.
+  claim before wal.BlockingLog.append(_, record) { record == bytes.encode(event) }
+  claim if fails { identical(@ledger, old @ledger) }
+
   if not @ledger.allows(event) { panic("the ledger's rules forbid this event") }
   @log.append(bytes.encode(event)) catch e { fail error.other("the ledger: {e.detail()}") }
   @ledger.apply(event)
@@ -29,6 +33,8 @@ pub fn Journal.record(edit self, event: Event) {
 // Fails unless a restart would find just what the ledger holds now. That can be in doubt after a
 // crash or a failed write, while the disk is full.
 pub fn Journal.check_durable(edit self) {
+  claim if succeeds { wal.BlockingLog.repair returned true }
+
   if not @log.repair() { fail error.other("the ledger can't be written") }
 }
 

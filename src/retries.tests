@@ -1,5 +1,8 @@
-import server/scenarios { CommandResult, becomes_true, run_command, start_command, wait }
-import ./site { send_day, starts, with_site }
+import server/scenarios {
+  CommandResult, becomes_true, move_clock, run_command, start_command, wait,
+}
+import ./samples { feb }
+import ./site { files_at, send_day, starts, with_site }
 
 with scenarios
 
@@ -27,6 +30,17 @@ test "with no date, every failed day is retried, by the next watcher if none is 
     expect run_command("retry rate").stdout.lines().size == 2
     _ = run_command("watch --once")
     expect run_command("status").stdout.contains("rate: 2 days done")
+  })
+}
+
+test "a run that failed today can be retried, where it's still yesterday in UTC" {
+  with_site(() => {
+    move_clock(feb(23).start_of_day() - 12h - Clock.now())
+    send_day(23, "flaky")
+    _ = run_command("TZ=NZDT-13 watch --once")
+    expect run_command("TZ=NZDT-13 retry rate").exit_code == 0
+    _ = run_command("TZ=NZDT-13 watch --once")
+    expect starts().size == 2 and files_at("state/retries/").is_empty()
   })
 }
 

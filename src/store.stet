@@ -7,6 +7,11 @@ import ./runs { Version }
 // Checks a file as it copies it in, and keeps the copy unless `check` fails. Adding a file again
 // mends a damaged copy.
 pub fn add<E>(file: io.File, check: fn(Envelope) fails E) -> Envelope {
+  // It succeeds only once the copy, its name and its folders have been synced.
+  claim if succeeds { io.rename returned _ }
+  claim before io.rename(_, _, is_durable) { is_durable }
+  claim before io.make_folders(_, is_durable) { is_durable }
+
   incoming: Path = "state/files/.incoming"
   io.make_folders("state/files")
   var copied: Envelope? = none

@@ -93,6 +93,12 @@ fn Watcher.round(edit self, signals: SignalQueue) {
   // The inbox comes before any start, so that no job runs on a file whose correction is there.
   claim before Watcher.start_ready_work(_) { Inbox.take_files returned _ }
 
+  // Nothing is taken or started on a ledger that a restart might not find.
+  claim before Inbox.take_files(_, _, _) { Journal.check_durable returned _ }
+
+  // A signal that comes while a large file is copied starts nothing.
+  claim before Watcher.start_ready_work(_) { last SignalQueue.next returned none }
+
   @journal.check_durable()
   @runner.record_endings(@config, edit @journal)
   if @phase is not :working { return }

@@ -71,9 +71,10 @@ test "a correction that's in the inbox when a job ends is taken before the next 
 }
 
 test "a signal lets the running job finish, and starts no other" {
+  signal = each<unix.SignalKind>(:term, :int, :hup)
   with_site(() => {
     watcher = busy_watcher()
-    watcher.signal(:term)
+    watcher.signal(signal)
     expect watcher.wait_for_exit(2m) == 0 and starts().size == 1
     _ = run_command("watch --once")
     expect starts() == ["rate 22 (a+r+t)", "balance 22 ((a+r+t))"]
@@ -112,6 +113,28 @@ test "a full disk loses no file, and the watcher carries on afterward" {
     set_disk_fault(:ok)
     wait(4m)
     expect starts() == ["rate 22 (a+r+t)", "rate 22 (fixed+r+t)", "balance 22 ((fixed+r+t))"]
+  })
+}
+
+test "a watcher doesn't exit until it has recorded a run's end" {
+  with_site(() => {
+    watcher = busy_watcher()
+    watcher.signal(:term)
+    main_host().edit_disk((edit disk) => disk.denied.push("state/files"))
+    expect watcher.wait_for_exit(5m) is none and watcher.stderr().count("held up") == 1
+    main_host().edit_disk((edit disk) => disk.denied.clear())
+    expect watcher.wait_for_exit(11s) == 0
+    _ = run_command("watch --once")
+    expect starts() == ["rate 22 (a+r+t)", "balance 22 ((a+r+t))"]
+  })
+}
+
+test "a single pass that's held up exits with 1, and leaves the files in the inbox" {
+  with_site(() => {
+    send_day(22, "a")
+    main_host().edit_disk((edit disk) => disk.denied.push("state/files"))
+    expect run_command("watch --once").exit_code == 1
+    expect starts().is_empty() and files_at("inbox/").size == 3
   })
 }
 

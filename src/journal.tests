@@ -1,0 +1,51 @@
+import server/scenarios { main_host, run_command }
+import ./ledger { JobDay }
+import ./runs { Ending }
+import ./samples { feb, noon }
+import ./site { files_at, send_day, starts, with_site }
+
+with scenarios
+
+type Damage = unknown_event | forbidden_event | changed_byte
+
+fn append(record: [u8]) {
+  main_host()
+    .run_function(
+      () => {
+        var log = wal.open_blocking(log_folder, log_name, _ => true)
+        log.append(record)
+      } catch e {
+        panic("can't add to the log: {e}")
+      }
+    )
+}
+
+fn damage_log(damage: Damage) {
+  day = JobDay { job: "rate", date: feb(22) }
+  match damage {
+    :unknown_event => append("from a later release")
+    :forbidden_event =>
+      append(bytes.encode(Event.ended(day, Ending { outcome: :interrupted, at: noon(22) })))
+    :changed_byte => main_host().edit_disk((edit disk) => {
+      for path in disk.files.keys().filter(path => path.starts_with("state/ledger/")) {
+        if disk.files[path].find_bytes("rated") is some(at) { disk.files[path][at] = 'R' }
+      }
+    })
+  }
+}
+
+// To skip what can't be read would be to forget a success, and run it again.
+test "a ledger that can't be read in full stops the watcher, and is left as it is" {
+  damage = each(Damage.all)
+  with_site(() => {
+    send_day(22, "a")
+    _ = run_command("watch --once")
+    damage_log(damage)
+    before = files_at("state/ledger/")
+
+    send_day(23, "b")
+    for command in ["watch --once", "status"] { expect run_command(command).exit_code == 1 }
+    expect starts().size == 2 and files_at("inbox/").size == 3
+    expect files_at("state/ledger/") == before
+  })
+}
