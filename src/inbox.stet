@@ -205,6 +205,8 @@ fn take_file(folder: io.Folder, name: Str, config: Config, edit journal: Journal
     any store.add(_, _) returned kept { record_delivery(file: kept) returned _ }
   }
 
+  claim never uses io.Folder.open except [open_finished]
+
   // What's recorded is a file that passed its checks as it was copied.
   claim before record_delivery(_, file, _) { check_wanted(file: file) returned _ }
 

@@ -1,6 +1,8 @@
 import io
 import sim
-import server/scenarios { main_host, read_file, run_command, write_file }
+import server/scenarios {
+  becomes_true, main_host, read_file, run_command, start_command, wait, write_file,
+}
 import ./site { data_file, files_at, send, with_site }
 
 with scenarios
@@ -44,12 +46,12 @@ test "a bad file stays in the inbox, and doesn't hold up a good one" {
 
 test "a temporary name and a folder are left alone" {
   with_site(() => {
-    for name in [".calls", "calls.part", "old/calls"] {
+    for name in [".calls", "calls.tmp", "calls.part", "calls.filepart", "old/calls"] {
       write_file("inbox/{name}", data_file("calls", 22, "c"))
     }
 
     _ = take_all()
-    expect files_at("inbox/").size == 3 and files_at("state/files/").is_empty()
+    expect files_at("inbox/").size == 5 and files_at("state/files/").is_empty()
   })
 }
 
@@ -123,5 +125,52 @@ test "a file that a crash left with a reserved name is taken under its sender's 
   with_site(() => {
     write_file("inbox/taken-0123456789abcdef-calls", data_file("calls", 22, "c"))
     expect take_all().contains("took calls: revision 1") and files_at("inbox/").is_empty()
+  })
+}
+
+test "a file that's written over while it's read is never stored as a mixture" {
+  versions = [data_file("calls", 22, "first"), data_file("calls", 23, "other")]
+  with_site(() => {
+    _ = take_all()
+    write_file("inbox/calls", versions[0])
+    operation = each(1..=200)
+    (_, replaced) = sim.pause_at_file_operation(
+      operation,
+      1m,
+      () => run_command("watch --once"),
+      _ => main_host().edit_disk((edit disk) => {
+        disk.time += 1_000_000_000
+        for path in disk.files.keys().filter(path => path.starts_with("inbox/")) {
+          disk.write_file(path, versions[1])
+        }
+      }),
+    )
+
+    if operation == 200 { expect replaced is none }  // So no operation was left out.
+    _ = take_all()
+    stored = files_at("state/files/calls/")
+    expect not stored.is_empty() and stored.all(file => versions.has(file))
+  })
+}
+
+// Neither change here wakes the watcher, as another machine's change to a network disk wouldn't.
+test "a running watcher looks again at a file that has changed, or that it couldn't read" {
+  is_unreadable = each(false, true)
+  whole = data_file("calls", 22, "c")
+  with_site(() => {
+    write_file("inbox/calls", if is_unreadable { whole } else { whole.trim_suffix("TRL|1\n") })
+    if is_unreadable {
+      main_host().edit_disk((edit disk) => disk.denied.push("inbox/calls"))
+    }
+
+    _ = start_command("watch")
+    wait(25s)
+    expect files_at("state/files/").is_empty()
+    main_host().edit_disk((edit disk) => {
+      disk.denied.clear()
+      if not is_unreadable { disk.files["inbox/calls"] = copy whole.bytes }
+    })
+
+    expect becomes_true(11s, () => files_at("state/files/") == [whole])
   })
 }

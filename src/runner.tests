@@ -93,6 +93,18 @@ test "a stored file that has been altered is never given to a job, and can be se
   })
 }
 
+test "a job isn't given files that a crash left in its folder" {
+  with_site(() => {
+    for part in ["inputs", "previous"] {
+      write_file("state/runs/rate/2027-02-22/1/{part}/stale", data_file("stale", 21, "stale"))
+    }
+
+    send_day(22, "a")
+    _ = run_all()
+    expect starts()[0] == "rate 22 (a+r+t)"
+  })
+}
+
 test "no more jobs run at once than max_running" {
   (max_running, minutes) = each((1, 4), (2, 3))
   with_site(() => {

@@ -53,6 +53,7 @@ echo spoiled > "$SAMEDAY_INPUTS/calls"
 case $record in
   slow)
     if [ ! -f worker ]; then
+      trap '' TERM
       setsid sleep 300 &
       echo $! > worker
       wait
