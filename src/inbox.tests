@@ -1,3 +1,4 @@
+import file_details
 import io
 import sim
 import server/scenarios {
@@ -160,14 +161,17 @@ test "a running watcher looks again at a file that has changed, or that it could
   with_site(() => {
     write_file("inbox/calls", if is_unreadable { whole } else { whole.trim_suffix("TRL|1\n") })
     if is_unreadable {
-      main_host().edit_disk((edit disk) => disk.denied.push("inbox/calls"))
+      main_host().run_function(() => {
+        file_details.chmod("inbox/calls", 0) catch e { panic("can't set its mode: {e}") }
+      })
     }
 
-    _ = start_command("watch")
+    watcher = start_command("watch")
     wait(25s)
+    expect watcher.stderr().count("left calls in the inbox") == 1
     expect files_at("state/files/").is_empty()
     main_host().edit_disk((edit disk) => {
-      disk.denied.clear()
+      disk.ignores_modes = true
       if not is_unreadable { disk.files["inbox/calls"] = copy whole.bytes }
     })
 

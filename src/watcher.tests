@@ -1,3 +1,4 @@
+import io
 import tasks
 import unix
 import server/scenarios {
@@ -91,6 +92,22 @@ test "after a second signal or a kill, the unfinished run starts again" {
     expect watcher.wait_for_exit(15s) is not none
     expect run_command("watch --once").stderr.contains("rate 2027-02-22 run 1: was interrupted")
     expect starts() == ["rate 22 (a+r+t)", "rate 22 (a+r+t)", "balance 22 ((a+r+t))"]
+  })
+}
+
+test "a watcher starts nothing while a process of the last one's jobs is left" {
+  with_site(() => {
+    _ = run_command("watch --once")
+    var held: io.Lock? = main_host().run_function(() => {
+      io.lock("state/jobs.lock") catch e { panic("can't take the lock: {e}") }
+    })
+
+    send_day(22, "a")
+    watcher = start_command("watch")
+    expect consistently(25s, () => starts().is_empty())
+    expect watcher.stderr().contains("waiting for the last watcher's jobs to end")
+    main_host().run_function(() => { _ = held.take() })
+    expect becomes_true(5s, () => starts().size == 1)
   })
 }
 

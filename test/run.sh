@@ -47,6 +47,8 @@ cat > rate << 'END'
 set -e
 record=$(sed -n 2p "$SAMEDAY_INPUTS/calls")
 if [ -f worker ] && kill -0 "$(cat worker)" 2> /dev/null; then record=overlapped; fi
+# The next watcher waits on this lock, so every job has to hold it.
+ls -l /proc/$$/fd | grep -q state/jobs.lock || record=unlocked
 echo "$record" >> starts
 echo "working on $record" >&2
 echo spoiled > "$SAMEDAY_INPUTS/calls"
