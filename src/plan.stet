@@ -55,7 +55,14 @@ pub fn schedules(config: Config, ledger: Ledger, today: Date, now: Moment) -> Li
     invariant misses_no_delivery(shelf, unshelved, config, ledger)
     invariant is_sound(all, config, ledger) and is_stocked(shelf, all, ledger)
 
+    spec earlier = shelf
     shelve_deliveries(edit shelf, edit unshelved, date, ledger)
+
+    // A file from outside pushes aside only what's of an earlier date.
+    prove every maker in all { has_outputs(shelf, maker) } by {
+      still_covered(earlier, shelf, maker)
+    }
+
     for next in 0..all.size {
       invariant has_reached(all, config, date.day_number(), next)
       invariant ends_before(shelf, date.day_number() + 1)
@@ -91,13 +98,11 @@ fn plan_day(
 
   all[next].add_date(date, shelf, ledger, now)
   spec planned = all[next]
-  prove has_grown((old all)[next], planned, date)
   prove freshness.has_newest_deliveries(planned, config, ledger)
 
   proof files_stay_current(old all, all, next, date, ledger)
   prove offers_only_current_files(shelf, all, ledger)
   prove freshness.has_only_current_files(planned, all, ledger)
-  prove every reader in all { freshness.has_only_current_files(reader, all, ledger) }
 
   // The new day was matched against a shelf that had every job's outputs.
   prove every maker in old all { freshness.has_newest_outputs(planned, maker, ledger) } by {
@@ -112,7 +117,6 @@ fn plan_day(
 
   all[next].offer_outputs(date, edit shelf)
   prove is_restocked(old shelf, shelf, planned.job, date)
-  proof deliveries_stay(old shelf, shelf, planned.job, date, config, ledger)
   prove every at, maker in old all { has_outputs(shelf, maker) } by {
     jobs_are_apart(config, at, next)
     outputs_stay(old shelf, shelf, planned.job, date, maker)

@@ -105,6 +105,7 @@ spec fn has_grown(before: Schedule, after: Schedule, date: Date) -> Bool {
     and every at in before.days.size..after.days.size { after.days[at].date == date }
 }
 
+// A new day whose files come from the shelf passes over none of the outputs that it covers.
 proof fn reader_may_grow(
   before: Schedule,
   after: Schedule,
@@ -124,6 +125,7 @@ proof fn reader_may_grow(
   claim freshness.has_newest_outputs(after, maker, ledger)
 }
 
+// A new day's outputs can't have been missed by a job that doesn't read them, or isn't there yet.
 proof fn maker_may_grow(
   reader: Schedule,
   before: Schedule,
@@ -138,6 +140,7 @@ proof fn maker_may_grow(
   claim freshness.has_newest_outputs(reader, after, ledger)
 }
 
+// What the config's check says of two of its jobs.
 proof fn jobs_are_apart(config: Config, at: Int, other: Int) {
   require 0 <= at < config.jobs.size and 0 <= other < config.jobs.size
 
@@ -158,21 +161,7 @@ spec fn is_restocked(before: Shelf, after: Shelf, job: Job, date: Date) -> Bool 
   }
 }
 
-proof fn deliveries_stay(
-  before: Shelf,
-  after: Shelf,
-  job: Job,
-  date: Date,
-  config: Config,
-  ledger: Ledger,
-) {
-  require is_restocked(before, after, job, date)
-    and any each in config.jobs { identical(each, job) }
-  require has_deliveries(before, date.day_number() + 1, config, ledger)
-
-  claim has_deliveries(after, date.day_number() + 1, config, ledger)
-}
-
+// One job's outputs hide no other job's of the same date, and only its own of earlier ones.
 proof fn outputs_stay(before: Shelf, after: Shelf, job: Job, date: Date, maker: Schedule) {
   require is_restocked(before, after, job, date) and has_outputs(before, maker)
   require maker.job.outputs.all(feed => not job.outputs.has(feed))
@@ -187,6 +176,7 @@ spec fn offers_only_current_files(shelf: Shelf, all: [Schedule], ledger: Ledger)
   }
 }
 
+// A day that's done stays done as more days are planned.
 proof fn files_stay_current(
   before: [Schedule],
   after: [Schedule],
@@ -205,4 +195,10 @@ proof fn files_stay_current(
       }
     }
   }
+}
+
+proof fn still_covered(before: Shelf, after: Shelf, maker: Schedule) {
+  require has_outputs(before, maker) and every feed, offer in before { covers(after, feed, offer) }
+
+  claim has_outputs(after, maker)
 }
