@@ -183,7 +183,11 @@ const reserved_prefix = "taken-"
 // Gives the file a name that no sender uses. Otherwise a correction could replace it after it has
 // been read, and be removed in its place. After a crash it's just another file in the inbox.
 fn reserve(folder: io.Folder, name: Str) -> Text {
-  reserved = "{reserved_prefix}{codec.hex(Random.bytes(8))}-{senders_name(name).first_bytes(200)}"
+  var reserved =
+    "{reserved_prefix}{codec.hex(Random.bytes(8))}-{senders_name(name).first_bytes(200)}"
+
+  // A long name may have been cut just after a ".tmp".
+  if is_temporary(reserved) { reserved.add("_") }
   folder.rename_new(name, reserved, durable: false) catch e {
     if e.reason is :missing | :denied { fail unreadable(e) }
     fail e

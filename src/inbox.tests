@@ -129,6 +129,18 @@ test "a file that a crash left with a reserved name is taken under its sender's 
   })
 }
 
+test "a long name isn't cut to one that would be ignored after a crash" {
+  name = "{"a".repeat(196)}.tmp.dat"
+  with_site(() => {
+    write_file("inbox/{name}", data_file("calls", 22, "c"))
+    main_host().edit_disk((edit disk) => disk.denied.push("state/files"))
+    expect run_command("watch --once").exit_code == 1 and read_file("inbox/{name}") is none
+    main_host().edit_disk((edit disk) => disk.denied.clear())
+    _ = take_all()
+    expect files_at("state/files/") == [data_file("calls", 22, "c")]
+  })
+}
+
 test "a file that's written over while it's read is never stored as a mixture" {
   versions = [data_file("calls", 22, "first"), data_file("calls", 23, "other")]
   with_site(() => {
