@@ -7,6 +7,7 @@ SPEC.md is a short brief. These are the places where another answer would change
 - **A run whose end was never recorded,** after a crash or a power cut, is started again, though it may have done some or all of its work. Should it wait for a person, as a failed run does?
 - **An optional file that comes after its job has run** counts as a correction, and so does a day's own file that comes after an earlier one was carried over. Should it be ignored?
 - **How far back may a correction reach?** There's no closing of the books, so it reaches the job's first date, and no file is ever deleted from the store.
+- **A feed that's taken out of a job's `outputs`, while another job's rule still covers the old dates.** The reader keeps those old outputs only if it comes after that job in the order that `check` prints, which may now be just that of jobs.json. Otherwise its old days wait or rerun. Should `outputs` have a `from` and an `until`, as inputs do?
 - **What do the company's files look like?** The brief gives no layout, so README.md defines one.
 
 ## Rules that must always hold
@@ -28,8 +29,10 @@ SPEC.md is a short brief. These are the places where another answer would change
 - Once a day has run, a correction doesn't start its `wait_minutes` again.
 - Today is the date in the machine's time zone, or in TZ. A file with a later date is kept until that date comes.
 - A name in the inbox is ignored if it begins with a dot, or ends in .tmp, .part or .filepart. Links, pipes and folders are left alone. A file is renamed to begin with `taken-` while it's copied.
+- A file isn't taken while it's open for writing. Linux can tell that only on a local disk, and only for the watcher's own user's files unless it runs as root. Any other file is taken as soon as its closing count is right.
 - Lines end in LF or CR LF, and nothing may follow the trailer. The names of jobs and feeds are 1 to 100 letters, digits, _ or -.
 - A process that a job leaves behind gets 10 seconds to exit. Then it's killed, and the run fails.
 - The watcher may take 10 seconds to notice a retry, the end of a wait or a file that another machine wrote, and longer while it copies a large file.
 - If the disk is full or failing, the watcher starts nothing and keeps trying. It doesn't exit with a run's end unrecorded, even under `--once`, unless it gets a second signal.
 - A stored file that's been damaged fails the run that needs it. Sending the file again mends it, and the run can then be retried. A damaged output has to be restored from a backup.
+- If any of the ledger can't be read, the watcher doesn't start, and the ledger is left as it is.

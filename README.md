@@ -69,21 +69,32 @@ A job finds a copy of each input at `$SAMEDAY_INPUTS/FEED`, and the previous day
 The watcher reads jobs.json when it starts, and applies it to past dates too. A renamed job is a new one, and a changed rule can make old days ready again. So give a new input a `from`, and look at `status`, which reads the file afresh, before you restart.
 
 ## What's proved
-These hold for any jobs, files and history of runs:
-- A day is planned as ready only with every required file, and each file is of that date, or is no older than its `carry_days`. No file is ever from a later date.
-- A job's plan goes in order from its first date, skips no business day, and has no holiday or closed weekday.
-- A job that needs the previous day is ready only when all its earlier days are done, and it's planned with that day's outputs.
-- Inputs that have succeeded for a job and date are never planned as ready again. The ledger never holds a later run of them, and no event takes a success off its record.
-- Of a feed's revisions for one date, the ledger picks the highest.
-- A job's process starts only after the run and its inputs have been written to the ledger. The inbox removes a file only after the calls that store and record it have succeeded.
+**The plan** says where each job stands on each day. These hold for any jobs, files and history of runs. src/freshness.stet has the exact words for the newest files.
+- A job's plan goes in order from its first date to today, skips no business day, and has no holiday or closed weekday.
+- A day is ready only with every required file, and each file is of that date, or is no older than its `carry_days`. No file is ever from a later date.
+- A day is ready, or counts as done, only with the newest files. Each is the highest revision of a file from outside, or the output of a day that's done. No later file that its rule accepts has been passed over, even an optional one.
+- If a day has ever succeeded and isn't done now, as after a correction, its outputs are in doubt. No job whose rule would accept one is ready or done, unless it has a later date's.
+- A day counts as done only by a success that's on record. Inputs that have succeeded for a job and date are never ready again.
+- A job that needs the previous day is ready or done only when all its earlier days are done, and only with that day's outputs.
+
+These say what's never planned. That a day does become ready once it has its files is only tested. Two parts of that are proved: matching waits only for a required file or an output that's coming, and `wait_minutes` runs out just that long after the latest of the day's own files.
+
+**The ledger** never holds a later run of inputs that have succeeded, and no event takes a file or a success off its record. It changes only once the event has been written to its log.
+
+**The watcher** starts only work that's ready in a plan that it has just made from the ledger, for the clock's local date. Each round looks at the inbox first. The work that's picked includes the earliest ready day of every idle job, but that the watcher then starts it is only tested.
+- A job's process starts only after each of its inputs has passed the check below, and the run and its inputs have been written to the ledger.
+- A process counts as ending well only if it exits with 0 and leaves nothing running. A success is recorded only with outputs that were just checked and stored, each under its own feed's name and the run's date. That a bad ending is then recorded as a failure is only tested.
+- The inbox never takes a file of a feed that a job makes, or reads one that the system says is open for writing. It removes a file only after the calls that store and sync it have succeeded, and the ledger has its revision.
+
+Those proofs stop at the calls to the system. What the disk then holds, and what a job finds in its folder, are only tested.
 
 ## What's checked at run time, or only tested
-Every event is checked against the ledger's rules before it's saved. Every input's feed, date, count and SHA-256 are checked again as it's copied for a job.
+Every event is checked against the ledger's rules before it's saved, and again when it's read back. Every input's feed, date, count and SHA-256 are checked again as it's copied for a job. When jobs.json is read, the jobs are sorted, and a check makes sure that no feed has two makers and each job comes after those that it reads from. The plan's proof relies on that check.
 
 The rest is only tested:
-- That the watcher starts what the plan says is ready, that the plan reaches today and is offered the newest files, and that corrections reach every job. The plan is compared with a slow model, on random orders of events.
-- Reading headers, counts and jobs.json, the waits for late files, retries and the status.
-- That nothing is lost, and no success is repeated, through kills, power cuts and disk faults. That's simulated.
-- Real processes, signals, slow uploads, a year's backlog and a 200 MB file, by the scripts in test/.
+- That corrections reach every job, and that an optional output is waited for while its first run is on its way. The plan is compared with two slow models, on random orders of events. One has generated rules and calendars, and runs that stay failed.
+- Reading headers, counts, digests and jobs.json, the time zone, retries and the status.
+- That nothing is lost, and no success is repeated, through kills, power cuts and disk faults, and that a damaged ledger stops the watcher. That's simulated.
+- Real processes, their exit codes and signals, slow uploads, a year's backlog and a 200 MB file, by the scripts in test/.
 
 Measured by hand, a 2 GB file went through a job in 16 seconds, with 14 MB of memory. Two years' backlog for 20 trivial jobs, which is 14,600 runs, took under two minutes.
