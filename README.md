@@ -77,6 +77,8 @@ The watcher reads jobs.json when it starts, and applies it to past dates too. A 
 - A day counts as done only by a success that's on record. Inputs that have succeeded for a job and date are never ready again.
 - A job that needs the previous day is ready or done only when all its earlier days are done, and only with that day's outputs.
 
+If jobs.json has given a feed a new source, "passed over" and "in doubt" cover only that source's files.
+
 These say what's never planned. That a day does become ready once it has its files is only tested. Two parts of that are proved: matching waits only for a required file or an output that's coming, and `wait_minutes` runs out just that long after the latest of the day's own files.
 
 **The ledger** never holds a later run of inputs that have succeeded, and no event takes a file or a success off its record. It changes only once the event has been written to its log.

@@ -30,6 +30,8 @@ pub fn Inbox.new() -> Inbox { Inbox {} }
 
 // Takes every file that's acceptable. Fails only for trouble that's no one file's fault.
 pub fn Inbox.take_files(edit self, config: Config, edit journal: Journal) {
+  claim never uses io.Folder.open except [open_finished]
+
   folder = io.Folder.open_or_create("inbox")
 
   // A watcher that was killed may not have synced its last removal.
@@ -208,8 +210,6 @@ fn take_file(folder: io.Folder, name: Str, config: Config, edit journal: Journal
   claim before io.Folder.remove(_, _, _) {
     any store.add(_, _) returned kept { record_delivery(file: kept) returned _ }
   }
-
-  claim never uses io.Folder.open except [open_finished]
 
   // What's recorded is a file that passed its checks as it was copied.
   claim before record_delivery(_, file, _) { check_wanted(file: file) returned _ }

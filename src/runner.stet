@@ -26,6 +26,8 @@ pub type Runner {
 
 // Waits until no job of an earlier watcher is left, and records its runs as interrupted.
 pub fn Runner.take_over(edit journal: Journal) -> Runner {
+  claim before end(_, _, outcome) { outcome is :interrupted }
+
   lock = io.lock("state/jobs.lock", 0s) catch io.Error { reason: :busy, .. } {
     Log.line("waiting for the last watcher's jobs to end")
     io.lock("state/jobs.lock")
@@ -117,6 +119,10 @@ pub fn Runner.record_endings(edit self, config: Config, edit journal: Journal) {
 }
 
 fn end(edit journal: Journal, run: RunId, outcome: Outcome) {
+  claim before Journal.record(_, event) {
+    event is :ended(day, ending) and day == run.day and identical(ending.outcome, outcome)
+  }
+
   journal.record(:ended(run.day, Ending { outcome, at: Clock.now() }))
   Log.line("{run.label()}: {system.unquoted_line(outcome.describe())}")
   workspace.tidy(run, outcome is :succeeded(_)) catch e {
