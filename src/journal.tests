@@ -2,7 +2,7 @@ import server/scenarios { main_host, run_command }
 import ./ledger { JobDay }
 import ./runs { Ending }
 import ./samples { feb, noon }
-import ./site { files_at, send_day, starts, with_site }
+import ./site { files_at, send, send_day, starts, with_site }
 
 with scenarios
 
@@ -47,5 +47,22 @@ test "a ledger that can't be read in full stops the watcher, and is left as it i
     for command in ["watch --once", "status"] { expect run_command(command).exit_code == 1 }
     expect starts().size == 2 and files_at("inbox/").size == 3
     expect files_at("state/ledger/") == before
+  })
+}
+
+// What's left of the log is sound, and looks just as it would after a crash.
+test "a ledger that has been cut short doesn't bring back a file that was corrected" {
+  with_site(() => {
+    send_day(22, "a")
+    _ = run_command("watch --once")
+    send("calls", 22, "fixed", revision: 2)
+    _ = run_command("watch --once")
+    main_host().edit_disk((edit disk) => {
+      edit log = disk.files["state/ledger/events.0"]
+      log.truncate(log.find_bytes("rated") else panic("rate's first success is in the log"))
+    })
+
+    exit_code = run_command("watch --once").exit_code
+    expect starts()[4..] == [] and exit_code == 1
   })
 }
