@@ -96,7 +96,7 @@ Every event is checked against the ledger's rules before it's saved, and again w
 The rest is only tested:
 - That corrections reach every job, and that an optional output is waited for while its first run is on its way. The plan is compared with two slow models, on random orders of events. One has generated rules and calendars, and runs that stay failed.
 - Reading headers, counts, digests and jobs.json, the time zone, retries and the status.
-- That nothing is lost, and no success is repeated, through kills, power cuts and disk faults, and that a damaged ledger stops the watcher. That's simulated.
+- That nothing is lost, and no success is repeated, through kills, power cuts and disk faults, and that a ledger that's damaged, cut short or missing stops the watcher. That's simulated.
 - Real processes, their exit codes and signals, slow uploads, a year's backlog and a 200 MB file, by the scripts in test/.
 
 Measured by hand, a 2 GB file went through a job in 16 seconds, with 14 MB of memory. Two years' backlog for 20 trivial jobs, which is 14,600 runs, took under two minutes.

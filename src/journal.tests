@@ -1,5 +1,7 @@
 import io
-import server/scenarios { main_host, read_file_bytes, run_command }
+import server/scenarios {
+  main_host, read_file, read_file_bytes, remove_file, run_command, write_file,
+}
 import ./ledger { JobDay }
 import ./runs { Ending }
 import ./samples { feb, noon }
@@ -129,5 +131,22 @@ test "whatever the log loses, the ledger is used only if it still has every even
     } else {
       expect starts().size == 4 and files_at("state/ledger/") == before
     }
+  })
+}
+
+test "a count that's missing, garbled or behind stops nothing, and the next event puts it right" {
+  count = each<Str?>(none, "", "\0\0\0", "3\n")
+  with_site(() => {
+    send_day(22, "a")
+    _ = run_command("watch --once")
+    if count is some(text) {
+      write_file("state/ledger.count", text)
+    } else {
+      remove_file("state/ledger.count")
+    }
+
+    send("calls", 23, "b")
+    expect run_command("watch --once").exit_code == 0 and starts().size == 2
+    expect read_file("state/ledger.count") == "8\n" and readable_records()?.size == 8
   })
 }
