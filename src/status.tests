@@ -74,3 +74,16 @@ test "the status says when an earlier run stands again" {
     expect status().contains("done run 1, with rated. It stands again, in place of run 2")
   })
 }
+
+test "the status says that an earlier run stands again, even after later days are done" {
+  with_site(() => {
+    for day in [22, 23, 25, 26] { send_day(day, "a") }
+    for revision, calls in ["a", "mistake", "a"] {
+      send("calls", 22, calls, revision: revision + 1)
+      _ = run_command("watch --once")
+    }
+
+    expect status()
+      .contains("2027-02-22 done run 1, with rated. It stands again, in place of run 2")
+  })
+}
