@@ -48,6 +48,13 @@ pub fn Facts.status(self, leftovers: [Leftover], warning: Text?) -> Status {
 pub fn local_time(local: Zone, moment: Moment) -> Text { local.format("%Y-%m-%d %H:%M %Z", moment) }
 
 fn Facts.job_status(self, schedule: Schedule) -> JobStatus {
+  // A day is left out only if it's done, and nothing has run for it since the run that counts.
+  claim every day in schedule.days {
+    day.standing is :done(number, _, _)
+        and number == @ledger.runs_of(JobDay { job: schedule.job.name, date: day.date }).all.size
+      or result.rows.any(row => row.date == day.date)
+  }
+
   var rows = List<Row>(), days_done = 0
   for day in reverse schedule.days {
     if day.standing is :done(_, _, _) {
