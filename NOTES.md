@@ -3,7 +3,7 @@
 ## Open questions
 SPEC.md is a short brief. These are the places where another answer would change what gets billed.
 
-- **A correction that is itself taken back.** If revision 3 of a file has the same records as revision 1, the set of inputs is one that has already succeeded, so it isn't run again. The earlier run's outputs stand again, and the status says so. Whatever the run for revision 2 did outside its outputs is not undone.
+- **A correction that is itself taken back.** If revision 3 of a file has the same records as revision 1, the set of inputs is one that has already succeeded, so it isn't run again. The earlier run's outputs stand again, and the status says so from then on. Whatever the run for revision 2 did outside its outputs is not undone.
 - **A run whose end was never recorded,** after a crash or a power cut, is started again, though it may have done some or all of its work. Should it wait for a person, as a failed run does?
 - **An optional file that comes after its job has run** counts as a correction, and so does a day's own file that comes after an earlier one was carried over. Should it be ignored?
 - **How far back may a correction reach?** There's no closing of the books, so it reaches the job's first date, and no file is ever deleted from the store.

@@ -16,7 +16,8 @@ pub type State = waiting | ready | running | failed | done
 
 pub data Row { date: Date, state: State, detail: Text }
 
-// `rows` has every day that isn't done, and the latest few that are.
+// `rows` has every day that isn't done or whose earlier run stands again, and the latest few
+// others.
 pub data JobStatus { name: Text, days_done: Int, rows: List<Row> }
 
 pub data Status {
@@ -57,9 +58,10 @@ fn Facts.job_status(self, schedule: Schedule) -> JobStatus {
 
   var rows = List<Row>(), days_done = 0
   for day in reverse schedule.days {
-    if day.standing is :done(_, _, _) {
+    if day.standing is :done(number, _, _) {
       days_done += 1
-      if days_done > done_days_shown { continue }
+      runs = @ledger.runs_of(JobDay { job: schedule.job.name, date: day.date })
+      if days_done > done_days_shown and number == runs.all.size { continue }
     }
 
     (state, detail) = @describe(schedule.job, day)
