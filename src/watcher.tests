@@ -82,6 +82,18 @@ test "a signal lets the running job finish, and starts no other" {
   })
 }
 
+// It signals its child, and then its whole process group.
+test "the two signals that `timeout` sends let the running job finish" {
+  with_site(() => {
+    watcher = busy_watcher()
+    watcher.signal(:term)
+    wait(1ms)
+    watcher.signal(:term)
+    expect watcher.wait_for_exit(2m) == 0
+    expect watcher.stderr().contains("rate 2027-02-22 run 1: succeeded")
+  })
+}
+
 test "after a second signal or a kill, the unfinished run starts again" {
   signal = each<unix.SignalKind>(:int, :kill)
   with_site(() => {
