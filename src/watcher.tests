@@ -94,6 +94,35 @@ test "the two signals that `timeout` sends let the running job finish" {
   })
 }
 
+table Stop | signal: unix.SignalKind {
+  term     | :term
+  int      | :int
+  hup      | :hup
+}
+
+type GapMs = Int where 0 <= it <= 40
+type Echoes = List<(GapMs, Stop)> where it.size <= 5
+
+test "any burst of signals is one request, and only a later one stops the job" (
+  first: Stop,
+  echoes: Echoes,
+  later: Stop?,
+) {
+  with_site(() => {
+    watcher = busy_watcher()
+    watcher.signal(first.signal)
+    for (gap, echo) in echoes {
+      wait(1ms * gap)
+      watcher.signal(echo.signal)
+    }
+
+    wait(500ms)
+    if later is some(stop) { watcher.signal(stop.signal) }
+    expect watcher.wait_for_exit(2m) == 0 and starts().size == 1
+    expect watcher.stderr().contains("run 1: succeeded") == (later is none)
+  })
+}
+
 test "after a second signal or a kill, the unfinished run starts again" {
   signal = each<unix.SignalKind>(:int, :kill)
   with_site(() => {
