@@ -19,6 +19,10 @@ import ./status { Facts }
 // out, a new date, a retry, or a file that another machine wrote to a network disk.
 const tick = 10s
 
+// One request to stop may come as several signals, as it does from `timeout`. Those that come this
+// soon after the first count as part of it.
+const signal_burst = 250ms
+
 const lock_file: Path = "state/watcher.lock"
 
 // The first signal lets the running jobs finish, and the second stops them.
@@ -105,7 +109,7 @@ fn Watcher.round(edit self, signals: SignalQueue) {
 
   @inbox.take_files(@config, edit @journal)
   retries.record_all(edit @journal)
-  if signals.next(wait: 0s) is not none { return @handle_signal() }
+  if signals.next(wait: 0s) is not none { return @handle_signal(signals) }
   @start_ready_work()
 }
 
@@ -167,11 +171,14 @@ fn Watcher.wait(edit self, signals: SignalQueue) {
     (edit runner) => runner.wait(),
   )
 
-  if signal is not none { @handle_signal() }
+  if signal is not none { @handle_signal(signals) }
 }
 
-fn Watcher.handle_signal(edit self) {
+fn Watcher.handle_signal(edit self, signals: SignalQueue) {
   if @phase is :working {
+    _ = tasks.sleep(signal_burst)
+    while signals.next(wait: 0s) is not none {}
+
     @phase = :finishing
     Log.line("stopping once the running jobs have ended. Another signal stops them")
   } else {
