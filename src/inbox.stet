@@ -211,6 +211,9 @@ fn take_file(folder: io.Folder, name: Str, config: Config, edit journal: Journal
     any store.add(_, _) returned kept { record_delivery(file: kept) returned _ }
   }
 
+  // It's the file that was read that leaves.
+  claim before io.Folder.remove(_, removed, _) { open_finished(name: removed) returned _ }
+
   // What's recorded is a file that passed its checks as it was copied.
   claim before record_delivery(_, file, _) { check_wanted(file: file) returned _ }
 
@@ -229,6 +232,11 @@ fn record_delivery(edit journal: Journal, file: Envelope, name: Str) {
   // Afterward the ledger has this revision, whether it came now or before.
   claim if succeeds {
     journal.ledger.revision(file.header.feed, file.header.date, file.header.revision) is not none
+  }
+
+  // A new one is recorded with this file's own records.
+  claim before Journal.record(_, event) {
+    event is :delivered(delivery) and delivery.version.digest == file.digest
   }
 
   envelope.Header { feed, date, revision } = file.header

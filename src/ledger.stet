@@ -84,6 +84,11 @@ pub fn Ledger.apply(edit self, event: Event) {
     @deliveries.get(key) is some(files) and before.is_prefix_of(files)
   }
 
+  // A run goes on record with just the inputs that it's given.
+  claim if event is :started(day, inputs, _) {
+    @runs_of(day).is_running() and @runs_of(day).all.last()?.inputs == inputs
+  }
+
   // A success goes on record, and no event takes one off.
   claim if event is :ended(day, ending) { @runs_of(day).all.last()?.ending == ending }
   claim every day, before in old @runs {
