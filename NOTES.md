@@ -6,8 +6,10 @@ SPEC.md is a short brief. These are the places where another answer would change
 - **A correction that is itself taken back.** If revision 3 of a file has the same records as revision 1, the set of inputs is one that has already succeeded, so it isn't run again. The earlier run's outputs stand again, and the status says so from then on. Whatever the run for revision 2 did outside its outputs is not undone.
 - **A run whose end was never recorded,** after a crash or a power cut, is started again, though it may have done some or all of its work. Should it wait for a person, as a failed run does?
 - **An optional file that comes after its job has run** counts as a correction, and so does a day's own file that comes after an earlier one was carried over. Should it be ignored?
-- **How far back may a correction reach?** There's no closing of the books, so it reaches the job's first date, and no file is ever deleted from the store.
-- **A feed that's taken out of a job's `outputs`, while another job's rule still covers the old dates.** The reader keeps those old outputs only if it comes after that job in the order that `check` prints, which may now be just that of jobs.json. Otherwise its old days wait or rerun. Should `outputs` have a `from` and an `until`, as inputs do?
+- **How far back may a correction reach?** There's no closing of the books, so it reaches the job's first date, and no file is ever deleted from the store. Moving `first_date` later doesn't close them: a job that needs the previous day then runs again from that date, with no opening result.
+- **How is a job or an output retired,** while another job's rule still covers the old dates? If the job is removed, the reader loses its old outputs. So it does if just the feed is taken out of `outputs`, unless it comes after that job in the order that `check` prints, which may now be just that of jobs.json. Then its old days wait or, if the input is optional, are billed again without it. README.md gives a safe way, which leaves a waiting row in the status for every later day. Should a job have a last date, and `outputs` a `from` and an `until`?
+- **A required output that can never come,** because its job's calendar or `first_date` leaves out one of the reader's business days. That day waits for good, and so do all later ones if the reader needs the previous day. Should `check` refuse such jobs?
+- **Should `status` say that the watcher is held up?** Only the log and the page do. The command shows the day as ready.
 - **What do the company's files look like?** The brief gives no layout, so README.md defines one.
 
 ## Rules that must always hold
@@ -32,7 +34,7 @@ SPEC.md is a short brief. These are the places where another answer would change
 - A file isn't taken while it's open for writing. Linux can tell that only on a local disk, and only for the watcher's own user's files unless it runs as root. Any other file is taken as soon as its closing count is right.
 - Lines end in LF or CR LF, and nothing may follow the trailer. The names of jobs and feeds are 1 to 100 letters, digits, _ or -.
 - A process that a job leaves behind gets 10 seconds to exit. Then it's killed, and the run fails.
-- The watcher may take 10 seconds to notice a retry, the end of a wait or a file that another machine wrote, and longer while it copies a large file.
+- The watcher may take 10 seconds to notice a retry, the end of a wait or a file that another machine wrote, and longer while it copies a large file. A job's time limit isn't enforced during a copy either.
 - Signals count as one until the watcher logs that it's stopping, a quarter of a second after it notices the first.
 - If the disk is full or failing, the watcher starts nothing and keeps trying. It doesn't exit with a run's end unrecorded, even under `--once`, unless it gets a second signal.
 - A stored file that's been damaged fails the run that needs it. Sending the file again mends it, and the run can then be retried. A damaged output has to be restored from a backup.

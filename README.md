@@ -66,7 +66,7 @@ example/jobs.json is a whole config. A calendar has `closed_on` weekdays and `ho
 
 A job finds a copy of each input at `$SAMEDAY_INPUTS/FEED`, and the previous day's outputs at `$SAMEDAY_PREVIOUS/FEED`. It succeeds if it exits with 0 and has written each output to `$SAMEDAY_OUTPUTS/FEED`, with a header for `$SAMEDAY_DATE` and a true count. It also gets `$SAMEDAY_JOB`, and `$SAMEDAY_RUN`, which counts that date's runs from 1. What it prints is in state/runs/JOB/DATE/RUN/log. **A rerun has to replace the day's earlier work,** since a correction or a crash runs the same date again.
 
-The watcher reads jobs.json when it starts, and applies it to past dates too. A renamed job is a new one, and a changed rule can make old days ready again. So give a new input a `from`, and look at `status`, which reads the file afresh, before you restart.
+The watcher reads jobs.json when it starts, and applies it to past dates too. A renamed job is a new one, and a changed rule can make old days ready again. So give a new input a `from`, and look at `status`, which reads the file afresh, before you restart. To retire a job whose outputs others have read, leave it in jobs.json, and give an `until` to all its inputs and to the rules that read it.
 
 ## What's proved
 **The plan** says where each job stands on each day. These hold for any jobs, files and history of runs. src/freshness.stet has the exact words for the newest files.
@@ -81,21 +81,23 @@ If jobs.json has given a feed a new source, "passed over" and "in doubt" cover o
 
 These say what's never planned. That a day does become ready once it has its files is only tested. Two parts of that are proved: matching waits only for a required file or an output that's coming, and `wait_minutes` runs out just that long after the latest of the day's own files.
 
-**The ledger** never holds a later run of inputs that have succeeded, and no event takes a file or a success off its record. It changes only once the event has been written to its log.
+**The ledger** records each run with just the inputs that it's given, and never holds a later run of inputs that have succeeded. No event takes a file or a success off its record. It changes only once the event has been written to its log. That a restart finds all those events, or else refuses to go on, is only tested.
+
+**The status** leaves a day out only if it's done, and nothing has run for it since the run that counts. What a day's line says is only tested.
 
 **The watcher** starts only work that's ready in a plan that it has just made from the ledger, for the clock's local date. Each round looks at the inbox first. The work that's picked includes the earliest ready day of every idle job, but that the watcher then starts it is only tested.
 - A job's process starts only after each of its inputs has passed the check below, and the run and its inputs have been written to the ledger.
 - A process counts as ending well only if it exits with 0 and leaves nothing running. A success is recorded only with outputs that were just checked and stored, each under its own feed's name and the run's date. That a bad ending is then recorded as a failure is only tested.
-- The inbox never takes a file of a feed that a job makes, or reads one that the system says is open for writing. It removes a file only after the calls that store and sync it have succeeded, and the ledger has its revision.
+- The inbox never takes a file of a feed that a job makes, or reads one that the system says is open for writing. It removes only the file that it has read, after the calls that store and sync it have succeeded, and the ledger has its revision.
 
 Those proofs stop at the calls to the system. What the disk then holds, and what a job finds in its folder, are only tested.
 
 ## What's checked at run time, or only tested
-Every event is checked against the ledger's rules before it's saved, and again when it's read back. Every input's feed, date, count and SHA-256 are checked again as it's copied for a job. When jobs.json is read, the jobs are sorted, and a check makes sure that no feed has two makers and each job comes after those that it reads from. The plan's proof relies on that check.
+Every event is checked against the ledger's rules before it's saved, and again when it's read back, when the events are also counted. Every input's feed, date, count and SHA-256 are checked again as it's copied for a job. When jobs.json is read, the jobs are sorted, and a check makes sure that no feed has two makers and each job comes after those that it reads from. The plan's proof relies on that check.
 
 The rest is only tested:
 - That corrections reach every job, and that an optional output is waited for while its first run is on its way. The plan is compared with two slow models, on random orders of events. One has generated rules and calendars, and runs that stay failed.
-- Reading headers, counts, digests and jobs.json, the time zone, retries and the status.
+- Reading headers, counts, digests and jobs.json, the time zone, retries and signals.
 - That nothing is lost, and no success is repeated, through kills, power cuts and disk faults, and that a ledger that's damaged, cut short or missing stops the watcher. That's simulated.
 - Real processes, their exit codes and signals, slow uploads, a year's backlog and a 200 MB file, by the scripts in test/.
 

@@ -123,7 +123,7 @@ fn Watcher.start_ready_work(edit self) {
       and today == (old @zone).to_local(now).date
   }
 
-  // Only work that this plan has ready is started, and with its own job's command.
+  // Only work that this plan has ready is started, and as its own job.
   claim before Runner.start(_, job, work, _) {
     job.name == work.day.job
       and last plan.schedules returned schedules
