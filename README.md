@@ -83,7 +83,7 @@ These say what's never planned. That a day does become ready once it has its fil
 
 **The ledger** records each run with just the inputs that it's given, and never holds a later run of inputs that have succeeded. No event takes a file or a success off its record. It changes only once the event has been written to its log. That a restart finds all those events, or else refuses to go on, is only tested.
 
-**The status** leaves a day out only if it's done, and nothing has run for it since the run that counts. What a day's line says is only tested.
+**The status** leaves a day out only if it's done, and nothing has run for it since the run that counts. Wording and printing the days that it keeps are only tested.
 
 **The watcher** starts only work that's ready in a plan that it has just made from the ledger, for the clock's local date. Each round looks at the inbox first. The work that's picked includes the earliest ready day of every idle job, but that the watcher then starts it is only tested.
 - A job's process starts only after each of its inputs has passed the check below, and the run and its inputs have been written to the ledger.
