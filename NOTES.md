@@ -3,14 +3,9 @@
 ## Open questions
 SPEC.md is a short brief. These are the places where another answer would change what gets billed.
 
-- **A correction that is itself taken back.** If revision 3 of a file has the same records as revision 1, the set of inputs is one that has already succeeded, so it isn't run again. The earlier run's outputs stand again, and the status says so from then on. Whatever the run for revision 2 did outside its outputs is not undone.
-- **A run whose end was never recorded,** after a crash or a power cut, is started again, though it may have done some or all of its work. Should it wait for a person, as a failed run does?
-- **An optional file that comes after its job has run** counts as a correction, and so does a day's own file that comes after an earlier one was carried over. Should it be ignored?
-- **How far back may a correction reach?** There's no closing of the books, so it reaches the job's first date, and no file is ever deleted from the store. Moving `first_date` later doesn't close them: a job that needs the previous day then runs again from that date, with no opening result.
-- **How is a job or an output retired,** while another job's rule still covers the old dates? If the job is removed, the reader loses its old outputs. So it does if just the feed is taken out of `outputs`, unless it comes after that job in the order that `check` prints, which may now be just that of jobs.json. Then its old days wait or, if the input is optional, are billed again without it. README.md gives a safe way, which leaves a waiting row in the status for every later day. Should a job have a last date, and `outputs` a `from` and an `until`?
+- **How is a job or an output retired,** while another job's rule still covers the old dates? If the job is removed, the reader loses its old outputs. So it does if just the feed is taken out of `outputs`, unless it comes after that job in the order that `check` prints, which may now be just that of jobs.json. Then its old days wait or, if the input is optional, are billed again without it. README.md gives a safe way, which leaves a waiting row in the status for every later day. It's to get a `last_date` for this.
 - **A required output that can never come,** because its job's calendar or `first_date` leaves out one of the reader's business days. That day waits for good, and so do all later ones if the reader needs the previous day. Should `check` refuse such jobs?
 - **Should `status` say that the watcher is held up?** Only the log and the page do. The command shows the day as ready.
-- **What do the company's files look like?** The brief gives no layout, so README.md defines one.
 
 ## Rules that must always hold
 1. A job never gets a file of another business date, unless its rule lets an earlier one carry over.
@@ -19,9 +14,16 @@ SPEC.md is a short brief. These are the places where another answer would change
 4. A set of inputs that has been recorded as successful is never run again, even after a crash.
 5. Whatever order files come in, the results end up made from the newest revisions, and no job starts on a result that a correction has put in doubt.
 6. A file never leaves the inbox until it's safely stored.
+7. No job runs for a date after its last date.
 
 ## Other rules that a user would notice
 - Two files are the same input if their feed, date and records are. A new revision number alone reruns nothing, and nor does an output that comes out the same as before.
+- A correction that's taken back, as when revision 3 has the records of revision 1, reruns nothing. The earlier run's outputs stand again, and the day stays listed in the status. Whatever the run in between did outside its outputs is not undone.
+- An optional file that comes after its job has run is a correction, and so is a day's own file that comes after an earlier one was carried over.
+- A correction reaches back to the job's first date. There's no closing of the books, and no file is ever deleted from the store.
+- A run whose end was never recorded, after a crash or a power cut, starts again by itself, though it may have done some or all of its work.
+- A job's `outputs` cover all its days. They have no `from` or `until`.
+- After a job's last date, nobody waits for its outputs' `wait_minutes`. They're still that job's, so the inbox takes no file of those feeds, and no other job may make them.
 - A job needs at least one file of the date itself, so it never starts on carried files alone.
 - A job runs one day at a time, with its earliest ready date first. Unless it needs the previous day, a late or failed day doesn't hold up later ones.
 - A failed run isn't tried again until someone asks, or its inputs change.
