@@ -52,6 +52,7 @@ example/jobs.json is a whole config. A calendar has `closed_on` weekdays and `ho
 |-|-|
 | `command` | The program and its arguments. It starts in the watcher's folder, with no shell. |
 | `first_date`, `calendar` | It runs for every business day from that date. With no calendar, that's every day. |
+| `last_date` | It has no days after this date. Its earlier days stand, and corrections still rerun them. |
 | `inputs` | A rule for each feed. `{}` requires the day's own file. |
 | `outputs` | The feeds that it writes, which other jobs may read. |
 | `needs_previous_day` | It's also given its own outputs for the previous business day, and so runs in date order. |
@@ -66,7 +67,7 @@ example/jobs.json is a whole config. A calendar has `closed_on` weekdays and `ho
 
 A job finds a copy of each input at `$SAMEDAY_INPUTS/FEED`, and the previous day's outputs at `$SAMEDAY_PREVIOUS/FEED`. It succeeds if it exits with 0 and has written each output to `$SAMEDAY_OUTPUTS/FEED`, with a header for `$SAMEDAY_DATE` and a true count. It also gets `$SAMEDAY_JOB`, and `$SAMEDAY_RUN`, which counts that date's runs from 1. What it prints is in state/runs/JOB/DATE/RUN/log. **A rerun has to replace the day's earlier work,** since a correction or a crash runs the same date again.
 
-The watcher reads jobs.json when it starts, and applies it to past dates too. A renamed job is a new one, and a changed rule can make old days ready again. So give a new input a `from`, and look at `status`, which reads the file afresh, before you restart. To retire a job whose outputs others have read, leave it in jobs.json, and give an `until` to all its inputs and to the rules that read it.
+The watcher reads jobs.json when it starts, and applies it to past dates too. A renamed job is a new one, and a changed rule can make old days ready again. So give a new input a `from`, and look at `status`, which reads the file afresh, before you restart. To retire a job, leave it in jobs.json and give it a `last_date`, and give an `until` to any rule that requires its outputs.
 
 ## What's proved
 **The plan** says where each job stands on each day. These hold for any jobs, files and history of runs. src/freshness.stet has the exact words for the newest files.

@@ -46,6 +46,7 @@ data ConfigFile {
 data JobEntry {
   command: List<Text>,
   first_date: Date,
+  last_date: Date? = none,
   calendar: Text? = none,
   inputs: Map<Text, Need>,
   outputs: List<Text> = [],
@@ -85,6 +86,10 @@ fn read_job(name: Str, entry: JobEntry, calendars: Map<Text, Calendar>) -> Job {
     fail invalid_job(name, "it needs the previous day's result, but has no outputs")
   }
 
+  if entry.last_date is some(last) and last < entry.first_date {
+    fail invalid_job(name, "its last_date is before its first_date")
+  }
+
   for feed, need in entry.inputs { check_need(name, feed, need) }
   calendar = if entry.calendar is some(named) {
     copy calendars.get(named) else fail invalid_job(name, "there's no calendar named {named}")
@@ -96,6 +101,7 @@ fn read_job(name: Str, entry: JobEntry, calendars: Map<Text, Calendar>) -> Job {
     name,
     command: entry.command,
     first_date: entry.first_date,
+    last_date: entry.last_date,
     calendar,
     inputs: entry.inputs,
     outputs: entry.outputs,

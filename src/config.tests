@@ -36,6 +36,20 @@ test "a file from before a rule's from is of use if it carries over into it" {
   expect rate.can_use("tariff", feb(18)) and not rate.can_use("tariff", feb(17))
 }
 
+test "a job has no day after its last date, and no use for a file that only such a day would take" {
+  dates = `"first_date": "2027-02-22", "last_date": "2027-02-23"`
+  rate = parse(billing_json.replace(`"first_date": "2027-02-22"`, dates)).jobs[0]
+  expect feb(15).through(feb(28)).filter(date => rate.runs_on(date)) == [feb(22), feb(23)]
+  expect rate.can_use("calls", feb(23)) and not rate.can_use("calls", feb(25))
+  expect rate.can_use("tariff", feb(23)) and not rate.can_use("tariff", feb(24))
+}
+
+test "a last date may be the first date, but not before it" {
+  expect problem_with(`["rate"]`, `["rate"], "last_date": "2027-02-22"`) == "nothing"
+  expect problem_with(`["rate"]`, `["rate"], "last_date": "2027-02-21"`)
+    == "job rate: its last_date is before its first_date"
+}
+
 test "by default a job runs every day with no time limit, and four run at once" {
   plain =
     parse(`{"jobs": {"a": {"command": ["a"], "first_date": "2027-02-22", "inputs": {"b": {}}}}}`)

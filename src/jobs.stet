@@ -46,6 +46,7 @@ pub data Job {
   name: Name,
   command: List<Text>,
   first_date: Date,
+  last_date: Date? = none,
   calendar: Calendar = Calendar {},
   inputs: Map<Text, Need>,
   outputs: List<Text> = [],
@@ -53,21 +54,28 @@ pub data Job {
   time_limit: Duration = forever,
 }
 
+pub fn Job.is_retired_on(self, date: Date) -> Bool {
+  @last_date is some(last) and date.day_number() > last.day_number()
+}
+
 pub fn Job.runs_on(self, date: Date) -> Bool {
-  // A job works on every date from its first, apart from its holidays and closed weekdays.
+  // A job works on every date from its first to its last, apart from its holidays and closed
+  // weekdays.
   claim result
-    == (date.day_number() >= @first_date.day_number()
+    == (@first_date.day_number() <= date.day_number() <= (@last_date else date).day_number()
       and not @calendar.holidays.has(date)
       and @calendar.closed_on.all(weekday => Int(weekday) + 1 != date.weekday()))
 
-  time.days_between(@first_date, date) >= 0 and @calendar.is_business_day(date)
+  time.days_between(@first_date, date) >= 0
+    and not @is_retired_on(date)
+    and @calendar.is_business_day(date)
 }
 
 // Whether the job has a business day on which it could be given this file.
 pub fn Job.can_use(self, feed: Str, file_date: Date) -> Bool {
   need = @inputs.get(feed) else return false
   var date = max(file_date, max(@first_date, need.from else file_date))
-  while need.accepts(file_date, date) and need.applies_on(date) {
+  while need.accepts(file_date, date) and need.applies_on(date) and not @is_retired_on(date) {
     if @runs_on(date) { return true }
     date = date.plus_days(1) else return false
   }

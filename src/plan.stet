@@ -96,7 +96,7 @@ fn plan_day(
   claim has_deliveries(shelf, date.day_number() + 1, config, ledger)
   claim is_sound(all, config, ledger) and is_stocked(shelf, all, ledger)
 
-  all[next].add_date(date, shelf, ledger, now)
+  all[next].add_date(date, shelf, config, ledger, now)
   spec planned = all[next]
   prove freshness.has_newest_deliveries(planned, config, ledger)
 

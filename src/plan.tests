@@ -154,6 +154,21 @@ test "an optional output is waited for only while it's on its way" {
   expect site.run_all() == ["rate 22", "balance 22", "balance 23"]
 }
 
+test "nobody waits for an optional output after its job's last date, even with wait_minutes" {
+  retired = billing_json
+    .replace(`["rate"]`, `["rate"], "last_date": "2027-02-22"`)
+    .replace(`{"rated": {}}`, `{"rated": {"optional": true, "wait_minutes": 30}, "payments": {}}`)
+  var site = site_with_calls([], config.parse(retired))
+  site.deliver("payments", 22, "p")
+  site.now = noon(22)
+  expect site.standing("balance", 22) == :waiting([:late_file("rated", noon(22) + 30m)])
+
+  for day in [22, 23] { site.deliver("calls", day, "c") }
+  site.deliver("payments", 23, "p")
+  site.now = noon(23)
+  expect site.run_all() == ["rate 22", "balance 22", "balance 23"]
+}
+
 test "a job waits for an output whose rerun has failed, even if it could go without" {
   rule = each(`{"optional": true}`, `{"carry_days": 7}`)
   inputs = "\{\"rated\": {rule}, \"payments\": \{}}"
@@ -347,7 +362,12 @@ type Carry = Int where 0 <= it <= 2
 data Rule { optional: Bool, carry_days: Carry }
 
 // `rules[a + b - 1]` is how job b reads job a's output.
-data Chain { rules: [Rule; 3], needs_previous_day: [Bool; 3], holidays: [ChainDay?; 3] }
+data Chain {
+  rules: [Rule; 3],
+  needs_previous_day: [Bool; 3],
+  holidays: [ChainDay?; 3],
+  last_days: [ChainDay?; 3],
+}
 
 type Move =
   | send(Stage, ChainDay, contents: Small)
@@ -370,10 +390,11 @@ fn Chain.config(self) -> Config {
     }
 
     holiday = @holidays[stage].map(day => "\"{feb(day)}\"") else ""
+    last_date = @last_days[stage].map(day => "\"{feb(day)}\"") else "null"
     calendars.push("\"{stage}\": \{\"holidays\": [{holiday}]}")
     jobs.push("""
       "{stage}": \{
-        "command": ["job"], "first_date": "{feb(22)}", "calendar": "{stage}",
+        "command": ["job"], "first_date": "{feb(22)}", "last_date": {last_date}, "calendar": "{stage}",
         "inputs": \{{inputs.join(",")}}, "outputs": ["out{stage}"],
         "needs_previous_day": {@needs_previous_day[stage]}
       }
@@ -396,6 +417,7 @@ type ChainModel {
 
 fn ChainModel.fate(self, stage: Int, day: Int) -> Fate {
   if day < 22 or @chain.holidays[stage] == day { return :absent }
+  if @chain.last_days[stage] is some(last) and day > last { return :absent }
   var parts = List<Fate>()
   if @chain.needs_previous_day[stage] {
     for before in reverse 22..day {

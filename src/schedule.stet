@@ -1,5 +1,6 @@
 // Where one job stands on each of its business days.
 import time { Date }
+import ./config { Config }
 import ./jobs { Job }
 import ./ledger { JobDay, Ledger }
 import ./matching { Shelf, Wait }
@@ -35,6 +36,11 @@ pub type Schedule { pub readonly job: Job, pub readonly days: List<Day>, pub rea
     if @job.runs_on(date) and date.day_number() < @end {
       any day in @days { day.date == date }
     }
+  }
+
+  // It has no day after the job's last date, so nothing is ever ready for one.
+  claim every day in @days {
+    if @job.last_date is some(last) { day.date.day_number() <= last.day_number() }
   }
 
   // A day is ready only with all its required files, and none of a wrong date.
@@ -105,7 +111,14 @@ pub fn Schedule.new(job: Job) -> Schedule {
 }
 
 // Call this for each date in turn, with the shelf as of that date.
-pub fn Schedule.add_date(edit self, date: Date, shelf: Shelf, ledger: Ledger, now: Moment) {
+pub fn Schedule.add_date(
+  edit self,
+  date: Date,
+  shelf: Shelf,
+  config: Config,
+  ledger: Ledger,
+  now: Moment,
+) {
   require date.day_number() <= @end
 
   claim identical(@job, old @job) and @end == max(old @end, date.day_number() + 1)
@@ -126,7 +139,7 @@ pub fn Schedule.add_date(edit self, date: Date, shelf: Shelf, ledger: Ledger, no
   if @job.runs_on(date) {
     runs = ledger.runs_of(JobDay { job: @job.name, date })
     previous = if @job.needs_previous_day { @days.last() } else { none }
-    standing = standing_of(@job, date, previous, shelf, runs, now)
+    standing = standing_of(@job, date, previous, shelf, config, runs, now)
     is_expected = runs.has_any_success() or is_on_its_way(standing, previous)
     @days.push(Day { date, standing, is_expected })
   }
@@ -184,6 +197,7 @@ fn standing_of(
   date: Date,
   previous: read Day?,
   shelf: Shelf,
+  config: Config,
   runs: Runs,
   now: Moment,
 ) -> Standing {
@@ -197,8 +211,12 @@ fn standing_of(
   if found.waits.is_empty() {
     found.waits = matching.late_files(job, date, shelf, now)
 
-    // Once a day has run, a correction doesn't start the wait for a late file again.
-    if not runs.all.is_empty() { found.waits.retain(wait => wait is not :late_file(_, _)) }
+    // Once a day has run, a correction doesn't start the wait for a late file again. And a retired
+    // job's output isn't late, since it will never come.
+    found.waits.retain(wait => {
+      :late_file(feed, _) = wait else return true
+      runs.all.is_empty() and config.producer(feed)?.is_retired_on(date) != true
+    })
   }
 
   var inputs = Inputs { files: take found.files }
