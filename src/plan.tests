@@ -539,3 +539,92 @@ test "whatever the rules, no job starts without an output that's due, or on one 
 
   trial.run_all()
 }
+
+// The last two tests move two feeds from job to job, and list the jobs in every order.
+
+// Job n needs the outside feed "in{n}". `makers[f]` makes "feed{f}", and job n reads it by
+// `rules[n][f]`.
+data Layout { makers: [Stage?; 2], rules: [[Rule?; 2]; 3] }
+
+const orders: List<[Int; 3]> = [[0, 1, 2], [0, 2, 1], [1, 0, 2], [1, 2, 0], [2, 0, 1], [2, 1, 0]]
+
+// Returns none if the jobs would wait for their own outputs.
+fn Layout.config(self, order: [Int; 3]) -> Config? {
+  jobs = order.map(stage => {
+    var inputs: List<Text> = ["\"in{stage}\": \{}"], outputs = List<Text>()
+    for feed, maker in @makers {
+      if maker == stage {
+        outputs.push("\"feed{feed}\"")
+      } else if @rules[stage][feed] is some(Rule { optional, carry_days }) {
+        inputs.push("\"feed{feed}\": \{\"optional\": {optional}, \"carry_days\": {carry_days}}")
+      }
+    }
+
+    """
+      "{stage}": \{
+        "command": ["job"], "first_date": "{feb(22)}",
+        "inputs": \{{inputs.join(",")}}, "outputs": [{outputs.join(",")}]
+      }
+      """
+  })
+
+  config.parse("\{\"jobs\": \{{jobs.join(",")}}}") catch e {
+    expect e.message.starts_with("these jobs wait for their own outputs")
+    return none
+  }
+}
+
+fn Site.send_own_files(edit self, day: Int, revision: Revision = 1) {
+  for stage in 0..3 {
+    @deliver("in{stage}", day, "{stage}-{day}.{revision}", revision)
+  }
+}
+
+fn Site.days_by_job(self) -> Map<Text, List<Day>> {
+  Map.of(@plan(), each => (Text(each.job.name), each.days))
+}
+
+type Layouts = List<Layout> where it.size <= 5
+
+test "whichever jobs have made a feed, their order in jobs.json changes no day" (layouts: Layouts) {
+  var site = Site { config: billing(), now: noon(23) }
+  site.send_own_files(22)
+  for at, layout in layouts {
+    site.config = layout.config(orders[0]) else continue
+
+    // The 22nd keeps its old runs where it can, and the 23rd is run under every layout.
+    site.send_own_files(23, at + 1)
+    for _ in ["before the runs", "after them"] {
+      expected = site.days_by_job()
+      for order in orders {
+        site.config = layout.config(order) else panic("it's valid in another order")
+        expect site.days_by_job() == expected
+      }
+
+      _ = site.run_all()
+    }
+  }
+}
+
+test "taking a feed out of a job's outputs leaves every day done, in any order" (
+  layout: Layout,
+  is_taken_out: [Bool; 2],
+) {
+  var site = Site { config: layout.config(orders[0]) else return, now: noon(23) }
+  for day in [22, 23] { site.send_own_files(day) }
+  _ = site.run_all()
+  expected = site.days_by_job()
+
+  var edited = layout
+  for feed, maker in layout.makers {
+    if is_taken_out[feed] and maker is some(stage) {
+      edited.makers[feed] = none
+      edited.rules[stage][feed] = none
+    }
+  }
+
+  for order in orders {
+    site.config = edited.config(order) else panic("it has no new dependency")
+    expect site.days_by_job() == expected
+  }
+}
