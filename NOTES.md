@@ -3,7 +3,6 @@
 ## Open questions
 SPEC.md is a short brief. These are the places where another answer would change what gets billed.
 
-- **How is a job or an output retired,** while another job's rule still covers the old dates? If the job is removed, the reader loses its old outputs. So it does if just the feed is taken out of `outputs`, unless it comes after that job in the order that `check` prints, which may now be just that of jobs.json. Then its old days wait or, if the input is optional, are billed again without it. README.md gives a safe way, which leaves a waiting row in the status for every later day. It's to get a `last_date` for this.
 - **A required output that can never come,** because its job's calendar or `first_date` leaves out one of the reader's business days. That day waits for good, and so do all later ones if the reader needs the previous day. Should `check` refuse such jobs?
 - **Should `status` say that the watcher is held up?** Only the log and the page do. The command shows the day as ready.
 
@@ -15,6 +14,7 @@ SPEC.md is a short brief. These are the places where another answer would change
 5. Whatever order files come in, the results end up made from the newest revisions, and no job starts on a result that a correction has put in doubt.
 6. A file never leaves the inbox until it's safely stored.
 7. No job runs for a date after its last date.
+8. The order of the jobs in jobs.json never changes where a day stands, or what it's given.
 
 ## Other rules that a user would notice
 - Two files are the same input if their feed, date and records are. A new revision number alone reruns nothing, and nor does an output that comes out the same as before.
@@ -29,7 +29,7 @@ SPEC.md is a short brief. These are the places where another answer would change
 - A failed run isn't tried again until someone asks, or its inputs change.
 - A correction doesn't stop a run that's under way. That run is recorded, but no job gets its outputs.
 - An optional or carried input that another job makes is waited for while that job's run is on its way, or has to be redone. If that job is itself missing a file, or has failed and never succeeded, the input is just late.
-- If a feed is taken out of a job's `outputs`, what the job made earlier is used only for dates that have no other file of that feed, from outside or from another job.
+- If a feed is taken out of a job's `outputs`, what the job made earlier is used only for dates that have no other file of that feed, from outside or from the job that makes it now. Among several former makers, the latest comes first. But if the former maker now reads from a job, even indirectly, that job doesn't get its old output of the same date.
 - Once a day has run, a correction doesn't start its `wait_minutes` again.
 - Today is the date in the machine's time zone, or in TZ. A file with a later date is kept until that date comes.
 - A name in the inbox is ignored if it begins with a dot, or ends in .tmp, .part or .filepart. Links, pipes and folders are left alone. A file is renamed to begin with `taken-` while it's copied.

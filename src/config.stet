@@ -73,6 +73,53 @@ pub fn Config.producer(self, feed: Str) -> read Job? {
   @jobs.first_where(job => job.outputs.has(feed))
 }
 
+// A job's old outputs stand after their feed is taken out of its `outputs`, and jobs.json no longer
+// says who reads from it. So this orders the jobs by the ledger's `makers` as well. It settles each
+// pair whose order could change a plan, and leaves none to the order of the file.
+pub fn Config.with_former_makers(self, makers: Map<Text, List<Text>>) -> Config {
+  claim is_permutation(result.jobs, @jobs)
+
+  wanted = @former_dependencies(makers)
+  if wanted.is_empty() { return self }
+
+  names = @jobs.map(job => Text(job.name))
+  var edges = List<(Text, Text)>(), order = copy names
+  for job in @jobs {
+    for feed, _ in job.inputs {
+      if @producer(feed) is some(producer) { edges.push((job.name, producer.name)) }
+    }
+  }
+
+  for edge in wanted {
+    edges.push(edge)
+    match graph.dependency_order(names, edges) {
+      :sorted(sorted) => order = sorted
+      :cycle(_) => _ = edges.pop()  // That pair already has to go the other way.
+    }
+  }
+
+  Config { ..self, jobs: @jobs.sorted_by(job => order.find(job.name) else panic("it was sorted")) }
+}
+
+// Returns pairs of a job and one that should come before it. Where pairs conflict the earlier one
+// wins, so they're listed in an order that doesn't depend on the file's.
+fn Config.former_dependencies(self, makers: Map<Text, List<Text>>) -> List<(Text, Text)> {
+  var of_readers = List<(Text, Text)>(), of_makers = List<(Text, Text)>()
+  for feed, names in makers {
+    former = names.filter(name => @job(name) is some(job) and not job.outputs.has(feed))
+    for at, maker in former {
+      for job in @jobs {
+        if job.inputs.has(feed) { of_readers.push((job.name, maker)) }
+      }
+
+      // If several have an old output for a date, it's the first one's that's offered.
+      for newer_maker in former[..at] { of_makers.push((maker, newer_maker)) }
+    }
+  }
+
+  of_readers.sorted() + of_makers.sorted()
+}
+
 fn read_job(name: Str, entry: JobEntry, calendars: Map<Text, Calendar>) -> Job {
   for word in [Text(name)] + entry.inputs.keys() + entry.outputs {
     if not jobs.is_name(word) {

@@ -4,7 +4,7 @@ import bytes { Bytes }
 import system
 import time { Date }
 import ./envelope { Revision }
-import ./runs { Ending, Inputs, Runs, Version }
+import ./runs { Ending, Files, Inputs, Runs, Version }
 
 // A file that came from outside. `name` is what it was called in the inbox.
 pub data Delivery { feed: Text, version: Version, revision: Revision, name: Text, at: Moment }
@@ -27,6 +27,8 @@ pub type Ledger {
   // By feed and business date, in the order that they came.
   pub readonly deliveries: Map<(Text, Date), List<Delivery>> = Map(),
   pub readonly runs: Map<JobDay, Runs> = Map(),
+  // The jobs that have made each feed, with the latest to do so first.
+  pub readonly makers: Map<Text, List<Text>> = Map(),
 }
   // Every file is kept under its own business date, whether it came from outside or from a run.
   claim every (_, date), files in @deliveries {
@@ -100,7 +102,18 @@ pub fn Ledger.apply(edit self, event: Event) {
   match event {
     :delivered(file) => @deliveries.get_or_insert((file.feed, file.version.date), []).push(file)
     :started(day, inputs, at) => @runs.get_or_insert(day, Runs.new()).start(inputs, at)
-    :ended(day, ending) => @runs[day].end(ending)
+    :ended(day, ending) => {
+      @runs[day].end(ending)
+      if ending.outcome is :succeeded(outputs) { note_maker(edit @makers, day.job, outputs) }
+    }
     :retried(run) => @runs[run.day].retry(run.number)
+  }
+}
+
+fn note_maker(edit makers: Map<Text, List<Text>>, job: Str, outputs: Files) {
+  for feed, _ in outputs {
+    edit jobs = makers.get_or_insert(feed, [])
+    jobs.retain(other => other != job)
+    jobs.insert(0, job)
   }
 }

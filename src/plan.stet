@@ -19,13 +19,12 @@ pub spec fn agrees_with_ledger(each: Schedule, ledger: Ledger) -> Bool {
   }
 }
 
-// Goes through the dates up to today, and through the jobs in dependency order on each.
+// Says where every job stands on each of its days, with a job after those that it reads from.
 pub fn schedules(config: Config, ledger: Ledger, today: Date, now: Moment) -> List<Schedule> {
   // Every job is planned as far as today, and no further.
-  claim result.size == config.jobs.size
-  claim every at, each in result {
-    identical(each.job, config.jobs[at])
-      and each.end == max(each.job.first_date.day_number(), today.day_number() + 1)
+  claim is_permutation(result.map(each => each.job), config.jobs)
+  claim every each in result {
+    each.end == max(each.job.first_date.day_number(), today.day_number() + 1)
   }
 
   // Each day stands as the ledger's runs say.
@@ -42,6 +41,20 @@ pub fn schedules(config: Config, ledger: Ledger, today: Date, now: Moment) -> Li
   // And it has no other files, such as an older revision or the output of a run that's been
   // replaced.
   claim every reader in result { freshness.has_only_current_files(reader, result, ledger) }
+
+  ordered = config.with_former_makers(ledger.makers)
+  all = plan_in_order(ordered, ledger, today, now)
+  prove identical(all.map(each => each.job), ordered.jobs)
+  prove every job in ordered.jobs {
+    any other in config.jobs { identical(other, job) }
+  }
+
+  all
+}
+
+// Goes through the dates up to today, and through the jobs in the config's order on each.
+fn plan_in_order(config: Config, ledger: Ledger, today: Date, now: Moment) -> List<Schedule> {
+  claim has_reached(result, config, today.day_number() + 1, 0) and is_sound(result, config, ledger)
 
   var all = config.jobs.map(job => Schedule.new(job))
   first_date = config.jobs.map(job => job.first_date).min() else return all

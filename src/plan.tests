@@ -265,6 +265,25 @@ test "a job's old output doesn't stand in for that of the job that now makes the
   expect site.run_all() == ["rerate 22", "balance 22"]
 }
 
+test "of two jobs' old outputs, the readers keep those of the one that made the feed last" {
+  (first, second) = each((0, 1), (1, 0))
+  reads = Rule { optional: false, carry_days: 0 }
+  var layout = Layout { makers: [first, none], rules: [[none, none], [none, none], [reads, none]] }
+  var site = Site { config: layout.config(orders[0]) else panic("it's valid"), now: noon(22) }
+  site.send_own_files(22)
+  _ = site.run_all()
+
+  layout.makers[0] = second
+  site.config = layout.config(orders[0]) else panic("it's valid")
+  site.send_own_files(22, 2)
+  site.deliver("in{first}", 22, "{first}-22.1", 3)  // So the first maker's old run stands.
+  expect site.run_all() == ["{second} 22", "2 22"]
+
+  layout.makers[0] = none
+  site.config = layout.config(orders[each(0..6)]) else panic("it's valid")
+  expect site.standing("2", 22) is :done(2, _, _)
+}
+
 // The next test compares the plan with a slow model of the sample's two jobs, which knows only the
 // files that have come, and nothing of runs.
 
