@@ -15,6 +15,7 @@ SPEC.md is a short brief. These are the places where another answer would change
 6. A file never leaves the inbox until it's safely stored.
 7. No job runs for a date after its last date.
 8. The order of the jobs in jobs.json never changes where a day stands, or what it's given.
+9. No edit of jobs.json reruns or drops a day that's done, unless someone has accepted that edit, even after a crash.
 
 ## Other rules that a user would notice
 - Two files are the same input if their feed, date and records are. A new revision number alone reruns nothing, and nor does an output that comes out the same as before.
@@ -30,6 +31,8 @@ SPEC.md is a short brief. These are the places where another answer would change
 - A correction doesn't stop a run that's under way. That run is recorded, but no job gets its outputs.
 - An optional or carried input that another job makes is waited for while that job's run is on its way, or has to be redone. If that job is itself missing a file, or has failed and never succeeded, the input is just late.
 - If a feed is taken out of a job's `outputs`, what the job made earlier is used only for dates that have no other file of that feed, from outside or from the job that makes it now. Among several former makers, the latest comes first. But if the former maker now reads from a job, even indirectly, that job doesn't get its old output of the same date.
+- The remembered jobs.json is state/jobs.json. If it's damaged, `check` and `watch` exit with 1 until `watch --accept` replaces it. If it's removed, the next edit needs no flag.
+- An edit is judged on every day that has run, whatever the clock says, and as if any unfinished runs had been interrupted. Files that are still in the inbox don't count, so one that the edit makes usable comes as a correction.
 - Once a day has run, a correction doesn't start its `wait_minutes` again.
 - Today is the date in the machine's time zone, or in TZ. A file with a later date is kept until that date comes.
 - A name in the inbox is ignored if it begins with a dot, or ends in .tmp, .part or .filepart. Links, pipes and folders are left alone. A file is renamed to begin with `taken-` while it's copied.

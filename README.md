@@ -26,11 +26,11 @@ Each works in the current folder, which holds jobs.json.
 
 | Command | What it does |
 |-|-|
-| `watch [--once]` | Takes the files that come to inbox/, runs the jobs, and keeps state/status.html up to date. With `--once`, it exits when nothing is running or ready. |
+| `watch [--once] [--accept]` | Takes the files that come to inbox/, runs the jobs, and keeps state/status.html up to date. With `--once`, it exits when nothing is running or ready. With `--accept`, it goes ahead with an edit that disturbs days. |
 | `status` | Says what each job is waiting for, and why any file was left in the inbox. |
 | `retry JOB [DATE]` | Has the watcher try failed runs again. |
 | `history JOB DATE` | Lists a day's runs, and the stored files that each read and wrote. |
-| `check` | Checks jobs.json. |
+| `check` | Checks jobs.json, and that it disturbs no day. |
 
 The exit code is 2 for a wrong command line or setting, and 1 for any other failure of the command itself. A failed job shows in the status.
 
@@ -67,7 +67,10 @@ example/jobs.json is a whole config. A calendar has `closed_on` weekdays and `ho
 
 A job finds a copy of each input at `$SAMEDAY_INPUTS/FEED`, and the previous day's outputs at `$SAMEDAY_PREVIOUS/FEED`. It succeeds if it exits with 0 and has written each output to `$SAMEDAY_OUTPUTS/FEED`, with a header for `$SAMEDAY_DATE` and a true count. It also gets `$SAMEDAY_JOB`, and `$SAMEDAY_RUN`, which counts that date's runs from 1. What it prints is in state/runs/JOB/DATE/RUN/log. **A rerun has to replace the day's earlier work,** since a correction or a crash runs the same date again.
 
-The watcher reads jobs.json when it starts, and applies it to past dates too. A renamed job is a new one, and a changed rule can make old days ready again. So give a new input a `from`, and look at `status`, which reads the file afresh, before you restart. To retire a job, leave it in jobs.json and give it a `last_date`, and give an `until` to any rule that requires its outputs.
+## Editing jobs.json
+The watcher reads jobs.json when it starts, applies it to past dates too, and remembers it. An edit *disturbs* a day that's done under the remembered file and isn't under the new one, even if the day or its job is gone. Then `watch` takes no file, starts nothing and exits with 2, naming each such job with its number of disturbed days and the first of them. `check` says the same, even while a watcher is running. `status` reads the file afresh, so it shows what would be rerun. `watch --accept` goes ahead, and the new file is then the remembered one.
+
+A renamed job is a new one. To leave the old days alone, give a new input a `from`. To retire a job, leave it in jobs.json and give it a `last_date`, and give an `until` to any rule that requires its outputs.
 
 ## What's proved
 **The plan** says where each job stands on each day. These hold for any jobs, files and history of runs. src/freshness.stet has the exact words for the newest files.

@@ -3,28 +3,29 @@ import error
 import io
 import time { Date }
 import zone { Zone }
-import ./config { Config }
+import ./config { Config, Objections }
+import ./edits
 import ./inbox
 import ./journal
 import ./ledger { JobDay, RunId }
 import ./plan
 import ./retries
-import ./runs { Ending, Files }
+import ./runs { Files }
 import ./status { Facts }
 import ./store
 import ./watcher
+
+pub fn check(config: Config) {
+  lines = edits.objections(config)
+  if not lines.is_empty() { fail Objections { lines } }
+  for job in config.jobs { Console.print(job.name) }
+}
 
 pub fn print_status(config: Config, zone: Zone) {
   is_watched = watcher.is_running()
   now = Clock.now()
   var ledger = journal.read()
-  if not is_watched {
-    // This is what the next watcher will record.
-    for day in ledger.running() {
-      // allow(slow-guard): for an ending, the check looks only at the day's last run.
-      ledger.apply(:ended(day, Ending { outcome: :interrupted, at: now }))
-    }
-  }
+  if not is_watched { ledger.interrupt_runs(now) }
 
   warning: Text? = if is_watched { none } else { "No watcher is running." }
   facts = Facts { config, ledger, zone, now }

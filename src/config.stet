@@ -6,8 +6,11 @@ import ./calendar { Calendar }
 import ./jobs { Job, Minutes, Name, Need }
 
 // The plan's proof relies on the order of the jobs, so that's checked once they've been sorted.
-pub type Config { pub readonly jobs: List<Job>, pub readonly max_running: Size }
-  where fit_together(@jobs)
+pub type Config {
+  pub readonly jobs: List<Job>,
+  pub readonly max_running: Size,
+  pub readonly source: List<u8>,  // the text that it was read from
+} where fit_together(@jobs)
 
 // No feed is made by two jobs, and each job comes after those whose outputs it reads.
 fn fit_together(jobs: [Job]) -> Bool {
@@ -33,6 +36,9 @@ fn fit_together(jobs: [Job]) -> Bool {
 }
 
 pub data Invalid { message: Text }
+
+// The file is valid, but would do harm. Each line is a message.
+pub data Objections { lines: List<Text> }
 
 type AtLeastOne = Int where 1 <= it <= 4_294_967_295
 
@@ -63,7 +69,7 @@ pub fn parse(text: [u8]) -> Config {
   }
 
   all_jobs = file.jobs.map((name, entry) => read_job(name, entry, file.calendars))
-  Config { jobs: in_dependency_order(all_jobs), max_running: file.max_running }
+  Config { jobs: in_dependency_order(all_jobs), max_running: file.max_running, source: text }
 }
 
 pub fn Config.job(self, name: Str) -> read Job? { @jobs.first_where(job => job.name == name) }

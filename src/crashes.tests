@@ -79,7 +79,7 @@ test "whatever fails, a correction reaches every job, in order" {
 
 // A kill during one of these syncs leaves the last removal from the inbox unsynced.
 test "a power cut after a kill doesn't bring back a file that was taken" {
-  faults = "crash(Disk.sync_yielding, {each(28..=34)}), power_loss(end_of_command, 4)"
+  faults = "crash(Disk.sync_yielding, {each(28..=38)}), power_loss(end_of_command, 4)"
   with_site(() => {
     send_day(22, "a")
     sync_inbox()

@@ -110,6 +110,14 @@ pub fn Ledger.apply(edit self, event: Event) {
   }
 }
 
+// Ends the unfinished runs as the next watcher will, in a ledger that's only being read.
+pub fn Ledger.interrupt_runs(edit self, now: Moment) {
+  for day in @running() {
+    // allow(slow-guard): for an ending, the check looks only at the day's last run.
+    @apply(:ended(day, Ending { outcome: :interrupted, at: now }))
+  }
+}
+
 fn note_maker(edit makers: Map<Text, List<Text>>, job: Str, outputs: Files) {
   for feed, _ in outputs {
     edit jobs = makers.get_or_insert(feed, [])

@@ -8,6 +8,7 @@ import time { Date }
 import zone
 import ./commands
 import ./config { Config }
+import ./edits
 import ./inbox
 import ./ledger { JobDay }
 import ./runner
@@ -22,16 +23,18 @@ type Command =
   | check  // check jobs.json, and list the jobs in the order that they run
 
 data Watch {
-  once: Bool,  // exit when there's nothing more to run
+  once: Bool,    // exit when there's nothing more to run
+  accept: Bool,  // go ahead with an edit of jobs.json that reruns or drops days that are done
 }
 
 Command is cli.Cli
 
-// These functions claim when a job may start and when a file may leave the inbox, and there's no
-// way around them.
+// These functions claim when a job may start, when a file may leave the inbox and when an edit of
+// jobs.json is remembered, and there's no way around them.
 claim never uses exec.start except [runner.Runner.start]
 claim never uses runner.Runner.start except [watcher.Watcher.start_ready_work]
 claim never uses io.Folder.remove except [inbox.take_file]
+claim never uses edits.remember except [watcher.Watcher.round]
 
 fn load_config() -> Config { config.parse(io.read("jobs.json")) }
 
@@ -39,11 +42,11 @@ fn local_zone() -> zone.Zone { zone.local(system.time_zone()) }
 
 fn run(command: Command, setup: Config) {
   match command {
-    :watch(options) => watcher.run(setup, local_zone(), options.once)
+    :watch(options) => watcher.run(setup, local_zone(), options.once, options.accept)
     :status => commands.print_status(setup, local_zone())
     :retry(job, date) => commands.retry(setup, local_zone(), job, date)
     :history(job, date) => commands.print_history(local_zone(), JobDay { job, date })
-    :check => for job in setup.jobs { Console.print(job.name) }
+    :check => commands.check(setup)
   }
 }
 
@@ -63,6 +66,10 @@ pub fn main() -> u8 {
   run(command, setup) catch e {
     return match e {
       io.Error(trouble) => report(1, trouble.unquoted())
+      config.Objections(objections) => {
+        for line in objections.lines { _ = report(2, "jobs.json: {line}") }
+        2
+      }
       zone.UnknownZone(unknown) => report(2, "{unknown}")
       error.Error(trouble) => report(1, trouble.operator_message())
     }

@@ -6,7 +6,8 @@ import sockets { SignalQueue }
 import system
 import tasks
 import zone { Zone }
-import ./config { Config }
+import ./config { Config, Objections }
+import ./edits
 import ./inbox { Inbox }
 import ./journal { Journal }
 import ./page
@@ -35,18 +36,32 @@ type Watcher {
   runner: Runner,
   inbox: Inbox = Inbox.new(),
   phase: Phase = :working,
+  is_config_remembered: Bool = false,
   trouble: Text? = none,  // why the latest round failed
   page_saved: MonotonicTime? = none,
 }
 
 // Works until a signal comes or, with `once`, until there's nothing more to run.
-pub fn run(config: Config, zone: Zone, once: Bool) {
+pub fn run(config: Config, zone: Zone, once: Bool, accept: Bool) {
+  // Unless the edit is accepted, no work is done under a jobs.json that there's an objection to.
+  claim before Watcher.work(watcher, _, _) {
+    accept or any edits.objections(checked) returned lines {
+      lines.is_empty() and identical(checked, watcher.config)
+    }
+  }
+
   io.make_folders("state")
 
   // The system releases the lock however this process ends, so it's never left stale. The wait is
   // for `is_running`, which holds it for a moment.
   _lock = io.lock(lock_file, 1s) catch io.Error { reason: :busy, .. } {
     fail error.other("another watcher is using this folder")
+  }
+
+  // This comes after the lock, so that no other day can be done in the meantime.
+  if not accept {
+    lines = edits.objections(config)
+    if not lines.is_empty() { fail Objections { lines } }
   }
 
   var journal = Journal.open()
@@ -100,12 +115,23 @@ fn Watcher.round(edit self, signals: SignalQueue) {
   // Nothing is taken or started on a ledger that a restart might not find.
   claim before Inbox.take_files(_, _, _) { Journal.check_durable returned _ }
 
+  // Nor under a jobs.json that a restart wouldn't remember.
+  claim before Inbox.take_files(_, _, _) {
+    old @is_config_remembered or edits.remember(config: old @config) returned _
+  }
+
+  claim if @is_config_remembered { old @is_config_remembered or edits.remember returned _ }
+
   // A signal that comes while a large file is copied starts nothing.
   claim before Watcher.start_ready_work(_) { last SignalQueue.next returned none }
 
   @journal.check_durable()
   @runner.record_endings(@config, edit @journal)
   if @phase is not :working { return }
+
+  // It's saved even if it's the same, since a watcher that was killed may not have synced it.
+  if not @is_config_remembered { edits.remember(@config) }
+  @is_config_remembered = true
 
   @inbox.take_files(@config, edit @journal)
   retries.record_all(edit @journal)
