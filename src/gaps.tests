@@ -1,4 +1,6 @@
-import server/scenarios { CommandResult, run_command }
+import time { Date }
+import server/scenarios { CommandResult, run_command, write_file }
+import ./calendar { Weekday }
 import ./example { balance, status, watch_once, rate, with_new_site }
 
 fn daily_balance() -> Text { balance.replace(`"calendar": "office",`, "") }
@@ -16,5 +18,96 @@ test "check refuses a job that would wait for good, and the status says why" wit
       "2027-01-01 waiting for rated from the job rate, but rate doesn't run for that date\n"
     )
     expect status().contains("2027-01-05 waiting for rated from the job rate; its own result")
+  })
+}
+
+// The next test draws a maker and a reader, and tries each of the next 500 days. Its dates are
+// counted in days from today, and none of them reaches that far.
+
+type Offset = Int where -20 <= it <= 120
+type Carry = Int where 0 <= it <= 40
+type OpenDay = Int where 1 <= it <= 7
+
+// It's never closed on `open_on`, which is a weekday's number.
+data Days {
+  first: Offset,
+  length: u8?,
+  open_on: OpenDay,
+  is_closed: [Bool; 7],
+  holidays: List<Offset>,
+}
+
+data Pair { maker: Days, reader: Days, optional: Bool, carry: Carry, from: Offset, length: u8? }
+
+fn date_at(offset: Int) -> Date {
+  Date.of(2027, 1, 9)?.plus_days(offset) else panic("that's a date")
+}
+
+fn end_json(first: Int, length: u8?) -> Text {
+  length.map(days => "\"{date_at(first + days)}\"") else "null"
+}
+
+fn is_within(offset: Int, first: Int, length: u8?) -> Bool {
+  offset >= first and (length.map(days => offset <= first + days) else true)
+}
+
+fn Days.closes_on(self, weekday: Int) -> Bool { weekday != @open_on and @is_closed[weekday - 1] }
+
+fn Days.has(self, offset: Int) -> Bool {
+  is_within(offset, @first, @length)
+    and not @holidays.any(holiday => holiday == offset)
+    and not @closes_on(date_at(offset).weekday())
+}
+
+fn Days.calendar_json(self) -> Text {
+  closed = Weekday.all.filter(day => @closes_on(day.number)).map(day => "\"{day.name}\"")
+  holidays = Set.of(@holidays).map(offset => "\"{date_at(offset)}\"")
+  "\{\"closed_on\": [{closed.join(",")}], \"holidays\": [{holidays.join(",")}]}"
+}
+
+fn Days.dates_json(self) -> Text {
+  "\"first_date\": \"{date_at(@first)}\", \"last_date\": {end_json(@first, @length)}"
+}
+
+fn Pair.json(self) -> Text {
+  """
+    \{
+      "calendars": \{"maker": {@maker.calendar_json()}, "reader": {@reader.calendar_json()}},
+      "jobs": \{
+        "rate": \{
+          "command": ["rate"], {@maker.dates_json()}, "calendar": "maker",
+          "inputs": \{"calls": \{}}, "outputs": ["rated"]
+        },
+        "balance": \{
+          "command": ["balance"], {@reader.dates_json()}, "calendar": "reader",
+          "inputs": \{"rated": \{
+            "optional": {@optional}, "carry_days": {@carry},
+            "from": "{date_at(@from)}", "until": {end_json(@from, @length)}
+          }}
+        }
+      }
+    }
+    """
+}
+
+fn Pair.waits_for_good(self, offset: Int) -> Bool {
+  @reader.has(offset)
+    and not @optional
+    and is_within(offset, @from, @length)
+    and not List.filled_by(@carry + 1, age => offset - age).any(made => @maker.has(made))
+}
+
+test "check names the first day that would wait for good, and the status marks each" (pair: Pair)
+    with scenarios {
+  with_new_site([], () => {
+    write_file("jobs.json", pair.json())
+    first = List.filled_by(500, offset => offset).first_where(offset => pair.waits_for_good(offset))
+    passed = CommandResult { stdout: "rate\nbalance\n" }
+    expect run_command("check") == (first.map(offset => refusal("{date_at(offset)}")) else passed)
+
+    rows = status().lines().filter(line => line.contains("doesn't run")).map(line => Text(line))
+    for offset in -20..=0 {
+      expect rows.any(row => row.contains("  {date_at(offset)} ")) == pair.waits_for_good(offset)
+    }
   })
 }
