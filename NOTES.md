@@ -3,7 +3,6 @@
 ## Open questions
 SPEC.md is a short brief. These are the places where another answer would change what gets billed.
 
-- **A required output that can never come,** because its job's calendar or `first_date` leaves out one of the reader's business days. That day waits for good, and so do all later ones if the reader needs the previous day. Should `check` refuse such jobs?
 - **Should `status` say that the watcher is held up?** Only the log and the page do. The command shows the day as ready.
 
 ## Rules that must always hold

@@ -30,7 +30,7 @@ Each works in the current folder, which holds jobs.json.
 | `status` | Says what each job is waiting for, and why any file was left in the inbox. |
 | `retry JOB [DATE]` | Has the watcher try failed runs again. |
 | `history JOB DATE` | Lists a day's runs, and the stored files that each read and wrote. |
-| `check` | Checks jobs.json, and that it disturbs no day. |
+| `check` | Checks jobs.json, that it disturbs no day, and that no job will wait for good for an output. |
 
 The exit code is 2 for a wrong command line or setting, and 1 for any other failure of the command itself. A failed job shows in the status.
 
@@ -66,6 +66,8 @@ example/jobs.json is a whole config. A calendar has `closed_on` weekdays and `ho
 | `from`, `until` | The first and last business dates that the rule covers. |
 
 A job finds a copy of each input at `$SAMEDAY_INPUTS/FEED`, and the previous day's outputs at `$SAMEDAY_PREVIOUS/FEED`. It succeeds if it exits with 0 and has written each output to `$SAMEDAY_OUTPUTS/FEED`, with a header for `$SAMEDAY_DATE` and a true count. It also gets `$SAMEDAY_JOB`, and `$SAMEDAY_RUN`, which counts that date's runs from 1. What it prints is in state/runs/JOB/DATE/RUN/log. **A rerun has to replace the day's earlier work,** since a correction or a crash runs the same date again.
+
+A day waits for good if it requires an output whose maker has no day that the rule would accept, counting `carry_days`. Its row in the status says so. If there's such a day from today on, `check` names the first and exits with 2. `watch` still starts, since other jobs can work.
 
 ## Editing jobs.json
 The watcher reads jobs.json when it starts, applies it to past dates too, and remembers it. An edit *disturbs* a day that's done under the remembered file and isn't under the new one, even if the day or its job is gone. Then `watch` takes no file, starts nothing and exits with 2, naming each such job with its number of disturbed days and the first of them. `check` says the same, even while a watcher is running. `status` reads the file afresh, so it shows what would be rerun. `watch --accept` goes ahead, and the new file is then the remembered one.

@@ -5,6 +5,7 @@ import time { Date }
 import zone { Zone }
 import ./config { Config, Objections }
 import ./edits
+import ./gaps
 import ./inbox
 import ./journal
 import ./ledger { JobDay, RunId }
@@ -15,8 +16,8 @@ import ./status { Facts }
 import ./store
 import ./watcher
 
-pub fn check(config: Config) {
-  lines = edits.objections(config)
+pub fn check(config: Config, zone: Zone) {
+  lines = gaps.objections(config, zone.to_local(Clock.now()).date) + edits.objections(config)
   if not lines.is_empty() { fail Objections { lines } }
   for job in config.jobs { Console.print(job.name) }
 }

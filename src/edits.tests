@@ -22,7 +22,12 @@ fn expect_refusal(disturbed: [Str]) {
   for command in ["watch --once", "check"] {
     result = run_command(command)
     expect new_runs() == [] and result.exit_code == 2 and result.stdout == ""
-    named = result.stderr.lines().filter_map(line => line.strip_prefix("sameday: jobs.json: job "))
+    var named =
+      result.stderr.lines().filter_map(line => line.strip_prefix("sameday: jobs.json: job "))
+    if command == "check" {
+      named.retain(line => not line.ends_with("doesn't run for that date"))
+    }
+
     expect named.sorted() == disturbed
   }
 }

@@ -1,9 +1,13 @@
 import time { Date }
 import server/scenarios { CommandResult, run_command, write_file }
 import ./calendar { Weekday }
-import ./example { balance, status, watch_once, rate, with_new_site }
+import ./example {
+  balance, rate, retired, status, watch_once, with_billed_site, with_new_site, write_jobs,
+}
 
 fn daily_balance() -> Text { balance.replace(`"calendar": "office",`, "") }
+
+fn passed() -> CommandResult { CommandResult { stdout: "rate\nbalance\n" } }
 
 fn refusal(date: Str) -> CommandResult {
   problem = "job balance: it requires rated for {date}, but rate doesn't run for that date"
@@ -18,6 +22,41 @@ test "check refuses a job that would wait for good, and the status says why" wit
       "2027-01-01 waiting for rated from the job rate, but rate doesn't run for that date\n"
     )
     expect status().contains("2027-01-05 waiting for rated from the job rate; its own result")
+  })
+}
+
+test "an output that carries over has to reach across every closed day" with scenarios {
+  with_new_site([], () => {
+    for (carry_days, expected) in [(1, refusal("2027-01-10")), (2, passed())] {
+      inputs = "\"rated\": \{\"carry_days\": {carry_days}}, \"payments\": \{}"
+      write_jobs([rate, daily_balance().replace(`"rated": {}`, inputs)])
+      expect run_command("check") == expected
+    }
+  })
+}
+
+test "a reader can't outlast its maker, however far off that is" with scenarios {
+  with_billed_site([rate, balance], () => {
+    write_jobs([retired(rate, "2027-01-04"), balance])
+    expect run_command("check") == refusal("2027-01-11") and watch_once() == []
+    write_jobs([retired(rate, "9999-12-24"), balance])
+    expect run_command("check") == refusal("9999-12-27")
+    write_jobs([retired(rate, "9999-12-31"), balance])
+    expect run_command("check") == passed()
+
+    carrying = balance.replace(`"rated": {}`, `"rated": {"carry_days": 72057594037927935}`)
+    write_jobs([retired(rate, "2027-01-04"), carrying])
+    expect run_command("check") == passed()
+  })
+}
+
+test "check counts from the local date, and reports an edit's harm as well" with scenarios {
+  with_billed_site([rate, balance], () => {
+    write_jobs([rate, daily_balance()])
+    lines = run_command("TZ=HST10 check").stderr.lines().map(line => Text(line))
+    expect lines[1].ends_with("job balance: the edit disturbs 1 day, from 2027-01-04")
+    write_jobs([retired(rate, "2027-01-04"), balance])
+    expect run_command("TZ=HST10 check") == refusal("2027-01-08")
   })
 }
 
@@ -102,8 +141,7 @@ test "check names the first day that would wait for good, and the status marks e
   with_new_site([], () => {
     write_file("jobs.json", pair.json())
     first = List.filled_by(500, offset => offset).first_where(offset => pair.waits_for_good(offset))
-    passed = CommandResult { stdout: "rate\nbalance\n" }
-    expect run_command("check") == (first.map(offset => refusal("{date_at(offset)}")) else passed)
+    expect run_command("check") == (first.map(offset => refusal("{date_at(offset)}")) else passed())
 
     rows = status().lines().filter(line => line.contains("doesn't run")).map(line => Text(line))
     for offset in -20..=0 {

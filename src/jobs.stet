@@ -71,6 +71,32 @@ pub fn Job.runs_on(self, date: Date) -> Bool {
     and @calendar.is_business_day(date)
 }
 
+// Returns the job's latest business day that's no later than this date.
+pub fn Job.latest_day(self, up_to: Date) -> Date? {
+  claim if result is some(latest) {
+    @runs_on(latest) and latest.day_number() <= up_to.day_number()
+  }
+
+  claim every other: Date {
+    if @runs_on(other) and other.day_number() <= up_to.day_number() {
+      result is some(latest) and other.day_number() <= latest.day_number()
+    }
+  }
+
+  var date = if @last_date is some(last) and @is_retired_on(up_to) { last } else { up_to }
+  while date.day_number() >= @first_date.day_number() {
+    invariant date.day_number() <= up_to.day_number()
+    invariant every other: Date {
+      not (@runs_on(other) and date.day_number() < other.day_number() <= up_to.day_number())
+    }
+
+    if @runs_on(date) { return date }
+    date = try date.plus_days(-1)
+  }
+
+  none
+}
+
 // Whether the job has a business day on which it could be given this file.
 pub fn Job.can_use(self, feed: Str, file_date: Date) -> Bool {
   need = @inputs.get(feed) else return false

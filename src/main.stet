@@ -46,7 +46,7 @@ fn run(command: Command, setup: Config) {
     :status => commands.print_status(setup, local_zone())
     :retry(job, date) => commands.retry(setup, local_zone(), job, date)
     :history(job, date) => commands.print_history(local_zone(), JobDay { job, date })
-    :check => commands.check(setup)
+    :check => commands.check(setup, local_zone())
   }
 }
 

@@ -3,6 +3,7 @@ import printf
 import time { Date }
 import zone { Zone }
 import ./config { Config }
+import ./gaps
 import ./inbox { Leftover }
 import ./jobs { Job }
 import ./ledger { JobDay, Ledger, RunId }
@@ -106,10 +107,15 @@ fn Facts.describe_wait(self, job: Job, date: Date, wait: Wait) -> Text {
   match wait {
     :file(feed) => {
       var text = copy feed
-      if @config.producer(feed) is some(producer) { text += " from the job {producer.name}" }
-      carry_days = job.inputs[feed].carry_days
-      if carry_days > 0 {
-        text += ", at most {carry_days.with_noun("day", "days")} old"
+      maker = @config.producer(feed)
+      need = job.inputs[feed]
+      if maker is some(producer) { text += " from the job {producer.name}" }
+      if need.carry_days > 0 {
+        text += ", at most {need.carry_days.with_noun("day", "days")} old"
+      }
+
+      if maker is some(producer) and gaps.is_gap(job, need, producer, date) {
+        text += ", but {gaps.reason(producer)}"
       }
 
       text
