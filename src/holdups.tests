@@ -1,6 +1,6 @@
 import io
 import server/scenarios {
-  HostProcess, becomes_true, main_host, remove_file, start_command, write_file,
+  HostProcess, becomes_true, main_host, remove_file, start_command, wait, write_file,
 }
 import ./example { balance, new_runs, rate, send, status, with_billed_site }
 
@@ -35,5 +35,66 @@ test "the status says that the watcher is held up and why, until that's mended" 
     rename("runs_folder", "state/runs")
     expect becomes_true(11s, () => status().contains("balance: 4 days done"))
     expect warnings() == [] and new_runs() == ["rate 2027-01-05 5", "balance 2027-01-05 105"]
+  })
+}
+
+// Each of these holds the watcher up at some step of its round, once a new file has come.
+type Obstacle = store_denied | no_space | retries_denied | runs_denied
+
+fn obstruct(obstacle: Obstacle) {
+  main_host().edit_disk((edit disk) => match obstacle {
+    :store_denied => disk.denied.push("state/files")
+    :no_space => disk.free_bytes = 0
+    :retries_denied => disk.denied.push("state/retries")
+    :runs_denied => disk.denied.push("state/runs")
+  })
+}
+
+fn mend() {
+  main_host().edit_disk((edit disk) => {
+    disk.denied.clear()
+    disk.free_bytes = 1_000_000_000
+  })
+}
+
+// Why the watcher is held up now, by its own log.
+fn logged_trouble(watcher: HostProcess) -> Text? {
+  log = watcher.stderr()
+  line =
+    try log.lines().last_where(line => line.starts_with("held up: ") or line == "working again")
+  Text(try line.strip_prefix("held up: "))
+}
+
+type Event = obstruct(Obstacle) | mend | replace_watcher
+type Events = List<Event> where it.size <= 5
+
+test "the status has the reason that this watcher is held up for, and otherwise no warning" (
+  events: Events,
+) {
+  set_time_limit(120s)
+  with_billed_site([rate, balance], () => {
+    var watcher = start_command("watch")
+    wait(1s)
+    for at, event in events {
+      match event {
+        :obstruct(obstacle) => {
+          obstruct(obstacle)
+          send("calls", "2027-01-05", at, revision: at + 1)
+        }
+        :mend => mend()
+        :replace_watcher => {
+          watcher.signal(:kill)
+          _ = watcher.wait_for_exit(1s)
+          expect warnings() == ["No watcher is running."]
+          mend()
+          watcher = start_command("watch")
+        }
+      }
+
+      wait(15s)
+      trouble = logged_trouble(watcher)
+      expect (trouble is not none) == (event is :obstruct(_))
+      expect warnings() == if trouble is some(why) { ["The watcher is held up: {why}"] } else { [] }
+    }
   })
 }
