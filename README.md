@@ -27,7 +27,7 @@ Each works in the current folder, which holds jobs.json.
 | Command | What it does |
 |-|-|
 | `watch [--once] [--accept]` | Takes the files that come to inbox/, runs the jobs, and keeps state/status.html up to date. With `--once`, it exits when nothing is running or ready. With `--accept`, it goes ahead with an edit that disturbs days. |
-| `status` | Says what each job is waiting for, and why any file was left in the inbox. |
+| `status` | Says what each job is waiting for, why any file was left in the inbox, and why the watcher is held up, if it is. |
 | `retry JOB [DATE]` | Has the watcher try failed runs again. |
 | `history JOB DATE` | Lists a day's runs, and the stored files that each read and wrote. |
 | `check` | Checks jobs.json, that it disturbs no day, and that no job will wait for good for an output. |

@@ -6,6 +6,7 @@ import zone { Zone }
 import ./config { Config, Objections }
 import ./edits
 import ./gaps
+import ./holdups
 import ./inbox
 import ./journal
 import ./ledger { JobDay, RunId }
@@ -28,7 +29,7 @@ pub fn print_status(config: Config, zone: Zone) {
   var ledger = journal.read()
   if not is_watched { ledger.interrupt_runs(now) }
 
-  warning: Text? = if is_watched { none } else { "No watcher is running." }
+  warning: Text? = if is_watched { holdups.current_warning() } else { "No watcher is running." }
   facts = Facts { config, ledger, zone, now }
   io.write_stdout(facts.status(inbox.survey(config, ledger), warning).text())
 }

@@ -1,6 +1,7 @@
 import io
 import server/scenarios {
-  HostProcess, becomes_true, main_host, remove_file, start_command, wait, write_file,
+  HostProcess, becomes_true, main_host, remove_file, set_disk_fault, start_command, wait,
+  write_file,
 }
 import ./example { balance, new_runs, rate, send, status, with_billed_site }
 
@@ -35,6 +36,15 @@ test "the status says that the watcher is held up and why, until that's mended" 
     rename("runs_folder", "state/runs")
     expect becomes_true(11s, () => status().contains("balance: 4 days done"))
     expect warnings() == [] and new_runs() == ["rate 2027-01-05 5", "balance 2027-01-05 105"]
+  })
+}
+
+test "the status warns even if the disk won't take the reason" {
+  with_billed_site([rate, balance], () => {
+    _ = held_up_watcher()
+    set_disk_fault(:full)
+    wait(11s)
+    expect warnings() == ["The watcher is held up: the disk can't be written, so see its log"]
   })
 }
 

@@ -8,6 +8,7 @@ import tasks
 import zone { Zone }
 import ./config { Config, Objections }
 import ./edits
+import ./holdups { Notice }
 import ./inbox { Inbox }
 import ./journal { Journal }
 import ./page
@@ -34,6 +35,7 @@ type Watcher {
   zone: Zone,
   journal: Journal,
   runner: Runner,
+  notice: Notice,
   inbox: Inbox = Inbox.new(),
   phase: Phase = :working,
   is_config_remembered: Bool = false,
@@ -66,7 +68,7 @@ pub fn run(config: Config, zone: Zone, once: Bool, accept: Bool) {
 
   var journal = Journal.open()
   runner = Runner.take_over(edit journal)
-  var watcher = Watcher { config, zone, journal, runner }
+  var watcher = Watcher { config, zone, journal, runner, notice: Notice.open() }
   sockets.receive_signals([:term, :int, :hup], signals => watcher.work(signals, once))
   watcher.save_page("The watcher has stopped.")
   if watcher.trouble is some(message) { fail error.other(system.unquoted_line(message)) }
@@ -85,7 +87,7 @@ fn Watcher.work(edit self, signals: SignalQueue, once: Bool) {
     if @trouble is none and @runner.has_endings() { continue }
     if (once or @phase is :finishing) and @journal.ledger.running().is_empty() { return }
     if @is_page_due() {
-      @save_page(@trouble.map(message => "The watcher is held up: {message}"))
+      @save_page(@trouble.map(message => holdups.warning(message)))
     }
 
     @wait(signals)
@@ -101,11 +103,15 @@ fn Watcher.try_round(edit self, signals: SignalQueue) {
     }
 
     if @trouble != message { Log.line("held up: {system.unquoted_line(message)}") }
+    @notice.show(message)
     @trouble = message
     return
   }
 
-  if @trouble.take() is not none { Log.line("working again") }
+  if @trouble.take() is not none {
+    @notice.clear()
+    Log.line("working again")
+  }
 }
 
 fn Watcher.round(edit self, signals: SignalQueue) {
