@@ -39,6 +39,17 @@ test "the status says that the watcher is held up and why, until that's mended" 
   })
 }
 
+test "a watcher that's told to stop while it's held up exits with 1 and the reason" {
+  with_billed_site([rate, balance], () => {
+    watcher = held_up_watcher()
+    watcher.signal(:term)
+    exit_code = watcher.wait_for_exit(5s)
+    expect not watcher.stderr().contains("working again") and exit_code == 1
+    expect watcher.stderr().ends_with("sameday: state/runs/rate/2027-01-05/1: it isn't a folder\n")
+    expect warnings() == ["No watcher is running."]
+  })
+}
+
 test "the status warns even if the disk won't take the reason" {
   with_billed_site([rate, balance], () => {
     _ = held_up_watcher()
