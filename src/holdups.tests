@@ -4,6 +4,7 @@ import server/scenarios {
   write_file,
 }
 import ./example { balance, new_runs, rate, send, status, with_billed_site }
+import ./site
 
 with scenarios
 
@@ -117,5 +118,42 @@ test "the status has the reason that this watcher is held up for, and otherwise 
       expect (trouble is not none) == (event is :obstruct(_))
       expect warnings() == if trouble is some(why) { ["The watcher is held up: {why}"] } else { [] }
     }
+  })
+}
+
+// What follows the signal. The running job's end may be held up too, for a while.
+type Shutdown = job_ends | job_ends_after_trouble | second_signal
+
+test "a watcher that's stopped reports its trouble, unless the step that failed has since worked" {
+  denied = each("inbox", "state/retries", "state/runs/rate/2027-02-23")
+  (is_mended_first, shutdown) = (each(false, true), each(Shutdown.all))
+  site.with_site(() => {
+    site.send_day(22, "a")
+    watcher = start_command("watch")
+    expect becomes_true(70s, () => site.starts().size == 2)  // So balance runs for a minute more.
+    site.send_day(23, "b")
+    main_host().edit_disk((edit disk) => disk.denied.push(denied))
+    wait(11s)
+    reason = logged_trouble(watcher) else panic("it's held up")
+    if is_mended_first { mend() }
+    wait(11s)
+
+    watcher.signal(:term)
+    wait(11s)
+    expect (logged_trouble(watcher) is none) == is_mended_first
+    if denied != "inbox" { expect warnings().is_empty() == is_mended_first }
+    match shutdown {
+      :job_ends => {}
+      :job_ends_after_trouble => {
+        main_host().edit_disk((edit disk) => disk.denied.push("state/files"))
+        expect watcher.wait_for_exit(2m) is none
+        main_host().edit_disk((edit disk) => _ = disk.denied.pop())
+      }
+      :second_signal => watcher.signal(:term)
+    }
+
+    expect watcher.wait_for_exit(2m) == if is_mended_first { 0 } else { 1 }
+    expect watcher.stderr().contains("working again") == is_mended_first
+    expect watcher.stderr().ends_with("sameday: {reason}\n") == not is_mended_first
   })
 }
