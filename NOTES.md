@@ -40,5 +40,6 @@ SPEC.md is a short brief. These are the places where another answer would change
 - The watcher may take 10 seconds to notice a retry, the end of a wait or a file that another machine wrote, and longer while it copies a large file. A job's time limit isn't enforced during a copy either.
 - Signals count as one until the watcher logs that it's stopping, a quarter of a second after it notices the first.
 - If the disk is full or failing, the watcher starts nothing and keeps trying. It doesn't exit with a run's end unrecorded, even under `--once`, unless it gets a second signal. If the disk won't even take a write in place, `status` says that the watcher is held up, and only the log says why.
+- A watcher that's told to stop while it's held up exits with 1 and the reason. From then on it only records the ends of runs, so that's the only trouble that it can see mended.
 - A stored file that's been damaged fails the run that needs it. Sending the file again mends it, and the run can then be retried. A damaged output has to be restored from a backup.
 - If any of the ledger can't be read, or it has fewer events than state/ledger.count says, the watcher doesn't start, and the ledger is left as it is. Removing that file accepts the loss: forgotten runs are made again, and forgotten files have to be sent again. Restoring all of state/ from an old backup does the same, with no warning.

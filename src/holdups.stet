@@ -1,8 +1,35 @@
-// Lets other processes see that the watcher is held up, and why. The watcher locks a file for just
-// that long, and writes the reason in it. A lock needs no disk space, and can't outlive its
-// process.
+// Why the watcher is held up, and how other processes can see that.
 import io
 
+// The steps of the watcher's round, in order.
+pub type Step = recording | taking | starting | end
+
+// Why each step failed when it was last tried. A round ends at a failure or a request to stop, and
+// says nothing about the steps that it didn't get to.
+pub type Troubles { by_step: Map<Step, Text> = Map() }
+
+pub fn Troubles.new() -> Troubles { Troubles {} }
+
+// A round has succeeded in the steps before `reached`, which it then failed or skipped.
+pub fn Troubles.update(edit self, reached: Step, failure: Text?) {
+  // Trouble is forgotten just when its own step has worked.
+  claim every step: Step {
+    @by_step.has(step)
+      == ((old @by_step).has(step) and Int(step) >= Int(reached)
+        or step == reached and failure is not none)
+  }
+
+  @by_step.retain((step, _) => Int(step) >= Int(reached))
+  if failure is some(reason) { @by_step[reached] = reason }
+}
+
+// Returns the earliest step's trouble, since that's what stops a round now.
+pub fn Troubles.reason(self) -> Text? {
+  copy @by_step.get(try Step.all.first_where(step => @by_step.has(step)))
+}
+
+// The watcher locks this file for just as long as it's held up, and writes the reason in it. A lock
+// needs no disk space, and can't outlive its process.
 const notice_file: Path = "state/held_up"
 
 // The file is padded with zeros and written in place, so there's room for a reason on a full disk.

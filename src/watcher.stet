@@ -8,7 +8,7 @@ import tasks
 import zone { Zone }
 import ./config { Config, Objections }
 import ./edits
-import ./holdups { Notice }
+import ./holdups { Notice, Step, Troubles }
 import ./inbox { Inbox }
 import ./journal { Journal }
 import ./page
@@ -39,7 +39,7 @@ type Watcher {
   inbox: Inbox = Inbox.new(),
   phase: Phase = :working,
   is_config_remembered: Bool = false,
-  trouble: Text? = none,  // why the latest round failed
+  troubles: Troubles = Troubles.new(),
   page_saved: MonotonicTime? = none,
 }
 
@@ -71,7 +71,7 @@ pub fn run(config: Config, zone: Zone, once: Bool, accept: Bool) {
   var watcher = Watcher { config, zone, journal, runner, notice: Notice.open() }
   sockets.receive_signals([:term, :int, :hup], signals => watcher.work(signals, once))
   watcher.save_page("The watcher has stopped.")
-  if watcher.trouble is some(message) { fail error.other(system.unquoted_line(message)) }
+  if watcher.troubles.reason() is some(message) { fail error.other(system.unquoted_line(message)) }
 }
 
 pub fn is_running() -> Bool {
@@ -84,10 +84,10 @@ fn Watcher.work(edit self, signals: SignalQueue, once: Bool) {
   loop {
     @try_round(signals)
     if @phase is :stopping { return @runner.stop_all() }
-    if @trouble is none and @runner.has_endings() { continue }
+    if @troubles.reason() is none and @runner.has_endings() { continue }
     if (once or @phase is :finishing) and @journal.ledger.running().is_empty() { return }
     if @is_page_due() {
-      @save_page(@trouble.map(message => holdups.warning(message)))
+      @save_page(@troubles.reason().map(message => holdups.warning(message)))
     }
 
     @wait(signals)
@@ -96,25 +96,27 @@ fn Watcher.work(edit self, signals: SignalQueue, once: Bool) {
 
 // Trouble such as a full disk doesn't end the watcher, since that would kill the running jobs.
 fn Watcher.try_round(edit self, signals: SignalQueue) {
-  @round(signals) catch e {
-    message = match e {
+  before = copy @troubles.reason()
+  var reached: Step = :recording, failure: Text? = none
+  @round(signals, edit reached) catch e {
+    failure = match e {
       io.Error(trouble) => trouble.unquoted()
       error.Error(trouble) => trouble.operator_message()
     }
-
-    if @trouble != message { Log.line("held up: {system.unquoted_line(message)}") }
-    @notice.show(message)
-    @trouble = message
-    return
   }
 
-  if @trouble.take() is not none {
+  @troubles.update(reached, failure)
+  if @troubles.reason() is some(message) {
+    @notice.show(message)
+    if before != message { Log.line("held up: {system.unquoted_line(message)}") }
+  } else if before is not none {
     @notice.clear()
     Log.line("working again")
   }
 }
 
-fn Watcher.round(edit self, signals: SignalQueue) {
+// `reached` is left at the first step that didn't succeed.
+fn Watcher.round(edit self, signals: SignalQueue, edit reached: Step) {
   // The inbox comes before any start, so that no job runs on a file whose correction is there.
   claim before Watcher.start_ready_work(_) { Inbox.take_files returned _ }
 
@@ -133,6 +135,7 @@ fn Watcher.round(edit self, signals: SignalQueue) {
 
   @journal.check_durable()
   @runner.record_endings(@config, edit @journal)
+  reached = :taking
   if @phase is not :working { return }
 
   // It's saved even if it's the same, since a watcher that was killed may not have synced it.
@@ -141,8 +144,10 @@ fn Watcher.round(edit self, signals: SignalQueue) {
 
   @inbox.take_files(@config, edit @journal)
   retries.record_all(edit @journal)
+  reached = :starting
   if signals.next(wait: 0s) is not none { return @handle_signal(signals) }
   @start_ready_work()
+  reached = :end
 }
 
 fn Watcher.start_ready_work(edit self) {
@@ -182,7 +187,7 @@ fn Watcher.save_page(edit self, warning: Text?) {
   facts = Facts { config: @config, ledger: @journal.ledger, zone: @zone, now: Clock.now() }
   html = page.render(facts.status(@inbox.leftovers(), warning))
   io.save("state/status.html", html.text(), durable: false) catch e {
-    if @trouble is none { Log.line("can't save the status page: {e}") }
+    if @troubles.reason() is none { Log.line("can't save the status page: {e}") }
   }
 
   @page_saved = Clock.monotonic()
@@ -191,7 +196,7 @@ fn Watcher.save_page(edit self, warning: Text?) {
 // Waits for a job to end, a file, a signal or the next tick.
 fn Watcher.wait(edit self, signals: SignalQueue) {
   // A round that fails may itself change the inbox, and mustn't set off another at once.
-  watches_inbox = @trouble is none
+  watches_inbox = @troubles.reason() is none
   edit inbox = @inbox
   (_, signal, _) = tasks.cancel_when_with(
     edit @runner,
