@@ -1,7 +1,7 @@
 import io
 import server/scenarios {
-  HostProcess, becomes_true, main_host, remove_file, set_disk_fault, start_command, wait,
-  write_file,
+  HostProcess, becomes_true, main_host, remove_file, run_command, set_disk_fault, start_command,
+  wait, write_file,
 }
 import ./example { balance, new_runs, rate, send, status, with_billed_site }
 import ./site
@@ -51,6 +51,17 @@ test "a watcher that's told to stop while it's held up exits with 1 and the reas
   })
 }
 
+test "the status warns even if it's the inbox that holds the watcher up" {
+  with_billed_site([rate, balance], () => {
+    rename("inbox", "inbox_folder")
+    write_file("inbox", "")
+    expect run_command("status").exit_code == 1
+    _ = start_command("watch")
+    wait(1s)
+    expect status().contains("The watcher is held up: inbox: it isn't a folder\n")
+  })
+}
+
 test "the status warns even if the disk won't take the reason" {
   with_billed_site([rate, balance], () => {
     _ = held_up_watcher()
@@ -61,10 +72,11 @@ test "the status warns even if the disk won't take the reason" {
 }
 
 // Each of these holds the watcher up at some step of its round, once a new file has come.
-type Obstacle = store_denied | no_space | retries_denied | runs_denied
+type Obstacle = inbox_denied | store_denied | no_space | retries_denied | runs_denied
 
 fn obstruct(obstacle: Obstacle) {
   main_host().edit_disk((edit disk) => match obstacle {
+    :inbox_denied => disk.denied.push("inbox")
     :store_denied => disk.denied.push("state/files")
     :no_space => disk.free_bytes = 0
     :retries_denied => disk.denied.push("state/retries")
@@ -107,8 +119,8 @@ test "the status has the reason that this watcher is held up for, and otherwise 
         :replace_watcher => {
           watcher.signal(:kill)
           _ = watcher.wait_for_exit(1s)
-          expect warnings() == ["No watcher is running."]
           mend()
+          expect warnings() == ["No watcher is running."]
           watcher = start_command("watch")
         }
       }
@@ -141,7 +153,7 @@ test "a watcher that's stopped reports its trouble, unless the step that failed 
     watcher.signal(:term)
     wait(11s)
     expect (logged_trouble(watcher) is none) == is_mended_first
-    if denied != "inbox" { expect warnings().is_empty() == is_mended_first }
+    expect warnings().is_empty() == is_mended_first
     match shutdown {
       :job_ends => {}
       :job_ends_after_trouble => {
