@@ -30,8 +30,16 @@ pub fn print_status(config: Config, zone: Zone) {
   if not is_watched { ledger.interrupt_runs(now) }
 
   warning: Text? = if is_watched { holdups.current_warning() } else { "No watcher is running." }
+
+  // The inbox may be just what holds the watcher up, and that mustn't hide the warning.
+  leftovers = inbox.survey(config, ledger) catch e {
+    if not is_watched or warning is none { fail e }
+    Log.line("can't list the inbox: {e}")
+    []
+  }
+
   facts = Facts { config, ledger, zone, now }
-  io.write_stdout(facts.status(inbox.survey(config, ledger), warning).text())
+  io.write_stdout(facts.status(leftovers, warning).text())
 }
 
 // Asks for another try of the job's failed run for that date, or for every date.
