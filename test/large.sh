@@ -49,3 +49,10 @@ calls=3000000
 "$PROGRAM" watch --once 2> watcher.log
 [ "$(cat latest)" = $((calls + days - 1)) ] || fail "the corrected total is $(cat latest)"
 [ "$(grep -c started watcher.log)" = $days ] || fail "some day wasn't rerun exactly once"
+
+# Starting a day later would drop the first day, and bill all the others again.
+sed -i "s/$first/$(date -d "$first + 1 day" +%F)/" jobs.json
+exit_code=0
+"$PROGRAM" watch --once 2> watcher.log || exit_code=$?
+[ $exit_code = 2 ] || fail "the edit's exit code was $exit_code"
+grep -q "disturbs $days days, from $first" watcher.log || fail "the disturbed days weren't named"

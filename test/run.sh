@@ -120,3 +120,27 @@ wait "$watcher" || fail "the watcher's exit code was $?"
 watcher=
 status_has "$day done run 7" || fail "the last run wasn't recorded"
 grep -q 'The watcher has stopped' state/status.html || fail "the page is stale"
+
+# A watcher that's held up says so, until that's mended, and exits with 1 if it's stopped first.
+hold_up() {
+  mv state/runs runs
+  touch state/runs
+  send "held-$1" "$1"
+  eventually status_has "The watcher is held up: state/runs/rate/$day/"
+}
+
+start_watcher
+hold_up 6
+rm state/runs
+mv runs state/runs
+eventually status_has "$day done run 8"
+! status_has "held up" || fail "the warning outlasted the trouble"
+
+hold_up 7
+kill "$watcher"
+exit_code=0
+wait "$watcher" || exit_code=$?
+watcher=
+[ $exit_code = 1 ] || fail "the held-up watcher's exit code was $exit_code"
+[ "$(grep -c 'working again' watcher.log)" = 1 ] || fail "it said that it was working again"
+status_has "No watcher is running" && ! status_has "held up" || fail "the warning outlasted it"
