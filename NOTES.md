@@ -3,6 +3,9 @@
 ## Open questions
 SPEC.md is a short brief. These are the places where another answer would change what gets billed.
 
+- **Should an edit need `--accept` if it makes an earlier run stand again?** Removing an optional input that came late does that, and so can undoing an accepted edit. The day is done under both files, so it isn't disturbed. Nothing reruns and the status lists it, but later days build on the earlier result.
+- **Should it, if it drops a day that's waiting to be rerun?** A day that a correction has put in doubt isn't done, so no edit disturbs it, though it has been billed once.
+- **Should `check` refuse a job that can only get carried or optional files on some days?** It needs one file of the date itself, so it waits for good there. But no required output is missing, and `check` passes.
 
 ## Rules that must always hold
 1. A job never gets a file of another business date, unless its rule lets an earlier one carry over.
@@ -28,7 +31,7 @@ SPEC.md is a short brief. These are the places where another answer would change
 - A failed run isn't tried again until someone asks, or its inputs change.
 - A correction doesn't stop a run that's under way. That run is recorded, but no job gets its outputs.
 - An optional or carried input that another job makes is waited for while that job's run is on its way, or has to be redone. If that job is itself missing a file, or has failed and never succeeded, the input is just late.
-- If a feed is taken out of a job's `outputs`, what the job made earlier is used only for dates that have no other file of that feed, from outside or from the job that makes it now. Among several former makers, the latest comes first. But if the former maker now reads from a job, even indirectly, that job doesn't get its old output of the same date.
+- If a feed is taken out of a job's `outputs`, what the job made earlier is used only for dates that have no other file of that feed, from outside or from the job that makes it now. Among several former makers, the latest comes first. But if the former maker now reads from a job, even indirectly, that job doesn't get its old output of the same date. A correction that reruns the former maker leaves that date without the feed.
 - The remembered jobs.json is state/jobs.json. If it's damaged, `check` and `watch` exit with 1 until `watch --accept` replaces it. If it's removed, the next edit needs no flag.
 - An edit is judged on every day that has run, whatever the clock says, and as if any unfinished runs had been interrupted. Files that are still in the inbox don't count, so one that the edit makes usable comes as a correction.
 - Once a day has run, a correction doesn't start its `wait_minutes` again.

@@ -76,7 +76,7 @@ A renamed job is a new one. To leave the old days alone, give a new input a `fro
 
 ## What's proved
 **The plan** says where each job stands on each day. These hold for any jobs, files and history of runs. src/freshness.stet has the exact words for the newest files.
-- A job's plan goes in order from its first date to today, skips no business day, and has no holiday or closed weekday.
+- A job's plan goes in order from its first date to today, skips no business day, and has no holiday, closed weekday or date after its `last_date`.
 - A day is ready only with every required file, and each file is of that date, or is no older than its `carry_days`. No file is ever from a later date.
 - A day is ready, or counts as done, only with the newest files. Each is the highest revision of a file from outside, or the output of a day that's done. No later file that its rule accepts has been passed over, even an optional one.
 - If a day has ever succeeded and isn't done now, as after a correction, its outputs are in doubt. No job whose rule would accept one is ready or done, unless it has a later date's.
@@ -89,7 +89,9 @@ These say what's never planned. That a day does become ready once it has its fil
 
 **The ledger** records each run with just the inputs that it's given, and never holds a later run of inputs that have succeeded. No event takes a file or a success off its record. It changes only once the event has been written to its log. That a restart finds all those events, or else refuses to go on, is only tested.
 
-**The status** leaves a day out only if it's done, and nothing has run for it since the run that counts. Wording and printing the days that it keeps are only tested.
+**The status** leaves a day out only if it's done, and nothing has run for it since the run that counts. Wording and printing the days that it keeps are only tested. The test of whether one day will wait for good is proved exact. That `check` finds the first such day is only tested, against a day-by-day search.
+
+**An edit's** list of disturbed days has every day that's done in the old plan and isn't in the new one. Unless it's given `--accept`, the watcher works only if that comparison raised no objection. It takes and starts nothing until the call that saves and syncs its jobs.json has succeeded. Reading the remembered file, making the two plans and turning the lists into objections are only tested.
 
 **The watcher** starts only work that's ready in a plan that it has just made from the ledger, for the clock's local date. Each round looks at the inbox first. The work that's picked includes the earliest ready day of every idle job, but that the watcher then starts it is only tested.
 - A job's process starts only after each of its inputs has passed the check below, and the run and its inputs have been written to the ledger.
@@ -103,8 +105,10 @@ Every event is checked against the ledger's rules before it's saved, and again w
 
 The rest is only tested:
 - That corrections reach every job, and that an optional output is waited for while its first run is on its way. The plan is compared with two slow models, on random orders of events. One has generated rules and calendars, and runs that stay failed.
+- That the order of the jobs in jobs.json changes no day. Plans are compared in every order, on generated histories in which feeds move from job to job.
+- That a held-up watcher shows in the status for just that long, and exits with 1 if it's stopped.
 - Reading headers, counts, digests and jobs.json, the time zone, retries and signals.
-- That nothing is lost, and no success is repeated, through kills, power cuts and disk faults, and that a ledger that's damaged, cut short or missing stops the watcher. That's simulated.
+- That nothing is lost, no success is repeated and no day runs under a jobs.json that isn't remembered, through kills, power cuts and disk faults, and that a ledger that's damaged, cut short or missing stops the watcher. That's simulated.
 - Real processes, their exit codes and signals, slow uploads, a year's backlog and a 200 MB file, by the scripts in test/.
 
 Measured by hand, a 2 GB file went through a job in 16 seconds, with 14 MB of memory. Two years' backlog for 20 trivial jobs, which is 14,600 runs, took under two minutes.

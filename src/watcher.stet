@@ -52,6 +52,8 @@ pub fn run(config: Config, zone: Zone, once: Bool, accept: Bool) {
     }
   }
 
+  claim before Watcher.work(watcher, _, _) { not watcher.is_config_remembered }
+
   io.make_folders("state")
 
   // The system releases the lock however this process ends, so it's never left stale. The wait is
