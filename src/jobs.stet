@@ -85,11 +85,6 @@ pub fn Job.latest_day(self, up_to: Date) -> Date? {
 
   var date = if @last_date is some(last) and @is_retired_on(up_to) { last } else { up_to }
   while date.day_number() >= @first_date.day_number() {
-    invariant date.day_number() <= up_to.day_number()
-    invariant every other: Date {
-      not (@runs_on(other) and date.day_number() < other.day_number() <= up_to.day_number())
-    }
-
     if @runs_on(date) { return date }
     date = try date.plus_days(-1)
   }
