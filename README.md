@@ -89,7 +89,9 @@ These say what's never planned. That a day does become ready once it has its fil
 
 **The ledger** records each run with just the inputs that it's given, and never holds a later run of inputs that have succeeded. No event takes a file or a success off its record. It changes only once the event has been written to its log. That a restart finds all those events, or else refuses to go on, is only tested.
 
-**The status** leaves a day out only if it's done, and nothing has run for it since the run that counts. Wording and printing the days that it keeps are only tested. The test of whether one day will wait for good is proved exact. That `check` finds the first such day is only tested, against a day-by-day search.
+**The status** leaves a day out only if it's done, and nothing has run for it since the run that counts. Wording and printing the days that it keeps are only tested.
+
+**A day is said to wait for good** just if it requires an output whose maker has no day that the rule accepts. That the status marks each such day, and that `check` finds the first, are only tested, against a day-by-day search.
 
 **An edit's** list of disturbed days has every day that's done in the old plan and isn't in the new one. Unless it's given `--accept`, the watcher works only if that comparison raised no objection. It takes and starts nothing until the call that saves and syncs its jobs.json has succeeded. Reading the remembered file, making the two plans and turning the lists into objections are only tested.
 
