@@ -3,26 +3,35 @@
 ## Open questions
 SPEC.md is a short brief. These are the places where another answer would change what gets billed.
 
-- **Should an edit need `--accept` if it makes an earlier run stand again?** Removing an optional input that came late does that, and so can undoing an accepted edit. The day is done under both files, so it isn't disturbed. Nothing reruns and the status lists it, but later days build on the earlier result.
-- **Should it, if it drops a day that's waiting to be rerun?** A day that a correction has put in doubt isn't done, so no edit disturbs it, though it has been billed once.
-- **Should `check` refuse a job that can only get carried or optional files on some days?** It needs one file of the date itself, so it waits for good there. But no required output is missing, and `check` passes.
+- **Should `reopen` accept an edit that no watcher has started with yet?** The ticket says that reopening accepts an edit, so it does, if `watch` would have needed no flag just before. Whoever reopens may not know of that edit, and isn't told.
+- **Should reopening the first business day leave the dates before it closed?** It does, as the ticket says. So moving a `first_date` back takes a `reopen` of the new first date.
 
 ## Rules that must always hold
 1. A job never gets a file of another business date, unless its rule lets an earlier one carry over.
 2. A job never starts on a holiday, without a file that it requires, or on a file whose closing count is wrong.
 3. A job that depends on yesterday's result runs in date order, and never skips a business day.
 4. A set of inputs that has been recorded as successful is never run again, even after a crash.
-5. Whatever order files come in, the results end up made from the newest revisions, and no job starts on a result that a correction has put in doubt.
+5. Whatever order files come in, the results of open days end up made from the newest revisions, and no job starts on a result that a correction has put in doubt.
 6. A file never leaves the inbox until it's safely stored.
 7. No job runs for a date after its last date.
 8. The order of the jobs in jobs.json never changes where a day stands, or what it's given.
-9. No edit of jobs.json reruns or drops a day that's done, unless someone has accepted that edit, even after a crash.
+9. No edit of jobs.json reruns a day that's done, changes which run it's done by, or drops a day that has ever succeeded, unless someone has accepted that edit, even after a crash. Reopening closed days accepts an edit that left them standing.
+10. Once `close` has exited 0, no job starts for a closed date and no closed day's result changes until it's reopened, even after a crash.
+11. A date is closed only when every job's days through it are done. No edit takes a closed day away, or adds a day on a closed date, even with `--accept`.
+12. No held correction is lost: once everything is reopened, the results end up as if the books had never been closed.
 
 ## Other rules that a user would notice
 - Two files are the same input if their feed, date and records are. A new revision number alone reruns nothing, and nor does an output that comes out the same as before.
 - A correction that's taken back, as when revision 3 has the records of revision 1, reruns nothing. The earlier run's outputs stand again, and the day stays listed in the status. Whatever the run in between did outside its outputs is not undone.
 - An optional file that comes after its job has run is a correction, and so is a day's own file that comes after an earlier one was carried over.
-- A correction reaches back to the job's first date. There's no closing of the books, and no file is ever deleted from the store.
+- A correction reaches back to the job's first open day. No file is ever deleted from the store.
+- A closed day has a held correction for each such file, even if it would also wait for another, and even if it's an edit that gives it the file.
+- `close` and `reopen` wait while the watcher copies a job's inputs. If one of them keeps the watcher waiting for 10 seconds, the watcher is held up until it ends.
+- If `close` or `reopen` is killed, or the disk fails, the change is made in whole or not at all. Running it again settles it.
+- Only the watcher writes the page, so with none running it doesn't show a `close` or a `reopen`.
+- The books are state/books. If that's damaged, no job starts, and every command but `history` exits with 1. Removing it opens every date.
+- Under an edit that's refused, the status shows a new day on a closed date as waiting for the books to be reopened.
+- `check` passes a job that can only get carried or optional files on some days, though it waits for good there.
 - A run whose end was never recorded, after a crash or a power cut, starts again by itself, though it may have done some or all of its work.
 - A job's `outputs` cover all its days. They have no `from` or `until`.
 - After a job's last date, nobody waits for its outputs' `wait_minutes`. They're still that job's, so the inbox takes no file of those feeds, and no other job may make them.
@@ -32,7 +41,7 @@ SPEC.md is a short brief. These are the places where another answer would change
 - A correction doesn't stop a run that's under way. That run is recorded, but no job gets its outputs.
 - An optional or carried input that another job makes is waited for while that job's run is on its way, or has to be redone. If that job is itself missing a file, or has failed and never succeeded, the input is just late.
 - If a feed is taken out of a job's `outputs`, what the job made earlier is used only for dates that have no other file of that feed, from outside or from the job that makes it now. Among several former makers, the latest comes first. But if the former maker now reads from a job, even indirectly, that job doesn't get its old output of the same date. A correction that reruns the former maker leaves that date without the feed.
-- The remembered jobs.json is state/jobs.json. If it's damaged, `check` and `watch` exit with 1 until `watch --accept` replaces it. If it's removed, the next edit needs no flag.
+- The remembered jobs.json is state/jobs.json. If it's damaged, `check`, `close` and `watch` exit with 1 until `watch --accept` replaces it. If it's removed, the next edit needs no flag, but still has to fit the closed days.
 - An edit is judged on every day that has run, whatever the clock says, and as if any unfinished runs had been interrupted. Files that are still in the inbox don't count, so one that the edit makes usable comes as a correction.
 - Once a day has run, a correction doesn't start its `wait_minutes` again.
 - Today is the date in the machine's time zone, or in TZ. A file with a later date is kept until that date comes.
@@ -40,9 +49,9 @@ SPEC.md is a short brief. These are the places where another answer would change
 - A file isn't taken while it's open for writing. Linux can tell that only on a local disk, and only for the watcher's own user's files unless it runs as root. Any other file is taken as soon as its closing count is right.
 - Lines end in LF or CR LF, and nothing may follow the trailer. The names of jobs and feeds are 1 to 100 letters, digits, _ or -.
 - A process that a job leaves behind gets 10 seconds to exit. Then it's killed, and the run fails.
-- The watcher may take 10 seconds to notice a retry, the end of a wait or a file that another machine wrote, and longer while it copies a large file. A job's time limit isn't enforced during a copy either.
+- The watcher may take 10 seconds to notice a retry, a reopening, the end of a wait or a file that another machine wrote, and longer while it copies a large file. A job's time limit isn't enforced during a copy either.
 - Signals count as one until the watcher logs that it's stopping, a quarter of a second after it notices the first.
 - If the disk is full or failing, the watcher starts nothing and keeps trying. It doesn't exit with a run's end unrecorded, even under `--once`, unless it gets a second signal. If the disk won't even take a write in place, `status` says that the watcher is held up, and only the log says why.
 - A watcher that's told to stop while it's held up exits with 1 and the reason. From then on it only records the ends of runs, so that's the only trouble that it can see mended.
 - A stored file that's been damaged fails the run that needs it. Sending the file again mends it, and the run can then be retried. A damaged output has to be restored from a backup.
-- If any of the ledger can't be read, or it has fewer events than state/ledger.count says, the watcher doesn't start, and the ledger is left as it is. Removing that file accepts the loss: forgotten runs are made again, and forgotten files have to be sent again. Restoring all of state/ from an old backup does the same, with no warning.
+- If any of the ledger can't be read, or it has fewer events than state/ledger.count says, the watcher doesn't start, and the ledger is left as it is. Removing that file accepts the loss: forgotten runs are made again, and forgotten files have to be sent again. A closed day whose run is forgotten waits to be reopened first. Restoring all of state/ from an old backup does the same, with no warning.
