@@ -1,12 +1,14 @@
 // Remembers the jobs.json that the watcher last started with, and finds the days that an edit of it
-// disturbs. Those are done under the remembered file, and aren't under the new one.
+// disturbs. Those are done under the remembered file and aren't done by the same run under the new
+// one, or have ever succeeded and are gone.
 import error
 import io
 import time { Date }
 import ./config { Config }
 import ./journal
+import ./ledger { JobDay, Ledger }
 import ./plan
-import ./schedule { Schedule }
+import ./schedule { Day, Schedule }
 
 const remembered_file: Path = "state/jobs.json"
 
@@ -36,40 +38,51 @@ pub fn objections(edited: Config) -> List<Text> {
   before = plan.schedules(remembered, ledger, last_date, now)
   after = plan.schedules(edited, ledger, last_date, now)
   var lines = before.filter_map(schedule => {
-    dates = disturbed_dates(schedule, after)
+    same_job = after.first_where(each => each.job.name == schedule.job.name)
+    dates = disturbed_dates(schedule, same_job?.days else [], ledger)
     first = try dates.first()
     "job {schedule.job.name}: the edit disturbs {dates.size.with_noun("day", "days")}, from {first}"
   })
 
   if not lines.is_empty() {
-    lines.push("those days are done. Undo the edit, or use `watch --accept` to rerun or drop them")
+    lines.push("those days have been done. Undo the edit, or use `watch --accept` to go ahead")
   }
 
   lines
 }
 
-spec fn has_done(schedule: Schedule, date: Date) -> Bool {
-  any day in schedule.days { day.date == date and day.standing is :done(_, _, _) }
+// The day is as it was if it's done by the same run. One that isn't done only has to stay a day,
+// and only if it has ever succeeded.
+spec fn is_disturbed(job: Text, day: Day, after: [Day], ledger: Ledger) -> Bool {
+  if day.standing is :done(run, _, _) {
+    not any other in after { other.date == day.date and other.counted_run() == run }
+  } else {
+    ledger.runs_of(JobDay { job, date: day.date }).has_any_success()
+      and not any other in after { other.date == day.date }
+  }
 }
 
-fn disturbed_dates(before: Schedule, after: [Schedule]) -> List<Date> {
-  // A day that was done is left out only if it's still done, for the same job.
+fn disturbed_dates(before: Schedule, after: [Day], ledger: Ledger) -> List<Date> {
   claim every day in before.days {
-    if day.standing is :done(_, _, _) and not result.has(day.date) {
-      any schedule in after {
-        schedule.job.name == before.job.name and has_done(schedule, day.date)
-      }
+    if is_disturbed(before.job.name, day, after, ledger) { result.has(day.date) }
+  }
+
+  claim every date in result {
+    any day in before.days {
+      day.date == date and is_disturbed(before.job.name, day, after, ledger)
     }
   }
 
-  claim every date in result { has_done(before, date) }
+  dates = Set.of(after.map(day => day.date))
+  results = Set.of(after.map(day => (day.date, day.counted_run())))
+  before.days.filter_map(day => {
+    is_kept = if day.counted_run() is some(run) {
+      results.has((day.date, run))
+    } else {
+      dates.has(day.date)
+        or not ledger.runs_of(JobDay { job: before.job.name, date: day.date }).has_any_success()
+    }
 
-  same_job = after.first_where(schedule => schedule.job.name == before.job.name)
-    else return done_dates(before)
-  still_done = Set.of(done_dates(same_job))
-  done_dates(before).filter(date => not still_done.has(date))
-}
-
-fn done_dates(schedule: Schedule) -> List<Date> {
-  schedule.days.filter_map(day => if day.standing is :done(_, _, _) { day.date } else { none })
+    if is_kept { none } else { day.date }
+  })
 }

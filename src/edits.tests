@@ -80,6 +80,24 @@ test "removing a job disturbs its own days, and those of every job downstream" {
   })
 }
 
+test "an edit that would make an earlier run stand again disturbs that day" {
+  with_billed_site([rate, balance], () => {
+    send("roaming", "2026-12-30", 100)
+    expect watch_once().last() == "balance 2027-01-04 600"
+    write_jobs([rate.replace(`"roaming": {"optional": true}, `, ""), balance])
+    expect_refusal([balance_disturbed, "rate: the edit disturbs 1 day, from 2026-12-30"])
+  })
+}
+
+test "an edit that takes away a day that has ever succeeded disturbs it, though it isn't done" {
+  with_billed_site([rate, balance], () => {
+    send("calls", "2026-12-30", -1, revision: 2)
+    expect watch_once() == [] and status().contains("2026-12-30 failed run 2")
+    write_jobs([rate, later_balance()])
+    expect_refusal(["balance: the edit disturbs 1 day, from 2026-12-30"])
+  })
+}
+
 test "status, retry and history aren't refused, and accept nothing" {
   with_billed_site([rate, balance], () => {
     write_jobs([rate, later_balance()])
@@ -217,43 +235,60 @@ fn Edit.write(self) {
   write_jobs(jobs.map(job => job[..]), @holiday?.date)
 }
 
-// Each job's days that are done. There are at most three, so the status lists them all.
-fn done_days() -> Map<Text, List<Text>> {
-  var days = Map<Text, List<Text>>(), job = ""
+// Each job's days, with the run that counts if they're done. At most three are, so the status lists
+// them all.
+fn listed_days() -> Map<Text, Map<Text, Text?>> {
+  var days = Map<Text, Map<Text, Text?>>(), job = ""
   for line in status().lines() {
     if line.ends_with(" done") { job = line.cut(':').0 }
-    if line.words().list() is [date, "done", ..] { days.get_or_insert(job, []).push(date) }
+    if line.starts_with("  20") and line.words().list() is [date, state, _, run, ..] {
+      days.get_or_insert(job, Map())[date] = if state == "done" { Text(run) } else { none }
+    }
   }
 
   days
 }
 
+fn has_succeeded(job: Str, date: Str) -> Bool {
+  run_command("history {job} {date}").stdout.contains("succeeded")
+}
+
 type Edits = List<Edit> where it.size <= 4
 
-test "an edit is refused just if a day that's done would no longer be" (edits: Edits) {
+test "an edit is refused just if a done day would change, or one that has succeeded would go" (
+  edits: Edits,
+) {
   set_time_limit(120s)
   with_billed_site([convert, rate, balance], () => {
-    var before = done_days()
+    var before = listed_days()
     for attempt in edits {
       attempt.write()
-      after = done_days()
+      after = listed_days()
       disturbed = before.filter_map((job, days) => {
-        lost = days.filter(date => after.get(job)?.has(date) != true)
+        lost = days.filter_map((date, run) => {
+          is_lost = match after.get(job)?.get(date) {
+            some(new_run) => run is not none and new_run != run
+            none => has_succeeded(job, date)
+          }
+
+          if is_lost { copy date } else { none }
+        })
+
         "{job}: the edit disturbs {lost.size.with_noun("day", "days")}, from {try lost.first()}"
       })
 
       if disturbed.is_empty() {
         for run in watch_once() {
           [job, date, _] = run.words().list() else panic("that's not a run")
-          expect before.get(job)?.has(date) != true
+          expect before.get(job)?.get(date) is not some(some(_))
         }
 
-        before = done_days()
+        before = listed_days()
       } else {
         expect_refusal(disturbed.sorted().map(line => line[..]))
         if attempt.is_accepted {
           _ = watch_once("--accept")
-          before = done_days()
+          before = listed_days()
         }
       }
     }

@@ -93,8 +93,10 @@ fn pretend_job(name: Str) -> u8 {
   0
 }
 
+// A call of less than no minutes makes the job fail.
 fn work(name: Str) {
   inputs = variable("SAMEDAY_INPUTS")
+  if number_in("{inputs}/calls") < 0 { fail io.error("{inputs}/calls", :invalid) }
   (feed, number) = match name {
     "convert" => ("roaming", 100)
     "rate" => {

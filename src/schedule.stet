@@ -23,6 +23,11 @@ pub data Day {
   is_expected: Bool,
 }
 
+// Returns the number of the run that the day is done by.
+pub fn Day.counted_run(self) -> Int? {
+  if @standing is :done(run, _, _) { run } else { none }
+}
+
 // `days` covers the dates before the day number `end`.
 pub type Schedule { pub readonly job: Job, pub readonly days: List<Day>, pub readonly end: Int }
   // It lists just the job's business days, in order, and skips none.
