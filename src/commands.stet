@@ -3,6 +3,7 @@ import error
 import io
 import time { Date }
 import zone { Zone }
+import ./books { Books }
 import ./config { Config, Objections }
 import ./edits
 import ./gaps
@@ -45,7 +46,7 @@ pub fn print_status(config: Config, zone: Zone) {
 // Asks for another try of the job's failed run for that date, or for every date.
 pub fn retry(config: Config, zone: Zone, job: Str, date: Date?) {
   now = Clock.now()
-  schedules = plan.schedules(config, journal.read(), zone.to_local(now).date, now)
+  schedules = plan.schedules(config, journal.read(), Books.new(), zone.to_local(now).date, now)
   schedule = schedules.first_where(each => each.job.name == job)
     else fail error.other("there's no job named {job}")
   failed = schedule.days.filter_map(day => {

@@ -4,6 +4,7 @@
 import error
 import io
 import time { Date }
+import ./books { Books }
 import ./config { Config }
 import ./journal
 import ./ledger { JobDay, Ledger }
@@ -35,8 +36,8 @@ pub fn objections(edited: Config) -> List<Text> {
 
   // The plans cover every day that has run, even if the clock has since been set back.
   last_date = ledger.runs.map((day, _) => day.date).max() else return []
-  before = plan.schedules(remembered, ledger, last_date, now)
-  after = plan.schedules(edited, ledger, last_date, now)
+  before = plan.schedules(remembered, ledger, Books.new(), last_date, now)
+  after = plan.schedules(edited, ledger, Books.new(), last_date, now)
   var lines = before.filter_map(schedule => {
     same_job = after.first_where(each => each.job.name == schedule.job.name)
     dates = disturbed_dates(schedule, same_job?.days else [], ledger)

@@ -1,4 +1,4 @@
-// Says what it means for a day's files to be the newest ones. Only claims use this, and it's
+// Says what it means for an open day's files to be the newest ones. Only claims use this, and it's
 // written in terms of the ledger and the finished plan, so it doesn't depend on the shelf.
 import time { Date }
 import ./config { Config }

@@ -15,6 +15,7 @@ pub type Wait =
   | late_file(feed: Text, until: Moment)  // the job can start without it, but not yet
   | any_file                              // nothing is required, but nothing has come either
   | previous_day(date: Date)
+  | reopening  // the date is closed, but the books have no run of this day's
 
 // The job may start on `files` once `waits` is empty.
 pub data Match { files: Files = Map(), waits: List<Wait> = [] }

@@ -3,6 +3,7 @@
 part plan_proof
 
 import time { Date }
+import ./books { Books }
 import ./config { Config }
 import ./freshness
 import ./jobs { Job }
@@ -19,8 +20,18 @@ pub spec fn agrees_with_ledger(each: Schedule, ledger: Ledger) -> Bool {
   }
 }
 
+pub spec fn agrees_with_books(each: Schedule, ledger: Ledger, books: Books) -> Bool {
+  every day in each.days { schedule.keeps_to_books(each.job, day, ledger, books) }
+}
+
 // Says where every job stands on each of its days, with a job after those that it reads from.
-pub fn schedules(config: Config, ledger: Ledger, today: Date, now: Moment) -> List<Schedule> {
+pub fn schedules(
+  config: Config,
+  ledger: Ledger,
+  books: Books,
+  today: Date,
+  now: Moment,
+) -> List<Schedule> {
   // Every job is planned as far as today, and no further.
   claim is_permutation(result.map(each => each.job), config.jobs)
   claim every each in result {
@@ -30,7 +41,10 @@ pub fn schedules(config: Config, ledger: Ledger, today: Date, now: Moment) -> Li
   // Each day stands as the ledger's runs say.
   claim every each in result { agrees_with_ledger(each, ledger) }
 
-  // No day is ready or done without the newest files that have come from outside.
+  // A closed day stands as the books say, and is never ready.
+  claim every each in result { agrees_with_books(each, ledger, books) }
+
+  // No open day is ready or done without the newest files that have come from outside.
   claim every reader in result { freshness.has_newest_deliveries(reader, config, ledger) }
 
   // Nor without the newest outputs of other jobs, nor while one that it could use is in doubt.
@@ -43,7 +57,7 @@ pub fn schedules(config: Config, ledger: Ledger, today: Date, now: Moment) -> Li
   claim every reader in result { freshness.has_only_current_files(reader, result, ledger) }
 
   ordered = config.with_former_makers(ledger.makers)
-  all = plan_in_order(ordered, ledger, today, now)
+  all = plan_in_order(ordered, ledger, books, today, now)
   prove identical(all.map(each => each.job), ordered.jobs)
   prove every job in ordered.jobs {
     any other in config.jobs { identical(other, job) }
@@ -53,8 +67,15 @@ pub fn schedules(config: Config, ledger: Ledger, today: Date, now: Moment) -> Li
 }
 
 // Goes through the dates up to today, and through the jobs in the config's order on each.
-fn plan_in_order(config: Config, ledger: Ledger, today: Date, now: Moment) -> List<Schedule> {
-  claim has_reached(result, config, today.day_number() + 1, 0) and is_sound(result, config, ledger)
+fn plan_in_order(
+  config: Config,
+  ledger: Ledger,
+  books: Books,
+  today: Date,
+  now: Moment,
+) -> List<Schedule> {
+  claim has_reached(result, config, today.day_number() + 1, 0)
+    and is_sound(result, config, ledger, books)
 
   var all = config.jobs.map(job => Schedule.new(job))
   first_date = config.jobs.map(job => job.first_date).min() else return all
@@ -66,7 +87,7 @@ fn plan_in_order(config: Config, ledger: Ledger, today: Date, now: Moment) -> Li
     invariant ends_before(shelf, first_date.day_number() + passed)
     invariant is_latest_first(unshelved) and is_behind(shelf, unshelved, ledger)
     invariant misses_no_delivery(shelf, unshelved, config, ledger)
-    invariant is_sound(all, config, ledger) and is_stocked(shelf, all, ledger)
+    invariant is_sound(all, config, ledger, books) and is_stocked(shelf, all, ledger)
 
     spec earlier = shelf
     shelve_deliveries(edit shelf, edit unshelved, date, ledger)
@@ -80,9 +101,9 @@ fn plan_in_order(config: Config, ledger: Ledger, today: Date, now: Moment) -> Li
       invariant has_reached(all, config, date.day_number(), next)
       invariant ends_before(shelf, date.day_number() + 1)
       invariant has_deliveries(shelf, date.day_number() + 1, config, ledger)
-      invariant is_sound(all, config, ledger) and is_stocked(shelf, all, ledger)
+      invariant is_sound(all, config, ledger, books) and is_stocked(shelf, all, ledger)
 
-      plan_day(edit all, next, date, edit shelf, config, ledger, now)
+      plan_day(edit all, next, date, edit shelf, config, ledger, books, now)
     }
   }
 
@@ -97,19 +118,20 @@ fn plan_day(
   edit shelf: Shelf,
   config: Config,
   ledger: Ledger,
+  books: Books,
   now: Moment,
 ) {
   proved require 0 <= next < all.size and has_reached(all, config, date.day_number(), next)
   proved require ends_before(shelf, date.day_number() + 1)
   proved require has_deliveries(shelf, date.day_number() + 1, config, ledger)
-  proved require is_sound(all, config, ledger) and is_stocked(shelf, all, ledger)
+  proved require is_sound(all, config, ledger, books) and is_stocked(shelf, all, ledger)
 
   claim has_reached(all, config, date.day_number(), next + 1)
   claim ends_before(shelf, date.day_number() + 1)
   claim has_deliveries(shelf, date.day_number() + 1, config, ledger)
-  claim is_sound(all, config, ledger) and is_stocked(shelf, all, ledger)
+  claim is_sound(all, config, ledger, books) and is_stocked(shelf, all, ledger)
 
-  all[next].add_date(date, shelf, config, ledger, now)
+  all[next].add_date(date, shelf, config, ledger, books, now)
   spec planned = all[next]
   prove freshness.has_newest_deliveries(planned, config, ledger)
 

@@ -5,13 +5,28 @@ import ./samples { billing, billing_json, delivery, feb, noon }
 import ./schedule { Standing }
 
 // A site whose jobs are pretend. An output's digest spells out all that it was made from.
-type Site { config: Config, ledger: Ledger = Ledger.new(), now: Moment = noon(28) }
+type Site {
+  config: Config,
+  ledger: Ledger = Ledger.new(),
+  books: Books = Books.new(),
+  now: Moment = noon(28),
+}
 
 fn Site.deliver(edit self, feed: Str, day: Int, digest: Str, revision: Revision = 1) {
   @ledger.apply(delivery(feed, day, digest, revision))
 }
 
-fn Site.plan(self) -> List<Schedule> { schedules(@config, @ledger, time.date(@now), @now) }
+fn Site.plan(self) -> List<Schedule> { schedules(@config, @ledger, @books, time.date(@now), @now) }
+
+// Returns whether the day is now closed.
+fn Site.close(edit self, day: Int) -> Bool {
+  if @books.is_closed(feb(day)) { return true }
+  @books.close(feb(day), schedules(@config, @ledger, @books, feb(day), @now)) catch _ {
+    return false
+  }
+
+  true
+}
 
 fn Site.standing(self, job: Str, day: Int) -> Standing {
   schedule = copy @plan().first_where(each => each.job.name == job) else panic("no such job")
@@ -196,6 +211,31 @@ test "an optional output is just late if its job has failed and never succeeded"
   expect site.run_all() == ["balance 22"]
 }
 
+test "a correction reruns only open days, until the closed ones are reopened" {
+  var site = site_with_calls([22, 23, 25])
+  expect not site.close(23)
+  _ = site.run_all()
+  expect site.close(23) and not site.close(26)
+  site.deliver("tariff", 20, "new", 2)
+  expect site.run_all() == ["rate 25", "balance 25"]
+  expect site.standing("balance", 25) is :done(2, outputs, _)
+    and digests(outputs) == ["((((c22+t))+(c23+t))+(c25+new))"]
+
+  site.books.reopen(feb(23))
+  expect site.run_all() == ["rate 23", "balance 23", "balance 25"]
+}
+
+test "a closed date with no run on record isn't run, and nor is what needs it" {
+  var site = site_with_calls([22])
+  _ = site.run_all()
+  expect site.close(22)
+  site.ledger = site_with_calls([22, 23]).ledger
+  expect site.standing("rate", 22) == :waiting([:reopening]) and site.run_all() == ["rate 23"]
+
+  site.books.reopen(feb(22))
+  expect site.run_all() == ["rate 22", "balance 22", "balance 23"]
+}
+
 // The sample's jobs, and a third that reports each day's payments, with its balances if it can.
 fn billing_with_report() -> Config {
   report = `
@@ -371,8 +411,9 @@ fn Site.send(edit self, edit sent: List<Sent>, file: Sent) {
   sent.push(file)
 }
 
-// The rest compares it with a model of three jobs whose rules are generated, and whose runs may
-// stay failed. Job n needs the outside feed "in{n}", makes "out{n}", and reads every earlier job's.
+// The rest compares it with a model of three jobs whose rules are generated, whose runs may stay
+// failed, and whose books are closed and reopened. Job n needs the outside feed "in{n}", makes
+// "out{n}", and reads every earlier job's.
 
 type Stage = Int where 0 <= it <= 2
 type ChainDay = Int where 22 <= it <= 25
@@ -396,6 +437,8 @@ type Move =
   | retry
   | crash
   | run_all
+  | close(ChainDay)
+  | reopen(ChainDay)
 
 fn Chain.config(self) -> Config {
   var calendars = List<Text>(), jobs = List<Text>()
@@ -423,6 +466,10 @@ fn Chain.config(self) -> Config {
   config.parse("\{\"calendars\": \{{calendars.join(",")}}, \"jobs\": \{{jobs.join(",")}}}")
 }
 
+fn Chain.has_day(self, stage: Int, day: Int) -> Bool {
+  22 <= day <= (@last_days[stage] else day) and @holidays[stage] != day
+}
+
 // What a job's day comes to if every run from now on succeeds, and nothing is sent or retried.
 // `held` is an output that's in doubt, or would be made but for one that is.
 type Fate = made(digest: Text) | held | absent
@@ -431,12 +478,15 @@ type ChainModel {
   chain: Chain,
   newest: Map<(Int, Int), Text> = Map(),  // by job and day
   has_succeeded: Set<(Int, Int)> = Set(),
-  failed: Set<Text> = Set(),  // the digests that the failed runs would have made
+  failed: Set<Text> = Set(),    // the digests that the failed runs would have made
+  has_made: Set<Text> = Set(),  // and those that the others did
+  closed_through: Int = 0,
+  closed: Map<(Int, Int), Fate> = Map(),  // as they were when they were closed
 }
 
 fn ChainModel.fate(self, stage: Int, day: Int) -> Fate {
-  if day < 22 or @chain.holidays[stage] == day { return :absent }
-  if @chain.last_days[stage] is some(last) and day > last { return :absent }
+  if not @chain.has_day(stage, day) { return :absent }
+  if day <= @closed_through { return copy @closed[(stage, day)] }
   var parts = List<Fate>()
   if @chain.needs_previous_day[stage] {
     for before in reverse 22..day {
@@ -465,6 +515,23 @@ fn ChainModel.fate(self, stage: Int, day: Int) -> Fate {
   if @failed.has(digest) { unmade } else { :made(digest) }
 }
 
+// Returns whether the day is now closed. `running` has the jobs and days that are being run.
+fn ChainModel.close(edit self, through: Int, running: [(Int, Int)]) -> Bool {
+  var closed = copy @closed
+  for stage in 0..3 {
+    for day in 22..=through {
+      if not @chain.has_day(stage, day) { continue }
+      :made(digest) = @fate(stage, day) else return false
+      if not @has_made.has(digest) or running.has((stage, day)) { return false }
+      closed[(stage, day)] = :made(digest)
+    }
+  }
+
+  @closed = closed
+  @closed_through = max(@closed_through, through)
+  true
+}
+
 // Runs a site and its model side by side.
 type Trial {
   site: Site,
@@ -487,7 +554,7 @@ fn Trial.send(edit self, stage: Int, day: Int, contents: Int) {
 fn Trial.start(edit self) -> Bool {
   work = @site.start_next() else return false
   (stage, day) = stage_and_day(work)
-  expect @model.fate(stage, day) == :made(output_digest(work))
+  expect day > @model.closed_through and @model.fate(stage, day) == :made(output_digest(work))
   @running.push(work)
   true
 }
@@ -496,6 +563,16 @@ fn Trial.succeed(edit self) {
   work = @running.pop() else return
   @site.succeed(work)
   @model.has_succeeded.add(stage_and_day(work))
+  @model.has_made.add(output_digest(work))
+}
+
+fn Trial.close(edit self, day: Int) {
+  expect @site.close(day) == @model.close(day, @running.map(work => stage_and_day(work)))
+}
+
+fn Trial.reopen(edit self, day: Int) {
+  @site.books.reopen(feb(day))
+  @model.closed_through = min(@model.closed_through, day - 1)
 }
 
 fn Trial.fail_next(edit self) {
@@ -553,9 +630,15 @@ test "whatever the rules, no job starts without an output that's due, or on one 
       :retry => trial.retry()
       :crash => while trial.running.pop() is some(work) { trial.site.end(work, :interrupted) }
       :run_all => trial.run_all()
+      :close(day) => trial.close(day)
+      :reopen(day) => trial.reopen(day)
     }
   }
 
+  trial.run_all()
+
+  // With everything open, the model knows nothing of what was closed.
+  trial.reopen(22)
   trial.run_all()
 }
 

@@ -2,9 +2,10 @@
 part of plan
 
 // What `schedules` claims, of the days that have been planned so far.
-spec fn is_sound(all: [Schedule], config: Config, ledger: Ledger) -> Bool {
+spec fn is_sound(all: [Schedule], config: Config, ledger: Ledger, books: Books) -> Bool {
   every reader in all {
     agrees_with_ledger(reader, ledger)
+      and agrees_with_books(reader, ledger, books)
       and freshness.has_newest_deliveries(reader, config, ledger)
       and freshness.has_only_current_files(reader, all, ledger)
       and every maker in all { freshness.has_newest_outputs(reader, maker, ledger) }

@@ -1,5 +1,6 @@
 // Where one job stands on each of its business days.
 import time { Date }
+import ./books { Books }
 import ./config { Config }
 import ./jobs { Job }
 import ./ledger { JobDay, Ledger }
@@ -21,6 +22,7 @@ pub data Day {
   // Whether jobs that could go without this day's outputs should wait for them anyway, because
   // they're on their way, or have been used before and are now in doubt.
   is_expected: Bool,
+  is_closed: Bool = false,
 }
 
 // Returns the number of the run that the day is done by.
@@ -74,15 +76,18 @@ pub type Schedule { pub readonly job: Job, pub readonly days: List<Day>, pub rea
     }
   }
 
-  // Such a job never gets ahead of any day that's unfinished, or has to be run again.
+  // Such a job never gets ahead of any open day that's unfinished, or has to be run again.
   claim every later in 0..@days.size {
     if @job.needs_previous_day and @days[later].standing is :ready(_) | :done(_, _, _) {
-      every earlier in 0..later { @days[earlier].standing is :done(_, _, _) }
+      every earlier in 0..later {
+        @days[earlier].is_closed or @days[earlier].standing is :done(_, _, _)
+      }
     }
   }
 
-// What a day is about to be run on or, if it's done, what its result was made from.
+// What an open day is about to be run on or, if it's done, what its result was made from.
 pub spec fn inputs_of(job: Job, day: Day, ledger: Ledger) -> Inputs? {
+  if day.is_closed { return none }
   match day.standing {
     :ready(inputs) => inputs
     :done(run, _, _) =>
@@ -101,7 +106,26 @@ pub spec fn agrees_with(runs: Runs, day: Day) -> Bool {
   }
 }
 
-// A job that needs the previous day has that day's result, in each day that's ready or done.
+// A closed day is done by the run that the books name, so long as the ledger has that success.
+// Whatever else has happened, it's never ready, or done by another run.
+pub spec fn keeps_to_books(job: Job, day: Day, ledger: Ledger, books: Books) -> Bool {
+  job_day = JobDay { job: job.name, date: day.date }
+  day.is_closed == books.is_closed(day.date)
+    and if day.is_closed {
+      if books.runs.get(job_day) is some(number)
+          and number >= 1
+          and ledger.runs_of(job_day).all.get(number - 1) is some(run)
+          and run.has_succeeded() {
+        day.counted_run() == number
+      } else {
+        day.standing is :waiting(_)
+      }
+    } else {
+      true
+    }
+}
+
+// A job that needs the previous day has that day's result, in each open day that's ready or done.
 pub spec fn follows_previous_days(schedule: Schedule, ledger: Ledger) -> Bool {
   every at in 1..schedule.days.size {
     if schedule.job.needs_previous_day
@@ -122,9 +146,11 @@ pub fn Schedule.add_date(
   shelf: Shelf,
   config: Config,
   ledger: Ledger,
+  books: Books,
   now: Moment,
 ) {
   require date.day_number() <= @end
+  proved require every day in @days { day.is_closed == books.is_closed(day.date) }
 
   claim identical(@job, old @job) and @end == max(old @end, date.day_number() + 1)
   claim @days.size <= old @days.size + 1 and identical(@days[..old @days.size], old @days)
@@ -133,6 +159,7 @@ pub fn Schedule.add_date(
   claim if @days.size > old @days.size and @days.last() is some(day) {
     day.date == date
       and agrees_with(ledger.runs_of(JobDay { job: @job.name, date }), day)
+      and keeps_to_books(@job, day, ledger, books)
       and if inputs_of(@job, day, ledger) is some(inputs) {
         matching.is_taken_from(shelf, @job, date, inputs.files)
       }
@@ -142,11 +169,16 @@ pub fn Schedule.add_date(
 
   if date.day_number() < @end { return }
   if @job.runs_on(date) {
-    runs = ledger.runs_of(JobDay { job: @job.name, date })
-    previous = if @job.needs_previous_day { @days.last() } else { none }
-    standing = standing_of(@job, date, previous, shelf, config, runs, now)
-    is_expected = runs.has_any_success() or is_on_its_way(standing, previous)
-    @days.push(Day { date, standing, is_expected })
+    job_day = JobDay { job: @job.name, date }
+    runs = ledger.runs_of(job_day)
+    if books.is_closed(date) {
+      @days.push(closed_day(date, runs, books.runs.get(job_day)))
+    } else {
+      previous = if @job.needs_previous_day { @days.last() } else { none }
+      standing = standing_of(@job, date, previous, shelf, config, runs, now)
+      is_expected = runs.has_any_success() or is_on_its_way(standing, previous)
+      @days.push(Day { date, standing, is_expected })
+    }
   }
 
   @end += 1
@@ -195,6 +227,19 @@ pub fn Schedule.offer_outputs(self, date: Date, edit shelf: Shelf) {
   } else if day.is_expected {
     for feed in @job.outputs { shelf[feed] = :coming(date) }
   }
+}
+
+// It's done by the run with this number, whatever files there are now. It lacks that run only under
+// an edit that's refused, or if the ledger has lost it.
+fn closed_day(date: Date, runs: Runs, number: Int?) -> Day {
+  var standing: Standing = :waiting([:reopening])
+  if number is some(run)
+      and 1 <= run <= runs.all.size
+      and runs.all[run - 1].ending is some(Ending { outcome: :succeeded(outputs), at }) {
+    standing = :done(run, outputs, at)
+  }
+
+  Day { date, standing, is_expected: true, is_closed: true }
 }
 
 fn standing_of(
@@ -253,7 +298,7 @@ fn is_on_its_way(standing: Standing, previous: read Day?) -> Bool {
     :failed(_, _) => false
     :waiting(waits) => waits.all(wait => match wait {
       :output(_, _) | :late_file(_, _) => true
-      :file(_) | :any_file => false
+      :file(_) | :any_file | :reopening => false
       :previous_day(_) => previous?.is_expected == true
     })
   }

@@ -2,6 +2,7 @@
 import printf
 import time { Date }
 import zone { Zone }
+import ./books { Books }
 import ./config { Config }
 import ./gaps
 import ./inbox { Leftover }
@@ -36,7 +37,7 @@ const done_days_shown = 3
 
 pub fn Facts.status(self, leftovers: [Leftover], warning: Text?) -> Status {
   today = @zone.to_local(@now).date
-  schedules = plan.schedules(@config, @ledger, today, @now)
+  schedules = plan.schedules(@config, @ledger, Books.new(), today, @now)
   early = @ledger.deliveries.keys().filter(((_, date)) => date > today).sorted()
   Status {
     as_of: local_time(@zone, @now),
@@ -127,6 +128,7 @@ fn Facts.describe_wait(self, job: Job, date: Date, wait: Wait) -> Text {
     :late_file(feed, until) => "{feed}, but only until {local_time(@zone, until)}"
     :any_file => "any file of its own date"
     :previous_day(previous) => "its own result for {previous}"
+    :reopening => "the books to be reopened"
   }
 }
 

@@ -6,6 +6,7 @@ import sockets { SignalQueue }
 import system
 import tasks
 import zone { Zone }
+import ./books { Books }
 import ./config { Config, Objections }
 import ./edits
 import ./holdups { Notice, Step, Troubles }
@@ -154,7 +155,7 @@ fn Watcher.round(edit self, signals: SignalQueue, edit reached: Step) {
 
 fn Watcher.start_ready_work(edit self) {
   // The plan is made from the ledger as it stands, for the clock's time and the local date.
-  claim before plan.schedules(config, ledger, today, now) {
+  claim before plan.schedules(config, ledger, _, today, now) {
     identical(config, old @config)
       and identical(ledger, old @journal.ledger)
       and last Clock.now returned time
@@ -170,7 +171,7 @@ fn Watcher.start_ready_work(edit self) {
   }
 
   now = Clock.now()
-  schedules = plan.schedules(@config, @journal.ledger, @zone.to_local(now).date, now)
+  schedules = plan.schedules(@config, @journal.ledger, Books.new(), @zone.to_local(now).date, now)
   busy = @journal.ledger.running()
   for work in plan.next_work(schedules, busy).first_items(@config.max_running - busy.size) {
     job = @config.job(work.day.job) else panic("only the config's jobs are planned")
