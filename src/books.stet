@@ -1,4 +1,5 @@
 // Which dates are closed, and the run that each closed day stands by.
+import bytes { Bytes }
 import time { Date }
 import ./ledger { JobDay }
 import ./schedule { Schedule }
@@ -7,6 +8,8 @@ import ./schedule { Schedule }
 pub type Books { pub readonly through: Date? = none, pub readonly runs: Map<JobDay, Int> = Map() }
   claim every day, _ in @runs { @is_closed(day.date) }
 
+pub Books is Bytes { is_saved = true }
+
 // The first day of each job that keeps a date from being closed.
 pub data Unfinished { days: List<JobDay> }
 
@@ -14,6 +17,11 @@ pub fn Books.new() -> Books { Books {} }
 
 pub fn Books.is_closed(self, date: Date) -> Bool {
   @through is some(through) and date.day_number() <= through.day_number()
+}
+
+pub fn Books.summary(self) -> Text {
+  through = @through else return "No date is closed."
+  "The books are closed through {through}."
 }
 
 // Closes an open date and every earlier one. The plan has to reach just as far as that date.

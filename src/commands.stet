@@ -3,7 +3,7 @@ import error
 import io
 import time { Date }
 import zone { Zone }
-import ./books { Books }
+import ./books_file
 import ./config { Config, Objections }
 import ./edits
 import ./gaps
@@ -19,7 +19,8 @@ import ./store
 import ./watcher
 
 pub fn check(config: Config, zone: Zone) {
-  lines = gaps.objections(config, zone.to_local(Clock.now()).date) + edits.objections(config)
+  books = books_file.read()
+  lines = gaps.objections(config, zone.to_local(Clock.now()).date) + edits.objections(config, books)
   if not lines.is_empty() { fail Objections { lines } }
   for job in config.jobs { Console.print(job.name) }
 }
@@ -27,6 +28,7 @@ pub fn check(config: Config, zone: Zone) {
 pub fn print_status(config: Config, zone: Zone) {
   is_watched = watcher.is_running()
   now = Clock.now()
+  books = books_file.read()
   var ledger = journal.read()
   if not is_watched { ledger.interrupt_runs(now) }
 
@@ -39,14 +41,15 @@ pub fn print_status(config: Config, zone: Zone) {
     []
   }
 
-  facts = Facts { config, ledger, zone, now }
+  facts = Facts { config, ledger, books, zone, now }
   io.write_stdout(facts.status(leftovers, warning).text())
 }
 
 // Asks for another try of the job's failed run for that date, or for every date.
 pub fn retry(config: Config, zone: Zone, job: Str, date: Date?) {
   now = Clock.now()
-  schedules = plan.schedules(config, journal.read(), Books.new(), zone.to_local(now).date, now)
+  books = books_file.read()
+  schedules = plan.schedules(config, journal.read(), books, zone.to_local(now).date, now)
   schedule = schedules.first_where(each => each.job.name == job)
     else fail error.other("there's no job named {job}")
   failed = schedule.days.filter_map(day => {

@@ -13,6 +13,22 @@ import ./schedule { Day, Schedule }
 
 const remembered_file: Path = "state/jobs.json"
 
+// jobs.json can't be read, which is a wrong setting and not trouble with the state.
+pub data Unreadable { message: Text }
+
+pub fn current_source() -> List<u8> {
+  io.read("jobs.json") catch e { fail Unreadable { message: e.unquoted() } }
+}
+
+pub fn current() -> Config { config.parse(current_source()) }
+
+pub fn remembered() -> Config? {
+  source = io.read(remembered_file) catch io.Error { reason: :missing, .. } { return none }
+  config.parse(source) catch _ {
+    fail error.other("state/jobs.json is damaged, so only `watch --accept` can replace it")
+  }
+}
+
 pub fn remember(config: Config) {
   // It's the text that was parsed, whatever jobs.json holds by now, and it survives a power cut.
   claim if succeeds { io.save returned _ }
@@ -22,12 +38,9 @@ pub fn remember(config: Config) {
 }
 
 // Says why this config can't take the remembered one's place unasked. It changes nothing.
-pub fn objections(edited: Config) -> List<Text> {
-  source = io.read(remembered_file) catch io.Error { reason: :missing, .. } { return [] }
-  if source == edited.source { return [] }
-  remembered = config.parse(source) catch _ {
-    fail error.other("state/jobs.json is damaged, so only `watch --accept` can replace it")
-  }
+pub fn objections(edited: Config, books: Books) -> List<Text> {
+  original = remembered() else return []
+  if original.source == edited.source { return [] }
 
   // The runs of a watcher that's stopped for this edit may never end.
   now = Clock.now()
@@ -36,8 +49,8 @@ pub fn objections(edited: Config) -> List<Text> {
 
   // The plans cover every day that has run, even if the clock has since been set back.
   last_date = ledger.runs.map((day, _) => day.date).max() else return []
-  before = plan.schedules(remembered, ledger, Books.new(), last_date, now)
-  after = plan.schedules(edited, ledger, Books.new(), last_date, now)
+  before = plan.schedules(original, ledger, books, last_date, now)
+  after = plan.schedules(edited, ledger, books, last_date, now)
   var lines = before.filter_map(schedule => {
     same_job = after.first_where(each => each.job.name == schedule.job.name)
     dates = disturbed_dates(schedule, same_job?.days else [], ledger)

@@ -87,7 +87,7 @@ test "a correction that replaces a file while it's being taken isn't lost" {
   with_site(() => {
     _ = take_all()
     write_file("inbox/calls", data_file("calls", 22, "first"))
-    operation = each(1..=200)
+    operation = each(1..=240)
     (_, replaced) = sim.pause_at_file_operation(
       operation,
       1m,
@@ -95,7 +95,7 @@ test "a correction that replaces a file while it's being taken isn't lost" {
       _ => write_file("inbox/calls", data_file("calls", 22, "fixed", 2)),
     )
 
-    if operation == 200 { expect replaced is none }  // So no operation was left out.
+    if operation == 240 { expect replaced is none }  // So no operation was left out.
     _ = take_all()
     expect files_at("state/files/calls/").has(data_file("calls", 22, "fixed", 2))
       == (replaced is not none)
@@ -107,7 +107,7 @@ test "a bad file that replaces a good one while it's being taken is neither stor
   with_site(() => {
     _ = take_all()
     write_file("inbox/calls", data_file("calls", 22, "good"))
-    operation = each(1..=200)
+    operation = each(1..=240)
     (_, replaced) = sim.pause_at_file_operation(
       operation,
       1m,
@@ -115,7 +115,7 @@ test "a bad file that replaces a good one while it's being taken is neither stor
       _ => write_file("inbox/calls", contents),
     )
 
-    if operation == 200 { expect replaced is none }  // So no operation was left out.
+    if operation == 240 { expect replaced is none }  // So no operation was left out.
     _ = take_all()
     expect files_at("state/files/").all(stored => stored == data_file("calls", 22, "good"))
     expect files_at("inbox/") == if replaced is none { [] } else { [Text(contents)] }
@@ -146,7 +146,7 @@ test "a file that's written over while it's read is never stored as a mixture" {
   with_site(() => {
     _ = take_all()
     write_file("inbox/calls", versions[0])
-    operation = each(1..=200)
+    operation = each(1..=240)
     (_, replaced) = sim.pause_at_file_operation(
       operation,
       1m,
@@ -159,7 +159,7 @@ test "a file that's written over while it's read is never stored as a mixture" {
       }),
     )
 
-    if operation == 200 { expect replaced is none }  // So no operation was left out.
+    if operation == 240 { expect replaced is none }  // So no operation was left out.
     _ = take_all()
     stored = files_at("state/files/calls/")
     expect not stored.is_empty() and stored.all(file => versions.has(file))

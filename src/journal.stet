@@ -77,6 +77,11 @@ pub fn read() -> Ledger {
   ledger
 }
 
+// `read` may find events that a watcher hasn't synced yet, or was killed before it could.
+pub fn sync() {
+  io.sync_tree(log_folder) catch io.Error { reason: :missing, .. } {}
+}
+
 // The count isn't synced, so a power cut may leave it missing or garbled.
 fn saved_count() -> Int {
   digits = io.read(count_file) catch io.Error { reason: :missing, .. } { return 0 }

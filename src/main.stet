@@ -6,8 +6,10 @@ import io
 import system
 import time { Date }
 import zone
+import ./books
+import ./closing
 import ./commands
-import ./config { Config }
+import ./config
 import ./edits
 import ./inbox
 import ./ledger { JobDay }
@@ -21,6 +23,7 @@ type Command =
   | retry(job: Text, date: Date?)  // try a job's failed runs again, or just one date's
   | history(job: Text, date: Date)  // list a job's runs for one date, with their files
   | check  // check jobs.json, and list the jobs in the order that they run
+  | close(date: Date)  // close the books through a date, so that late files can't change those days
 
 data Watch {
   once: Bool,    // exit when there's nothing more to run
@@ -36,17 +39,19 @@ claim never uses runner.Runner.start except [watcher.Watcher.start_ready_work]
 claim never uses io.Folder.remove except [inbox.take_file]
 claim never uses edits.remember except [watcher.Watcher.round]
 
-fn load_config() -> Config { config.parse(io.read("jobs.json")) }
-
 fn local_zone() -> zone.Zone { zone.local(system.time_zone()) }
 
-fn run(command: Command, setup: Config) {
+fn run(command: Command) {
   match command {
-    :watch(options) => watcher.run(setup, local_zone(), options.once, options.accept)
-    :status => commands.print_status(setup, local_zone())
-    :retry(job, date) => commands.retry(setup, local_zone(), job, date)
-    :history(job, date) => commands.print_history(local_zone(), JobDay { job, date })
-    :check => commands.check(setup, local_zone())
+    :watch(options) => watcher.run(edits.current(), local_zone(), options.once, options.accept)
+    :status => commands.print_status(edits.current(), local_zone())
+    :retry(job, date) => commands.retry(edits.current(), local_zone(), job, date)
+    :history(job, date) => {
+      _ = edits.current()  // In the wrong folder, that says more than an empty history would.
+      commands.print_history(local_zone(), JobDay { job, date })
+    }
+    :check => commands.check(edits.current(), local_zone())
+    :close(date) => closing.close(local_zone(), date)
   }
 }
 
@@ -56,19 +61,21 @@ fn report(exit_code: u8, message: Str) -> u8 {
 
 pub fn main() -> u8 {
   command = cli.read<Command>("sameday") catch e { return cli.report(e) }
-  setup = load_config() catch e {
+  run(command) catch e {
     return match e {
-      io.Error(unreadable) => report(2, unreadable.unquoted())
+      edits.Unreadable(unreadable) => report(2, unreadable.message)
       config.Invalid(invalid) => report(2, "jobs.json: {invalid.message}")
-    }
-  }
-
-  run(command, setup) catch e {
-    return match e {
       io.Error(trouble) => report(1, trouble.unquoted())
       config.Objections(objections) => {
         for line in objections.lines { _ = report(2, "jobs.json: {line}") }
         2
+      }
+      books.Unfinished(unfinished) => {
+        for day in unfinished.days {
+          _ = report(1, "nothing was closed, as {day.job} isn't done for {day.date}")
+        }
+
+        1
       }
       zone.UnknownZone(unknown) => report(2, "{unknown}")
       error.Error(trouble) => report(1, trouble.operator_message())

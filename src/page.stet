@@ -6,6 +6,7 @@ const style: Html = embed "page_style.html"
 
 pub fn render(status: Status) -> Html {
   warning: Html = if status.warning is some(text) { "<p class='warning'>{text}</p>" } else { "" }
+  closing: Html = if status.closing is some(text) { "<p>{text}</p>" } else { "" }
   var sections = status.jobs.map(job => job_section(job))
   if not status.leftovers.is_empty() {
     sections.push(
@@ -28,6 +29,7 @@ pub fn render(status: Status) -> Html {
     <h1>Nightly jobs</h1>
     <p class="note">As of {status.as_of}</p>
     {warning}
+    {closing}
     {sections}
     </html>
     """

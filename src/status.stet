@@ -25,23 +25,31 @@ pub data JobStatus { name: Text, days_done: Int, rows: List<Row> }
 pub data Status {
   as_of: Text,
   warning: Text?,
+  closing: Text?,  // which date the books are closed through, if any
   jobs: List<JobStatus>,
   leftovers: List<Leftover>,
   early_files: List<Text>,  // those dated after today, which may be mistakes
 }
 
 // What a status is worked out from.
-pub data Facts { config: read Config, ledger: read Ledger, zone: read Zone, now: Moment }
+pub data Facts {
+  config: read Config,
+  ledger: read Ledger,
+  books: read Books,
+  zone: read Zone,
+  now: Moment,
+}
 
 const done_days_shown = 3
 
 pub fn Facts.status(self, leftovers: [Leftover], warning: Text?) -> Status {
   today = @zone.to_local(@now).date
-  schedules = plan.schedules(@config, @ledger, Books.new(), today, @now)
+  schedules = plan.schedules(@config, @ledger, @books, today, @now)
   early = @ledger.deliveries.keys().filter(((_, date)) => date > today).sorted()
   Status {
     as_of: local_time(@zone, @now),
     warning,
+    closing: @books.through.map(_ => @books.summary()),
     jobs: schedules.map(schedule => @job_status(schedule)),
     leftovers,
     early_files: early.map(((feed, date)) => "{feed} for {date}"),
@@ -151,6 +159,7 @@ fn describe_inputs(job: Job, date: Date, inputs: Inputs) -> Text {
 pub fn Status.text(self) -> Text {
   var lines: List<Text> = ["As of {@as_of}"]
   if @warning is some(warning) { lines.push(warning) }
+  if @closing is some(closing) { lines.push(closing) }
   for job in @jobs {
     lines.append(["", "{job.name}: {job.days_done.with_noun("day", "days")} done"])
     for row in job.rows { lines.push("  {row.date} {row.state.name} {row.detail}") }

@@ -5,8 +5,9 @@ import io
 import sockets { SignalQueue }
 import system
 import tasks
+import time { Date }
 import zone { Zone }
-import ./books { Books }
+import ./books_file { Locked }
 import ./config { Config, Objections }
 import ./edits
 import ./holdups { Notice, Step, Troubles }
@@ -19,12 +20,15 @@ import ./runner { Runner }
 import ./status { Facts }
 
 // The longest time between rounds. They notice what no event reports, such as a wait that has run
-// out, a new date, a retry, or a file that another machine wrote to a network disk.
+// out, a new date, a retry, a reopening, or a file that another machine wrote to a network disk.
 const tick = 10s
 
 // One request to stop may come as several signals, as it does from `timeout`. Those that come this
 // soon after the first count as part of it.
 const signal_burst = 250ms
+
+// `close` and `reopen` lock the books for a moment. One that hangs mustn't hang the watcher too.
+const books_wait = 10s
 
 const lock_file: Path = "state/watcher.lock"
 
@@ -40,6 +44,7 @@ type Watcher {
   inbox: Inbox = Inbox.new(),
   phase: Phase = :working,
   is_config_remembered: Bool = false,
+  closed_through: Date? = none,  // as of the last time that this watcher synced the books
   troubles: Troubles = Troubles.new(),
   page_saved: MonotonicTime? = none,
 }
@@ -48,7 +53,7 @@ type Watcher {
 pub fn run(config: Config, zone: Zone, once: Bool, accept: Bool) {
   // Unless the edit is accepted, no work is done under a jobs.json that there's an objection to.
   claim before Watcher.work(watcher, _, _) {
-    accept or any edits.objections(checked) returned lines {
+    accept or any edits.objections(checked, _) returned lines {
       lines.is_empty() and identical(checked, watcher.config)
     }
   }
@@ -64,8 +69,9 @@ pub fn run(config: Config, zone: Zone, once: Bool, accept: Bool) {
   }
 
   // This comes after the lock, so that no other day can be done in the meantime.
+  books = books_file.read()
   if not accept {
-    lines = edits.objections(config)
+    lines = edits.objections(config, books)
     if not lines.is_empty() { fail Objections { lines } }
   }
 
@@ -121,7 +127,7 @@ fn Watcher.try_round(edit self, signals: SignalQueue) {
 // `reached` is left at the first step that didn't succeed.
 fn Watcher.round(edit self, signals: SignalQueue, edit reached: Step) {
   // The inbox comes before any start, so that no job runs on a file whose correction is there.
-  claim before Watcher.start_ready_work(_) { Inbox.take_files returned _ }
+  claim before Watcher.start_ready_work(_, _) { Inbox.take_files returned _ }
 
   // Nothing is taken or started on a ledger that a restart might not find.
   claim before Inbox.take_files(_, _, _) { Journal.check_durable returned _ }
@@ -134,7 +140,7 @@ fn Watcher.round(edit self, signals: SignalQueue, edit reached: Step) {
   claim if @is_config_remembered { old @is_config_remembered or edits.remember returned _ }
 
   // A signal that comes while a large file is copied starts nothing.
-  claim before Watcher.start_ready_work(_) { last SignalQueue.next returned none }
+  claim before Watcher.start_ready_work(_, _) { last SignalQueue.next returned none }
 
   @journal.check_durable()
   @runner.record_endings(@config, edit @journal)
@@ -148,16 +154,24 @@ fn Watcher.round(edit self, signals: SignalQueue, edit reached: Step) {
   @inbox.take_files(@config, edit @journal)
   retries.record_all(edit @journal)
   reached = :starting
+  locked = books_file.lock(books_wait)
+
+  // No day runs on the strength of a reopening that a power cut could undo.
+  if locked.books.through != @closed_through { books_file.sync() }
+  @closed_through = locked.books.through
+
   if signals.next(wait: 0s) is not none { return @handle_signal(signals) }
-  @start_ready_work()
+  @start_ready_work(locked)
   reached = :end
 }
 
-fn Watcher.start_ready_work(edit self) {
-  // The plan is made from the ledger as it stands, for the clock's time and the local date.
-  claim before plan.schedules(config, ledger, _, today, now) {
+fn Watcher.start_ready_work(edit self, locked: Locked) {
+  // The plan is made from the ledger and the books as they stand, for the clock's time and the
+  // local date.
+  claim before plan.schedules(config, ledger, books, today, now) {
     identical(config, old @config)
       and identical(ledger, old @journal.ledger)
+      and identical(books, locked.books)
       and last Clock.now returned time
       and now == time
       and today == (old @zone).to_local(now).date
@@ -170,8 +184,11 @@ fn Watcher.start_ready_work(edit self) {
       and plan.is_ready(schedules, work)
   }
 
+  // No job starts for a closed date.
+  claim before Runner.start(_, _, work, _) { not locked.books.is_closed(work.day.date) }
+
   now = Clock.now()
-  schedules = plan.schedules(@config, @journal.ledger, Books.new(), @zone.to_local(now).date, now)
+  schedules = plan.schedules(@config, @journal.ledger, locked.books, @zone.to_local(now).date, now)
   busy = @journal.ledger.running()
   for work in plan.next_work(schedules, busy).first_items(@config.max_running - busy.size) {
     job = @config.job(work.day.job) else panic("only the config's jobs are planned")
@@ -187,9 +204,12 @@ fn Watcher.is_page_due(self) -> Bool {
 
 // No job is held up for the sake of the page. It shows its time, so a stale one can be told.
 fn Watcher.save_page(edit self, warning: Text?) {
-  facts = Facts { config: @config, ledger: @journal.ledger, zone: @zone, now: Clock.now() }
-  html = page.render(facts.status(@inbox.leftovers(), warning))
-  io.save("state/status.html", html.text(), durable: false) catch e {
+  {
+    books = books_file.read()
+    facts = Facts { config: @config, ledger: @journal.ledger, books, zone: @zone, now: Clock.now() }
+    html = page.render(facts.status(@inbox.leftovers(), warning))
+    io.save("state/status.html", html.text(), durable: false)
+  } catch e {
     if @troubles.reason() is none { Log.line("can't save the status page: {e}") }
   }
 

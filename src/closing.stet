@@ -1,0 +1,55 @@
+// The commands that change the books. They start no job, and leave the ledger as it is.
+import error
+import io
+import time { Date }
+import zone { Zone }
+import ./books_file { Locked }
+import ./edits
+import ./journal
+import ./plan
+import ./watcher
+import ./books { Books }
+
+pub fn close(zone: Zone, date: Date) {
+  var locked = lock_books()
+  if locked.books.is_closed(date) {
+    books_file.sync()
+  } else {
+    close_open_date(edit locked, zone, date)
+  }
+
+  Console.print(locked.books.summary())
+}
+
+fn close_open_date(edit locked: Locked, zone: Zone, date: Date) {
+  proved require not locked.books.is_closed(date)
+
+  // The books that are saved have been closed on a plan up to that date, whose runs are on disk.
+  claim before Locked.save(_, saved) {
+    saved.through == date and Books.close returned _ and journal.sync returned _
+  }
+
+  now = Clock.now()
+  if date > zone.to_local(now).date {
+    fail error.other("nothing was closed, as {date} is after today")
+  }
+
+  config = edits.remembered() else edits.current()
+
+  // No run starts while the books are locked. So if there's no watcher now, none is under way.
+  is_watched = watcher.is_running()
+  var ledger = journal.read()
+  if not is_watched { ledger.interrupt_runs(now) }
+
+  var books = copy locked.books
+  books.close(date, plan.schedules(config, ledger, locked.books, date, now))
+  journal.sync()
+  locked.save(books)
+}
+
+fn lock_books() -> Locked {
+  // No state is made in a folder that isn't a site's.
+  if not io.exists("state") { _ = edits.current_source() }
+  io.make_folders("state")
+  books_file.lock(forever)
+}
