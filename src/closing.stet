@@ -47,6 +47,19 @@ fn close_open_date(edit locked: Locked, zone: Zone, date: Date) {
   locked.save(books)
 }
 
+pub fn reopen(date: Date) {
+  var locked = lock_books()
+  if locked.books.is_closed(date) {
+    var books = copy locked.books
+    books.reopen(date)
+    locked.save(books)
+  } else {
+    books_file.sync()
+  }
+
+  Console.print(locked.books.summary())
+}
+
 fn lock_books() -> Locked {
   // No state is made in a folder that isn't a site's.
   if not io.exists("state") { _ = edits.current_source() }

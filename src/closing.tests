@@ -1,6 +1,6 @@
 import server/scenarios {
   CommandResult, becomes_true, main_host, read_file, read_file_bytes, remove_file, run_command,
-  start_command, write_file,
+  start_command, wait, write_file,
 }
 import ./example {
   balance, new_runs, rate, retired, send, status, watch_once, with_billed_site, with_new_site,
@@ -25,7 +25,7 @@ fn expect_unfinished(date: Str, days: [(Str, Str)]) {
   expect read_file_bytes("state/books") == before
 }
 
-test "late files for closed days are taken, and run nothing" {
+test "late files for closed days are taken, and run nothing until those days are reopened" {
   with_billed_site([rate, balance], () => {
     expect_closed("close 2026-12-31", "2026-12-31")
     send("calls", "2026-12-30", 12, revision: 2)
@@ -35,6 +35,24 @@ test "late files for closed days are taken, and run nothing" {
 
     send("calls", "2027-01-05", 1)
     expect watch_once() == ["rate 2027-01-05 5", "balance 2027-01-05 105"]
+
+    expect_closed("reopen 2026-12-31", "2026-12-30")
+    expect new_runs() == []
+      and watch_once() == [
+        "rate 2026-12-31 535",
+        "balance 2026-12-31 585",
+        "balance 2027-01-04 600",
+        "balance 2027-01-05 605",
+      ]
+
+    expect_closed("reopen 2026-12-30", "2026-12-29")
+    expect watch_once() == [
+      "rate 2026-12-30 60",
+      "balance 2026-12-30 60",
+      "balance 2026-12-31 595",
+      "balance 2027-01-04 610",
+      "balance 2027-01-05 615",
+    ]
   })
 }
 
@@ -64,6 +82,7 @@ test "a date is closed only if it has come, and every day through it is done" {
 
     expect_closed("close 2027-01-03", "2027-01-03")
     expect_closed("close 2026-12-30", "2027-01-03")
+    expect_closed("reopen 2027-01-04", "2027-01-03")
   })
 }
 
@@ -123,10 +142,74 @@ test "close goes by the remembered jobs.json, and by the present one only if the
   })
 }
 
-test "close makes nothing in a folder with no jobs.json and no state" {
+test "close and reopen make nothing in a folder with no jobs.json and no state" {
   with_new_site([rate], () => {
     remove_file("jobs.json")
-    expect run_command("close 2026-12-01").exit_code == 2 and files_at("state/") == []
+    for command in ["close 2026-12-01", "reopen 2026-12-01"] {
+      expect run_command(command).exit_code == 2 and files_at("state/") == []
+    }
+  })
+}
+
+test "reopen says when no date is closed, and works whatever jobs.json holds" {
+  none_closed = CommandResult { stdout: "No date is closed.\n" }
+  with_billed_site([rate, balance], () => {
+    expect run_command("reopen 2026-12-30") == none_closed
+    expect_closed("close 2027-01-04", "2027-01-04")
+    write_file("jobs.json", "\{")
+    expect run_command("reopen 2027-01-04").exit_code == 0
+    remove_file("jobs.json")
+    expect run_command("reopen 0000-01-02").stdout == "The books are closed through 0000-01-01.\n"
+    write_file("state/jobs.json", "\{")
+    expect run_command("reopen 0000-01-01") == none_closed
+  })
+}
+
+test "both commands work beside a watcher, and closing outlasts it" {
+  with_billed_site([rate, balance], () => {
+    write_file("slow", "")
+    send("calls", "2026-12-30", 12, revision: 2)
+    watcher = start_command("watch")
+    wait(5s)
+    expect_unfinished("2026-12-31", [("rate", "2026-12-30"), ("balance", "2026-12-30")])
+    wait(5m)
+    expect new_runs().size == 4
+    expect_closed("close 2026-12-31", "2026-12-31")
+
+    send("calls", "2026-12-30", 13, revision: 3)
+    wait(1m)
+    expect files_at("inbox/") == [] and new_runs() == []
+    watcher.signal(:kill)
+    _ = watcher.wait_for_exit(1s)
+    _ = start_command("watch")
+    wait(1m)
+    expect new_runs() == []
+
+    expect_closed("reopen 2026-12-30", "2026-12-29")
+    wait(5m)
+    expect new_runs() == [
+      "rate 2026-12-30 65",
+      "balance 2026-12-30 65",
+      "balance 2026-12-31 100",
+      "balance 2027-01-04 115",
+    ]
+  })
+}
+
+test "a run that's under way stops a closing only while its watcher lives" {
+  with_billed_site([rate, balance], () => {
+    write_file("slow", "")
+    watcher = start_command("watch")
+    for (revision, minutes) in [(2, 12), (3, 10)] {
+      send("calls", "2026-12-30", minutes, revision)
+      wait(5s)
+    }
+
+    expect_unfinished("2026-12-30", [("rate", "2026-12-30"), ("balance", "2026-12-30")])
+    watcher.signal(:kill)
+    _ = watcher.wait_for_exit(1s)
+    expect_closed("close 2026-12-30", "2026-12-30")
+    expect new_runs() == ["rate 2026-12-30 60"] and watch_once() == []
   })
 }
 

@@ -1,5 +1,6 @@
 // A simulated machine with the jobs of example/, on Saturday 2027-01-09. It runs the real main.
 import io
+import tasks
 import time { Date }
 import server/scenarios { move_clock, read_file, remove_file, run_command, write_file }
 import ./main
@@ -93,7 +94,7 @@ fn pretend_job(name: Str) -> u8 {
   0
 }
 
-// A call of less than no minutes makes the job fail.
+// A call of less than no minutes makes the job fail, and a file named slow makes it take a minute.
 fn work(name: Str) {
   inputs = variable("SAMEDAY_INPUTS")
   if number_in("{inputs}/calls") < 0 { fail io.error("{inputs}/calls", :invalid) }
@@ -111,6 +112,7 @@ fn work(name: Str) {
 
   date = variable("SAMEDAY_DATE")
   io.update("runs", earlier => concat([earlier else [], "{name} {date} {number}\n"]))
+  if io.exists("slow") { _ = tasks.sleep(1m) }
   io.save("{variable("SAMEDAY_OUTPUTS")}/{feed}", data_file(feed, date, number), durable: false)
 }
 

@@ -24,6 +24,7 @@ type Command =
   | history(job: Text, date: Date)  // list a job's runs for one date, with their files
   | check  // check jobs.json, and list the jobs in the order that they run
   | close(date: Date)  // close the books through a date, so that late files can't change those days
+  | reopen(date: Date)  // open a date and every later one, so that their held corrections are run
 
 data Watch {
   once: Bool,    // exit when there's nothing more to run
@@ -52,6 +53,7 @@ fn run(command: Command) {
     }
     :check => commands.check(edits.current(), local_zone())
     :close(date) => closing.close(local_zone(), date)
+    :reopen(date) => closing.reopen(date)
   }
 }
 
