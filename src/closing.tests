@@ -25,6 +25,16 @@ fn expect_unfinished(date: Str, days: [(Str, Str)]) {
   expect read_file_bytes("state/books") == before
 }
 
+// The status's held corrections, each with the record in its stored file in place of the path.
+fn held() -> List<Text> {
+  text = status()
+  (_, some(rest)) = text.cut_text("\nHeld corrections:\n") else return []
+  rest.cut_text("\n\n").0.lines().map(line => {
+    (row, some(path)) = line.trim().cut_text(", in ") else panic("a row has a path")
+    "{row} ({(read_file(path) else panic("it's in the store")).lines()[1]})"
+  })
+}
+
 test "late files for closed days are taken, and run nothing until those days are reopened" {
   with_billed_site([rate, balance], () => {
     expect_closed("close 2026-12-31", "2026-12-31")
@@ -32,6 +42,8 @@ test "late files for closed days are taken, and run nothing until those days are
     send("roaming", "2026-12-31", 100)
     expect watch_once() == [] and files_at("inbox/") == []
     expect status().contains("rate: 3 days done") and status().contains("balance: 3 days done")
+    held_calls = "rate 2026-12-30: calls for 2026-12-30, revision 2 (12)"
+    expect held() == [held_calls, "rate 2026-12-31: roaming for 2026-12-31, revision 1 (100)"]
 
     send("calls", "2027-01-05", 1)
     expect watch_once() == ["rate 2027-01-05 5", "balance 2027-01-05 105"]
@@ -45,14 +57,16 @@ test "late files for closed days are taken, and run nothing until those days are
         "balance 2027-01-05 605",
       ]
 
+    expect held() == [held_calls]
     expect_closed("reopen 2026-12-30", "2026-12-29")
-    expect watch_once() == [
-      "rate 2026-12-30 60",
-      "balance 2026-12-30 60",
-      "balance 2026-12-31 595",
-      "balance 2027-01-04 610",
-      "balance 2027-01-05 615",
-    ]
+    expect held() == []
+      and watch_once() == [
+        "rate 2026-12-30 60",
+        "balance 2026-12-30 60",
+        "balance 2026-12-31 595",
+        "balance 2027-01-04 610",
+        "balance 2027-01-05 615",
+      ]
   })
 }
 
@@ -61,9 +75,13 @@ test "open days use a corrected file of a closed date that carries over" {
     expect_closed("close 2026-12-31", "2026-12-31")
     send("tariff", "2026-12-15", 6, revision: 2)
     expect watch_once() == ["rate 2027-01-04 18", "balance 2027-01-04 103"]
+    expect held() == [
+      "rate 2026-12-30: tariff for 2026-12-15, revision 2 (6)",
+      "rate 2026-12-31: tariff for 2026-12-15, revision 2 (6)",
+    ]
 
     send("tariff", "2026-12-15", 5, revision: 3)
-    expect watch_once() == []
+    expect watch_once() == [] and held() == []
     expect status().contains("2027-01-04 done run 1, with rated. It stands again")
   })
 }
@@ -96,6 +114,7 @@ test "a closed day stands by the run that counted, though another has succeeded 
     send("calls", "2026-12-30", 12, revision: 4)
     send("calls", "2027-01-05", 1)
     expect watch_once() == ["rate 2027-01-05 5", "balance 2027-01-05 105"]
+    expect held() == ["rate 2026-12-30: calls for 2026-12-30, revision 4 (12)"]
 
     // Closing more dates leaves those runs as they are.
     expect_closed("close 2027-01-05", "2027-01-05")
@@ -213,7 +232,7 @@ test "a run that's under way stops a closing only while its watcher lives" {
   })
 }
 
-test "a running watcher's page shows the closing" {
+test "a running watcher's page shows the closing, and what's held" {
   with_billed_site([rate, balance], () => {
     _ = start_command("watch")
     expect becomes_true(5s, () => not status().contains("No watcher"))
@@ -221,6 +240,12 @@ test "a running watcher's page shows the closing" {
     expect becomes_true(11s, () => {
       read_file("state/status.html")?.contains("The books are closed through 2026-12-31.") == true
     })
+
+    send("roaming", "2026-12-31", 100)
+    wait(11s)
+    page = read_file("state/status.html") else panic("there's a page")
+    row = "rate 2026-12-31: roaming for 2026-12-31, revision 1, in state/files/roaming/2026-12-31."
+    expect page.contains("<h2>Held corrections</h2><ul><li>{row}")
   })
 }
 

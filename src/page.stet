@@ -8,6 +8,10 @@ pub fn render(status: Status) -> Html {
   warning: Html = if status.warning is some(text) { "<p class='warning'>{text}</p>" } else { "" }
   closing: Html = if status.closing is some(text) { "<p>{text}</p>" } else { "" }
   var sections = status.jobs.map(job => job_section(job))
+  if not status.held_corrections.is_empty() {
+    sections.push(list_section("Held corrections", status.held_corrections))
+  }
+
   if not status.leftovers.is_empty() {
     sections.push(
       list_section("In the inbox", status.leftovers.map(file => "{file.name}: {file.reason}"))

@@ -7,6 +7,7 @@
   table { border-collapse: collapse; width: 100%; }
   td { border-top: 1px solid #d1d9e0; padding: .35rem .75rem .35rem 0; vertical-align: top; }
   td:nth-child(-n+2) { white-space: nowrap; width: 6rem; }
+  li { overflow-wrap: anywhere; }
   b { border-radius: 1rem; font-size: .85rem; padding: .1rem .6rem; }
   .waiting { background: #fff1b8; color: #6b4a00; }
   .ready, .running { background: #ddf4ff; color: #0550ae; }

@@ -324,8 +324,8 @@ test "of two jobs' old outputs, the readers keep those of the one that made the 
   expect site.standing("2", 22) is :done(2, _, _)
 }
 
-// The next test compares the plan with a slow model of the sample's two jobs, which knows only the
-// files that have come, and nothing of runs.
+// The next two tests compare the plan with a slow model of the sample's two jobs, which knows only
+// the files that have come, and nothing of runs.
 
 type Feed = calls | roaming | tariff
 type FebruaryDay = Int where 19 <= it <= 26
@@ -401,6 +401,56 @@ test "in any order of events, every run and the final results are made from the 
 
       expect made == model(sent, job, day)
     }
+  }
+}
+
+// The file of this feed that rating would be given.
+fn model_given(sent: [Sent], feed: Feed, day: Int) -> Text? {
+  ages = List.filled_by(if feed is :tariff { 8 } else { 1 }, age => age)
+  copy ages.filter_map(age => model_file(sent, feed, day - age)).first()
+}
+
+test "what's held is just what closed days would be given anew, and none of it is lost" (
+  early: List<Sent>,
+  through: FebruaryDay,
+  late: List<Sent>,
+) {
+  var site = Site { config: billing() }, sent = List<Sent>()
+  site.send(edit sent, Sent { feed: :tariff, day: 19, revision: 1, contents: 1 })
+  for day in 22..=26 {
+    site.send(edit sent, Sent { feed: :calls, day, revision: 1, contents: 1 })
+  }
+
+  for file in early {
+    site.send(edit sent, file)
+    _ = site.run_all()
+  }
+
+  _ = site.run_all()
+  expect site.close(through)
+  billed = copy sent
+  for file in late {
+    site.send(edit sent, file)
+    _ = site.run_all()
+  }
+
+  for schedule in site.plan() {
+    for day in schedule.days {
+      expected = Feed.all.filter_map(feed => {
+        if schedule.job.name != "rate" or day.date.day > through { return none }
+        given = try model_given(sent, feed, day.date.day)
+        if given == model_given(billed, feed, day.date.day) { none } else { given }
+      })
+
+      expect day.held.map(file => file.version.digest) == expected
+    }
+  }
+
+  site.books.reopen(feb(19))
+  _ = site.run_all()
+  for day in business_days {
+    expect site.standing("balance", day) is :done(_, outputs, _)
+      and digests(outputs).join("") == model(sent, "balance", day)
   }
 }
 

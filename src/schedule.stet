@@ -3,7 +3,7 @@ import time { Date }
 import ./books { Books }
 import ./config { Config }
 import ./jobs { Job }
-import ./ledger { JobDay, Ledger }
+import ./ledger { Delivery, JobDay, Ledger }
 import ./matching { Shelf, Wait }
 import ./runs { Ending, Files, Inputs, Runs }
 
@@ -23,6 +23,8 @@ pub data Day {
   // they're on their way, or have been used before and are now in doubt.
   is_expected: Bool,
   is_closed: Bool = false,
+  // The files from outside that a closed day would be given now, and that its run didn't have.
+  held: List<Delivery> = [],
 }
 
 // Returns the number of the run that the day is done by.
@@ -172,7 +174,7 @@ pub fn Schedule.add_date(
     job_day = JobDay { job: @job.name, date }
     runs = ledger.runs_of(job_day)
     if books.is_closed(date) {
-      @days.push(closed_day(date, runs, books.runs.get(job_day)))
+      @days.push(closed_day(@job, date, shelf, ledger, runs, books.runs.get(job_day)))
     } else {
       previous = if @job.needs_previous_day { @days.last() } else { none }
       standing = standing_of(@job, date, previous, shelf, config, runs, now)
@@ -231,15 +233,26 @@ pub fn Schedule.offer_outputs(self, date: Date, edit shelf: Shelf) {
 
 // It's done by the run with this number, whatever files there are now. It lacks that run only under
 // an edit that's refused, or if the ledger has lost it.
-fn closed_day(date: Date, runs: Runs, number: Int?) -> Day {
-  var standing: Standing = :waiting([:reopening])
+fn closed_day(job: Job, date: Date, shelf: Shelf, ledger: Ledger, runs: Runs, number: Int?) -> Day {
+  var day = Day { date, standing: :waiting([:reopening]), is_expected: true, is_closed: true }
   if number is some(run)
       and 1 <= run <= runs.all.size
       and runs.all[run - 1].ending is some(Ending { outcome: :succeeded(outputs), at }) {
-    standing = :done(run, outputs, at)
+    day.standing = :done(run, outputs, at)
+    offered = matching.match_files(job, date, shelf).files
+    day.held = new_deliveries(offered, runs.all[run - 1].inputs.files, ledger)
   }
 
-  Day { date, standing, is_expected: true, is_closed: true }
+  day
+}
+
+// Returns the offered files that came from outside, apart from those that a run already had.
+fn new_deliveries(offered: Files, had: Files, ledger: Ledger) -> List<Delivery> {
+  offered.filter_map((feed, version) => {
+    if had.get(feed) == version { return none }
+    file = try ledger.newest(feed, version.date)
+    if file.version == version { copy file } else { none }
+  })
 }
 
 fn standing_of(

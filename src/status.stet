@@ -12,6 +12,7 @@ import ./matching { Wait }
 import ./plan
 import ./runs { Inputs }
 import ./schedule { Day, Schedule }
+import ./store
 import ./workspace
 
 pub type State = waiting | ready | running | failed | done
@@ -27,6 +28,7 @@ pub data Status {
   warning: Text?,
   closing: Text?,  // which date the books are closed through, if any
   jobs: List<JobStatus>,
+  held_corrections: List<Text>,
   leftovers: List<Leftover>,
   early_files: List<Text>,  // those dated after today, which may be mistakes
 }
@@ -51,6 +53,7 @@ pub fn Facts.status(self, leftovers: [Leftover], warning: Text?) -> Status {
     warning,
     closing: @books.through.map(_ => @books.summary()),
     jobs: schedules.map(schedule => @job_status(schedule)),
+    held_corrections: schedules.flat_map(schedule => held_corrections(schedule)),
     leftovers,
     early_files: early.map(((feed, date)) => "{feed} for {date}"),
   }
@@ -80,6 +83,13 @@ fn Facts.job_status(self, schedule: Schedule) -> JobStatus {
 
   rows.reverse()
   JobStatus { name: schedule.job.name, days_done, rows }
+}
+
+fn held_corrections(schedule: Schedule) -> List<Text> {
+  schedule.days.flat_map(day => day.held.map(file => {
+    what = "{file.feed} for {file.version.date}, revision {file.revision}"
+    "{schedule.job.name} {day.date}: {what}, in {store.path(file.feed, file.version).display()}"
+  }))
 }
 
 fn Facts.describe(self, job: Job, day: Day) -> (State, Text) {
@@ -165,6 +175,8 @@ pub fn Status.text(self) -> Text {
     for row in job.rows { lines.push("  {row.date} {row.state.name} {row.detail}") }
   }
 
+  if not @held_corrections.is_empty() { lines.append(["", "Held corrections:"]) }
+  for correction in @held_corrections { lines.push("  {correction}") }
   if not @leftovers.is_empty() { lines.append(["", "In the inbox:"]) }
   for file in @leftovers { lines.push("  {file.name}: {file.reason}") }
   if not @early_files.is_empty() { lines.append(["", "Kept for a later date:"]) }
