@@ -20,7 +20,13 @@ import ./watcher
 
 pub fn check(config: Config, zone: Zone) {
   books = books_file.read()
-  lines = gaps.objections(config, zone.to_local(Clock.now()).date) + edits.objections(config, books)
+
+  // A closed day waits for nothing.
+  today = zone.to_local(Clock.now()).date
+  from = max(today, books.through?.plus_days(1) else today)
+  lines = gaps.objections(config, from)
+    + edits.closed_objections(config, books)
+    + edits.objections(config, books)
   if not lines.is_empty() { fail Objections { lines } }
   for job in config.jobs { Console.print(job.name) }
 }

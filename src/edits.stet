@@ -1,12 +1,13 @@
 // Remembers the jobs.json that the watcher last started with, and finds the days that an edit of it
 // disturbs. Those are done under the remembered file and aren't done by the same run under the new
-// one, or have ever succeeded and are gone.
+// one, or have ever succeeded and are gone. Closed days can't be disturbed, added or taken away.
 import error
 import io
 import time { Date }
 import ./books { Books }
 import ./config { Config }
 import ./journal
+import ./jobs { Job }
 import ./ledger { JobDay, Ledger }
 import ./plan
 import ./schedule { Day, Schedule }
@@ -35,6 +36,52 @@ pub fn remember(config: Config) {
   claim before io.save(_, text, is_durable) { text == config.source and is_durable }
 
   io.save(remembered_file, config.source)
+}
+
+// Says why this config can't be used with these books, even if it's accepted.
+pub fn closed_objections(config: Config, books: Books) -> List<Text> {
+  var first_dates = Map<Text, Date>()
+  for day in misfits(config, books) {
+    first_dates[day.job] = min(first_dates.get(day.job) else day.date, day.date)
+  }
+
+  var lines = first_dates.map((job, date) => {
+    change = if books.runs.has(JobDay { job, date }) { "takes away" } else { "adds" }
+    "job {job}: the edit {change} a day on {date}, which is closed"
+  })
+
+  if not lines.is_empty() {
+    lines.push("a closed date's days are fixed. Undo the edit, or `reopen` those dates first")
+  }
+
+  lines
+}
+
+// Returns the closed days that the config lacks, and each job's first new day on a closed date.
+fn misfits(config: Config, books: Books) -> List<JobDay> {
+  claim result.is_empty()
+    == ((every day, _ in books.runs { config.job(day.job) is some(job) and job.runs_on(day.date) })
+      and every job in config.jobs { has_no_new_day(job, books) })
+
+  books.runs.keys().filter(day => config.job(day.job)?.runs_on(day.date) != true)
+    + config.jobs.filter_map(job => JobDay { job: job.name, date: try first_new_day(job, books) })
+}
+
+spec fn has_no_new_day(job: Job, books: Books) -> Bool {
+  every date: Date {
+    if books.is_closed(date) and job.runs_on(date) {
+      books.runs.has(JobDay { job: job.name, date })
+    }
+  }
+}
+
+fn first_new_day(job: Job, books: Books) -> Date? {
+  claim (result is none) == has_no_new_day(job, books)
+
+  dates = job.first_date.through(try books.through)
+  copy dates.first_where(
+    date => job.runs_on(date) and not books.runs.has(JobDay { job: job.name, date })
+  )
 }
 
 // Says why this config can't take the remembered one's place unasked. It changes nothing.
@@ -66,8 +113,9 @@ pub fn objections(edited: Config, books: Books) -> List<Text> {
 }
 
 // The day is as it was if it's done by the same run. One that isn't done only has to stay a day,
-// and only if it has ever succeeded.
+// and only if it has ever succeeded. A closed one is left to `closed_objections`.
 spec fn is_disturbed(job: Text, day: Day, after: [Day], ledger: Ledger) -> Bool {
+  if day.is_closed { return false }
   if day.standing is :done(run, _, _) {
     not any other in after { other.date == day.date and other.counted_run() == run }
   } else {
@@ -90,6 +138,7 @@ fn disturbed_dates(before: Schedule, after: [Day], ledger: Ledger) -> List<Date>
   dates = Set.of(after.map(day => day.date))
   results = Set.of(after.map(day => (day.date, day.counted_run())))
   before.days.filter_map(day => {
+    if day.is_closed { return none }
     is_kept = if day.counted_run() is some(run) {
       results.has((day.date, run))
     } else {

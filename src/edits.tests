@@ -1,11 +1,13 @@
 import io
+import sim
 import tasks
 import server/scenarios {
   becomes_true, main_host, move_clock, read_file, remove_file, run_command, start_command,
   write_file,
 }
 import ./example {
-  balance, convert, new_runs, rate, retired, send, status, watch_once, with_billed_site, write_jobs,
+  balance, convert, new_runs, rate, retired, send, status, watch_once, with_billed_site,
+  with_new_site, write_jobs,
 }
 import ./ledger { JobDay }
 import ./runs { Inputs }
@@ -17,18 +19,23 @@ fn later_balance() -> Text { balance.replace("2026-12-30", "2026-12-31") }
 
 const balance_disturbed = "balance: the edit disturbs 3 days, from 2026-12-30"
 
+fn named_jobs(errors: Str) -> List<Text> {
+  errors.lines()
+    .filter_map(line => Text(try line.strip_prefix("sameday: jobs.json: job ")))
+    .sorted()
+}
+
 // Both commands have to refuse jobs.json, and name just these jobs and days.
-fn expect_refusal(disturbed: [Str]) {
-  for command in ["watch --once", "check"] {
+fn expect_refusal(disturbed: [Str], flags: Str = "") {
+  for command in ["watch --once {flags}", "check"] {
     result = run_command(command)
     expect new_runs() == [] and result.exit_code == 2 and result.stdout == ""
-    var named =
-      result.stderr.lines().filter_map(line => line.strip_prefix("sameday: jobs.json: job "))
+    var named = named_jobs(result.stderr)
     if command == "check" {
       named.retain(line => not line.ends_with("doesn't run for that date"))
     }
 
-    expect named.sorted() == disturbed
+    expect named == disturbed.map(line => Text(line))
   }
 }
 
@@ -184,6 +191,103 @@ test "whatever fails, no day is done under a file that isn't the remembered one"
   })
 }
 
+fn close(date: Str) { expect run_command("close {date}").exit_code == 0 }
+
+fn reopen(date: Str) { expect run_command("reopen {date}").exit_code == 0 }
+
+fn taken_away(job: Str, date: Str) -> Text {
+  "{job}: the edit takes away a day on {date}, which is closed"
+}
+
+fn added(job: Str, date: Str) -> Text { "{job}: the edit adds a day on {date}, which is closed" }
+
+// A job whose output nobody reads.
+fn new_job(first_date: Str) -> Text {
+  convert.replace("2026-12-30", first_date).replace("roaming", "unread")
+}
+
+fn rate_with_fees() -> Text { rate.replace(`"calls": {}`, `"calls": {}, "fees": {}`) }
+
+test "an edit that takes a closed day away or adds one is refused, even if it's accepted" {
+  (flags, is_remembered) = (each("", "--accept"), each(true, false))
+  with_billed_site([rate, balance], () => {
+    close("2027-01-04")
+    if not is_remembered { remove_file("state/jobs.json") }
+    send("calls", "2027-01-05", 1)
+    write_jobs([rate, balance], "2026-12-31")
+    expect_refusal([taken_away("balance", "2026-12-31"), taken_away("rate", "2026-12-31")], flags)
+    write_jobs([rate])
+    expect_refusal([taken_away("balance", "2026-12-30")], flags)
+    write_jobs([rate, balance, new_job("2027-01-04")])
+    expect_refusal([added("convert", "2027-01-04")], flags)
+    expect status().contains("2027-01-04 waiting for the books to be reopened")
+    expect files_at("inbox/").size == 1
+
+    write_jobs([rate, balance, new_job("2027-01-05")])
+    expect run_command("check").exit_code == 0 and watch_once().size == 3
+  })
+}
+
+test "any other edit leaves closed days standing, until they're reopened" {
+  with_billed_site([rate, balance], () => {
+    close("2027-01-04")
+    write_jobs([rate_with_fees(), balance])
+    expect run_command("check").exit_code == 0 and watch_once() == []
+    expect status().contains("rate: 3 days done") and status().contains("balance: 3 days done")
+    expect status().contains("2027-01-05 waiting for calls; fees")
+
+    reopen("2027-01-04")
+    expect status().contains("2027-01-04 waiting for fees")
+    expect run_command("check").exit_code == 0 and watch_once() == []
+  })
+}
+
+test "an edit still needs the flag for the open days that it disturbs" {
+  with_billed_site([rate, balance], () => {
+    close("2026-12-31")
+    write_jobs([rate_with_fees(), balance])
+    expect_refusal([
+      "balance: the edit disturbs 1 day, from 2027-01-04",
+      "rate: the edit disturbs 1 day, from 2027-01-04",
+    ])
+  })
+}
+
+test "check doesn't say that today will wait for good, if it's closed" {
+  daily = [rate, balance].map(
+    job => job.replace(`"calendar": "office",`, "").replace("2026-12-30", "2027-01-09")
+  )
+  with_new_site([daily[0], daily[1]], () => {
+    send("calls", "2027-01-09", 1)
+    expect watch_once().size == 2
+    maker = new_job("2027-01-10").replace(`"calendar": "office",`, "")
+    write_jobs([daily[0].replace(`"calls": {}`, `"calls": {}, "unread": {}`), daily[1], maker])
+    expect run_command("check").stderr.contains("it requires unread for 2027-01-09")
+    close("2027-01-09")
+    expect run_command("check").exit_code == 0
+  })
+}
+
+test "a watcher with a new job and a closing of its first date never both go ahead" {
+  operation = each(1..=160)
+  with_billed_site([rate, balance], () => {
+    write_jobs([rate, balance, new_job("2027-01-04")])
+    write_file("slow", "")
+    (watcher, closed) = sim.pause_at_file_operation(
+      operation,
+      2s,
+      () => run_command("watch --once"),
+      _ => run_command("close 2027-01-04"),
+    )
+
+    is_closed = closed?.exit_code == 0
+    if operation == 1 { expect is_closed }
+    if operation == 160 { expect not is_closed }
+    expect watcher.exit_code == if is_closed { 2 } else { 0 }
+    expect new_runs().is_empty() == is_closed
+  })
+}
+
 // The next test draws edits of three jobs, and judges each by the status before it and after.
 
 table Target | entry: Str {
@@ -292,5 +396,30 @@ test "an edit is refused just if a done day would change, or one that has succee
         }
       }
     }
+  })
+}
+
+test "an edit that's accepted is refused just if the jobs' days on closed dates would differ" (
+  through: When,
+  attempt: Edit,
+) {
+  set_time_limit(120s)
+  with_billed_site([convert, rate, balance], () => {
+    closed = min(through.date, "2027-01-04")
+    close(closed)
+    before = listed_days()
+    attempt.write()
+    after = listed_days()
+    expected = Set.of(before.keys() + after.keys()).keys().filter_map(job => {
+      had = before.get(job)?.keys() else []
+      has = after.get(job)?.keys() else []
+      date = try (had + has).filter(date => date <= closed and had.has(date) != has.has(date)).min()
+      if had.has(date) { taken_away(job, date) } else { added(job, date) }
+    })
+
+    result = run_command("watch --once --accept")
+    expect named_jobs(result.stderr) == expected.sorted()
+    expect result.exit_code == if expected.is_empty() { 0 } else { 2 }
+    expect new_runs().all(run => run.words().get(1) is some(date) and date > closed)
   })
 }

@@ -70,10 +70,9 @@ pub fn run(config: Config, zone: Zone, once: Bool, accept: Bool) {
 
   // This comes after the lock, so that no other day can be done in the meantime.
   books = books_file.read()
-  if not accept {
-    lines = edits.objections(config, books)
-    if not lines.is_empty() { fail Objections { lines } }
-  }
+  var lines = edits.closed_objections(config, books)
+  if not accept { lines += edits.objections(config, books) }
+  if not lines.is_empty() { fail Objections { lines } }
 
   var journal = Journal.open()
   runner = Runner.take_over(edit journal)
@@ -111,6 +110,7 @@ fn Watcher.try_round(edit self, signals: SignalQueue) {
     failure = match e {
       io.Error(trouble) => trouble.unquoted()
       error.Error(trouble) => trouble.operator_message()
+      Objections(objections) => fail objections  // These come before any job has started.
     }
   }
 
@@ -139,6 +139,14 @@ fn Watcher.round(edit self, signals: SignalQueue, edit reached: Step) {
 
   claim if @is_config_remembered { old @is_config_remembered or edits.remember returned _ }
 
+  // Accepted or not, a jobs.json is remembered only if it fits the books, which are locked.
+  claim before edits.remember(config) {
+    last edits.closed_objections(checked, books) returned lines
+      and lines.is_empty()
+      and identical(checked, config)
+      and any books_file.lock(_) returned locked { identical(books, locked.books) }
+  }
+
   // A signal that comes while a large file is copied starts nothing.
   claim before Watcher.start_ready_work(_, _) { last SignalQueue.next returned none }
 
@@ -147,9 +155,16 @@ fn Watcher.round(edit self, signals: SignalQueue, edit reached: Step) {
   reached = :taking
   if @phase is not :working { return }
 
-  // It's saved even if it's the same, since a watcher that was killed may not have synced it.
-  if not @is_config_remembered { edits.remember(@config) }
-  @is_config_remembered = true
+  if not @is_config_remembered {
+    // Until now, `close` has gone by the old jobs.json, and may have closed more dates.
+    locked = books_file.lock(books_wait)
+    lines = edits.closed_objections(@config, locked.books)
+    if not lines.is_empty() { fail Objections { lines } }
+
+    // It's saved even if it's the same, since a watcher that was killed may not have synced it.
+    edits.remember(@config)
+    @is_config_remembered = true
+  }
 
   @inbox.take_files(@config, edit @journal)
   retries.record_all(edit @journal)
