@@ -3,7 +3,7 @@
 ## Open questions
 SPEC.md is a short brief. These are the places where another answer would change what gets billed.
 
-- **Should `reopen` accept an edit that no watcher has started with yet?** The ticket says that reopening accepts an edit, so it does, if `watch` would have needed no flag just before. Whoever reopens may not know of that edit, and isn't told.
+- **Should `reopen` accept an edit that no watcher has started with yet?** The ticket says that reopening accepts an edit, so it does, if `watch` would have needed no flag just before. It says so, but doesn't ask, and whoever reopens may not know of that edit.
 - **Should reopening the first business day leave the dates before it closed?** It does, as the ticket says. So moving a `first_date` back takes a `reopen` of the new first date.
 
 ## Rules that must always hold
@@ -28,6 +28,7 @@ SPEC.md is a short brief. These are the places where another answer would change
 - A closed day has a held correction for each such file, even if it would also wait for another, and even if it's an edit that gives it the file.
 - `close` and `reopen` wait while the watcher copies a job's inputs. If one of them keeps the watcher waiting for 10 seconds, the watcher is held up until it ends.
 - If `close` or `reopen` is killed, or the disk fails, the change is made in whole or not at all. Running it again settles it.
+- An edit that `reopen` accepts is accepted just as it's written, and for the dates up to the last that had run by then. One that `watch` would have refused still needs `--accept`.
 - Only the watcher writes the page, so with none running it doesn't show a `close` or a `reopen`.
 - The books are state/books. If that's damaged, no job starts, and every command but `history` exits with 1. Removing it opens every date.
 - Under an edit that's refused, the status shows a new day on a closed date as waiting for the books to be reopened.

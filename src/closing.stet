@@ -50,6 +50,11 @@ fn close_open_date(edit locked: Locked, zone: Zone, date: Date) {
 pub fn reopen(date: Date) {
   var locked = lock_books()
   if locked.books.is_closed(date) {
+    // A file that's missing, invalid or damaged doesn't stop a reopening. No edit is accepted then.
+    edits.accept_for_reopening(locked.books) catch e {
+      if e is io.Error(trouble) { fail trouble }
+    }
+
     var books = copy locked.books
     books.reopen(date)
     locked.save(books)

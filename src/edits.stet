@@ -14,6 +14,10 @@ import ./schedule { Day, Schedule }
 
 const remembered_file: Path = "state/jobs.json"
 
+// An edit that `reopen` has accepted, and that no watcher has started with yet. It has a line with
+// the last date that had run by then, and then the edited jobs.json.
+const accepted_file: Path = "state/accepted"
+
 // jobs.json can't be read, which is a wrong setting and not trouble with the state.
 pub data Unreadable { message: Text }
 
@@ -36,7 +40,34 @@ pub fn remember(config: Config) {
   claim before io.save(_, text, is_durable) { text == config.source and is_durable }
 
   io.save(remembered_file, config.source)
+  if io.exists(accepted_file) { io.remove(accepted_file) }
 }
+
+// Call this before days are reopened. If jobs.json has an edit that needs no flag while they're
+// closed, it then needs none for any day that has run so far, as if a watcher had started with it.
+pub fn accept_for_reopening(books: Books) {
+  claim before io.save(_, _, _) { last objections(_, _) returned lines and lines.is_empty() }
+  claim before io.save(_, _, _) {
+    last closed_objections(_, _) returned lines and lines.is_empty()
+  }
+
+  edited = current()
+  original = remembered() else return
+  if original.source == edited.source { return }
+  last_date = last_date_run(journal.read()) else return
+  if closed_objections(edited, books).is_empty() and objections(edited, books).is_empty() {
+    io.save(accepted_file, concat(["{last_date}\n", edited.source]))
+    Log.line("this accepts the edit of jobs.json, which the next watcher will use")
+  }
+}
+
+fn accepted_through(edited: Config) -> Date? {
+  contents = io.read(accepted_file) catch io.Error { reason: :missing, .. } { return none }
+  (date, some(source)) = contents.cut('\n') else return none
+  if source == edited.source { Date.parse(date) } else { none }
+}
+
+fn last_date_run(ledger: Ledger) -> Date? { ledger.runs.map((day, _) => day.date).max() }
 
 // Says why this config can't be used with these books, even if it's accepted.
 pub fn closed_objections(config: Config, books: Books) -> List<Text> {
@@ -95,12 +126,14 @@ pub fn objections(edited: Config, books: Books) -> List<Text> {
   ledger.interrupt_runs(now)
 
   // The plans cover every day that has run, even if the clock has since been set back.
-  last_date = ledger.runs.map((day, _) => day.date).max() else return []
+  last_date = last_date_run(ledger) else return []
   before = plan.schedules(original, ledger, books, last_date, now)
   after = plan.schedules(edited, ledger, books, last_date, now)
+  accepted = accepted_through(edited)
   var lines = before.filter_map(schedule => {
     same_job = after.first_where(each => each.job.name == schedule.job.name)
-    dates = disturbed_dates(schedule, same_job?.days else [], ledger)
+    var dates = disturbed_dates(schedule, same_job?.days else [], ledger)
+    if accepted is some(through) { dates.retain(date => date > through) }
     first = try dates.first()
     "job {schedule.job.name}: the edit disturbs {dates.size.with_noun("day", "days")}, from {first}"
   })

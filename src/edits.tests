@@ -2,7 +2,7 @@ import io
 import sim
 import tasks
 import server/scenarios {
-  becomes_true, main_host, move_clock, read_file, remove_file, run_command, start_command,
+  becomes_true, main_host, move_clock, read_file, remove_file, run_command, start_command, wait,
   write_file,
 }
 import ./example {
@@ -18,6 +18,7 @@ with scenarios
 fn later_balance() -> Text { balance.replace("2026-12-30", "2026-12-31") }
 
 const balance_disturbed = "balance: the edit disturbs 3 days, from 2026-12-30"
+const rate_disturbed = "rate: the edit disturbs 3 days, from 2026-12-30"
 
 fn named_jobs(errors: Str) -> List<Text> {
   errors.lines()
@@ -242,6 +243,52 @@ test "any other edit leaves closed days standing, until they're reopened" {
   })
 }
 
+test "reopening accepts such an edit before any watcher has started with it, and no other" {
+  with_billed_site([rate, balance], () => {
+    close("2027-01-04")
+    write_jobs([rate_with_fees(), balance])
+    for date in ["2027-01-04", "2026-12-30"] { reopen(date) }
+    write_jobs([rate_with_fees().replace("fees", "dues"), balance])
+    expect_refusal([balance_disturbed, rate_disturbed])
+    write_jobs([rate_with_fees(), balance])
+    expect run_command("check").exit_code == 0 and watch_once() == []
+
+    // It isn't accepted a second time.
+    write_jobs([rate, balance])
+    expect watch_once() == []
+    write_jobs([rate_with_fees(), balance])
+    expect_refusal([balance_disturbed, rate_disturbed])
+  })
+}
+
+test "reopening doesn't accept an edit for the days that an earlier watcher goes on to do" {
+  with_billed_site([rate, balance], () => {
+    close("2027-01-04")
+    watcher = start_command("watch")
+    wait(1s)
+    write_jobs([rate_with_fees(), balance])
+    reopen("2026-12-30")
+    send("calls", "2027-01-05", 1)
+    wait(1s)
+    watcher.signal(:term)
+    expect watcher.wait_for_exit(5s) == 0 and new_runs().size == 2
+    expect_refusal([
+      "balance: the edit disturbs 1 day, from 2027-01-05",
+      "rate: the edit disturbs 1 day, from 2027-01-05",
+    ])
+  })
+}
+
+test "an edit that took a closed day away needs the flag once that day is reopened" {
+  with_billed_site([rate, balance], () => {
+    close("2027-01-04")
+    write_jobs([rate, later_balance()])
+    reopen("2026-12-30")
+    expect_refusal([balance_disturbed])
+    expect watch_once("--accept") == ["balance 2026-12-31 35", "balance 2027-01-04 50"]
+  })
+}
+
 test "an edit still needs the flag for the open days that it disturbs" {
   with_billed_site([rate, balance], () => {
     close("2026-12-31")
@@ -250,6 +297,9 @@ test "an edit still needs the flag for the open days that it disturbs" {
       "balance: the edit disturbs 1 day, from 2027-01-04",
       "rate: the edit disturbs 1 day, from 2027-01-04",
     ])
+
+    reopen("2026-12-30")
+    expect_refusal([balance_disturbed, rate_disturbed])
   })
 }
 
