@@ -1,5 +1,6 @@
 #!/bin/sh
-# Runs the built program, $PROGRAM, on a large file, and on a year's backlog that's then corrected.
+# Runs the built program, $PROGRAM, on a large file, and on a year's backlog that's then closed,
+# corrected and reopened.
 set -eu
 
 fail() {
@@ -38,6 +39,8 @@ done
 "$PROGRAM" watch --once 2> watcher.log
 [ "$(cat latest)" = $days ] || fail "the backlog's total is $(cat latest)"
 
+"$PROGRAM" close "$(date -d "$first + $((days - 1)) days" +%F)" > /dev/null
+
 # The first day turns out to have had three million calls, in about 200 MB.
 calls=3000000
 {
@@ -46,6 +49,11 @@ calls=3000000
   echo "TRL|$calls"
 } > inbox/correction
 
+"$PROGRAM" watch --once 2> watcher.log
+! grep -q started watcher.log || fail "a closed day was rerun"
+[ "$("$PROGRAM" status | grep -c 'revision 2')" = 1 ] || fail "the correction isn't listed once"
+
+"$PROGRAM" reopen "$first" > /dev/null
 "$PROGRAM" watch --once 2> watcher.log
 [ "$(cat latest)" = $((calls + days - 1)) ] || fail "the corrected total is $(cat latest)"
 [ "$(grep -c started watcher.log)" = $days ] || fail "some day wasn't rerun exactly once"
