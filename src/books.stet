@@ -6,7 +6,6 @@ import ./schedule { Schedule }
 
 // Every date up to `through` is closed. `runs` has the number of each closed day's run.
 pub type Books { pub readonly through: Date? = none, pub readonly runs: Map<JobDay, Int> = Map() }
-  claim every day, _ in @runs { @is_closed(day.date) }
 
 pub Books is Bytes { is_saved = true }
 
@@ -24,6 +23,12 @@ pub fn Books.summary(self) -> Text {
   "The books are closed through {through}."
 }
 
+spec fn is_done_by(plan: [Schedule], job: Text, date: Date, run: Int) -> Bool {
+  any each in plan {
+    each.job.name == job and any day in each.days { day.date == date and day.counted_run() == run }
+  }
+}
+
 // Closes an open date and every earlier one. The plan has to reach just as far as that date.
 pub fn Books.close(edit self, date: Date, plan: [Schedule]) {
   require not @is_closed(date)
@@ -38,8 +43,21 @@ pub fn Books.close(edit self, date: Date, plan: [Schedule]) {
 
   claim if succeeds { @through == date } else { identical(self, old self) }
 
+  // Each day that this closes is given the run that it's done by.
+  claim if succeeds {
+    every each in plan {
+      every day in each.days {
+        (old self).is_closed(day.date)
+          or @runs.get(JobDay { job: each.job.name, date: day.date }) is some(run)
+            and is_done_by(plan, each.job.name, day.date, run)
+      }
+    }
+  }
+
   // A day that was closed already keeps its run.
-  claim every day, run in old @runs { @runs.get(day) == run }
+  claim every day, run in old @runs {
+    if (old self).is_closed(day.date) { @runs.get(day) == run }
+  }
 
   unfinished = plan.filter_map(each => {
     day = try each.days.first_where(day => day.standing is not :done(_, _, _))
@@ -64,7 +82,11 @@ pub fn Books.reopen(edit self, date: Date) {
     @is_closed(other) == ((old self).is_closed(other) and other.day_number() < date.day_number())
   }
 
-  // The days that stay closed keep their runs.
+  // The days that stay closed keep their runs, and the others are forgotten.
+  claim if (old self).is_closed(date) {
+    every day, _ in @runs { @is_closed(day.date) }
+  }
+
   claim every day, run in old @runs {
     if @is_closed(day.date) { @runs.get(day) == run }
   }

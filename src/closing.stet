@@ -3,12 +3,12 @@ import error
 import io
 import time { Date }
 import zone { Zone }
+import ./books { Books }
 import ./books_file { Locked }
 import ./edits
 import ./journal
 import ./plan
 import ./watcher
-import ./books { Books }
 
 pub fn close(zone: Zone, date: Date) {
   var locked = lock_books()

@@ -6,8 +6,8 @@ import io
 import time { Date }
 import ./books { Books }
 import ./config { Config }
-import ./journal
 import ./jobs { Job }
+import ./journal
 import ./ledger { JobDay, Ledger }
 import ./plan
 import ./schedule { Day, Schedule }

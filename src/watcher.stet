@@ -204,6 +204,12 @@ fn Watcher.start_ready_work(edit self, locked: Locked) {
 
   now = Clock.now()
   schedules = plan.schedules(@config, @journal.ledger, locked.books, @zone.to_local(now).date, now)
+  prove every each in schedules {
+    every day in each.days {
+      if day.standing is :ready(_) { not locked.books.is_closed(day.date) }
+    }
+  }
+
   busy = @journal.ledger.running()
   for work in plan.next_work(schedules, busy).first_items(@config.max_running - busy.size) {
     job = @config.job(work.day.job) else panic("only the config's jobs are planned")
