@@ -30,7 +30,7 @@ SPEC.md is a short brief. These are the places where another answer would change
 - If `close` or `reopen` is killed, or the disk fails, the change is made in whole or not at all. Running it again settles it.
 - An edit that `reopen` accepts is accepted just as it's written, and for the dates up to the last that had run by then. One that `watch` would have refused still needs `--accept`.
 - Only the watcher writes the page, so with none running it doesn't show a `close` or a `reopen`.
-- The books are state/books. If that's damaged, no job starts, and every command but `history` exits with 1. Removing it opens every date.
+- The books are state/books. If that's damaged, no job starts, and every command but `history` exits with 1, apart from a running watcher, which is held up. Removing it opens every date.
 - Under an edit that's refused, the status shows a new day on a closed date as waiting for the books to be reopened.
 - `check` passes a job that can only get carried or optional files on some days, though it waits for good there.
 - A run whose end was never recorded, after a crash or a power cut, starts again by itself, though it may have done some or all of its work.

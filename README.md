@@ -1,6 +1,6 @@
 # sameday
 
-Starts each nightly job once all its inputs for one business date are present. It reads the date and the closing record count inside each file, pins a matching set and runs the job, whose outputs may start others. A corrected file reruns what it affects, in order, and a status page says what each job is waiting for. It's for Linux.
+Starts each nightly job once all its inputs for one business date are present. It reads the date and the closing record count inside each file, pins a matching set and runs the job, whose outputs may start others. A corrected file reruns what it affects, in order, unless the books are closed for those days. A status page says what each job is waiting for. It's for Linux.
 
 ## Try it
 
@@ -21,16 +21,24 @@ Starts each nightly job once all its inputs for one business date are present. I
     $sameday watch --once
     $sameday history balance 2026-12-30
 
+    # December's bills have gone out, so the next correction is held.
+    $sameday close 2026-12-31
+    printf 'HDR|calls|2026-12-30|3\n555-0100|15\nTRL|1\n' > inbox/f
+    $sameday watch --once
+    $sameday status
+
 ## Commands
 Each works in the current folder, which holds jobs.json.
 
 | Command | What it does |
 |-|-|
 | `watch [--once] [--accept]` | Takes the files that come to inbox/, runs the jobs, and keeps state/status.html up to date. With `--once`, it exits when nothing is running or ready. With `--accept`, it goes ahead with an edit that disturbs days. |
-| `status` | Says what each job is waiting for, why any file was left in the inbox, and why the watcher is held up, if it is. |
+| `status` | Says what each job is waiting for, which date the books are closed through, which corrections are held, why any file was left in the inbox, and why the watcher is held up, if it is. |
 | `retry JOB [DATE]` | Has the watcher try failed runs again. |
 | `history JOB DATE` | Lists a day's runs, and the stored files that each read and wrote. |
-| `check` | Checks jobs.json, that it disturbs no day, and that no job will wait for good for an output. |
+| `check` | Checks jobs.json, that it disturbs no day and fits the closed ones, and that no job will wait for good for an output. |
+| `close DATE` | Closes the books for that date and every earlier one. |
+| `reopen DATE` | Opens that date and every later one. |
 
 The exit code is 2 for a wrong command line or setting, and 1 for any other failure of the command itself. A failed job shows in the status.
 
@@ -52,7 +60,7 @@ example/jobs.json is a whole config. A calendar has `closed_on` weekdays and `ho
 |-|-|
 | `command` | The program and its arguments. It starts in the watcher's folder, with no shell. |
 | `first_date`, `calendar` | It runs for every business day from that date. With no calendar, that's every day. |
-| `last_date` | It has no days after this date. Its earlier days stand, and corrections still rerun them. |
+| `last_date` | It has no days after this date. Its earlier days stand, and corrections still rerun the open ones. |
 | `inputs` | A rule for each feed. `{}` requires the day's own file. |
 | `outputs` | The feeds that it writes, which other jobs may read. |
 | `needs_previous_day` | It's also given its own outputs for the previous business day, and so runs in date order. |
@@ -67,21 +75,34 @@ example/jobs.json is a whole config. A calendar has `closed_on` weekdays and `ho
 
 A job finds a copy of each input at `$SAMEDAY_INPUTS/FEED`, and the previous day's outputs at `$SAMEDAY_PREVIOUS/FEED`. It succeeds if it exits with 0 and has written each output to `$SAMEDAY_OUTPUTS/FEED`, with a header for `$SAMEDAY_DATE` and a true count. It also gets `$SAMEDAY_JOB`, and `$SAMEDAY_RUN`, which counts that date's runs from 1. What it prints is in state/runs/JOB/DATE/RUN/log. **A rerun has to replace the day's earlier work,** since a correction or a crash runs the same date again.
 
-A day waits for good if it requires an output whose maker has no day that the rule would accept, counting `carry_days`. Its row in the status says so. If there's such a day from today on, `check` names the first and exits with 2. `watch` still starts, since other jobs can work.
+A day waits for good if it requires an output whose maker has no day that the rule would accept, counting `carry_days`. Its row in the status says so. If there's such an open day from today on, `check` names the first and exits with 2. `watch` still starts, since other jobs can work.
+
+## Closing the books
+Once bills have gone out, `close DATE` makes every job's days through that date stand. They all have to be done, going by the remembered jobs.json if there is one, and not counting files that are still in the inbox. Otherwise it closes nothing, names each job with its first day that isn't done, and exits with 1. So does a date after today.
+
+A closed day stays done, by the run that counted when it was closed, and open days get its outputs as usual. Late files are still taken, and open days use the newest, even one of a closed date that carries over. The status lists each file from outside that a closed day would now be given and didn't have, so that someone can raise an adjustment:
+
+    Held corrections:
+      rate 2026-12-30: calls for 2026-12-30, revision 3, in state/files/calls/2026-12-30.DIGEST
+
+After `reopen DATE`, the corrections that were held for those days rerun them in order. Both commands print which date the books are now closed through, work with or without a watcher, and start no job. Exit code 0 means that the change is in force, and will survive a power cut. If a watcher is about to rerun a day, either the closing is refused or that rerun never starts. A build from before `close` ignores the books, so restart an old watcher first.
 
 ## Editing jobs.json
-The watcher reads jobs.json when it starts, applies it to past dates too, and remembers it. An edit *disturbs* a day that's done under the remembered file and isn't under the new one, even if the day or its job is gone. Then `watch` takes no file, starts nothing and exits with 2, naming each such job with its number of disturbed days and the first of them. `check` says the same, even while a watcher is running. `status` reads the file afresh, so it shows what would be rerun. `watch --accept` goes ahead, and the new file is then the remembered one.
+The watcher reads jobs.json when it starts, applies it to past dates too, and remembers it. An edit *disturbs* an open day that's done under the remembered file and isn't done by the same run under the new one. It also disturbs an open day that has ever succeeded, if that day or its job is gone. Then `watch` takes no file, starts nothing and exits with 2, naming each such job with its number of disturbed days and the first of them. `check` says the same, even while a watcher is running. `status` reads the file afresh, so it shows what would be rerun. `watch --accept` goes ahead, and the new file is then the remembered one.
+
+An edit that takes a closed day away, or gives any job a new day on a closed date, is refused even with `--accept`. `watch` and `check` exit with 2, and name each such job and its first such date. Any other edit leaves closed days as they stand, and needs no flag on their account. Reopening them accepts it, and no edit stops a `reopen`.
 
 A renamed job is a new one. To leave the old days alone, give a new input a `from`. To retire a job, leave it in jobs.json and give it a `last_date`, and give an `until` to any rule that requires its outputs.
 
 ## What's proved
-**The plan** says where each job stands on each day. These hold for any jobs, files and history of runs. src/freshness.stet has the exact words for the newest files.
+**The plan** says where each job stands on each day. These hold for any jobs, files, books and history of runs. src/freshness.stet has the exact words for the newest files.
 - A job's plan goes in order from its first date to today, skips no business day, and has no holiday, closed weekday or date after its `last_date`.
 - A day is ready only with every required file, and each file is of that date, or is no older than its `carry_days`. No file is ever from a later date.
-- A day is ready, or counts as done, only with the newest files. Each is the highest revision of a file from outside, or the output of a day that's done. No later file that its rule accepts has been passed over, even an optional one.
-- If a day has ever succeeded and isn't done now, as after a correction, its outputs are in doubt. No job whose rule would accept one is ready or done, unless it has a later date's.
+- A closed day is never ready. It's done by the run that the books name, so long as the ledger has that success, and by no other.
+- An open day is ready, or counts as done, only with the newest files. Each is the highest revision of a file from outside, or the output of a day that's done. No later file that its rule accepts has been passed over, even an optional one.
+- If a day has ever succeeded and isn't done now, as after a correction, its outputs are in doubt. No open day whose rule would accept one is ready or done, unless it has a later date's.
 - A day counts as done only by a success that's on record. Inputs that have succeeded for a job and date are never ready again.
-- A job that needs the previous day is ready or done only when all its earlier days are done, and only with that day's outputs.
+- A job that needs the previous day is ready or done only when all its earlier open days are done. Each of its open days has the previous day's outputs, and that day is done too.
 
 If jobs.json has given a feed a new source, "passed over" and "in doubt" cover only that source's files.
 
@@ -89,13 +110,15 @@ These say what's never planned. That a day does become ready once it has its fil
 
 **The ledger** records each run with just the inputs that it's given, and never holds a later run of inputs that have succeeded. No event takes a file or a success off its record. It changes only once the event has been written to its log. That a restart finds all those events, or else refuses to go on, is only tested.
 
+**The books** are closed through a date just if every day in the plan up to it is done. Each day that this closes is given the run that it's done by, and days that were closed already keep theirs. Reopening opens just that date and the later ones, and the other days keep their runs. `close` saves the books only after the call that syncs the ledger has succeeded, and they're saved by a call that syncs them. That `close` makes its plan from the right jobs.json and ledger, that the books read back as they were saved, and which corrections are listed as held, are only tested.
+
 **The status** leaves a day out only if it's done, and nothing has run for it since the run that counts. Wording and printing the days that it keeps are only tested.
 
 **A day is said to wait for good** just if it requires an output whose maker has no day that the rule accepts. That the status marks each such day, and that `check` finds the first, are only tested, against a day-by-day search.
 
-**An edit's** list of disturbed days has every day that's done in the old plan and isn't in the new one. Unless it's given `--accept`, the watcher works only if that comparison raised no objection. It takes and starts nothing until the call that saves and syncs its jobs.json has succeeded. Reading the remembered file, making the two plans and turning the lists into objections are only tested.
+**An edit's** list of disturbed days has just the open days that are done in the old plan and aren't done by the same run in the new one, and those that have ever succeeded and are gone. Its list of misfits is empty just if its days on closed dates are the ones in the books. Unless it's given `--accept`, the watcher works only if the first comparison raised no objection, and it never remembers a jobs.json that the second objected to. It takes and starts nothing until the call that saves and syncs its jobs.json has succeeded. Reading the remembered file, making the two plans, turning the lists into objections and leaving out what `reopen` has accepted are only tested.
 
-**The watcher** starts only work that's ready in a plan that it has just made from the ledger, for the clock's local date. Each round looks at the inbox first. The work that's picked includes the earliest ready day of every idle job, but that the watcher then starts it is only tested.
+**The watcher** starts only work that's ready in a plan that it has just made from the ledger and the books, for the clock's local date, and nothing for a date that those books have closed. Each round looks at the inbox first. The work that's picked includes the earliest ready day of every idle job, but that the watcher then starts it is only tested.
 - A job's process starts only after each of its inputs has passed the check below, and the run and its inputs have been written to the ledger.
 - A process counts as ending well only if it exits with 0 and leaves nothing running. A success is recorded only with outputs that were just checked and stored, each under its own feed's name and the run's date. That a bad ending is then recorded as a failure is only tested.
 - The inbox never takes a file of a feed that a job makes, or reads one that the system says is open for writing. It removes only the file that it has read, after the calls that store and sync it have succeeded, and the ledger has its revision.
@@ -106,11 +129,13 @@ Those proofs stop at the calls to the system. What the disk then holds, and what
 Every event is checked against the ledger's rules before it's saved, and again when it's read back, when the events are also counted. Every input's feed, date, count and SHA-256 are checked again as it's copied for a job. When jobs.json is read, the jobs are sorted, and a check makes sure that no feed has two makers and each job comes after those that it reads from. The plan's proof relies on that check.
 
 The rest is only tested:
-- That corrections reach every job, and that an optional output is waited for while its first run is on its way. The plan is compared with two slow models, on random orders of events. One has generated rules and calendars, and runs that stay failed.
+- That corrections reach every job, and that an optional output is waited for while its first run is on its way. The plan is compared with two slow models, on random orders of events. One has generated rules and calendars, runs that stay failed, and books that are closed and reopened.
+- That no held correction is lost or left off the list, against those models.
+- That the lock makes `close`, `reopen` and the watcher take turns, by pausing each at its file operations, and that their changes survive kills, power cuts and disk faults. That's simulated.
 - That the order of the jobs in jobs.json changes no day. Plans are compared in every order, on generated histories in which feeds move from job to job.
 - That a held-up watcher shows in the status for just that long, and exits with 1 if it's stopped.
 - Reading headers, counts, digests and jobs.json, the time zone, retries and signals.
 - That nothing is lost, no success is repeated and no day runs under a jobs.json that isn't remembered, through kills, power cuts and disk faults, and that a ledger that's damaged, cut short or missing stops the watcher. That's simulated.
 - Real processes, their exit codes and signals, slow uploads, a year's backlog and a 200 MB file, by the scripts in test/.
 
-Measured by hand, a 2 GB file went through a job in 16 seconds, with 14 MB of memory. Two years' backlog for 20 trivial jobs, which is 14,600 runs, took under two minutes.
+Measured by hand, a 2 GB file went through a job in 16 seconds, with 14 MB of memory. Two years' backlog for 20 trivial jobs, which is 14,600 runs, took two to three minutes. On that site, `close` and `reopen` each took under 0.1 seconds, and so did a status with 14,400 held corrections.
