@@ -102,7 +102,7 @@ A renamed job is a new one. To leave the old days alone, give a new input a `fro
 - An open day is ready, or counts as done, only with the newest files. Each is the highest revision of a file from outside, or the output of a day that's done. No later file that its rule accepts has been passed over, even an optional one.
 - If a day has ever succeeded and isn't done now, as after a correction, its outputs are in doubt. No open day whose rule would accept one is ready or done, unless it has a later date's.
 - A day counts as done only by a success that's on record. Inputs that have succeeded for a job and date are never ready again.
-- A job that needs the previous day is ready or done only when all its earlier open days are done. Each of its open days has the previous day's outputs, and that day is done too.
+- A job that needs the previous day is ready or done only when all its earlier open days are done. An open day also needs the day before it to be done, and has that day's outputs.
 
 If jobs.json has given a feed a new source, "passed over" and "in doubt" cover only that source's files.
 
@@ -116,7 +116,7 @@ These say what's never planned. That a day does become ready once it has its fil
 
 **A day is said to wait for good** just if it requires an output whose maker has no day that the rule accepts. That the status marks each such day, and that `check` finds the first, are only tested, against a day-by-day search.
 
-**An edit's** list of disturbed days has just the open days that are done in the old plan and aren't done by the same run in the new one, and those that have ever succeeded and are gone. Its list of misfits is empty just if its days on closed dates are the ones in the books. Unless it's given `--accept`, the watcher works only if the first comparison raised no objection, and it never remembers a jobs.json that the second objected to. It takes and starts nothing until the call that saves and syncs its jobs.json has succeeded. Reading the remembered file, making the two plans, turning the lists into objections and leaving out what `reopen` has accepted are only tested.
+**An edit's** list of disturbed days has just the open days that are done in the old plan and aren't done by the same run in the new one, and those that have ever succeeded and are gone. A second comparison finds nothing just if the edit's days on closed dates are the ones in the books. Unless it's given `--accept`, the watcher works only if the first comparison raised no objection, and it never remembers a jobs.json that the second objected to. It takes and starts nothing until the call that saves and syncs its jobs.json has succeeded. Reading the remembered file, making the two plans, turning the lists into objections and leaving out what `reopen` has accepted are only tested.
 
 **The watcher** starts only work that's ready in a plan that it has just made from the ledger and the books, for the clock's local date, and nothing for a date that those books have closed. Each round looks at the inbox first. The work that's picked includes the earliest ready day of every idle job, but that the watcher then starts it is only tested.
 - A job's process starts only after each of its inputs has passed the check below, and the run and its inputs have been written to the ledger.

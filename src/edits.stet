@@ -131,8 +131,7 @@ pub fn objections(edited: Config, books: Books) -> List<Text> {
   after = plan.schedules(edited, ledger, books, last_date, now)
   accepted = accepted_through(edited)
   var lines = before.filter_map(schedule => {
-    same_job = after.first_where(each => each.job.name == schedule.job.name)
-    var dates = disturbed_dates(schedule, same_job?.days else [], ledger)
+    var dates = disturbed_dates(schedule, after, ledger)
     if accepted is some(through) { dates.retain(date => date > through) }
     first = try dates.first()
     "job {schedule.job.name}: the edit disturbs {dates.size.with_noun("day", "days")}, from {first}"
@@ -157,19 +156,28 @@ spec fn is_disturbed(job: Text, day: Day, after: [Day], ledger: Ledger) -> Bool 
   }
 }
 
-fn disturbed_dates(before: Schedule, after: [Day], ledger: Ledger) -> List<Date> {
+// A job that's gone has no days.
+spec fn days_of(job: Text, all: [Schedule]) -> [Day] {
+  if all.first_where(each => each.job.name == job) is some(same_job) { same_job.days } else { [] }
+}
+
+fn disturbed_dates(before: Schedule, after: [Schedule], ledger: Ledger) -> List<Date> {
   claim every day in before.days {
-    if is_disturbed(before.job.name, day, after, ledger) { result.has(day.date) }
+    if is_disturbed(before.job.name, day, days_of(before.job.name, after), ledger) {
+      result.has(day.date)
+    }
   }
 
   claim every date in result {
     any day in before.days {
-      day.date == date and is_disturbed(before.job.name, day, after, ledger)
+      day.date == date
+        and is_disturbed(before.job.name, day, days_of(before.job.name, after), ledger)
     }
   }
 
-  dates = Set.of(after.map(day => day.date))
-  results = Set.of(after.map(day => (day.date, day.counted_run())))
+  days = after.first_where(each => each.job.name == before.job.name)?.days else []
+  dates = Set.of(days.map(day => day.date))
+  results = Set.of(days.map(day => (day.date, day.counted_run())))
   before.days.filter_map(day => {
     if day.is_closed { return none }
     is_kept = if day.counted_run() is some(run) {

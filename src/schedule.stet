@@ -268,6 +268,11 @@ fn standing_of(
     every run in runs.all { not (run.has_succeeded() and run.inputs == inputs) }
   }
 
+  claim if result is :ready(inputs) {
+    matching.has_right_dates(job, date, inputs.files)
+      and matching.has_required_files(job, date, inputs.files)
+  }
+
   if runs.is_running() { return :running }
 
   var found = matching.match_files(job, date, shelf)
