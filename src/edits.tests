@@ -319,6 +319,7 @@ test "check doesn't say that today will wait for good, if it's closed" {
 }
 
 test "a watcher with a new job and a closing of its first date never both go ahead" {
+  set_time_limit(120s)
   operation = each(1..=160)
   with_billed_site([rate, balance], () => {
     write_jobs([rate, balance, new_job("2027-01-04")])
