@@ -3,8 +3,7 @@
 ## Open questions
 SPEC.md is a short brief. These are the places where another answer would change what gets billed.
 
-- **Should `reopen` accept an edit that no watcher has started with yet?** The ticket says that reopening accepts an edit, so it does, if `watch` would have needed no flag just before. It says so, but doesn't ask, and whoever reopens may not know of that edit.
-- **Should reopening the first business day leave the dates before it closed?** It does, as the ticket says. So moving a `first_date` back takes a `reopen` of the new first date.
+- **Should `close_after_days` close a date whose days aren't all done?** The ticket says that each date closes once it's old enough, but rule 11 forbids that, and such a day would never be billed. So the watcher stops at the date before the first unfinished day, and goes on once that's done. Until then the later dates stay open, and a late file still reruns them. The status shows that day and the closed date, but nothing raises an alarm.
 
 ## Rules that must always hold
 1. A job never gets a file of another business date, unless its rule lets an earlier one carry over.
@@ -16,9 +15,10 @@ SPEC.md is a short brief. These are the places where another answer would change
 7. No job runs for a date after its last date.
 8. The order of the jobs in jobs.json never changes where a day stands, or what it's given.
 9. No edit of jobs.json reruns a day that's done, changes which run it's done by, or drops a day that has ever succeeded, unless someone has accepted that edit, even after a crash. Reopening closed days accepts an edit that left them standing.
-10. Once `close` has exited 0, no job starts for a closed date and no closed day's result changes until it's reopened, even after a crash.
+10. Once `close` has exited 0, or the watcher has closed a date, no job starts for a closed date and no closed day's result changes until it's reopened, even after a crash.
 11. A date is closed only when every job's days through it are done. No edit takes a closed day away, or adds a day on a closed date, even with `--accept`.
 12. No held correction is lost: once everything is reopened, the results end up as if the books had never been closed.
+13. The watcher never closes a date that's more recent than `close_after_days` allows, and never opens one.
 
 ## Other rules that a user would notice
 - Two files are the same input if their feed, date and records are. A new revision number alone reruns nothing, and nor does an output that comes out the same as before.
@@ -29,6 +29,8 @@ SPEC.md is a short brief. These are the places where another answer would change
 - `close` and `reopen` wait while the watcher copies a job's inputs. If one of them keeps the watcher waiting for 10 seconds, the watcher is held up until it ends.
 - If `close` or `reopen` is killed, or the disk fails, the change is made in whole or not at all. Running it again settles it.
 - An edit that `reopen` accepts is accepted just as it's written, and for the dates up to the last that had run by then. One that `watch` would have refused still needs `--accept`.
+- Reopening the first business day leaves the dates before it closed, and `close_after_days` closes those too. So moving a `first_date` back takes a `reopen` of the new first date.
+- A watcher that can't close the old dates is held up, and takes no file until it can. One that has been told to stop closes no more. One that's killed, or whose disk fails, just as it closes a date may not log that.
 - Only the watcher writes the page, so with none running it doesn't show a `close` or a `reopen`.
 - The books are state/books. If that's damaged, no job starts, and every command but `history` exits with 1, apart from a running watcher, which is held up. Removing it opens every date.
 - Under an edit that's refused, the status shows a new day on a closed date as waiting for the books to be reopened.
@@ -50,7 +52,7 @@ SPEC.md is a short brief. These are the places where another answer would change
 - A file isn't taken while it's open for writing. Linux can tell that only on a local disk, and only for the watcher's own user's files unless it runs as root. Any other file is taken as soon as its closing count is right.
 - Lines end in LF or CR LF, and nothing may follow the trailer. The names of jobs and feeds are 1 to 100 letters, digits, _ or -.
 - A process that a job leaves behind gets 10 seconds to exit. Then it's killed, and the run fails.
-- The watcher may take 10 seconds to notice a retry, a reopening, the end of a wait or a file that another machine wrote, and longer while it copies a large file. A job's time limit isn't enforced during a copy either.
+- The watcher may take 10 seconds to notice a new day, a retry, a reopening, the end of a wait or a file that another machine wrote, and longer while it copies a large file. A job's time limit isn't enforced during a copy either.
 - Signals count as one until the watcher logs that it's stopping, a quarter of a second after it notices the first.
 - If the disk is full or failing, the watcher starts nothing and keeps trying. It doesn't exit with a run's end unrecorded, even under `--once`, unless it gets a second signal. If the disk won't even take a write in place, `status` says that the watcher is held up, and only the log says why.
 - A watcher that's told to stop while it's held up exits with 1 and the reason. From then on it only records the ends of runs, so that's the only trouble that it can see mended.
