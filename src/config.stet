@@ -9,6 +9,7 @@ import ./jobs { Job, Minutes, Name, Need }
 pub type Config {
   pub readonly jobs: List<Job>,
   pub readonly max_running: Size,
+  pub readonly close_after_days: Days?,
   pub readonly source: List<u8>,  // the text that it was read from
 } where fit_together(@jobs)
 
@@ -42,9 +43,12 @@ pub data Objections { lines: List<Text> }
 
 type AtLeastOne = Int where 1 <= it <= 4_294_967_295
 
+type Days = Int where it >= 1
+
 // The file, as the operator writes it.
 data ConfigFile {
   max_running: AtLeastOne = 4,
+  close_after_days: Days? = none,
   calendars: Map<Text, Calendar> = Map(),
   jobs: Map<Text, JobEntry>,
 }
@@ -60,7 +64,7 @@ data JobEntry {
   time_limit_minutes: AtLeastOne? = none,
 }
 
-ConfigFile is Json
+ConfigFile is Json { null_is_none = false }
 
 pub fn parse(text: [u8]) -> Config {
   file = json.decode_strict<ConfigFile>(text) catch e { fail Invalid { message: "{e}" } }
@@ -69,7 +73,12 @@ pub fn parse(text: [u8]) -> Config {
   }
 
   all_jobs = file.jobs.map((name, entry) => read_job(name, entry, file.calendars))
-  Config { jobs: in_dependency_order(all_jobs), max_running: file.max_running, source: text }
+  Config {
+    jobs: in_dependency_order(all_jobs),
+    max_running: file.max_running,
+    close_after_days: file.close_after_days,
+    source: text,
+  }
 }
 
 pub fn Config.job(self, name: Str) -> read Job? { @jobs.first_where(job => job.name == name) }

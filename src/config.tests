@@ -85,3 +85,23 @@ test "a misspelled, repeated or out-of-range setting is refused" {
   expect problem_with(`"carry_days": 7`, `"carry_days": -1`).contains("carry_days")
   expect problem_with("2027-02-24", "2027-02-30").contains("holidays")
 }
+
+fn with_close_after_days(value: Str) -> Text {
+  billing_json.replace(`"jobs"`, "\"close_after_days\": {value}, \"jobs\"")
+}
+
+test "close_after_days is left out, or is a whole number of at least 1" {
+  expect billing().close_after_days is none
+  for days in [1, 7, Int.max_value()] {
+    expect parse(with_close_after_days("{days}")).close_after_days == days
+  }
+
+  for value in ["0", "-1", "1.5", `"7"`, "null", "true", "[7]"] {
+    expect parse(with_close_after_days(value)) fails Invalid { .. }
+  }
+}
+
+test "a job's optional fields may still be null" {
+  expect problem_with(`["rate"]`, `["rate"], "last_date": null`) == "nothing"
+  expect problem_with(`"calls": {}`, `"calls": {"from": null}`) == "nothing"
+}
