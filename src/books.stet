@@ -29,51 +29,90 @@ spec fn is_done_by(plan: [Schedule], job: Text, date: Date, run: Int) -> Bool {
   }
 }
 
-// Closes an open date and every earlier one. The plan has to reach just as far as that date.
-pub fn Books.close(edit self, date: Date, plan: [Schedule]) {
-  require not @is_closed(date)
-  proved require every each in plan {
-    each.end == max(each.job.first_date.day_number(), date.day_number() + 1)
+// The plan has every job's days through this date, and may have later ones.
+spec fn reaches(plan: [Schedule], date: Date) -> Bool {
+  every each in plan { each.end > date.day_number() }
+}
+
+pub spec fn is_done_through(plan: [Schedule], date: Date) -> Bool {
+  every each in plan {
+    every day in each.days {
+      if day.date.day_number() <= date.day_number() { day.standing is :done(_, _, _) }
+    }
   }
+}
 
-  // It's closed just if every job's days are done, and otherwise nothing changes.
-  claim succeeds == every each in plan {
-    every day in each.days { day.standing is :done(_, _, _) }
-  }
-
-  claim if succeeds { @through == date } else { identical(self, old self) }
-
-  // Each day that this closes is given the run that it's done by.
-  claim if succeeds {
-    every each in plan {
-      every day in each.days {
-        (old self).is_closed(day.date)
-          or @runs.get(JobDay { job: each.job.name, date: day.date }) is some(run)
-            and is_done_by(plan, each.job.name, day.date, run)
+// Each day that's closed now, and wasn't before, has the run that it's done by.
+spec fn has_runs_of(plan: [Schedule], before: Books, after: Books) -> Bool {
+  every each in plan {
+    every day in each.days {
+      if after.is_closed(day.date) and not before.is_closed(day.date) {
+        after.runs.get(JobDay { job: each.job.name, date: day.date }) is some(run)
+          and is_done_by(plan, each.job.name, day.date, run)
       }
     }
   }
+}
 
-  // A day that was closed already keeps its run.
-  claim every day, run in old @runs {
-    if (old self).is_closed(day.date) { @runs.get(day) == run }
-  }
-
-  unfinished = plan.filter_map(each => {
-    day = try each.days.first_where(day => day.standing is not :done(_, _, _))
-    JobDay { job: each.job.name, date: day.date }
+// No date has been opened, and a day that was closed already keeps its run.
+pub spec fn keeps_closed_days(before: Books, after: Books) -> Bool {
+  (every date: Date {
+    if before.is_closed(date) { after.is_closed(date) }
   })
+    and every day, run in before.runs {
+      if before.is_closed(day.date) { after.runs.get(day) == run }
+    }
+}
 
+// Closes an open date and every earlier one.
+pub fn Books.close(edit self, date: Date, plan: [Schedule]) {
+  require not @is_closed(date)
+  proved require reaches(plan, date)
+
+  // It's closed just if every job's days through it are done, and otherwise nothing changes.
+  claim succeeds == is_done_through(plan, date)
+  claim if succeeds { @through == date } else { identical(self, old self) }
+  claim has_runs_of(plan, old self, self) and keeps_closed_days(old self, self)
+
+  unfinished = first_unfinished_days(plan).filter(day => day.date.day_number() <= date.day_number())
   if not unfinished.is_empty() { fail Unfinished { days: unfinished } }
   for each in plan {
     for day in each.days {
-      if @is_closed(day.date) { continue }
+      if @is_closed(day.date) or day.date.day_number() > date.day_number() { continue }
       run = day.counted_run() else panic("every day is done")
       @runs[JobDay { job: each.job.name, date: day.date }] = run
     }
   }
 
   @through = date
+}
+
+// Closes as many dates as can be closed, up to `limit`.
+pub fn Books.close_up_to(edit self, limit: Date, plan: [Schedule]) {
+  proved require reaches(plan, limit)
+
+  claim every date: Date {
+    @is_closed(date)
+      == ((old self).is_closed(date)
+        or date.day_number() <= limit.day_number() and is_done_through(plan, date))
+  }
+
+  claim has_runs_of(plan, old self, self) and keeps_closed_days(old self, self)
+
+  var date = limit
+  for day in first_unfinished_days(plan) {
+    if day.date.day_number() <= date.day_number() { date = day.date.plus_days(-1) else return }
+  }
+
+  if @is_closed(date) { return }
+  @close(date, plan) catch _ { panic("every day through that date is done") }
+}
+
+fn first_unfinished_days(plan: [Schedule]) -> List<JobDay> {
+  plan.filter_map(each => {
+    day = try each.days.first_where(day => day.standing is not :done(_, _, _))
+    JobDay { job: each.job.name, date: day.date }
+  })
 }
 
 // Opens this date and every later one.

@@ -225,6 +225,23 @@ test "a correction reruns only open days, until the closed ones are reopened" {
   expect site.run_all() == ["rate 23", "balance 23", "balance 25"]
 }
 
+test "closing up to a limit stops before the first day that isn't done, and opens nothing" {
+  var site = site_with_calls([22, 23, 26])
+  site.books.close_up_to(feb(26), site.plan())
+  expect site.books.through == feb(21) and site.books.runs.is_empty()
+
+  _ = site.run_all()
+  for (limit, through, days) in [(22, 22, 2), (26, 24, 4), (22, 24, 4)] {
+    site.books.close_up_to(feb(limit), site.plan())
+    expect site.books.through == feb(through) and site.books.runs.size == days
+  }
+
+  // These days have lost their runs.
+  site.ledger = Ledger.new()
+  site.books.close_up_to(feb(26), site.plan())
+  expect site.books.through == feb(24) and site.books.runs.size == 4
+}
+
 test "a closed date with no run on record isn't run, and nor is what needs it" {
   var site = site_with_calls([22])
   _ = site.run_all()
@@ -488,6 +505,7 @@ type Move =
   | crash
   | run_all
   | close(ChainDay)
+  | close_up_to(ChainDay)
   | reopen(ChainDay)
 
 fn Chain.config(self) -> Config {
@@ -620,6 +638,16 @@ fn Trial.close(edit self, day: Int) {
   expect @site.close(day) == @model.close(day, @running.map(work => stage_and_day(work)))
 }
 
+// The model closes one date at a time, from the one before the jobs begin, until one is refused.
+fn Trial.close_up_to(edit self, limit: Int) {
+  @site.books.close_up_to(feb(limit), @site.plan())
+  for day in 21..=limit {
+    if not @model.close(day, @running.map(work => stage_and_day(work))) { break }
+  }
+
+  expect @site.books.through == feb(@model.closed_through)
+}
+
 fn Trial.reopen(edit self, day: Int) {
   @site.books.reopen(feb(day))
   @model.closed_through = min(@model.closed_through, day - 1)
@@ -681,6 +709,7 @@ test "whatever the rules, no job starts without an output that's due, or on one 
       :crash => while trial.running.pop() is some(work) { trial.site.end(work, :interrupted) }
       :run_all => trial.run_all()
       :close(day) => trial.close(day)
+      :close_up_to(day) => trial.close_up_to(day)
       :reopen(day) => trial.reopen(day)
     }
   }
