@@ -41,6 +41,12 @@ pub fn write_jobs(jobs: [Str], extra_holiday: Str? = none) {
   )
 }
 
+// Adds the setting to a jobs.json that lacks it.
+pub fn set_close_after_days(value: Str) {
+  rest = read_file("jobs.json") else panic("there's a jobs.json")
+  write_file("jobs.json", "\{\"close_after_days\": {value}, {rest.trim_prefix("\{")}")
+}
+
 // There's one customer, so every file has one number: minutes, cents a minute, or cents.
 fn data_file(feed: Str, date: Str, number: Int, revision: Int = 1) -> Text {
   "HDR|{feed}|{date}|{revision}\n{number}\nTRL|1\n"

@@ -12,7 +12,11 @@ const log_name = "events"
 // folder, says how many events it has. It may be behind, but is never ahead.
 const count_file: Path = "state/ledger.count"
 
-pub type Journal { pub readonly ledger: Ledger, log: wal.BlockingLog, event_count: Int }
+pub type Journal {
+  pub readonly ledger: Ledger,
+  log: wal.BlockingLog,
+  pub readonly event_count: Int,
+}
 
 pub fn Journal.open() -> Journal {
   // Opening the log would drop a last record that's been cut short, so it's checked first.

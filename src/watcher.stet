@@ -166,18 +166,43 @@ fn Watcher.round(edit self, signals: SignalQueue, edit reached: Step) {
     @is_config_remembered = true
   }
 
+  @close_old_dates()
+  events_before = @journal.event_count
   @inbox.take_files(@config, edit @journal)
   retries.record_all(edit @journal)
   reached = :starting
-  locked = books_file.lock(books_wait)
 
-  // No day runs on the strength of a reopening that a power cut could undo.
-  if locked.books.through != @closed_through { books_file.sync() }
-  @closed_through = locked.books.through
+  // A file that takes a correction back finishes days with no run, so there may be no next round.
+  if @journal.event_count > events_before { @close_old_dates() }
 
+  locked = @lock_books()
   if signals.next(wait: 0s) is not none { return @handle_signal(signals) }
   @start_ready_work(locked)
   reached = :end
+}
+
+// Nothing is done on the strength of a closing or a reopening that a power cut could undo.
+fn Watcher.lock_books(edit self) -> Locked {
+  locked = books_file.lock(books_wait)
+  if locked.books.through != @closed_through { books_file.sync() }
+  @closed_through = locked.books.through
+  locked
+}
+
+// Closes the dates that `close_after_days` allows, as far as their days are all done.
+fn Watcher.close_old_dates(edit self) {
+  days = @config.close_after_days else return
+  var locked = @lock_books()
+  now = Clock.now()
+  limit = @zone.to_local(now).date.plus_days(-days) else return
+  if locked.books.is_closed(limit) { return }
+
+  var books = copy locked.books
+  books.close_up_to(limit, plan.schedules(@config, @journal.ledger, locked.books, limit, now))
+  if books.through == locked.books.through { return }
+  locked.save(books)
+  @closed_through = books.through
+  Log.line("{system.unquoted_line(books.summary())}")
 }
 
 fn Watcher.start_ready_work(edit self, locked: Locked) {
