@@ -3,10 +3,14 @@
 import io
 import sim
 import server/scenarios {
-  check_all_or_nothing, check_concurrent, main_host, power_loss, run_command, start_command, wait,
-  write_file,
+  check_all_or_nothing, check_concurrent, main_host, move_clock, power_loss, run_command,
+  start_command, wait, write_file,
 }
-import ./example { balance, new_runs, rate, send, status, watch_once, with_billed_site }
+import ./example {
+  balance, new_runs, rate, send, set_close_after_days, status, watch_once, with_billed_site,
+  write_jobs,
+}
+import ./site { files_at }
 
 with scenarios
 
@@ -152,5 +156,98 @@ test "a reopening that a watcher has acted on outlasts a power cut, even if it w
     power_loss()
     main_host().start()
     expect status().contains("closed through 2026-12-30") == has_rerun
+  })
+}
+
+// In the rest, it's the watcher that closes the books.
+
+test "whatever fails as a watcher closes old dates, a late file is held and the closing lasts" {
+  set_time_limit(300s)
+  with_billed_site([rate, balance], () => {
+    set_close_after_days("7")
+    send("calls", "2026-12-31", 8, revision: 2)
+    sync_disk()
+    log = simulate(() => run_command("watch --once")).stderr
+    power_loss()
+    main_host().start()
+
+    // Once it has logged the closing or taken the file, the date stays closed without the setting.
+    if log.contains("closed through") or files_at("inbox/").is_empty() {
+      write_jobs([rate, balance])
+    }
+
+    expect watch_once() == [] and status().contains("closed through 2027-01-02")
+    expect status().contains("rate 2026-12-31: calls for 2026-12-31, revision 2")
+    expect run_command("reopen 2026-12-31").exit_code == 0 and watch_once() == reruns
+  })
+}
+
+// The first watcher may have written a run's end, and not synced it.
+test "days that a watcher closed after another was killed are still done after a power cut" {
+  set_time_limit(300s)
+  with_first_day_closed(() => {
+    set_close_after_days("4")
+    send("calls", "2027-01-05", 1)
+    sync_disk()
+    _ = simulate(only: [:crash, :process_crash], () => run_command("watch --once"))
+    _ = watch_once()
+
+    // A fault may have killed a job alone, and a failed day stays open.
+    for job in ["rate", "balance"] {
+      if run_command("retry {job}").exit_code == 0 { _ = watch_once() }
+    }
+
+    expect status().contains("closed through 2027-01-05")
+    power_loss()
+    main_host().start()
+    write_jobs([rate, balance])
+    send("calls", "2027-01-05", 2, revision: 2)
+    expect watch_once() == [] and status().contains("balance: 4 days done")
+  })
+}
+
+test "wherever a watcher has got to with closing old dates, it undoes no command's change" {
+  set_time_limit(120s)
+  run_as_written()
+  (command, through) = each(("close 2027-01-04", "2027-01-04"), ("reopen 2026-12-30", "2027-01-02"))
+  operation = each(1..=200)
+  with_first_day_closed(() => {
+    send("calls", "2026-12-30", 12, revision: 2)
+    expect watch_once() == []
+    set_close_after_days("7")
+    (watcher, other) = sim.pause_at_file_operation(
+      operation,
+      2s,
+      () => run_command("watch --once"),
+      _ => run_command(command),
+    )
+
+    if operation == 200 { expect other is none }  // So no operation was left out.
+    expect watcher.exit_code == 0 and (other else run_command(command)).exit_code == 0
+
+    // Only a reopening lets the held correction run.
+    expect (new_runs() + watch_once()).size == if command.starts_with("reopen") { 4 } else { 0 }
+    expect status().contains("closed through {through}")
+  })
+}
+
+test "a watcher that can't close old dates is held up, and takes no file until it can" {
+  with_first_day_closed(() => {
+    set_close_after_days("6")
+    _ = start_command("watch")
+    wait(1s)
+    var held: io.Lock? = main_host().run_function(() => {
+      io.lock("state/books.lock") catch e { panic("can't take the lock: {e}") }
+    })
+
+    move_clock(24h)
+    send("calls", "2027-01-04", 4, revision: 2)
+    wait(1m)
+    expect files_at("inbox/").size == 1
+    expect status().contains("The watcher is held up: state/books.lock")
+    main_host().run_function(() => { _ = held.take() })
+    wait(15s)
+    expect new_runs() == [] and files_at("inbox/") == [] and not status().contains("held up")
+    expect status().contains("closed through 2027-01-04")
   })
 }
