@@ -43,7 +43,7 @@ pub spec fn is_done_through(plan: [Schedule], date: Date) -> Bool {
 }
 
 // Each day that's closed now, and wasn't before, has the run that it's done by.
-spec fn has_runs_of(plan: [Schedule], before: Books, after: Books) -> Bool {
+pub spec fn has_runs_of(plan: [Schedule], before: Books, after: Books) -> Bool {
   every each in plan {
     every day in each.days {
       if after.is_closed(day.date) and not before.is_closed(day.date) {
@@ -99,16 +99,28 @@ pub fn Books.close_up_to(edit self, limit: Date, plan: [Schedule]) {
 
   claim has_runs_of(plan, old self, self) and keeps_closed_days(old self, self)
 
-  var date = limit
-  for day in first_unfinished_days(plan) {
-    if day.date.day_number() <= date.day_number() { date = day.date.plus_days(-1) else return }
-  }
-
+  date = last_done_date(plan, limit) else return
   if @is_closed(date) { return }
   @close(date, plan) catch _ { panic("every day through that date is done") }
 }
 
+// Returns the latest date up to `limit` that every job is done through.
+fn last_done_date(plan: [Schedule], limit: Date) -> Date? {
+  claim every date: Date {
+    (result is some(through) and date.day_number() <= through.day_number())
+      == (date.day_number() <= limit.day_number() and is_done_through(plan, date))
+  }
+
+  first = first_unfinished_days(plan).map(day => day.date).min_by(date => date.day_number())
+    else return limit
+  if first.day_number() > limit.day_number() { limit } else { first.plus_days(-1) }
+}
+
 fn first_unfinished_days(plan: [Schedule]) -> List<JobDay> {
+  claim every date: Date {
+    is_done_through(plan, date) == every day in result { day.date.day_number() > date.day_number() }
+  }
+
   plan.filter_map(each => {
     day = try each.days.first_where(day => day.standing is not :done(_, _, _))
     JobDay { job: each.job.name, date: day.date }

@@ -7,6 +7,7 @@ import system
 import time { Date }
 import zone
 import ./books
+import ./books_file
 import ./closing
 import ./commands
 import ./config
@@ -33,12 +34,18 @@ data Watch {
 
 Command is cli.Cli
 
-// These functions claim when a job may start, when a file may leave the inbox and when an edit of
-// jobs.json is remembered, and there's no way around them.
+// These functions claim when a job may start, when a file may leave the inbox, when an edit of
+// jobs.json is remembered and how the books may change, and there's no way around them.
 claim never uses exec.start except [runner.Runner.start]
 claim never uses runner.Runner.start except [watcher.Watcher.start_ready_work]
 claim never uses io.Folder.remove except [inbox.take_file]
 claim never uses edits.remember except [watcher.Watcher.round]
+
+claim never uses books_file.Locked.save except [
+  closing.close,
+  closing.reopen,
+  watcher.Watcher.close_old_dates,
+]
 
 fn local_zone() -> zone.Zone { zone.local(system.time_zone()) }
 

@@ -7,6 +7,7 @@ import system
 import tasks
 import time { Date }
 import zone { Zone }
+import ./books { has_runs_of, is_done_through, keeps_closed_days }
 import ./books_file { Locked }
 import ./config { Config, Objections }
 import ./edits
@@ -137,14 +138,22 @@ fn Watcher.round(edit self, signals: SignalQueue, edit reached: Step) {
     old @is_config_remembered or edits.remember(config: old @config) returned _
   }
 
+  // The same goes for closing old dates, which comes before any file is taken.
+  claim before Watcher.close_old_dates(_) {
+    Journal.check_durable returned _
+      and (old @is_config_remembered or edits.remember(config: old @config) returned _)
+  }
+
+  claim before Inbox.take_files(_, _, _) { Watcher.close_old_dates returned _ }
+
   claim if @is_config_remembered { old @is_config_remembered or edits.remember returned _ }
 
   // Accepted or not, a jobs.json is remembered only if it fits the books, which are locked.
   claim before edits.remember(config) {
-    last edits.closed_objections(checked, books) returned lines
+    last edits.closed_objections(checked, checked_books) returned lines
       and lines.is_empty()
       and identical(checked, config)
-      and any books_file.lock(_) returned locked { identical(books, locked.books) }
+      and any books_file.lock(_) returned locked { identical(checked_books, locked.books) }
   }
 
   // A signal that comes while a large file is copied starts nothing.
@@ -191,6 +200,32 @@ fn Watcher.lock_books(edit self) -> Locked {
 
 // Closes the dates that `close_after_days` allows, as far as their days are all done.
 fn Watcher.close_old_dates(edit self) {
+  // No date is closed that's more recent than the setting allows, by the clock's local date.
+  claim before Locked.save(_, saved) {
+    old @config.close_after_days is some(age)
+      and saved.through is some(through)
+      and last Clock.now returned time
+      and through.day_number() + age <= (old @zone).to_local(time).date.day_number()
+  }
+
+  // No date is opened, and no closed day's run changes.
+  claim before Locked.save(held, saved) { keeps_closed_days(held.books, saved) }
+
+  // As with `close`, every day through the date is done, and is given the run that it's done by.
+  claim before Locked.save(held, saved) {
+    saved.through is some(through)
+      and last plan.schedules(planned_config, ledger, planned_books, today, _) returned schedules
+      and identical(planned_config, old @config)
+      and identical(ledger, old @journal.ledger)
+      and identical(planned_books, held.books)
+      and through.day_number() <= today.day_number()
+      and is_done_through(schedules, through)
+      and has_runs_of(schedules, held.books, saved)
+  }
+
+  // A closing is logged only once it would survive a power cut.
+  claim before Log.line(_) { Locked.save returned _ }
+
   days = @config.close_after_days else return
   var locked = @lock_books()
   now = Clock.now()
