@@ -32,7 +32,7 @@ Each works in the current folder, which holds jobs.json.
 
 | Command | What it does |
 |-|-|
-| `watch [--once] [--accept]` | Takes the files that come to inbox/, runs the jobs, and keeps state/status.html up to date. With `--once`, it exits when nothing is running or ready. With `--accept`, it goes ahead with an edit that disturbs days. |
+| `watch [--once] [--accept]` | Takes the files that come to inbox/, runs the jobs, closes old dates if it's set to, and keeps state/status.html up to date. With `--once`, it exits when nothing is running or ready. With `--accept`, it goes ahead with an edit that disturbs days. |
 | `status` | Says what each job is waiting for, which date the books are closed through, which corrections are held, why any file was left in the inbox, and why the watcher is held up, if it is. |
 | `retry JOB [DATE]` | Has the watcher try failed runs again. |
 | `history JOB DATE` | Lists a day's runs, and the stored files that each read and wrote. |
@@ -54,7 +54,7 @@ A *feed* is a series of files, one for each business date. A file can have any n
 A correction has a higher revision, and the highest counts, whichever came first. A file stays in the inbox, with a reason in the status, if it's incomplete, has a wrong count, reuses a revision for other records, or is of a feed or a date that no job can use.
 
 ## Jobs
-example/jobs.json is a whole config. A calendar has `closed_on` weekdays and `holidays`, and `max_running` is 4 unless you set it.
+example/jobs.json is a whole config. A calendar has `closed_on` weekdays and `holidays`, and `max_running` is 4 unless you set it. `close_after_days` is [below](#closing-old-dates-automatically).
 
 | A job's field | Meaning |
 |-|-|
@@ -87,6 +87,15 @@ A closed day stays done, by the run that counted when it was closed, and open da
 
 After `reopen DATE`, the corrections that were held for those days rerun them in order. Both commands print which date the books are now closed through, work with or without a watcher, and start no job. Exit code 0 means that the change is in force, and will survive a power cut. If a watcher is about to rerun a day, either the closing is refused or that rerun never starts. A build from before `close` ignores the books, so restart an old watcher first.
 
+### Closing old dates automatically
+With `"close_after_days": 7` at the top level of jobs.json, the watcher closes each date once it's 7 calendar days before today. So on 2027-01-09 it keeps the books closed through 2027-01-02. The setting is a whole number of at least 1, and adding or changing it needs no `--accept`. Without it, nothing closes by itself.
+
+The watcher does this when it starts, also under `--once`, and as each new day comes. It closes before it takes any file, so a late file that was waiting in the inbox is held. Each time that it moves the date, it logs the sentence that `close` prints. It never opens a date, whatever happens to the setting or the clock. A watcher that refuses an edit closes nothing, and nor do `status` and `check`.
+
+**A day that isn't done keeps its date and all the later ones open,** for every job, as it does for `close`. The watcher closes the dates before it, and goes on once it's done. Until then a late file still reruns those open days, so see to any old day that the status lists as waiting or failed.
+
+**Stop the watcher before you reopen dates for an edit,** since a reopened date is closed again like any other. Then `reopen`, edit jobs.json, and start the watcher, with `--accept` if it asks. To have a late file billed, wait until the status lists it as held, and then `reopen`. Its days are rerun before they're closed again. One that's still in the inbox when you reopen may be held again.
+
 ## Editing jobs.json
 The watcher reads jobs.json when it starts, applies it to past dates too, and remembers it. An edit *disturbs* an open day that's done under the remembered file and isn't done by the same run under the new one. It also disturbs an open day that has ever succeeded, if that day or its job is gone. Then `watch` takes no file, starts nothing and exits with 2, naming each such job with its number of disturbed days and the first of them. `check` says the same, even while a watcher is running. `status` reads the file afresh, so it shows what would be rerun. `watch --accept` goes ahead, and the new file is then the remembered one.
 
@@ -112,6 +121,8 @@ These say what's never planned. That a day does become ready once it has its fil
 
 **The books** are closed through a date just if every day in the plan up to it is done. Each day that this closes is given the run that it's done by, and days that were closed already keep theirs. Reopening opens just that date and the later ones, and the other days keep their runs. `close` saves the books only after the call that syncs the ledger has succeeded, and they're saved by a call that syncs them. That `close` makes its plan from the right jobs.json and ledger, that the books read back as they were saved, and which corrections are listed as held, are only tested.
 
+**Old dates** are closed by the watcher only under `close_after_days`, and only if they're at least that old by the clock's local date. It never opens a date, or changes a closed day's run. Every day through the date is done, in a plan that it has just made from its jobs.json and ledger, and is given the run that it's done by. The date that it picks is the latest that this plan allows. It closes only after the calls that make the ledger and its jobs.json durable have succeeded, and logs a closing only after the call that saves and syncs the books has. That it does close as soon as a date is old enough, and so before it takes a late file, is only tested.
+
 **The status** leaves a day out only if it's done, and nothing has run for it since the run that counts. Wording and printing the days that it keeps are only tested.
 
 **A day is said to wait for good** just if it requires an output whose maker has no day that the rule accepts. That the status marks each such day, and that `check` finds the first, are only tested, against a day-by-day search.
@@ -131,11 +142,11 @@ Every event is checked against the ledger's rules before it's saved, and again w
 The rest is only tested:
 - That corrections reach every job, and that an optional output is waited for while its first run is on its way. The plan is compared with two slow models, on random orders of events. One has generated rules and calendars, runs that stay failed, and books that are closed and reopened.
 - That no held correction is lost or left off the list, against those models.
-- That the lock makes `close`, `reopen` and the watcher take turns, by pausing each at its file operations, and that their changes survive kills, power cuts and disk faults. That's simulated.
+- That the lock makes `close`, `reopen` and the watcher take turns, by pausing each at its file operations, and that their changes to the books survive kills, power cuts and disk faults. That's simulated.
 - That the order of the jobs in jobs.json changes no day. Plans are compared in every order, on generated histories in which feeds move from job to job.
 - That a held-up watcher shows in the status for just that long, and exits with 1 if it's stopped.
 - Reading headers, counts, digests and jobs.json, the time zone, retries and signals.
 - That nothing is lost, no success is repeated and no day runs under a jobs.json that isn't remembered, through kills, power cuts and disk faults, and that a ledger that's damaged, cut short or missing stops the watcher. That's simulated.
 - Real processes, their exit codes and signals, slow uploads, a year's backlog and a 200 MB file, by the scripts in test/.
 
-Measured by hand, a 2 GB file went through a job in 16 seconds, with 14 MB of memory. Two years' backlog for 20 trivial jobs, which is 14,600 runs, took two to three minutes. On that site, `close` and `reopen` each took under 0.1 seconds, and so did a status with 14,400 held corrections.
+Measured by hand, a 2 GB file went through a job in 16 seconds, with 14 MB of memory. Two years' backlog for 20 trivial jobs, which is 14,600 runs, took two to three minutes. On that site, `close` and `reopen` each took under 0.1 seconds, and so did a status with 14,400 held corrections. With `close_after_days`, the backlog took about 30% longer, since its dates are closed as it goes.
