@@ -72,7 +72,19 @@ pub fn Books.close(edit self, date: Date, plan: [Schedule]) {
   // It's closed just if every job's days through it are done, and otherwise nothing changes.
   claim succeeds == is_done_through(plan, date)
   claim if succeeds { @through == date } else { identical(self, old self) }
-  claim has_runs_of(plan, old self, self) and keeps_closed_days(old self, self)
+  claim keeps_closed_days(old self, self)
+
+  // Each day that this closes is given the run that it's done by.
+  claim if succeeds {
+    every each in plan {
+      every day in each.days {
+        (old self).is_closed(day.date)
+          or day.date.day_number() > date.day_number()
+          or @runs.get(JobDay { job: each.job.name, date: day.date }) is some(run)
+            and is_done_by(plan, each.job.name, day.date, run)
+      }
+    }
+  }
 
   unfinished = first_unfinished_days(plan).filter(day => day.date.day_number() <= date.day_number())
   if not unfinished.is_empty() { fail Unfinished { days: unfinished } }
