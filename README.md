@@ -104,6 +104,8 @@ An edit that takes a closed day away, or gives any job a new day on a closed dat
 A renamed job is a new one. To leave the old days alone, give a new input a `from`. To retire a job, leave it in jobs.json and give it a `last_date`, and give an `until` to any rule that requires its outputs.
 
 ## What's proved
+The proofs are about what's planned and recorded, and stop at the calls to the system. What the disk then holds, and what a job finds in its folder, are only tested. They say nothing of what a job does outside its outputs: when an earlier run stands again, the later run's work isn't undone.
+
 **The plan** says where each job stands on each day. These hold for any jobs, files, books and history of runs. src/freshness.stet has the exact words for the newest files.
 - A job's plan goes in order from its first date to today, skips no business day, and has no holiday, closed weekday or date after its `last_date`.
 - A day is ready only with every required file, and each file is of that date, or is no older than its `carry_days`. No file is ever from a later date.
@@ -111,30 +113,43 @@ A renamed job is a new one. To leave the old days alone, give a new input a `fro
 - An open day is ready, or counts as done, only with the newest files. Each is the highest revision of a file from outside, or the output of a day that's done. No later file that its rule accepts has been passed over, even an optional one.
 - If a day has ever succeeded and isn't done now, as after a correction, its outputs are in doubt. No open day whose rule would accept one is ready or done, unless it has a later date's.
 - A day counts as done only by a success that's on record. Inputs that have succeeded for a job and date are never ready again.
-- A job that needs the previous day is ready or done only when all its earlier open days are done. An open day also needs the day before it to be done, and has that day's outputs.
+- A job that needs the previous day is ready or done only when all its earlier open days are done. An open day also needs the day before it to be done, and gets the outputs that were made then. So it doesn't get an output that was added or renamed later.
 
-If jobs.json has given a feed a new source, "passed over" and "in doubt" cover only that source's files.
+The rules on passing files over and on outputs in doubt cover only a feed's present source. **Once a feed is taken out of a job's `outputs`, they don't protect what that job made earlier,** and a correction can rerun a day without it. See bug 1 in REVIEWS.md.
 
-These say what's never planned. That a day does become ready once it has its files is only tested. Two parts of that are proved: matching waits only for a required file or an output that's coming, and `wait_minutes` runs out just that long after the latest of the day's own files.
+The plan's rules say only what never happens. That a day does become ready once it has its files, and that it first waits out its `wait_minutes`, are only tested. Two steps are proved by themselves: picking a day's files waits only for a required file or an output that's coming, and a wait is timed from the latest of the day's own files.
 
 **The ledger** records each run with just the inputs that it's given, and never holds a later run of inputs that have succeeded. No event takes a file or a success off its record. It changes only once the event has been written to its log. That a restart finds all those events, or else refuses to go on, is only tested.
 
-**The books** are closed through a date just if every day in the plan up to it is done. Each day that this closes is given the run that it's done by, and days that were closed already keep theirs. Reopening opens just that date and the later ones, and the other days keep their runs. `close` saves the books only after the call that syncs the ledger has succeeded, and they're saved by a call that syncs them. That `close` makes its plan from the right jobs.json and ledger, that the books read back as they were saved, and which corrections are listed as held, are only tested.
+**The books** can be closed through a date if every day in the plan up to it is done, and not otherwise.
+- Each newly closed day is given the run that it's done by, and days that were closed already keep theirs.
+- Reopening opens just that date and the later ones, and the other days keep their runs.
+- Every save of the books syncs them, and `close` syncs the ledger first.
 
-**Old dates** are closed by the watcher only under `close_after_days`, and only if they're at least that old by the clock's local date. It never opens a date, or changes a closed day's run. Every day through the date is done, in a plan that it has just made from its jobs.json and ledger, and is given the run that it's done by. The date that it picks is the latest that this plan allows. It closes only after the calls that make the ledger and its jobs.json durable have succeeded, and logs a closing only after the call that saves and syncs the books has. That it does close as soon as a date is old enough, and so before it takes a late file, is only tested.
+That `close` plans from the right jobs.json and ledger, that `close` and `reopen` have saved their change when they exit with 0, and that it reads back the same, are only tested. So is the list of held corrections.
+
+**Old dates** are closed by the watcher only under `close_after_days`, and only if they're at least that old by the clock's local date.
+- It never opens a date, or changes a closed day's run.
+- It closes a date only if every day through it is done, in a plan that it has just made from its jobs.json and ledger. Each day is given the run that it's done by.
+- It closes only once the ledger and its jobs.json are synced, and logs a closing only once the books are.
+
+That it closes every date that it may, without delay and before it takes a late file, is only tested.
 
 **The status** leaves a day out only if it's done, and nothing has run for it since the run that counts. Wording and printing the days that it keeps are only tested.
 
-**A day is said to wait for good** just if it requires an output whose maker has no day that the rule accepts. That the status marks each such day, and that `check` finds the first, are only tested, against a day-by-day search.
+**A day counts as waiting for good** exactly when it requires an output whose maker has no day that the rule accepts. That the status marks each such day, and that `check` finds the first, are only tested, against a day-by-day search. Other days can wait forever too, such as one that requires an output that was added after its maker had done that day.
 
-**An edit's** list of disturbed days has just the open days that are done in the old plan and aren't done by the same run in the new one, and those that have ever succeeded and are gone. A second comparison finds nothing just if the edit's days on closed dates are the ones in the books. Unless it's given `--accept`, the watcher works only if the first comparison raised no objection, and it never remembers a jobs.json that the second objected to. It takes and starts nothing until the call that saves and syncs its jobs.json has succeeded. Reading the remembered file, making the two plans, turning the lists into objections and leaving out what `reopen` has accepted are only tested.
+**An edit** of jobs.json goes through two checks.
+- One finds exactly the open days that it disturbs: those that are done in the old plan and aren't done by the same run in the new one, and those that have ever succeeded and are gone. If it objects, the watcher does no work without `--accept`.
+- The other finds whether it adds or takes away a day on a closed date. If it objects, the watcher never remembers that jobs.json, even with `--accept`.
+- The watcher takes and starts nothing until it has saved and synced its jobs.json.
 
-**The watcher** starts only work that's ready in a plan that it has just made from the ledger and the books, for the clock's local date, and nothing for a date that those books have closed. Each round looks at the inbox first. The work that's picked includes the earliest ready day of every idle job, but that the watcher then starts it is only tested.
+Reading the remembered file, making the two plans, turning what's found into objections and leaving out what `reopen` has accepted are only tested.
+
+**The watcher** starts only work that's ready in a plan that it has just made from the ledger and the books, for the clock's local date, and nothing for a date that those books have closed. It looks at the inbox before it starts anything. It picks the earliest ready day of every idle job, but that it then starts them, up to `max_running`, is only tested.
 - A job's process starts only after each of its inputs has passed the check below, and the run and its inputs have been written to the ledger.
 - A process counts as ending well only if it exits with 0 and leaves nothing running. A success is recorded only with outputs that were just checked and stored, each under its own feed's name and the run's date. That a bad ending is then recorded as a failure is only tested.
 - The inbox never takes a file of a feed that a job makes, or reads one that the system says is open for writing. It removes only the file that it has read, after the calls that store and sync it have succeeded, and the ledger has its revision.
-
-Those proofs stop at the calls to the system. What the disk then holds, and what a job finds in its folder, are only tested.
 
 ## What's checked at run time, or only tested
 Every event is checked against the ledger's rules before it's saved, and again when it's read back, when the events are also counted. Every input's feed, date, count and SHA-256 are checked again as it's copied for a job. When jobs.json is read, the jobs are sorted, and a check makes sure that no feed has two makers and each job comes after those that it reads from. The plan's proof relies on that check.
