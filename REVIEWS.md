@@ -50,3 +50,71 @@ Each of these was seen. All but the first two are in README.md or NOTES.md, so t
 - Two years' backlog for 20 jobs took 87 seconds.
 
 Power cuts, full disks, network disks and senders that are other users weren't tried.
+
+## 2027-01-09, a second review, at 7b3672b
+The code is the same as above, so those two bugs are still open. This review looked at feeds that move between jobs, at senders that race the watcher, and at a job's processes. "The site" is as above.
+
+### Bugs
+**3. A new day is billed at a price that had been replaced, with no warning.** It takes a feed with two former makers, of which the later one reads from the earlier.
+
+    {"jobs": {
+      "base": {"command": ["./job", "raw", "0"], "first_date": "2027-01-04",
+               "inputs": {"raw": {}}, "outputs": ["list", "price"]},
+      "bill": {"command": ["./bill"], "first_date": "2027-01-04",
+               "inputs": {"calls": {}, "price": {"carry_days": 31}}}
+    }}
+
+    # ./job, a shell script, takes a discount off its input.
+    n=$(( $(sed -n 2p $SAMEDAY_INPUTS/$1) - $2 ))
+    for f in list price; do
+      printf 'HDR|%s|%s\n%s\nTRL|1\n' $f $SAMEDAY_DATE $n > $SAMEDAY_OUTPUTS/$f
+    done
+
+    # ./bill, another, bills the price.
+    sed -n 2p $SAMEDAY_INPUTS/price > bill.$SAMEDAY_DATE
+
+- Input:
+  1. Send `raw` with the record `100`, and any `calls`, both for 2027-01-04, and `watch --once`. The bill is 100.
+  2. Give `base` `"outputs": ["list"]`, add this job, and `watch --once --accept`. The bill is 80. Then `close 2027-01-04`.
+
+         "discount": {"command": ["./job", "list", "20"], "first_date": "2027-01-04",
+                      "inputs": {"list": {}}, "outputs": ["price"]}
+
+  3. So that prices can come from outside, give `discount` `"outputs": []` and `"last_date": "2027-01-04"`. `check` exits 0.
+  4. Send `calls` for 2027-01-05, and `watch --once`.
+- Right answer: the bill for 2027-01-05 is 80, from `discount`'s price. NOTES.md says, "Among several former makers, the latest comes first." Its exception doesn't apply, since neither maker reads from `bill`. The bill is 80 without step 3, and also if `discount` reads `raw` in place of `list`.
+- What it did: it carried over `base`'s old price, and **the bill was 100**. The status says `done run 1, with calls, price of 2027-01-04`, just as it does for the right bill. Without the `close`, step 3 is refused as disturbing 2027-01-04, though it should change nothing.
+
+**4. A job can outlive a watcher that's killed, and write over its own rerun.** It takes a SIGKILL to every process that runs the program's file, as in `kill -9 $(pidof /full/path/to/main)`. That's the watcher and one `stet-exec` helper for each running job.
+
+    {"jobs": {"j": {"command": ["./job"], "first_date": "2027-01-09", "inputs": {"a": {}}}}}
+
+    #!/usr/bin/env python3
+    import subprocess
+    subprocess.run(["sh", "-c", "n=$(sed -n 2p $SAMEDAY_INPUTS/a); sleep $n; echo $n > bill"], check=True)
+
+- Input: send `a` with the record `5` for 2027-01-09, and start `watch`. After 1.5 seconds, kill both processes that `pidof` lists. Send revision 2 with `1`, run `watch --once`, and wait 4 seconds.
+- Right answer: the bill is 1, as it is when the watcher alone is killed. README.md says, "If the watcher is killed, so are its jobs", and NOTES.md that a job runs one day at a time and that results end up made from the newest revisions.
+- What it did: run 1's `sh` lived on, and the new watcher started run 2 beside it without waiting. The bill was 1, and then **became 5 and stayed so**. The status says `done run 2`.
+
+### For the owner to decide
+Each of these was seen. All but the last follow from README.md or NOTES.md.
+- **While a correction's rerun has failed, an edit needs no `--accept` for the days that wait on it.** On the site, turning off `balance`'s `needs_previous_day` is refused. But first make `rate` fail on a correction for 2026-12-30, and `check` and `watch --once` pass the same edit. Two billed days were rerun, and the balance went from 100 to 15. That's just when someone is likely to edit jobs.json. Should a day that has ever succeeded be protected from reruns too?
+- **Two corrections that cancel out leave the wrong run's work in place, though neither is taken back.** On the site, move 2 minutes from 2026-12-30 to 2026-12-31, with a `watch --once` after each file. `balance` is rerun for 2027-01-04 and gives 90, and then run 1, of 100, stands again. A `balance` that also posts its result was left with 90.
+- **Nothing says that a running watcher has an older jobs.json.** With one running on the site, make 2027-01-05 a holiday. `check` exits 0, and the watcher still bills that date, which `status` then leaves out altogether. The next `watch` exits 2, so a reboot would stop all billing until someone accepts or undoes the edit.
+- **One mistyped revision silences later corrections.** After revision 20270104, a revision 3 with other records leaves the inbox and is logged as taken. Nothing runs, and the status doesn't mention it.
+- **A lost output stops a running total for good, if there's no backup.** With the stored `balances` for 2027-01-04 removed, the next day fails. Neither `retry` nor sending the same calls again makes it anew, though all its inputs are stored.
+- **A file that a job writes to `$SAMEDAY_OUTPUTS`, and that isn't in its `outputs`, is deleted when the run succeeds.** Nothing is logged. A file of rejected records would be lost that way.
+
+### What was tried, and held
+- 400 random histories that move feeds among four jobs and the outside, with corrections, `close` and `reopen`, against a separate model of which file each done day should have. None panicked, no unflagged edit changed a done day, and the order of jobs.json changed nothing. Three differed from the model. One was bug 3. In the other two, two jobs each read a feed that the other used to make, and one of them didn't get that old output, which NOTES.md can be read to allow.
+- Four senders that rewrote one name each about 20,000 times, in place, by appending and by renaming, beside a watcher and 2,665 calls of `status`. Each date ended on its last revision. At that pace, 74 uploads by `>` and `>>` were cut in two by the renaming to `taken-`, and their first parts stayed in the inbox with a reason. Two opens with O_NONBLOCK failed with EAGAIN.
+- Replacing or removing state/ or the ledger under a running watcher, which was held up and kept the new file. Removing the lock files, moving the site or the inbox, and replacing the program while it ran.
+- A file size limit in place of a full disk, 400 jobs with only 1,024 open files, a log on /dev/full, and closed standard streams.
+- Jobs that ignore SIGTERM past their limit, stop themselves, remove their folder, put links in it, send to their own inbox, or run another site. SIGTERM to the watcher and its helper together lets the job finish.
+- 14 forms of TZ, of which `right/UTC` and an unknown name were refused. Repeated and misspelled keys in jobs.json, and markup in a file's name.
+- A job with 1,001 inputs for 501 days took 75 seconds, and its status 0.2 seconds, on an 85 MB ledger.
+
+One small thing: after a second signal, the last page says that the watcher has stopped, but still shows its stopped runs as running. `status` has them as ready.
+
+Power cuts, a disk that's really full, network disks and other users still haven't been tried.
