@@ -318,6 +318,48 @@ test "check doesn't say that today will wait for good, if it's closed" {
   })
 }
 
+fn balance_making(outputs: Str) -> Text {
+  balance.replace(`["balance"]`, `["owing"]`).replace(`["balances"]`, outputs)
+}
+
+fn outputs_changed(feeds: Str) -> Text {
+  "balance: it needs the previous day, and the edit changes its outputs: {feeds}"
+}
+
+test "renaming the output of a job that needs the previous day needs the flag, closed or not" {
+  books = each("open", "closed", "reopened")
+  with_billed_site([rate, balance], () => {
+    if books != "open" { close("2027-01-04") }
+    write_jobs([rate, balance_making(`["owed"]`)])
+    if books == "reopened" { reopen("2026-12-30") }
+    send("calls", "2027-01-05", 1)
+    expect_refusal([outputs_changed("balances, owed")])
+    expect files_at("inbox/").size == 1
+
+    expect watch_once("--accept") == ["rate 2027-01-05 5", "owing 2027-01-05 105"]
+    expect files_at("state/files/owed/") == ["HDR|owed|2027-01-05|1\n105\nTRL|1\n"]
+    expect run_command("check").exit_code == 0
+  })
+}
+
+test "adding an output needs the flag only if its job needs the previous day" {
+  with_billed_site([rate, balance], () => {
+    write_jobs([rate, balance_making(`["balances", "summary"]`)])
+    expect_refusal([outputs_changed("summary")])
+    write_jobs([rate.replace(`["rated"]`, `["rated", "summary"]`), balance])
+    expect run_command("check").exit_code == 0 and watch_once() == []
+  })
+}
+
+test "renaming an output needs no flag if its job has never succeeded" {
+  with_new_site([rate, balance], () => {
+    send("calls", "2026-12-30", -1)
+    expect watch_once() == ["rate 2026-12-31 35", "rate 2027-01-04 15"]
+    write_jobs([rate, balance_making(`["owed"]`)])
+    expect run_command("check").exit_code == 0 and watch_once() == []
+  })
+}
+
 test "a watcher with a new job and a closing of its first date never both go ahead" {
   set_time_limit(120s)
   operation = each(1..=160)

@@ -104,11 +104,16 @@ fn pretend_job(name: Str) -> u8 {
 fn work(name: Str) {
   inputs = variable("SAMEDAY_INPUTS")
   if number_in("{inputs}/calls") < 0 { fail io.error("{inputs}/calls", :invalid) }
-  (feed, number) = match name {
+  (feeds, number) = match name {
     "convert" => ("roaming", 100)
     "rate" => {
       minutes = number_in("{inputs}/calls") + number_in("{inputs}/roaming")
       ("rated", minutes * number_in("{inputs}/tariff"))
+    }
+    "owing" => {  // This is balance's script, once it has been changed for a new name.
+      previous = variable("SAMEDAY_PREVIOUS")
+      name_before = if io.exists("{previous}/owed") { "owed" } else { "balances" }
+      ("balances owed summary", number_in("{previous}/{name_before}") + number_in("{inputs}/rated"))
     }
     else => {
       opening = number_in("{variable("SAMEDAY_PREVIOUS")}/balances")
@@ -119,7 +124,9 @@ fn work(name: Str) {
   date = variable("SAMEDAY_DATE")
   io.update("runs", earlier => concat([earlier else [], "{name} {date} {number}\n"]))
   if io.exists("slow") { _ = tasks.sleep(1m) }
-  io.save("{variable("SAMEDAY_OUTPUTS")}/{feed}", data_file(feed, date, number), durable: false)
+  for feed in feeds.words() {
+    io.save("{variable("SAMEDAY_OUTPUTS")}/{feed}", data_file(feed, date, number), durable: false)
+  }
 }
 
 fn variable(name: Literal) -> Setting { Env.get(name) else panic("a variable isn't set") }
