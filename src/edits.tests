@@ -360,6 +360,48 @@ test "renaming an output needs no flag if its job has never succeeded" {
   })
 }
 
+type Total = balances | owed | summary
+
+// What jobs.json may say of the job that keeps the running totals.
+data Totals { first: Total, others: List<Total>, needs_previous_day: Bool }
+
+fn Totals.write(self) {
+  feeds = Set.of([@first] + @others).keys().map(total => "\"{total.name}\"")
+  write_jobs([rate, balance_making("[{feeds.join(",")}]").replace("true", "{@needs_previous_day}")])
+}
+
+// The feeds that `history` lists in this role for one of balance's days.
+fn feeds_in_history(role: Str, date: Str) -> Set<Text> {
+  lines = run_command("history balance {date}").stdout.lines()
+  Set.of(
+    lines.filter_map(line => Text((try line.strip_prefix("  {role} state/files/")).cut('/').0))
+  )
+}
+
+test "no edit has a running total dropped, or begun from nothing, unless it's accepted" (
+  before: Totals,
+  after: Totals,
+) {
+  set_time_limit(120s)
+  with_new_site([rate, balance], () => {
+    before.write()
+    expect watch_once().size == 6
+    close("2027-01-04")  // So no day that has run can object.
+    after.write()
+    send("calls", "2027-01-05", 1)
+    is_refused = run_command("watch --once").exit_code == 2
+    if is_refused { expect watch_once("--accept").size == 2 }
+
+    is_carried_on =
+      feeds_in_history("output", "2027-01-04") == feeds_in_history("output", "2027-01-05")
+    has_total = before.needs_previous_day or after.needs_previous_day
+    expect is_refused == (has_total and not is_carried_on)
+    if after.needs_previous_day {
+      expect feeds_in_history("previous", "2027-01-05") == feeds_in_history("output", "2027-01-04")
+    }
+  })
+}
+
 test "a watcher with a new job and a closing of its first date never both go ahead" {
   set_time_limit(120s)
   operation = each(1..=160)
