@@ -19,6 +19,7 @@ SPEC.md is a short brief. These are the places where another answer would change
 11. A date is closed only when every job's days through it are done. No edit takes a closed day away, or adds a day on a closed date, even with `--accept`.
 12. No held correction is lost: once everything is reopened, the results end up as if the books had never been closed.
 13. The watcher never closes a date that's more recent than `close_after_days` allows, and never opens one.
+14. Unless it's accepted, no edit changes the outputs of a job that has succeeded and needs the previous day.
 
 ## Other rules that a user would notice
 - Two files are the same input if their feed, date and records are. A new revision number alone reruns nothing, and nor does an output that comes out the same as before.
@@ -29,6 +30,7 @@ SPEC.md is a short brief. These are the places where another answer would change
 - `close` and `reopen` wait while the watcher copies a job's inputs. If one of them keeps the watcher waiting for 10 seconds, the watcher is held up until it ends.
 - If `close` or `reopen` is killed, or the disk fails, the change is made in whole or not at all. Running it again settles it.
 - An edit that `reopen` accepts is accepted just as it's written, and for the dates up to the last that had run by then. One that `watch` would have refused still needs `--accept`.
+- A change to a job's `outputs` needs `--accept` if the job needs the previous day in either the remembered jobs.json or the new one. Their order doesn't count.
 - Reopening the first business day leaves the dates before it closed, and `close_after_days` closes those too. So moving a `first_date` back takes a `reopen` of the new first date.
 - A watcher that can't close the old dates is held up, and takes no file until it can. One that has been told to stop closes no more. One that's killed, or whose disk fails, just as it closes a date may not log that.
 - Only the watcher writes the page, so with none running it doesn't show a `close` or a `reopen`.

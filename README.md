@@ -99,6 +99,8 @@ The watcher does this when it starts, also under `--once`, and as each new day c
 ## Editing jobs.json
 The watcher reads jobs.json when it starts, applies it to past dates too, and remembers it. An edit *disturbs* an open day that's done under the remembered file and isn't done by the same run under the new one. It also disturbs an open day that has ever succeeded, if that day or its job is gone. Then `watch` takes no file, starts nothing and exits with 2, naming each such job with its number of disturbed days and the first of them. `check` says the same, even while a watcher is running. `status` reads the file afresh, so it shows what would be rerun. `watch --accept` goes ahead, and the new file is then the remembered one.
 
+**Changing which feeds are in the `outputs` of a job that needs the previous day** is refused in the same way, once that job has ever succeeded, even if all its days are closed. The message names the job and those feeds. After `--accept`, the job gets the previous day's outputs under their old names, so have its script read the old name if the new one isn't there.
+
 An edit that takes a closed day away, or gives any job a new day on a closed date, is refused even with `--accept`. `watch` and `check` exit with 2, and name each such job and its first such date. Any other edit leaves closed days as they stand, and needs no flag on their account. Reopening them accepts it, and no edit stops a `reopen`.
 
 A renamed job is a new one. To leave the old days alone, give a new input a `from`. To retire a job, leave it in jobs.json and give it a `last_date`, and give an `until` to any rule that requires its outputs.
@@ -139,9 +141,10 @@ That it closes every date that it may, without delay and before it takes a late 
 
 **A day counts as waiting for good** exactly when it requires an output whose maker has no day that the rule accepts. That the status marks each such day, and that `check` finds the first, are only tested, against a day-by-day search. Other days can wait forever too, such as one that requires an output that was added after its maker had done that day.
 
-**An edit** of jobs.json goes through two checks.
+**An edit** of jobs.json goes through three checks.
 - One finds exactly the open days that it disturbs: those that are done in the old plan and aren't done by the same run in the new one, and those that have ever succeeded and are gone. If it objects, the watcher does no work without `--accept`.
-- The other finds whether it adds or takes away a day on a closed date. If it objects, the watcher never remembers that jobs.json, even with `--accept`.
+- Another finds whether it changes the outputs of a job that has succeeded and needs the previous day, which takes `--accept` too.
+- The third finds whether it adds or takes away a day on a closed date. If it objects, the watcher never remembers that jobs.json, even with `--accept`.
 - The watcher takes and starts nothing until it has saved and synced its jobs.json.
 
 Reading the remembered file, making the two plans, turning what's found into objections and leaving out what `reopen` has accepted are only tested.

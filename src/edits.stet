@@ -1,6 +1,7 @@
 // Remembers the jobs.json that the watcher last started with, and finds the days that an edit of it
 // disturbs. Those are done under the remembered file and aren't done by the same run under the new
 // one, or have ever succeeded and are gone. Closed days can't be disturbed, added or taken away.
+// An edit can also break a running total, by changing the outputs that one day hands to the next.
 import error
 import io
 import time { Date }
@@ -139,6 +140,33 @@ pub fn objections(edited: Config, books: Books) -> List<Text> {
 
   if not lines.is_empty() {
     lines.push("those days have been done. Undo the edit, or use `watch --accept` to go ahead")
+  }
+
+  lines + output_objections(original, edited, ledger)
+}
+
+// The next day would get the previous day's outputs under their old names, even a closed day's.
+fn output_objections(original: Config, edited: Config, ledger: Ledger) -> List<Text> {
+  claim result.is_empty() == every before in original.jobs {
+    if edited.job(before.name) is some(after)
+        and (before.needs_previous_day or after.needs_previous_day)
+        and any day, runs in ledger.runs { day.job == before.name and runs.has_any_success() } {
+      (every feed in before.outputs { after.outputs.has(feed) })
+        and every feed in after.outputs { before.outputs.has(feed) }
+    }
+  }
+
+  var lines = original.jobs.filter_map(before => {
+    after = try edited.job(before.name)
+    if not before.needs_previous_day and not after.needs_previous_day { return none }
+    feeds = before.outputs.filter(feed => not after.outputs.has(feed))
+      + after.outputs.filter(feed => not before.outputs.has(feed))
+    if feeds.is_empty() or not ledger.has_any_success(before.name) { return none }
+    "job {before.name}: it needs the previous day, and the edit changes its outputs: {feeds.join(", ")}"
+  })
+
+  if not lines.is_empty() {
+    lines.push("the next day would get the old outputs. Undo the edit, or use `watch --accept`")
   }
 
   lines

@@ -466,6 +466,12 @@ fn changed(job: Str, change: Change) -> Text? {
   }
 }
 
+fn Edit.renames_balances(self) -> Bool { @target is :balancing and @change is :new_output_name }
+
+fn Edit.has_balance(self) -> Bool {
+  not (@target is :balancing and @change is :new_name | :removed)
+}
+
 fn Edit.write(self) {
   jobs = Target.all.filter_map(each => {
     if each == @target { changed(each.entry, @change) } else { Text(each.entry) }
@@ -499,11 +505,11 @@ test "an edit is refused just if a done day would change, or one that has succee
 ) {
   set_time_limit(120s)
   with_billed_site([convert, rate, balance], () => {
-    var before = listed_days()
+    var before = listed_days(), remembered: Edit? = none
     for attempt in edits {
       attempt.write()
       after = listed_days()
-      disturbed = before.filter_map((job, days) => {
+      var disturbed = before.filter_map((job, days) => {
         lost = days.filter_map((date, run) => {
           is_lost = match after.get(job)?.get(date) {
             some(new_run) => run is not none and new_run != run
@@ -516,20 +522,30 @@ test "an edit is refused just if a done day would change, or one that has succee
         "{job}: the edit disturbs {lost.size.with_noun("day", "days")}, from {try lost.first()}"
       })
 
+      was_renamed = remembered?.renames_balances() == true
+      if before.has("balance")
+          and attempt.has_balance()
+          and was_renamed != attempt.renames_balances() {
+        disturbed.push(
+          outputs_changed(
+            if was_renamed { "new-balances, balances" } else { "balances, new-balances" }
+          )
+        )
+      }
+
       if disturbed.is_empty() {
         for run in watch_once() {
           [job, date, _] = run.words().list() else panic("that's not a run")
           expect before.get(job)?.get(date) is not some(some(_))
         }
-
-        before = listed_days()
       } else {
         expect_refusal(disturbed.sorted().map(line => line[..]))
-        if attempt.is_accepted {
-          _ = watch_once("--accept")
-          before = listed_days()
-        }
+        if not attempt.is_accepted { continue }
+        _ = watch_once("--accept")
       }
+
+      before = listed_days()
+      remembered = attempt
     }
   })
 }

@@ -46,6 +46,10 @@ const no_runs = Runs.new()
 
 pub fn Ledger.runs_of(self, day: JobDay) -> read Runs { @runs.get(day) else no_runs }
 
+pub fn Ledger.has_any_success(self, job: Str) -> Bool {
+  @runs.any((day, runs) => day.job == job and runs.has_any_success())
+}
+
 // Returns the delivery that counts. That's the highest revision, whenever it came.
 pub fn Ledger.newest(self, feed: Str, date: Date) -> read Delivery? {
   claim if result is some(newest) { newest.version.date == date }
