@@ -48,7 +48,7 @@ pub fn set_close_after_days(value: Str) {
 }
 
 // There's one customer, so every file has one number: minutes, cents a minute, or cents.
-fn data_file(feed: Str, date: Str, number: Int, revision: Int = 1) -> Text {
+pub fn data_file(feed: Str, date: Str, number: Int, revision: Int = 1) -> Text {
   "HDR|{feed}|{date}|{revision}\n{number}\nTRL|1\n"
 }
 
@@ -129,10 +129,10 @@ fn work(name: Str) {
   }
 }
 
-fn variable(name: Literal) -> Setting { Env.get(name) else panic("a variable isn't set") }
+pub fn variable(name: Literal) -> Setting { Env.get(name) else panic("a variable isn't set") }
 
 // A file that the job wasn't given counts as 0.
-fn number_in(path: Path) -> Int {
+pub fn number_in(path: Path) -> Int {
   text = io.read_text(path) catch io.Error { reason: :missing, .. } { return 0 }
   text.lines()[1].to_int() else panic("a record is a number")
 }
