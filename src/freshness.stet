@@ -4,6 +4,7 @@ import time { Date }
 import ./config { Config }
 import ./jobs { Job }
 import ./ledger { Ledger }
+import ./old_outputs
 import ./runs { Files, Version }
 import ./schedule { Day, Schedule }
 
@@ -70,17 +71,35 @@ pub spec fn is_due(made: Day, feed: Text) -> Bool {
   if made.standing is :done(_, outputs, _) { outputs.has(feed) } else { made.is_expected }
 }
 
-// It's the highest revision of a file from outside, or an output of a day that's done.
-pub spec fn is_current(feed: Text, version: Version, all: [Schedule], ledger: Ledger) -> Bool {
+// The job makes this feed, or it's the latest of those that used to, and made it for this date.
+pub spec fn is_source(job: Job, feed: Text, date: Date, config: Config, ledger: Ledger) -> Bool {
+  job.outputs.has(feed) or old_outputs.maker(config, ledger, feed, date) == job.name
+}
+
+// It's the highest revision of a file from outside, or an output of a day that's done, which no
+// other job has replaced.
+pub spec fn is_current(
+  feed: Text,
+  version: Version,
+  all: [Schedule],
+  config: Config,
+  ledger: Ledger,
+) -> Bool {
   ledger.newest(feed, version.date)?.version == version or any maker in all {
-    any made in maker.days { output_of(made, feed) == version }
+    is_source(maker.job, feed, version.date, config, ledger)
+      and any made in maker.days { output_of(made, feed) == version }
   }
 }
 
-pub spec fn has_only_current_files(reader: Schedule, all: [Schedule], ledger: Ledger) -> Bool {
+pub spec fn has_only_current_files(
+  reader: Schedule,
+  all: [Schedule],
+  config: Config,
+  ledger: Ledger,
+) -> Bool {
   every day in reader.days {
     if schedule.inputs_of(reader.job, day, ledger) is some(inputs) {
-      every feed, version in inputs.files { is_current(feed, version, all, ledger) }
+      every feed, version in inputs.files { is_current(feed, version, all, config, ledger) }
     }
   }
 }

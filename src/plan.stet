@@ -52,9 +52,11 @@ pub fn schedules(
     every maker in result { freshness.has_newest_outputs(reader, maker, ledger) }
   }
 
-  // And it has no other files, such as an older revision or the output of a run that's been
-  // replaced.
-  claim every reader in result { freshness.has_only_current_files(reader, result, ledger) }
+  // And it has no other files, such as an older revision, or an output that another run or another
+  // job has replaced.
+  claim every reader in result {
+    freshness.has_only_current_files(reader, result, config, ledger)
+  }
 
   ordered = config.with_former_makers(ledger.makers)
   all = plan_in_order(ordered, ledger, books, today, now)
@@ -87,7 +89,7 @@ fn plan_in_order(
     invariant ends_before(shelf, first_date.day_number() + passed)
     invariant is_latest_first(unshelved) and is_behind(shelf, unshelved, ledger)
     invariant misses_no_delivery(shelf, unshelved, config, ledger)
-    invariant is_sound(all, config, ledger, books) and is_stocked(shelf, all, ledger)
+    invariant is_sound(all, config, ledger, books) and is_stocked(shelf, all, config, ledger)
 
     spec earlier = shelf
     shelve_deliveries(edit shelf, edit unshelved, date, ledger)
@@ -101,7 +103,7 @@ fn plan_in_order(
       invariant has_reached(all, config, date.day_number(), next)
       invariant ends_before(shelf, date.day_number() + 1)
       invariant has_deliveries(shelf, date.day_number() + 1, config, ledger)
-      invariant is_sound(all, config, ledger, books) and is_stocked(shelf, all, ledger)
+      invariant is_sound(all, config, ledger, books) and is_stocked(shelf, all, config, ledger)
 
       plan_day(edit all, next, date, edit shelf, config, ledger, books, now)
     }
@@ -124,20 +126,20 @@ fn plan_day(
   proved require 0 <= next < all.size and has_reached(all, config, date.day_number(), next)
   proved require ends_before(shelf, date.day_number() + 1)
   proved require has_deliveries(shelf, date.day_number() + 1, config, ledger)
-  proved require is_sound(all, config, ledger, books) and is_stocked(shelf, all, ledger)
+  proved require is_sound(all, config, ledger, books) and is_stocked(shelf, all, config, ledger)
 
   claim has_reached(all, config, date.day_number(), next + 1)
   claim ends_before(shelf, date.day_number() + 1)
   claim has_deliveries(shelf, date.day_number() + 1, config, ledger)
-  claim is_sound(all, config, ledger, books) and is_stocked(shelf, all, ledger)
+  claim is_sound(all, config, ledger, books) and is_stocked(shelf, all, config, ledger)
 
   all[next].add_date(date, shelf, config, ledger, books, now)
   spec planned = all[next]
   prove freshness.has_newest_deliveries(planned, config, ledger)
 
-  proof files_stay_current(old all, all, next, date, ledger)
-  prove offers_only_current_files(shelf, all, ledger)
-  prove freshness.has_only_current_files(planned, all, ledger)
+  proof files_stay_current(old all, all, next, date, config, ledger)
+  prove offers_only_current_files(shelf, all, config, ledger)
+  prove freshness.has_only_current_files(planned, all, config, ledger)
 
   // The new day was matched against a shelf that had every job's outputs.
   prove every maker in old all { freshness.has_newest_outputs(planned, maker, ledger) } by {

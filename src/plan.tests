@@ -721,7 +721,7 @@ test "whatever the rules, no job starts without an output that's due, or on one 
   trial.run_all()
 }
 
-// The last two tests move two feeds from job to job, and list the jobs in every order.
+// The last tests move two feeds from job to job.
 
 // Job n needs the outside feed "in{n}". `makers[f]` makes "feed{f}", and job n reads it by
 // `rules[n][f]`.
@@ -753,6 +753,18 @@ fn Layout.config(self, order: [Int; 3]) -> Config? {
     expect e.message.starts_with("these jobs wait for their own outputs")
     return none
   }
+}
+
+fn Layout.without(self, is_taken_out: [Bool; 2]) -> Layout {
+  var edited = self
+  for feed, maker in @makers {
+    if is_taken_out[feed] and maker is some(stage) {
+      edited.makers[feed] = none
+      edited.rules[stage][feed] = none
+    }
+  }
+
+  edited
 }
 
 fn Site.send_own_files(edit self, day: Int, revision: Revision = 1) {
@@ -796,16 +808,82 @@ test "taking a feed out of a job's outputs leaves every day done, in any order" 
   _ = site.run_all()
   expected = site.days_by_job()
 
-  var edited = layout
-  for feed, maker in layout.makers {
-    if is_taken_out[feed] and maker is some(stage) {
-      edited.makers[feed] = none
-      edited.rules[stage][feed] = none
+  for order in orders {
+    site.config = layout.without(is_taken_out).config(order) else panic("it has no new dependency")
+    expect site.days_by_job() == expected
+  }
+}
+
+// A site with just the 22nd, and what a person who had watched it would know.
+type History {
+  site: Site,
+  made_by: List<(Text, Text)> = [],  // a feed and a job, for each output that a run has made
+}
+
+// Each layout's makers get a correction, so that they make their new feeds. Other runs may stand.
+fn History.of(layouts: [Layout]) -> History {
+  var history = History { site: Site { config: billing(), now: noon(22) } }
+  history.site.send_own_files(22)
+  for layout in layouts {
+    history.site.config = layout.config(orders[0]) else continue
+    for feed, maker in layout.makers {
+      if maker is some(stage) and not history.made_by.has(("feed{feed}", "{stage}")) {
+        history.correct(stage)
+      }
     }
+
+    history.run_all()
   }
 
-  for order in orders {
-    site.config = edited.config(order) else panic("it has no new dependency")
-    expect site.days_by_job() == expected
+  history
+}
+
+fn History.correct(edit self, stage: Int) {
+  revision = (@site.ledger.newest("in{stage}", feb(22))?.revision else 0) + 1
+  @site.deliver("in{stage}", 22, "{stage}-22.{revision}", revision)
+}
+
+fn History.run_all(edit self) {
+  while @site.start_next() is some(work) {
+    @site.succeed(work)
+    for feed in @site.config.job(work.day.job)?.outputs else [] {
+      @made_by.push((feed, work.day.job))
+    }
+  }
+}
+
+fn History.output(self, job: Str, feed: Str) -> Version? {
+  :done(_, outputs, _) = @site.standing(job, 22) else return none
+  copy outputs.get(feed)
+}
+
+// The job that makes the feed now, if it has the file, or else the last other one to have made it.
+fn History.source(self, feed: Str) -> Text? {
+  present = @site.config.producer(feed)?.name
+  if present is some(job) and @output(job, feed) is not none { return Text(job) }
+  copy @made_by.last_where(((made, job)) => made == feed and job != present)?.1
+}
+
+// The other jobs' outputs that each job is done with.
+fn History.outputs_used(self) -> List<(Text, Text, Version)> {
+  @site.plan().flat_map(each => {
+    run = each.days.first()?.counted_run() else return []
+    inputs = @site.ledger.runs_of(JobDay { job: each.job.name, date: feb(22) }).all[run - 1].inputs
+    inputs.files.filter_map((feed, version) => {
+      if feed.starts_with("feed") { (Text(each.job.name), copy feed, copy version) } else { none }
+    })
+  })
+}
+
+test "however feeds have moved, no day is done with an output that another job has replaced" (
+  layouts: Layouts,
+  is_taken_out: [Bool; 2],
+  corrected: Stage?,
+) {
+  var history = History.of(layouts + layouts.last_items(1).map(last => last.without(is_taken_out)))
+  if corrected is some(stage) { history.correct(stage) }
+  history.run_all()
+  for (_, feed, version) in history.outputs_used() {
+    expect history.source(feed) is some(maker) and history.output(maker, feed) == version
   }
 }

@@ -7,13 +7,14 @@ spec fn is_sound(all: [Schedule], config: Config, ledger: Ledger, books: Books) 
     agrees_with_ledger(reader, ledger)
       and agrees_with_books(reader, ledger, books)
       and freshness.has_newest_deliveries(reader, config, ledger)
-      and freshness.has_only_current_files(reader, all, ledger)
+      and freshness.has_only_current_files(reader, all, config, ledger)
       and every maker in all { freshness.has_newest_outputs(reader, maker, ledger) }
   }
 }
 
-spec fn is_stocked(shelf: Shelf, all: [Schedule], ledger: Ledger) -> Bool {
-  offers_only_current_files(shelf, all, ledger) and every maker in all { has_outputs(shelf, maker) }
+spec fn is_stocked(shelf: Shelf, all: [Schedule], config: Config, ledger: Ledger) -> Bool {
+  offers_only_current_files(shelf, all, config, ledger)
+    and every maker in all { has_outputs(shelf, maker) }
 }
 
 // The shelf has this offer for the feed, or one of a later date.
@@ -171,9 +172,14 @@ proof fn outputs_stay(before: Shelf, after: Shelf, job: Job, date: Date, maker: 
   claim has_outputs(after, maker)
 }
 
-spec fn offers_only_current_files(shelf: Shelf, all: [Schedule], ledger: Ledger) -> Bool {
+spec fn offers_only_current_files(
+  shelf: Shelf,
+  all: [Schedule],
+  config: Config,
+  ledger: Ledger,
+) -> Bool {
   every feed, offer in shelf {
-    if offer is :present(version, _) { freshness.is_current(feed, version, all, ledger) }
+    if offer is :present(version, _) { freshness.is_current(feed, version, all, config, ledger) }
   }
 }
 
@@ -183,6 +189,7 @@ proof fn files_stay_current(
   after: [Schedule],
   next: Int,
   date: Date,
+  config: Config,
   ledger: Ledger,
 ) {
   require 0 <= next < before.size and after.size == before.size
@@ -191,8 +198,8 @@ proof fn files_stay_current(
 
   claim every feed: Text {
     every version: Version {
-      if freshness.is_current(feed, version, before, ledger) {
-        freshness.is_current(feed, version, after, ledger)
+      if freshness.is_current(feed, version, before, config, ledger) {
+        freshness.is_current(feed, version, after, config, ledger)
       }
     }
   }

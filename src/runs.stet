@@ -32,6 +32,10 @@ pub data Run { inputs: Inputs, started: Moment, ending: Ending? = none, is_retri
 
 pub fn Run.has_succeeded(self) -> Bool { @ending is some(Ending { outcome: :succeeded(_), .. }) }
 
+pub fn Run.has_made(self, feed: Str) -> Bool {
+  @ending is some(Ending { outcome: :succeeded(outputs), .. }) and outputs.has(feed)
+}
+
 // Returns why the run failed, unless it didn't or someone has asked for another try.
 pub fn Run.open_failure(self) -> Str? {
   some(Ending { outcome: :failed(reason), .. }) = @ending else return none
