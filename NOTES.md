@@ -45,7 +45,7 @@ SPEC.md is a short brief. These are the places where another answer would change
 - A failed run isn't tried again until someone asks, or its inputs change.
 - A correction doesn't stop a run that's under way. That run is recorded, but no job gets its outputs.
 - An optional or carried input that another job makes is waited for while that job's run is on its way, or has to be redone. If that job is itself missing a file, or has failed and never succeeded, the input is just late.
-- If a feed is taken out of a job's `outputs`, what the job made earlier is used only for dates that have no other file of that feed, from outside or from the job that makes it now. Among several former makers, the latest comes first. But if the former maker now reads from a job, even indirectly, that job doesn't get its old output of the same date. A correction that reruns the former maker leaves that date without the feed.
+- If a feed is taken out of a job's `outputs`, what the job made earlier is used only for dates that have no other file of that feed, from outside or from the job that makes it now. Of the former makers that made it for a date, only the latest counts, even if it reads from an earlier one. But if the former maker now reads from a job, even indirectly, that job doesn't get its old output of the same date. A correction that reruns the former maker leaves that date without the feed, and an earlier maker's doesn't come back.
 - The remembered jobs.json is state/jobs.json. If it's damaged, `check`, `close` and `watch` exit with 1 until `watch --accept` replaces it. If it's removed, the next edit needs no flag, but still has to fit the closed days.
 - An edit is judged on every day that has run, whatever the clock says, and as if any unfinished runs had been interrupted. Files that are still in the inbox don't count, so one that the edit makes usable comes as a correction.
 - Once a day has run, a correction doesn't start its `wait_minutes` again.

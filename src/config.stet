@@ -116,23 +116,19 @@ pub fn Config.with_former_makers(self, makers: Map<Text, List<Text>>) -> Config 
   Config { ..self, jobs: @jobs.sorted_by(job => order.find(job.name) else panic("it was sorted")) }
 }
 
-// Returns pairs of a job and one that should come before it. Where pairs conflict the earlier one
-// wins, so they're listed in an order that doesn't depend on the file's.
+// Returns pairs of a job and a former maker of a feed that it reads. Where pairs conflict the
+// earlier one wins, so they're listed in an order that doesn't depend on the file's.
 fn Config.former_dependencies(self, makers: Map<Text, List<Text>>) -> List<(Text, Text)> {
-  var of_readers = List<(Text, Text)>(), of_makers = List<(Text, Text)>()
+  var pairs = List<(Text, Text)>()
   for feed, names in makers {
-    former = names.filter(name => @job(name) is some(job) and not job.outputs.has(feed))
-    for at, maker in former {
+    for maker in names.filter(name => @job(name) is some(job) and not job.outputs.has(feed)) {
       for job in @jobs {
-        if job.inputs.has(feed) { of_readers.push((job.name, maker)) }
+        if job.inputs.has(feed) { pairs.push((job.name, maker)) }
       }
-
-      // If several have an old output for a date, it's the first one's that's offered.
-      for newer_maker in former[..at] { of_makers.push((maker, newer_maker)) }
     }
   }
 
-  of_readers.sorted() + of_makers.sorted()
+  pairs.sorted()
 }
 
 fn read_job(name: Str, entry: JobEntry, calendars: Map<Text, Calendar>) -> Job {

@@ -152,7 +152,7 @@ fn plan_day(
     maker_may_grow(reader, (old all)[next], planned, date, ledger)
   }
 
-  all[next].offer_outputs(date, edit shelf)
+  all[next].offer_outputs(date, edit shelf, config, ledger)
   prove is_restocked(old shelf, shelf, planned.job, date)
   prove every at, maker in old all { has_outputs(shelf, maker) } by {
     jobs_are_apart(config, at, next)

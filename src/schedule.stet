@@ -2,9 +2,11 @@
 import time { Date }
 import ./books { Books }
 import ./config { Config }
+import ./freshness
 import ./jobs { Job }
 import ./ledger { Delivery, JobDay, Ledger }
 import ./matching { Shelf, Wait }
+import ./old_outputs
 import ./runs { Ending, Files, Inputs, Runs }
 
 // `failed` and `done` are about the inputs that the day should have now. So a correction needs no
@@ -187,7 +189,7 @@ pub fn Schedule.add_date(
 }
 
 // Puts the job's outputs for the date that was just added on the shelf, for the jobs after it.
-pub fn Schedule.offer_outputs(self, date: Date, edit shelf: Shelf) {
+pub fn Schedule.offer_outputs(self, date: Date, edit shelf: Shelf, config: Config, ledger: Ledger) {
   // It adds only offers of this date, and replaces one of this date only if it makes that feed.
   claim every feed, _ in old shelf { shelf.has(feed) }
   claim every feed, offer in shelf {
@@ -195,10 +197,12 @@ pub fn Schedule.offer_outputs(self, date: Date, edit shelf: Shelf) {
       or offer.date() == date and (@job.outputs.has(feed) or (old shelf).get(feed)?.date() != date)
   }
 
-  // It offers no file but the outputs of a day that's done.
+  // It offers no file but the outputs of a day that's done, and none that another job has replaced.
   claim every feed, offer in shelf {
     if offer is :present(version, _) and (old shelf).get(feed) != offer {
-      @days.last()?.standing is some(:done(_, outputs, _)) and outputs.get(feed) == version
+      @days.last()?.standing is some(:done(_, outputs, _))
+        and outputs.get(feed) == version
+        and freshness.is_source(@job, feed, date, config, ledger)
     }
   }
 
@@ -221,14 +225,26 @@ pub fn Schedule.offer_outputs(self, date: Date, edit shelf: Shelf) {
         if not _rest.has(each) and @job.outputs.has(each) { shelf.get(each) == :present(made, at) }
       }
 
-      // The job may no longer make this feed. Then whatever else has it for this date comes first.
-      if @job.outputs.has(feed) or shelf.get(feed)?.date() != date {
-        shelf[feed] = :present(version, at)
-      }
+      if @speaks_for(feed, date, shelf, config, ledger) { shelf[feed] = :present(version, at) }
     }
   } else if day.is_expected {
     for feed in @job.outputs { shelf[feed] = :coming(date) }
   }
+}
+
+// The job may no longer make this feed. Then a file of this date from outside comes first, and so
+// does one from the job that makes it now, or from a later former maker.
+fn Schedule.speaks_for(
+  self,
+  feed: Str,
+  date: Date,
+  shelf: Shelf,
+  config: Config,
+  ledger: Ledger,
+) -> Bool {
+  @job.outputs.has(feed)
+    or shelf.get(feed)?.date() != date
+      and old_outputs.maker(config, ledger, feed, date) == @job.name
 }
 
 // It's done by the run with this number, whatever files there are now. It lacks that run only under
