@@ -134,5 +134,5 @@ pub fn variable(name: Literal) -> Setting { Env.get(name) else panic("a variable
 // A file that the job wasn't given counts as 0.
 pub fn number_in(path: Path) -> Int {
   text = io.read_text(path) catch io.Error { reason: :missing, .. } { return 0 }
-  text.lines()[1].to_int() else panic("a record is a number")
+  text.lines()[1].trim().to_int() else panic("a record is a number")
 }

@@ -1,8 +1,10 @@
 // Feeds that have been taken out of a job's `outputs`, on a simulated machine with the real main.
 import io
 import time { Date }
-import server/scenarios { move_clock, run_command }
-import ./example { data_file, number_in, send, variable, watch_once, write_jobs }
+import server/scenarios { move_clock, remove_file, run_command, write_file }
+import ./example {
+  data_file, new_runs, number_in, retired, send, status, variable, watch_once, write_jobs,
+}
 import ./main
 
 with scenarios
@@ -20,14 +22,16 @@ fn pretend_job(name: Str) -> u8 {
   0
 }
 
-// Every job adds up its inputs, and writes the sum to every feed. A discount takes 20 off.
+// Every job adds up its inputs, and writes the sum to every feed. A discount takes 20 off, and
+// a file such as break-clean makes that job fail.
 fn work(name: Str) {
+  if io.exists("./break-{name}") { fail io.error("./break-{name}", :exists) }
   inputs = variable("SAMEDAY_INPUTS")
   sum = io.list_names("{inputs}").sum(feed => number_in("{inputs}/{feed}"))
   number = if name == "discount" { sum - 20 } else { sum }
   date = variable("SAMEDAY_DATE")
   io.update("runs", earlier => concat([earlier else [], "{name} {date} {number}\n"]))
-  for feed in ["list", "price"] {
+  for feed in ["list", "price", "cleaned", "roaming"] {
     io.save("{variable("SAMEDAY_OUTPUTS")}/{feed}", data_file(feed, date, number), durable: false)
   }
 }
@@ -46,7 +50,7 @@ fn discount(outputs: Str) -> Text {
   job("discount", "2027-01-04", `{"list": {}, "fees": {"optional": true}}`, outputs)
 }
 
-fn retired_discount() -> Text { example.retired(discount("[]"), "2027-01-04") }
+fn retired_discount() -> Text { retired(discount("[]"), "2027-01-04") }
 
 fn price_bill() -> Text {
   job("bill", "2027-01-04", `{"calls": {}, "price": {"carry_days": 31}}`, "[]")
@@ -85,6 +89,71 @@ test "a price that was replaced doesn't come back when the latest former maker i
     expect watch_once("--accept") == []
     send("fees", "2027-01-04", 1)
     expect watch_once() == ["discount 2027-01-04 81"]
-    expect example.status().contains("2027-01-04 waiting for price, at most 31 days old")
+    expect status().contains("2027-01-04 waiting for price, at most 31 days old")
+  })
+}
+
+// The bill of 80 has a roaming charge of 30 from convert, which has since been retired.
+fn with_roaming_site(scene: fn()) {
+  with_empty_site(() => {
+    clean = job("clean", "2027-01-08", `{"raw": {}}`, `["cleaned"]`)
+    convert = job("convert", "2027-01-08", `{"cleaned": {}}`, `["roaming"]`)
+    bill = job("bill", "2027-01-08", `{"calls": {}, "roaming": {"optional": true}}`, "[]")
+    write_jobs([clean, convert, bill])
+    write_file("inbox/raw", "HDR|raw|2027-01-08\n 30\nTRL|1\n")
+    send("calls", "2027-01-08", 50)
+    expect watch_once().last() == "bill 2027-01-08 80"
+    write_jobs([clean, retired(convert.replace(`["roaming"]`, "[]"), "2027-01-08"), bill])
+    expect watch_once() == []
+    scene()
+  })
+}
+
+test "a correction that doesn't reach a former maker leaves its readers' days as they were" {
+  with_roaming_site(() => {
+    send("raw", "2027-01-08", 30, revision: 2)
+    expect watch_once() == ["clean 2027-01-08 30"]
+    expect run_command("history bill 2027-01-08").stdout.count("started") == 1
+    expect status().contains("2027-01-08 done run 1, with calls, roaming\n")
+  })
+}
+
+test "a reader loses a former maker's output only once that job's rerun has ended" {
+  with_roaming_site(() => {
+    send("raw", "2027-01-08", 31, revision: 2)
+    log = run_command("watch --once").stderr
+    expect new_runs() == ["clean 2027-01-08 31", "convert 2027-01-08 31", "bill 2027-01-08 50"]
+    expect log.cut_text("convert 2027-01-08 run 2: succeeded").1
+        ?.contains("bill 2027-01-08 run 2: started")
+      == true
+    expect status().contains("2027-01-08 done run 2, with calls, but no roaming\n")
+  })
+}
+
+test "a reader waits, and can't be closed, while a failure keeps an old output in doubt" {
+  broken = each("clean", "convert")
+  with_roaming_site(() => {
+    write_file("break-{broken}", "")
+    send("raw", "2027-01-08", 31, revision: 2)
+    expect not watch_once().any(run => run.starts_with("bill"))
+    expect status().contains("2027-01-08 waiting for the job convert to settle its old roaming\n")
+    closed = run_command("close 2027-01-08")
+    expect closed.exit_code == 1 and closed.stderr.contains("bill isn't done for 2027-01-08")
+
+    remove_file("break-{broken}")
+    send("raw", "2027-01-08", 30, revision: 3)
+    expect watch_once() == ["clean 2027-01-08 30"] and status().contains("bill: 1 day done")
+  })
+}
+
+test "a day that carries an old output over waits too, and doesn't fall back on a replaced one" {
+  with_price_site(() => {
+    write_jobs([base(`["list"]`), retired_discount(), price_bill()])
+    write_file("break-discount", "")
+    send("fees", "2027-01-04", 1)
+    send("calls", "2027-01-05", 0)
+    expect watch_once() == []
+    expect status()
+      .contains("2027-01-05 waiting for the job discount to settle its old price for 2027-01-04\n")
   })
 }
