@@ -52,6 +52,13 @@ pub fn schedules(
     every maker in result { freshness.has_newest_outputs(reader, maker, ledger) }
   }
 
+  // Nor by passing over what a job made before that feed was taken out of its outputs.
+  claim every later, reader in result {
+    every at, maker in result {
+      freshness.skips_no_old_output(reader, maker, at < later, config, ledger)
+    }
+  }
+
   // And it has no other files, such as an older revision, or an output that another run or another
   // job has replaced.
   claim every reader in result {

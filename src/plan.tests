@@ -887,3 +887,22 @@ test "however feeds have moved, no day is done with an output that another job h
     expect history.source(feed) is some(maker) and history.output(maker, feed) == version
   }
 }
+
+test "however feeds have moved, a day waits for each output that it had and that's now in doubt" (
+  layouts: Layouts,
+  is_taken_out: [Bool; 2],
+  corrected: Stage,
+) {
+  var history = History.of(layouts + layouts.last_items(1).map(last => last.without(is_taken_out)))
+  used = history.outputs_used().map(((reader, feed, _)) => (reader, history.source(feed)))
+  history.correct(corrected)
+  for _ in ["before the rerun", "once it has failed"] {
+    for (reader, source) in used {
+      if source is some(maker) and history.site.standing(maker, 22) is not :done(_, _, _) {
+        expect history.site.standing(reader, 22) is :waiting(_)
+      }
+    }
+
+    if history.site.start_next() is some(work) { history.site.end(work, :failed("on purpose")) }
+  }
+}
