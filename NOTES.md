@@ -20,6 +20,7 @@ SPEC.md is a short brief. These are the places where another answer would change
 12. No held correction is lost: once everything is reopened, the results end up as if the books had never been closed.
 13. The watcher never closes a date that's more recent than `close_after_days` allows, and never opens one.
 14. Unless it's accepted, no edit changes the outputs of a job that has succeeded and needs the previous day.
+15. No open day starts, or counts as done, on an output that's in doubt or has been replaced, or by passing over one that's in doubt, even if its job no longer makes that feed.
 
 ## Other rules that a user would notice
 - Two files are the same input if their feed, date and records are. A new revision number alone reruns nothing, and nor does an output that comes out the same as before.
@@ -46,6 +47,7 @@ SPEC.md is a short brief. These are the places where another answer would change
 - A correction doesn't stop a run that's under way. That run is recorded, but no job gets its outputs.
 - An optional or carried input that another job makes is waited for while that job's run is on its way, or has to be redone. If that job is itself missing a file, or has failed and never succeeded, the input is just late.
 - If a feed is taken out of a job's `outputs`, what the job made earlier is used only for dates that have no other file of that feed, from outside or from the job that makes it now. Of the former makers that made it for a date, only the latest counts, even if it reads from an earlier one. But if the former maker now reads from a job, even indirectly, that job doesn't get its old output of the same date. A correction that reruns the former maker leaves that date without the feed, and an earlier maker's doesn't come back.
+- A former maker's old output is in doubt whenever that day of the job's isn't done. That's so even after a rerun has lost the feed, since the earlier run could stand again.
 - The remembered jobs.json is state/jobs.json. If it's damaged, `check`, `close` and `watch` exit with 1 until `watch --accept` replaces it. If it's removed, the next edit needs no flag, but still has to fit the closed days.
 - An edit is judged on every day that has run, whatever the clock says, and as if any unfinished runs had been interrupted. Files that are still in the inbox don't count, so one that the edit makes usable comes as a correction.
 - Once a day has run, a correction doesn't start its `wait_minutes` again.

@@ -72,14 +72,26 @@ pub spec fn is_due(made: Day, feed: Text) -> Bool {
 }
 
 // The job no longer makes this feed, and its old output for this day stands or is in doubt.
-pub spec fn is_old_and_due(job: Job, made: Day, feed: Text, config: Config, ledger: Ledger) -> Bool {
+pub spec fn is_old_and_due(
+  job: Job,
+  made: Day,
+  feed: Text,
+  config: Config,
+  ledger: Ledger,
+) -> Bool {
   old_outputs.maker(config, ledger, feed, made.date) == job.name
     and if made.standing is :done(_, outputs, _) { outputs.has(feed) }
 }
 
 // No day of the reader's that's ready or done has gone without such an output, or fallen back on an
 // earlier date's file. One of its own date counts only if the maker is planned first.
-pub spec fn skips_no_old_output(reader: Schedule, maker: Schedule, is_maker_first: Bool, config: Config, ledger: Ledger) -> Bool {
+pub spec fn skips_no_old_output(
+  reader: Schedule,
+  maker: Schedule,
+  is_maker_first: Bool,
+  config: Config,
+  ledger: Ledger,
+) -> Bool {
   every day in reader.days {
     if schedule.inputs_of(reader.job, day, ledger) is some(inputs) {
       every made in maker.days {
@@ -88,7 +100,8 @@ pub spec fn skips_no_old_output(reader: Schedule, maker: Schedule, is_maker_firs
               and need.accepts(made.date, day.date)
               and (is_maker_first or made.date.day_number() < day.date.day_number())
               and is_old_and_due(maker.job, made, feed, config, ledger) {
-            inputs.files.get(feed) is some(used) and used.date.day_number() >= made.date.day_number()
+            inputs.files.get(feed) is some(used)
+              and used.date.day_number() >= made.date.day_number()
           }
         }
       }

@@ -3,17 +3,17 @@ import time { Date }
 import ./jobs { Job, Minutes, Need }
 import ./runs { Files, Version }
 
-// What a feed has for some date. `coming` is an output that its job is making or has to make again.
-pub type Offer = present(version: Version, since: Moment) | coming(date: Date)
+// What a feed has for some date. `coming` is an output that this job is making, or that's in doubt.
+pub type Offer = present(version: Version, since: Moment) | coming(date: Date, job: Text)
 
 // Each feed's latest offer, up to the date that's being planned.
 pub type Shelf = Map<Text, Offer>
 
 pub type Wait =
-  | file(feed: Text)                      // a required file hasn't come
-  | output(feed: Text, date: Date)        // another job has to finish first
-  | late_file(feed: Text, until: Moment)  // the job can start without it, but not yet
-  | any_file                              // nothing is required, but nothing has come either
+  | file(feed: Text)                           // a required file hasn't come
+  | output(feed: Text, date: Date, job: Text)  // another job has to finish first
+  | late_file(feed: Text, until: Moment)       // the job can start without it, but not yet
+  | any_file                                   // nothing is required, but nothing has come either
   | previous_day(date: Date)
   | reopening  // the date is closed, but the books have no run of this day's
 
@@ -62,7 +62,7 @@ pub fn match_files(job: Job, date: Date, shelf: Shelf) -> Match {
         and need.accepts(offer.date(), date) {
       match offer {
         :present(version, _) => result.files.get(feed) == version
-        :coming(_) => not result.waits.is_empty()
+        :coming(_, _) => not result.waits.is_empty()
       }
     }
   }
@@ -71,7 +71,7 @@ pub fn match_files(job: Job, date: Date, shelf: Shelf) -> Match {
   claim if not result.waits.is_empty() {
     any feed, need in job.inputs {
       need.applies_on(date) and match shelf.get(feed) {
-        some(offer) if need.accepts(offer.date(), date) => offer is :coming(_)
+        some(offer) if need.accepts(offer.date(), date) => offer is :coming(_, _)
         else => not need.optional
       }
     }
@@ -82,8 +82,8 @@ pub fn match_files(job: Job, date: Date, shelf: Shelf) -> Match {
     if not need.applies_on(date) { continue }
     match shelf.get(feed) {
       some(:present(version, _)) if need.accepts(version.date, date) => found.files[feed] = version
-      some(:coming(made_for)) if need.accepts(made_for, date) =>
-        found.waits.push(:output(feed, made_for))
+      some(:coming(made_for, maker)) if need.accepts(made_for, date) =>
+        found.waits.push(:output(feed, made_for, maker))
       else => if not need.optional { found.waits.push(:file(feed)) }
     }
   }
@@ -169,6 +169,6 @@ fn arrival(shelf: Shelf, feed: Str, date: Date) -> Moment? {
 pub fn Offer.date(self) -> Date {
   match self {
     :present(version, _) => version.date
-    :coming(date) => date
+    :coming(date, _) => date
   }
 }

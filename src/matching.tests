@@ -29,8 +29,8 @@ test "an optional file is used if it's the day's, and left out if it's older" {
 
 test "an output that's being made is waited for, even if it's optional" {
   var shelf = shelf_with([("calls", 23), ("tariff", 23)])
-  shelf["roaming"] = :coming(feb(23))
-  expect match_files(rate(), feb(23), shelf).waits == [:output("roaming", feb(23))]
+  shelf["roaming"] = :coming(feb(23), "convert")
+  expect match_files(rate(), feb(23), shelf).waits == [:output("roaming", feb(23), "convert")]
 }
 
 test "a late file gets its wait, and no more" {

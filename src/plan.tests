@@ -90,7 +90,7 @@ test "a correction reruns its job, then what read its output, and then the days 
   var site = site_with_calls([22, 23, 25])
   _ = site.run_all()
   site.deliver("calls", 23, "fixed", 2)
-  expect site.standing("balance", 23) == :waiting([:output("rated", feb(23))])
+  expect site.standing("balance", 23) == :waiting([:output("rated", feb(23), "rate")])
   expect site.run_all() == ["rate 23", "balance 23", "balance 25"]
 }
 
@@ -194,7 +194,7 @@ test "a job waits for an output whose rerun has failed, even if it could go with
   site.deliver("calls", 23, "fixed", 2)
   rerun = site.start_next() else panic("the correction is ready")
   site.end(rerun, :failed("exit code 3"))
-  expect site.standing("balance", 23) == :waiting([:output("rated", feb(23))])
+  expect site.standing("balance", 23) == :waiting([:output("rated", feb(23), "rate")])
   expect site.run_all().is_empty()
 
   site.ledger.apply(:retried(RunId { day: rerun.day, number: 2 }))
@@ -269,7 +269,8 @@ test "an output that's behind the previous day is on its way only if that day is
   (days_with_calls, is_on_its_way) = each<(List<Int>, Bool)>(([22, 23], true), ([23], false))
   var site = site_with_calls(days_with_calls, billing_with_report())
   site.deliver("payments", 23, "p")
-  expect (site.standing("report", 23) == :waiting([:output("balances", feb(23))])) == is_on_its_way
+  expect (site.standing("report", 23) == :waiting([:output("balances", feb(23), "balance")]))
+    == is_on_its_way
   expect site.run_all().has("report 23")
 }
 
@@ -318,7 +319,7 @@ test "a job's old output doesn't stand in for that of the job that now makes the
       "command": ["job"], "first_date": "2027-02-22", "inputs": {"calls": {}}, "outputs": ["rated"]
     },
     `)
-  expect site.standing("balance", 22) == :waiting([:output("rated", feb(22))])
+  expect site.standing("balance", 22) == :waiting([:output("rated", feb(22), "rerate")])
   expect site.run_all() == ["rerate 22", "balance 22"]
 }
 

@@ -86,16 +86,16 @@ spec fn has_reached(all: [Schedule], config: Config, day_number: Int, next: Int)
 spec fn has_outputs(shelf: Shelf, maker: Schedule) -> Bool {
   every made in maker.days {
     every feed in maker.job.outputs {
-      if freshness.is_due(made, feed) { covers(shelf, feed, offer_of(made, feed)) }
+      if freshness.is_due(made, feed) { covers(shelf, feed, offer_of(maker.job, made, feed)) }
     }
   }
 }
 
-spec fn offer_of(made: Day, feed: Text) -> Offer {
+spec fn offer_of(job: Job, made: Day, feed: Text) -> Offer {
   if made.standing is :done(_, outputs, at) and outputs.get(feed) is some(version) {
     :present(version, at)
   } else {
-    :coming(made.date)
+    :coming(made.date, job.name)
   }
 }
 

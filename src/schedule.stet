@@ -212,7 +212,7 @@ pub fn Schedule.offer_outputs(self, date: Date, edit shelf: Shelf, config: Confi
       if day.standing is :done(_, outputs, at) {
         if outputs.get(feed) is some(version) { shelf.get(feed) == :present(version, at) }
       } else {
-        if day.is_expected { shelf.get(feed) == :coming(date) }
+        if day.is_expected { shelf.get(feed) == :coming(date, @job.name) }
       }
     }
   }
@@ -228,7 +228,15 @@ pub fn Schedule.offer_outputs(self, date: Date, edit shelf: Shelf, config: Confi
       if @speaks_for(feed, date, shelf, config, ledger) { shelf[feed] = :present(version, at) }
     }
   } else if day.is_expected {
-    for feed in @job.outputs { shelf[feed] = :coming(date) }
+    for feed in @job.outputs { shelf[feed] = :coming(date, @job.name) }
+
+    // Any of the day's successes may stand again, with feeds that the job no longer makes.
+    for run in ledger.runs_of(JobDay { job: @job.name, date }).all {
+      some(Ending { outcome: :succeeded(outputs), .. }) = run.ending else continue
+      for feed, _ in outputs {
+        if @speaks_for(feed, date, shelf, config, ledger) { shelf[feed] = :coming(date, @job.name) }
+      }
+    }
   }
 }
 
@@ -331,7 +339,7 @@ fn is_on_its_way(standing: Standing, previous: read Day?) -> Bool {
     :ready(_) | :running | :done(_, _, _) => true
     :failed(_, _) => false
     :waiting(waits) => waits.all(wait => match wait {
-      :output(_, _) | :late_file(_, _) => true
+      :output(_, _, _) | :late_file(_, _) => true
       :file(_) | :any_file | :reopening => false
       :previous_day(_) => previous?.is_expected == true
     })

@@ -139,9 +139,9 @@ fn Facts.describe_wait(self, job: Job, date: Date, wait: Wait) -> Text {
 
       text
     }
-    :output(feed, made_for) => {
-      producer = @config.producer(feed) else panic("an output has a job")
-      "the job {producer.name} to make {feed}{if made_for == date { "" } else { " for {made_for}" }}"
+    :output(feed, made_for, maker) => {
+      verb = if @config.producer(feed)?.name == maker { "make" } else { "settle its old" }
+      "the job {maker} to {verb} {feed}{if made_for == date { "" } else { " for {made_for}" }}"
     }
     :late_file(feed, until) => "{feed}, but only until {local_time(@zone, until)}"
     :any_file => "any file of its own date"
