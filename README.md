@@ -117,7 +117,7 @@ The proofs are about what's planned and recorded, and stop at the calls to the s
 - A day counts as done only by a success that's on record. Inputs that have succeeded for a job and date are never ready again.
 - A job that needs the previous day is ready or done only when all its earlier open days are done. An open day also needs the day before it to be done, and gets the outputs that were made then. So it doesn't get an output that was added or renamed later.
 
-The rules on passing files over and on outputs in doubt cover only a feed's present source. **Once a feed is taken out of a job's `outputs`, they don't protect what that job made earlier,** and a correction can rerun a day without it. See bug 1 in REVIEWS.md.
+Once a feed is taken out of a job's `outputs`, that job is a *former maker* of it. The only old output that an open day is ready or done with is that of the first former maker in the ledger's list to have made one for that date. While that output stands or is in doubt, no open day whose rule would accept it is ready or done without a file of that date or a later one. For a day of the same date, that holds if the former maker is planned before it. That it's planned first unless it [can't be](#limits), and that the ledger lists the latest maker first, are only tested.
 
 The plan's rules say only what never happens. That a day does become ready once it has its files, and that it first waits out its `wait_minutes`, are only tested. Two steps are proved by themselves: picking a day's files waits only for a required file or an output that's coming, and a wait is timed from the latest of the day's own files.
 

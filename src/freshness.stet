@@ -79,8 +79,7 @@ pub spec fn is_old_and_due(
   config: Config,
   ledger: Ledger,
 ) -> Bool {
-  old_outputs.maker(config, ledger, feed, made.date) == job.name
-    and if made.standing is :done(_, outputs, _) { outputs.has(feed) }
+  old_outputs.is_latest(job.name, feed, made.date, config, ledger) and is_due(made, feed)
 }
 
 // No day of the reader's that's ready or done has gone without such an output, or fallen back on an
@@ -95,13 +94,10 @@ pub spec fn skips_no_old_output(
   every day in reader.days {
     if schedule.inputs_of(reader.job, day, ledger) is some(inputs) {
       every made in maker.days {
-        every feed, need in reader.job.inputs {
-          if need.applies_on(day.date)
-              and need.accepts(made.date, day.date)
-              and (is_maker_first or made.date.day_number() < day.date.day_number())
-              and is_old_and_due(maker.job, made, feed, config, ledger) {
-            inputs.files.get(feed) is some(used)
-              and used.date.day_number() >= made.date.day_number()
+        every feed: Text {
+          if is_old_and_due(maker.job, made, feed, config, ledger)
+              and (is_maker_first or made.date.day_number() < day.date.day_number()) {
+            has_as_late(reader.job, day.date, inputs.files, feed, made.date)
           }
         }
       }
@@ -109,9 +105,20 @@ pub spec fn skips_no_old_output(
   }
 }
 
+// If the job's rule would accept a file of this feed and date, it has one of that date or later.
+pub spec fn has_as_late(job: Job, date: Date, files: Files, feed: Text, file_date: Date) -> Bool {
+  if job.inputs.get(feed) is some(need)
+      and need.applies_on(date)
+      and need.accepts(file_date, date) {
+    files.get(feed) is some(used) and used.date.day_number() >= file_date.day_number()
+  } else {
+    true
+  }
+}
+
 // The job makes this feed, or it's the latest of those that used to, and made it for this date.
 pub spec fn is_source(job: Job, feed: Text, date: Date, config: Config, ledger: Ledger) -> Bool {
-  job.outputs.has(feed) or old_outputs.maker(config, ledger, feed, date) == job.name
+  job.outputs.has(feed) or old_outputs.is_latest(job.name, feed, date, config, ledger)
 }
 
 // It's the highest revision of a file from outside, or an output of a day that's done, which no

@@ -1,6 +1,6 @@
 // Works out every job's schedule from the ledger, and which runs to start next. Nothing here is
 // saved, so a plan can't go stale.
-part plan_proof
+part plan_proof, old_outputs_proof
 
 import time { Date }
 import ./books { Books }
@@ -9,6 +9,7 @@ import ./freshness
 import ./jobs { Job }
 import ./ledger { JobDay, Ledger }
 import ./matching { Offer, Shelf }
+import ./old_outputs
 import ./runs { Inputs, Version }
 import ./schedule { Day, Schedule }
 
@@ -67,6 +68,7 @@ pub fn schedules(
 
   ordered = config.with_former_makers(ledger.makers)
   all = plan_in_order(ordered, ledger, books, today, now)
+  proof order_picks_no_maker(all, ordered, config, ledger)
   prove identical(all.map(each => each.job), ordered.jobs)
   prove every job in ordered.jobs {
     any other in config.jobs { identical(other, job) }
@@ -87,9 +89,10 @@ fn plan_in_order(
     and is_sound(result, config, ledger, books)
 
   var all = config.jobs.map(job => Schedule.new(job))
+  var shelf = Map<Text, Offer>()
+  proof no_days_skip_nothing(shelf, all, config, ledger)
   first_date = config.jobs.map(job => job.first_date).min() else return all
 
-  var shelf = Map<Text, Offer>()
   var unshelved = ledger.deliveries.keys().sorted_by(((_, date)) => -date.day_number())
   for passed, date in first_date.through(today) {
     invariant has_reached(all, config, first_date.day_number() + passed, 0)
@@ -105,6 +108,8 @@ fn plan_in_order(
     prove every maker in all { has_outputs(shelf, maker) } by {
       still_covered(earlier, shelf, maker)
     }
+
+    proof old_outputs_stay(earlier, shelf, all, config, ledger)
 
     for next in 0..all.size {
       invariant has_reached(all, config, date.day_number(), next)
@@ -159,6 +164,8 @@ fn plan_day(
     maker_may_grow(reader, (old all)[next], planned, date, ledger)
   }
 
+  proof old_outputs_stay_heeded(shelf, old all, all, next, date, config, ledger)
+
   all[next].offer_outputs(date, edit shelf, config, ledger)
   prove is_restocked(old shelf, shelf, planned.job, date)
   prove every at, maker in old all { has_outputs(shelf, maker) } by {
@@ -167,6 +174,8 @@ fn plan_day(
   }
 
   prove has_outputs(shelf, planned)
+  proof old_outputs_stay(old shelf, shelf, old all, config, ledger)
+  proof old_outputs_are_added(shelf, old all, all, next, date, config, ledger)
 }
 
 // Moves the newest revision of each file up to this date from `unshelved` to the shelf.

@@ -3,7 +3,7 @@ part of plan
 
 // What `schedules` claims, of the days that have been planned so far.
 spec fn is_sound(all: [Schedule], config: Config, ledger: Ledger, books: Books) -> Bool {
-  every reader in all {
+  heeds_old_outputs(all, config, ledger) and every reader in all {
     agrees_with_ledger(reader, ledger)
       and agrees_with_books(reader, ledger, books)
       and freshness.has_newest_deliveries(reader, config, ledger)
@@ -14,6 +14,7 @@ spec fn is_sound(all: [Schedule], config: Config, ledger: Ledger, books: Books) 
 
 spec fn is_stocked(shelf: Shelf, all: [Schedule], config: Config, ledger: Ledger) -> Bool {
   offers_only_current_files(shelf, all, config, ledger)
+    and has_old_outputs(shelf, all, config, ledger)
     and every maker in all { has_outputs(shelf, maker) }
 }
 
@@ -107,6 +108,29 @@ spec fn has_grown(before: Schedule, after: Schedule, date: Date) -> Bool {
     and every at in before.days.size..after.days.size { after.days[at].date == date }
 }
 
+// The jobs are as they were, but for a day of this date that the one at `next` may have gained.
+spec fn has_one_grown(before: [Schedule], after: [Schedule], next: Int, date: Date) -> Bool {
+  0 <= next < before.size
+    and after.size == before.size
+    and has_grown(before[next], after[next], date)
+    and every at, each in before { at == next or identical(after[at], each) }
+}
+
+// If the schedule has a new day that's ready or done, its files are the shelf's.
+spec fn takes_from(
+  shelf: Shelf,
+  before: Schedule,
+  after: Schedule,
+  date: Date,
+  ledger: Ledger,
+) -> Bool {
+  every at in before.days.size..after.days.size {
+    if schedule.inputs_of(after.job, after.days[at], ledger) is some(inputs) {
+      matching.is_taken_from(shelf, after.job, date, inputs.files)
+    }
+  }
+}
+
 // A new day whose files come from the shelf passes over none of the outputs that it covers.
 proof fn reader_may_grow(
   before: Schedule,
@@ -118,11 +142,7 @@ proof fn reader_may_grow(
 ) {
   require has_grown(before, after, date) and freshness.has_newest_outputs(before, maker, ledger)
   require has_outputs(shelf, maker) and ends_before(shelf, date.day_number() + 1)
-  require every at in before.days.size..after.days.size {
-    if schedule.inputs_of(after.job, after.days[at], ledger) is some(inputs) {
-      matching.is_taken_from(shelf, after.job, date, inputs.files)
-    }
-  }
+  require takes_from(shelf, before, after, date, ledger)
 
   claim freshness.has_newest_outputs(after, maker, ledger)
 }
@@ -192,9 +212,7 @@ proof fn files_stay_current(
   config: Config,
   ledger: Ledger,
 ) {
-  require 0 <= next < before.size and after.size == before.size
-  require has_grown(before[next], after[next], date)
-  require every at, each in before { at == next or identical(after[at], each) }
+  require has_one_grown(before, after, next, date)
 
   claim every feed: Text {
     every version: Version {

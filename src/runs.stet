@@ -67,6 +67,18 @@ pub fn Runs.is_running(self) -> Bool { @all.last() is some(run) and run.ending i
 
 pub fn Runs.has_any_success(self) -> Bool { @all.any(run => run.has_succeeded()) }
 
+// Returns the feeds of each success's outputs.
+pub fn Runs.feeds_made(self) -> List<Text> {
+  claim every feed: Text {
+    if @all.any(run => run.has_made(feed)) { result.has(feed) }
+  }
+
+  @all.flat_map(run => {
+    some(Ending { outcome: :succeeded(outputs), .. }) = run.ending else return []
+    outputs.keys()
+  })
+}
+
 pub fn Runs.may_start(self, inputs: Inputs) -> Bool {
   not @is_running() and not @all.any(run => run.has_succeeded() and run.inputs == inputs)
 }

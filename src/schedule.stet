@@ -217,6 +217,15 @@ pub fn Schedule.offer_outputs(self, date: Date, edit shelf: Shelf, config: Confi
     }
   }
 
+  // If its old output counts, the shelf is left with some offer of that feed for this date.
+  claim if @days.last() is some(day) and day.date == date {
+    every feed: Text {
+      if freshness.is_old_and_due(@job, day, feed, config, ledger) {
+        shelf.get(feed)?.date() == date
+      }
+    }
+  }
+
   day = @days.last() else return
   if day.date != date { return }
   if day.standing is :done(_, outputs, at) {
@@ -225,17 +234,29 @@ pub fn Schedule.offer_outputs(self, date: Date, edit shelf: Shelf, config: Confi
         if not _rest.has(each) and @job.outputs.has(each) { shelf.get(each) == :present(made, at) }
       }
 
+      invariant every each, _ in outputs {
+        if not _rest.has(each) and old_outputs.is_latest(@job.name, each, date, config, ledger) {
+          shelf.get(each)?.date() == date
+        }
+      }
+
       if @speaks_for(feed, date, shelf, config, ledger) { shelf[feed] = :present(version, at) }
     }
   } else if day.is_expected {
-    for feed in @job.outputs { shelf[feed] = :coming(date, @job.name) }
-
     // Any of the day's successes may stand again, with feeds that the job no longer makes.
-    for run in ledger.runs_of(JobDay { job: @job.name, date }).all {
-      some(Ending { outcome: :succeeded(outputs), .. }) = run.ending else continue
-      for feed, _ in outputs {
-        if @speaks_for(feed, date, shelf, config, ledger) { shelf[feed] = :coming(date, @job.name) }
+    feeds = @job.outputs + ledger.runs_of(JobDay { job: @job.name, date }).feeds_made()
+    for passed, feed in feeds {
+      invariant every each in feeds[..passed] {
+        if @job.outputs.has(each) { shelf.get(each) == :coming(date, @job.name) }
       }
+
+      invariant every each in feeds[..passed] {
+        if old_outputs.is_latest(@job.name, each, date, config, ledger) {
+          shelf.get(each)?.date() == date
+        }
+      }
+
+      if @speaks_for(feed, date, shelf, config, ledger) { shelf[feed] = :coming(date, @job.name) }
     }
   }
 }
@@ -244,7 +265,7 @@ pub fn Schedule.offer_outputs(self, date: Date, edit shelf: Shelf, config: Confi
 // does one from the job that makes it now, or from a later former maker.
 fn Schedule.speaks_for(
   self,
-  feed: Str,
+  feed: Text,
   date: Date,
   shelf: Shelf,
   config: Config,
@@ -252,7 +273,7 @@ fn Schedule.speaks_for(
 ) -> Bool {
   @job.outputs.has(feed)
     or shelf.get(feed)?.date() != date
-      and old_outputs.maker(config, ledger, feed, date) == @job.name
+      and old_outputs.maker(feed, date, config, ledger) == @job.name
 }
 
 // It's done by the run with this number, whatever files there are now. It lacks that run only under
