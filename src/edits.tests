@@ -102,7 +102,50 @@ test "an edit that takes away a day that has ever succeeded disturbs it, though 
     send("calls", "2026-12-30", -1, revision: 2)
     expect watch_once() == [] and status().contains("2026-12-30 failed run 2")
     write_jobs([rate, later_balance()])
-    expect_refusal(["balance: the edit disturbs 1 day, from 2026-12-30"])
+    expect_refusal(["balance: the edit disturbs 2 days, from 2026-12-30"])
+  })
+}
+
+// rate has failed on a correction, so all of balance's days wait.
+fn with_failed_rerun(feed: Str, date: Str, number: Int, scene: fn()) {
+  with_billed_site([rate, balance], () => {
+    write_file("broken", "")
+    send(feed, date, number, revision: 2)
+    expect watch_once() == [] and status().contains("2026-12-30 failed run 2")
+    scene()
+  })
+}
+
+fn independent_balance() -> Text { balance.replace("true", "false") }
+
+test "while a rerun has failed, an edit still can't bill the days that wait on it again" {
+  with_failed_rerun("calls", "2026-12-30", 12, () => {
+    write_jobs([rate, independent_balance()])
+    expect_refusal(["balance: the edit disturbs 2 days, from 2026-12-31"])
+    expect watch_once("--accept") == ["balance 2026-12-31 35", "balance 2027-01-04 15"]
+  })
+}
+
+test "a day that has to be redone is disturbed by new terms, even if it still has to wait" {
+  with_failed_rerun("tariff", "2026-12-15", 6, () => {
+    write_jobs([rate, independent_balance()])
+    expect_refusal(["balance: the edit disturbs 2 days, from 2026-12-31"])
+    write_jobs([rate.replace(`"roaming": {"optional": true}, `, ""), balance])
+    expect_refusal([rate_disturbed])
+    write_jobs([rate, balance, convert])
+    expect_refusal([rate_disturbed])
+  })
+}
+
+test "a failed rerun can be mended with no flag, by a new command and settings for later days" {
+  with_failed_rerun("calls", "2026-12-30", 12, () => {
+    mended = rate
+      .replace(`["rate"]`, `["rerate"]`)
+      .replace("60", "90")
+      .replace(`"calls": {}`, `"calls": {}, "fees": {"from": "2027-01-05"}`)
+    write_jobs([mended, balance], "2027-01-18")
+    expect run_command("check").exit_code == 0 and run_command("retry rate").exit_code == 0
+    expect watch_once().last() == "balance 2027-01-04 110"
   })
 }
 

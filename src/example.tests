@@ -100,13 +100,15 @@ fn pretend_job(name: Str) -> u8 {
   0
 }
 
-// A call of less than no minutes makes the job fail, and a file named slow makes it take a minute.
+// A call of less than no minutes makes the job fail. So does a file named broken, for the command
+// "rate" alone. A file named slow makes it take a minute.
 fn work(name: Str) {
+  if io.exists("broken") and name == "rate" { fail io.error("broken", :exists) }
   inputs = variable("SAMEDAY_INPUTS")
   if number_in("{inputs}/calls") < 0 { fail io.error("{inputs}/calls", :invalid) }
   (feeds, number) = match name {
     "convert" => ("roaming", 100)
-    "rate" => {
+    "rate" | "rerate" => {
       minutes = number_in("{inputs}/calls") + number_in("{inputs}/roaming")
       ("rated", minutes * number_in("{inputs}/tariff"))
     }

@@ -1,7 +1,7 @@
 // Feeds that have been taken out of a job's `outputs`, on a simulated machine with the real main.
 import io
 import time { Date }
-import server/scenarios { move_clock, remove_file, run_command, write_file }
+import server/scenarios { move_clock, read_file, remove_file, run_command, write_file }
 import ./example {
   data_file, new_runs, number_in, retired, send, status, variable, watch_once, write_jobs,
 }
@@ -155,5 +155,23 @@ test "a day that carries an old output over waits too, and doesn't fall back on 
     expect watch_once() == []
     expect status()
       .contains("2027-01-05 waiting for the job discount to settle its old price for 2027-01-04\n")
+  })
+}
+
+test "an edit that would keep an old output from a day that has to be redone needs the flag" {
+  with_roaming_site(() => {
+    write_file("break-clean", "")
+    send("raw", "2027-01-08", 31, revision: 2)
+    expect watch_once() == []
+
+    // This makes convert come after bill, though only for a later date's sake.
+    jobs = read_file("jobs.json") else panic("there's a jobs.json")
+    edited = jobs
+      .replace(`{"cleaned": {}}`, `{"cleaned": {}, "list": {"from": "2027-01-09"}}`)
+      .replace(`true}}, "outputs": []`, `true}}, "outputs": ["list"]`)
+    write_file("jobs.json", edited)
+    checked = run_command("check")
+    expect checked.exit_code == 2
+    expect checked.stderr.contains("job bill: the edit disturbs 1 day, from 2027-01-08")
   })
 }
