@@ -413,9 +413,9 @@ fn Totals.write(self) {
   write_jobs([rate, balance_making("[{feeds.join(",")}]").replace("true", "{@needs_previous_day}")])
 }
 
-// The feeds that `history` lists in this role for one of balance's days.
-fn feeds_in_history(role: Str, date: Str) -> Set<Text> {
-  lines = run_command("history balance {date}").stdout.lines()
+// The feeds that `history` lists in this role for a job's day.
+fn feeds_in_history(role: Str, job: Str, date: Str) -> Set<Text> {
+  lines = run_command("history {job} {date}").stdout.lines()
   Set.of(
     lines.filter_map(line => Text((try line.strip_prefix("  {role} state/files/")).cut('/').0))
   )
@@ -435,12 +435,13 @@ test "no edit has a running total dropped, or begun from nothing, unless it's ac
     is_refused = run_command("watch --once").exit_code == 2
     if is_refused { expect watch_once("--accept").size == 2 }
 
-    is_carried_on =
-      feeds_in_history("output", "2027-01-04") == feeds_in_history("output", "2027-01-05")
+    is_carried_on = feeds_in_history("output", "balance", "2027-01-04")
+      == feeds_in_history("output", "balance", "2027-01-05")
     has_total = before.needs_previous_day or after.needs_previous_day
     expect is_refused == (has_total and not is_carried_on)
     if after.needs_previous_day {
-      expect feeds_in_history("previous", "2027-01-05") == feeds_in_history("output", "2027-01-04")
+      expect feeds_in_history("previous", "balance", "2027-01-05")
+        == feeds_in_history("output", "balance", "2027-01-04")
     }
   })
 }
@@ -482,10 +483,14 @@ table When   | date: Str {
   after_all  | "2027-01-05"
 }
 
+type Few = Int where 0 <= it <= 4
+
 type Change =
   | first_date(When)
   | last_date(When)
   | new_input(is_optional: Bool, from: When)
+  | first_rule(is_optional: Bool, carry_days: Few, waits: Bool)
+  | flip_previous_day
   | new_name
   | new_output_name
   | no_calendar
@@ -501,6 +506,17 @@ fn changed(job: Str, change: Change) -> Text? {
     :new_input(is_optional, from) => {
       rule = "\"fees\": \{\"optional\": {is_optional}, \"from\": \"{from.date}\"}"
       job.replace(`"inputs": {`, "\"inputs\": \{{rule},")
+    }
+    :first_rule(is_optional, carry_days, waits) => {
+      minutes = if waits and (is_optional or carry_days > 0) { 5 } else { 0 }
+      rule =
+        "\"optional\": {is_optional}, \"carry_days\": {carry_days}, \"wait_minutes\": {minutes}"
+      job.replace(`{}`, "\{{rule}}")
+    }
+    :flip_previous_day => if job.contains("needs_previous_day") {
+      independent_balance()
+    } else {
+      job.replace(`"inputs"`, `"needs_previous_day": true, "inputs"`)
     }
     :new_name => "\"new-{job.trim_start().trim_prefix(`"`)}"
     :new_output_name => job.replace(`"outputs": ["`, `"outputs": ["new-`)
@@ -541,22 +557,62 @@ fn has_succeeded(job: Str, date: Str) -> Bool {
   run_command("history {job} {date}").stdout.contains("succeeded")
 }
 
+// In words, what each listed day may be given under the jobs.json that's there now.
+fn listed_terms(days: Map<Text, Map<Text, Text?>>) -> Map<(Text, Text), Set<Text>> {
+  jobs = config.parse(read_file("jobs.json") else panic("there's a jobs.json")).jobs
+  var all = Map<(Text, Text), Set<Text>>()
+  for job in jobs {
+    var previous: Text? = none
+    for date in days.get(job.name)?.keys() else [] {
+      var words = Set<Text>()
+      if job.needs_previous_day and previous is some(day) { words.add("it follows {day}") }
+      for feed, need in job.inputs {
+        if not need.applies_on(date_of(date)) { continue }
+        words.add("{feed} {need.optional} {need.carry_days}")
+        for maker in jobs {
+          for made in days.get(maker.name)?.keys() else [] {
+            if not need.accepts(date_of(made), date_of(date)) { continue }
+            if maker.outputs.has(feed) {
+              words.add("{maker.name} makes {feed} for {made}")
+            } else if feeds_in_history("output", maker.name, made).has(feed) {
+              words.add("{maker.name} made {feed} for {made}")
+            }
+          }
+        }
+      }
+
+      all[(job.name, date)] = words
+      previous = date
+    }
+  }
+
+  all
+}
+
+fn date_of(text: Str) -> Date { Date.parse(text) else panic("that's not a date") }
+
 type Edits = List<Edit> where it.size <= 4
 
-test "an edit is refused just if a done day would change, or one that has succeeded would go" (
+test "an edit is refused just if a done day would change, or the terms of one that has to be redone" (
+  failing: When?,
   edits: Edits,
 ) {
   set_time_limit(120s)
   with_billed_site([convert, rate, balance], () => {
+    if failing is some(when) { send("calls", when.date, -1, revision: 2) }
+    expect watch_once() == []
     var before = listed_days(), remembered: Edit? = none
+    var terms_before = listed_terms(before)
     for attempt in edits {
       attempt.write()
       after = listed_days()
+      terms_after = listed_terms(after)
       var disturbed = before.filter_map((job, days) => {
         lost = days.filter_map((date, run) => {
           is_lost = match after.get(job)?.get(date) {
-            some(new_run) => run is not none and new_run != run
-            none => has_succeeded(job, date)
+            some(new_run) if run is not none => new_run != run
+            else =>
+              terms_after.get((job, date)) != terms_before[(job, date)] and has_succeeded(job, date)
           }
 
           if is_lost { copy date } else { none }
@@ -577,9 +633,11 @@ test "an edit is refused just if a done day would change, or one that has succee
       }
 
       if disturbed.is_empty() {
+        // The harm is that a day which was billed is billed again.
+        billed = terms_before.keys().filter(((job, date)) => has_succeeded(job, date))
         for run in watch_once() {
           [job, date, _] = run.words().list() else panic("that's not a run")
-          expect before.get(job)?.get(date) is not some(some(_))
+          expect not billed.has((job, date))
         }
       } else {
         expect_refusal(disturbed.sorted().map(line => line[..]))
@@ -588,6 +646,7 @@ test "an edit is refused just if a done day would change, or one that has succee
       }
 
       before = listed_days()
+      terms_before = terms_after
       remembered = attempt
     }
   })
