@@ -19,7 +19,7 @@ SPEC.md is a short brief. These are the places where another answer would change
 11. A date is closed only when every job's days through it are done. No edit takes a closed day away, or adds a day on a closed date, even with `--accept`.
 12. No held correction is lost: once everything is reopened, the results end up as if the books had never been closed.
 13. The watcher never closes a date that's more recent than `close_after_days` allows, and never opens one.
-14. Unless it's accepted, no edit changes the outputs of a job that has succeeded and needs the previous day.
+14. Unless it's accepted, no edit changes what an open day that has to be redone can be given, or the outputs of a job that has succeeded and needs the previous day.
 15. No open day starts, or counts as done, on an output that's in doubt or has been replaced, or by passing over one that's in doubt, even if its job no longer makes that feed.
 
 ## Other rules that a user would notice
@@ -31,6 +31,8 @@ SPEC.md is a short brief. These are the places where another answer would change
 - `close` and `reopen` wait while the watcher copies a job's inputs. If one of them keeps the watcher waiting for 10 seconds, the watcher is held up until it ends.
 - If `close` or `reopen` is killed, or the disk fails, the change is made in whole or not at all. Running it again settles it.
 - An edit that `reopen` accepts is accepted just as it's written, and for the dates up to the last that had run by then. One that `watch` would have refused still needs `--accept`.
+- Undoing an edit that was accepted needs `--accept` too, if it left a day that has succeeded waiting, and the undoing changes that day's terms.
+- A day that has to be redone is also disturbed if an edit changes which former maker's old output it could get.
 - A change to a job's `outputs` needs `--accept` if the job needs the previous day in either the remembered jobs.json or the new one. Their order doesn't count.
 - Reopening the first business day leaves the dates before it closed, and `close_after_days` closes those too. So moving a `first_date` back takes a `reopen` of the new first date.
 - A watcher that can't close the old dates is held up, and takes no file until it can. One that has been told to stop closes no more. One that's killed, or whose disk fails, just as it closes a date may not log that.

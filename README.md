@@ -97,7 +97,14 @@ The watcher does this when it starts, also under `--once`, and as each new day c
 **Stop the watcher before you reopen dates for an edit,** since a reopened date is closed again like any other. Then `reopen`, edit jobs.json, and start the watcher, with `--accept` if it asks. To have a late file billed, wait until the status lists it as held, and then `reopen`. Its days are rerun before they're closed again. One that's still in the inbox when you reopen may be held again.
 
 ## Editing jobs.json
-The watcher reads jobs.json when it starts, applies it to past dates too, and remembers it. An edit *disturbs* an open day that's done under the remembered file and isn't done by the same run under the new one. It also disturbs an open day that has ever succeeded, if that day or its job is gone. Then `watch` takes no file, starts nothing and exits with 2, naming each such job with its number of disturbed days and the first of them. `check` says the same, even while a watcher is running. `status` reads the file afresh, so it shows what would be rerun. `watch --accept` goes ahead, and the new file is then the remembered one.
+The watcher reads jobs.json when it starts, applies it to past dates too, and remembers it. An edit *disturbs* an open day that's done under the remembered file and isn't done by the same run under the new one. It also disturbs an open day that has ever succeeded, if that day or its job is gone. And if such a day isn't done now, as when a rerun has failed, an edit disturbs it by changing its *terms*, even if it still has to wait. Those are:
+- the input rules that cover its date, apart from `wait_minutes`
+- which job, if any, makes a feed for a date that those rules accept
+- which previous day it needs, if any.
+
+A new command or time limit, or a change for later dates only, disturbs nothing.
+
+If an edit disturbs a day, `watch` takes no file, starts nothing and exits with 2, naming each such job with its number of disturbed days and the first of them. `check` says the same, even while a watcher is running. `status` reads the file afresh, so it shows what would be rerun. `watch --accept` goes ahead, and the new file is then the remembered one.
 
 **Changing which feeds are in the `outputs` of a job that needs the previous day** is refused in the same way, once that job has ever succeeded, even if all its days are closed. The message names the job and those feeds. After `--accept`, the job gets the previous day's outputs under their old names, so have its script read the old name if the new one isn't there.
 
@@ -142,12 +149,12 @@ That it closes every date that it may, without delay and before it takes a late 
 **A day counts as waiting for good** exactly when it requires an output whose maker has no day that the rule accepts. That the status marks each such day, and that `check` finds the first, are only tested, against a day-by-day search. Other days can wait forever too, such as one that requires an output that was added after its maker had done that day.
 
 **An edit** of jobs.json goes through three checks.
-- One finds exactly the open days that it disturbs: those that are done in the old plan and aren't done by the same run in the new one, and those that have ever succeeded and are gone. If it objects, the watcher does no work without `--accept`.
+- One finds exactly the open days that it disturbs: those that are done in the old plan and aren't done by the same run in the new one, and those that have ever succeeded and are gone, or aren't done and have other terms. If it objects, the watcher does no work without `--accept`.
 - Another finds whether it changes the outputs of a job that has succeeded and needs the previous day, which takes `--accept` too.
 - The third finds whether it adds or takes away a day on a closed date. If it objects, the watcher never remembers that jobs.json, even with `--accept`.
 - The watcher takes and starts nothing until it has saved and synced its jobs.json.
 
-Reading the remembered file, making the two plans, turning what's found into objections and leaving out what `reopen` has accepted are only tested.
+Reading the remembered file, making the two plans, working out a day's terms, turning what's found into objections and leaving out what `reopen` has accepted are only tested.
 
 **The watcher** starts only work that's ready in a plan that it has just made from the ledger and the books, for the clock's local date, and nothing for a date that those books have closed. It looks at the inbox before it starts anything. It picks the earliest ready day of every idle job, but that it then starts them, up to `max_running`, is only tested.
 - A job's process starts only after each of its inputs has passed the check below, and the run and its inputs have been written to the ledger.

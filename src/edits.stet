@@ -1,7 +1,7 @@
 // Remembers the jobs.json that the watcher last started with, and finds the days that an edit of it
 // disturbs. Those are done under the remembered file and aren't done by the same run under the new
-// one, or have ever succeeded and are gone. Closed days can't be disturbed, added or taken away.
-// An edit can also break a running total, by changing the outputs that one day hands to the next.
+// one, or have ever succeeded and would be gone, or redone on other terms. Closed days can't be
+// disturbed, added or taken away. An edit can also break a running total, by changing its outputs.
 import error
 import io
 import time { Date }
@@ -12,6 +12,7 @@ import ./journal
 import ./ledger { JobDay, Ledger }
 import ./plan
 import ./schedule { Day, Schedule }
+import ./terms
 
 const remembered_file: Path = "state/jobs.json"
 
@@ -130,9 +131,14 @@ pub fn objections(edited: Config, books: Books) -> List<Text> {
   last_date = last_date_run(ledger) else return []
   before = plan.schedules(original, ledger, books, last_date, now)
   after = plan.schedules(edited, ledger, books, last_date, now)
+  both = Versions {
+    original: original.with_former_makers(ledger.makers),
+    edited: edited.with_former_makers(ledger.makers),
+  }
+
   accepted = accepted_through(edited)
   var lines = before.filter_map(schedule => {
-    var dates = disturbed_dates(schedule, after, ledger)
+    var dates = disturbed_dates(schedule, after, both, ledger)
     if accepted is some(through) { dates.retain(date => date > through) }
     first = try dates.first()
     "job {schedule.job.name}: the edit disturbs {dates.size.with_noun("day", "days")}, from {first}"
@@ -172,15 +178,23 @@ fn output_objections(original: Config, edited: Config, ledger: Ledger) -> List<T
   lines
 }
 
-// The day is as it was if it's done by the same run. One that isn't done only has to stay a day,
-// and only if it has ever succeeded. A closed one is left to `closed_objections`.
-spec fn is_disturbed(job: Text, day: Day, after: [Day], ledger: Ledger) -> Bool {
+// Both files' jobs, in the order that they're planned.
+data Versions { original: Config, edited: Config }
+
+fn Versions.keep_terms(self, job: Str, date: Date, ledger: Ledger) -> Bool {
+  terms.of(job, date, @original, ledger) == terms.of(job, date, @edited, ledger)
+}
+
+// The day is as it was if it's done by the same run. One that isn't done has to stay a day, on the
+// same terms, but only if it has ever succeeded. A closed one is left to `closed_objections`.
+spec fn is_disturbed(job: Text, day: Day, after: [Day], both: Versions, ledger: Ledger) -> Bool {
   if day.is_closed { return false }
   if day.standing is :done(run, _, _) {
     not any other in after { other.date == day.date and other.counted_run() == run }
   } else {
     ledger.runs_of(JobDay { job, date: day.date }).has_any_success()
-      and not any other in after { other.date == day.date }
+      and not (after.any(other => other.date == day.date)
+        and both.keep_terms(job, day.date, ledger))
   }
 }
 
@@ -189,9 +203,14 @@ spec fn days_of(job: Text, all: [Schedule]) -> [Day] {
   if all.first_where(each => each.job.name == job) is some(same_job) { same_job.days } else { [] }
 }
 
-fn disturbed_dates(before: Schedule, after: [Schedule], ledger: Ledger) -> List<Date> {
+fn disturbed_dates(
+  before: Schedule,
+  after: [Schedule],
+  both: Versions,
+  ledger: Ledger,
+) -> List<Date> {
   claim every day in before.days {
-    if is_disturbed(before.job.name, day, days_of(before.job.name, after), ledger) {
+    if is_disturbed(before.job.name, day, days_of(before.job.name, after), both, ledger) {
       result.has(day.date)
     }
   }
@@ -199,7 +218,7 @@ fn disturbed_dates(before: Schedule, after: [Schedule], ledger: Ledger) -> List<
   claim every date in result {
     any day in before.days {
       day.date == date
-        and is_disturbed(before.job.name, day, days_of(before.job.name, after), ledger)
+        and is_disturbed(before.job.name, day, days_of(before.job.name, after), both, ledger)
     }
   }
 
@@ -211,8 +230,8 @@ fn disturbed_dates(before: Schedule, after: [Schedule], ledger: Ledger) -> List<
     is_kept = if day.counted_run() is some(run) {
       results.has((day.date, run))
     } else {
-      dates.has(day.date)
-        or not ledger.runs_of(JobDay { job: before.job.name, date: day.date }).has_any_success()
+      not ledger.runs_of(JobDay { job: before.job.name, date: day.date }).has_any_success()
+        or dates.has(day.date) and both.keep_terms(before.job.name, day.date, ledger)
     }
 
     if is_kept { none } else { day.date }

@@ -298,7 +298,8 @@ test "reopening accepts such an edit before any watcher has started with it, and
 
     // It isn't accepted a second time.
     write_jobs([rate, balance])
-    expect watch_once() == []
+    expect_refusal([rate_disturbed])
+    expect watch_once("--accept") == []
     write_jobs([rate_with_fees(), balance])
     expect_refusal([balance_disturbed, rate_disturbed])
   })
@@ -365,8 +366,8 @@ fn balance_making(outputs: Str) -> Text {
   balance.replace(`["balance"]`, `["owing"]`).replace(`["balances"]`, outputs)
 }
 
-fn outputs_changed(feeds: Str) -> Text {
-  "balance: it needs the previous day, and the edit changes its outputs: {feeds}"
+fn outputs_changed(feeds: Str, job: Str = "balance") -> Text {
+  "{job}: it needs the previous day, and the edit changes its outputs: {feeds}"
 }
 
 test "renaming the output of a job that needs the previous day needs the flag, closed or not" {
@@ -525,12 +526,6 @@ fn changed(job: Str, change: Change) -> Text? {
   }
 }
 
-fn Edit.renames_balances(self) -> Bool { @target is :balancing and @change is :new_output_name }
-
-fn Edit.has_balance(self) -> Bool {
-  not (@target is :balancing and @change is :new_name | :removed)
-}
-
 fn Edit.write(self) {
   jobs = Target.all.filter_map(each => {
     if each == @target { changed(each.entry, @change) } else { Text(each.entry) }
@@ -557,9 +552,13 @@ fn has_succeeded(job: Str, date: Str) -> Bool {
   run_command("history {job} {date}").stdout.contains("succeeded")
 }
 
+fn listed_jobs(file: Str) -> List<Job> {
+  config.parse(read_file(file) else panic("there's no such file")).jobs
+}
+
 // In words, what each listed day may be given under the jobs.json that's there now.
 fn listed_terms(days: Map<Text, Map<Text, Text?>>) -> Map<(Text, Text), Set<Text>> {
-  jobs = config.parse(read_file("jobs.json") else panic("there's a jobs.json")).jobs
+  jobs = listed_jobs("jobs.json")
   var all = Map<(Text, Text), Set<Text>>()
   for job in jobs {
     var previous: Text? = none
@@ -601,7 +600,7 @@ test "an edit is refused just if a done day would change, or the terms of one th
   with_billed_site([convert, rate, balance], () => {
     if failing is some(when) { send("calls", when.date, -1, revision: 2) }
     expect watch_once() == []
-    var before = listed_days(), remembered: Edit? = none
+    var before = listed_days()
     var terms_before = listed_terms(before)
     for attempt in edits {
       attempt.write()
@@ -621,15 +620,14 @@ test "an edit is refused just if a done day would change, or the terms of one th
         "{job}: the edit disturbs {lost.size.with_noun("day", "days")}, from {try lost.first()}"
       })
 
-      was_renamed = remembered?.renames_balances() == true
-      if before.has("balance")
-          and attempt.has_balance()
-          and was_renamed != attempt.renames_balances() {
-        disturbed.push(
-          outputs_changed(
-            if was_renamed { "new-balances, balances" } else { "balances, new-balances" }
-          )
-        )
+      for job in listed_jobs("jobs.json") {
+        was = listed_jobs("state/jobs.json").first_where(other => other.name == job.name)
+          else continue
+        if (was.needs_previous_day or job.needs_previous_day)
+            and was.outputs != job.outputs
+            and When.all.any(when => has_succeeded(job.name, when.date)) {
+          disturbed.push(outputs_changed("{was.outputs[0]}, {job.outputs[0]}", job.name))
+        }
       }
 
       if disturbed.is_empty() {
@@ -647,7 +645,6 @@ test "an edit is refused just if a done day would change, or the terms of one th
 
       before = listed_days()
       terms_before = terms_after
-      remembered = attempt
     }
   })
 }
