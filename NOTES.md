@@ -21,6 +21,7 @@ SPEC.md is a short brief. These are the places where another answer would change
 13. The watcher never closes a date that's more recent than `close_after_days` allows, and never opens one.
 14. Unless it's accepted, no edit changes what an open day that has to be redone can be given, or the outputs of a job that has succeeded and needs the previous day.
 15. No open day starts, or counts as done, on an output that's in doubt or has been replaced, or by passing over one that's in doubt, even if its job no longer makes that feed.
+16. Two runs of one job never overlap, even after a crash.
 
 ## Other rules that a user would notice
 - Two files are the same input if their feed, date and records are. A new revision number alone reruns nothing, and nor does an output that comes out the same as before.
@@ -57,7 +58,8 @@ SPEC.md is a short brief. These are the places where another answer would change
 - A name in the inbox is ignored if it begins with a dot, or ends in .tmp, .part or .filepart. Links, pipes and folders are left alone. A file is renamed to begin with `taken-` while it's copied.
 - A file isn't taken while it's open for writing. Linux can tell that only on a local disk, and only for the watcher's own user's files unless it runs as root. Any other file is taken as soon as its closing count is right.
 - Lines end in LF or CR LF, and nothing may follow the trailer. The names of jobs and feeds are 1 to 100 letters, digits, _ or -.
-- A process that a job leaves behind gets 10 seconds to exit. Then it's killed, and the run fails.
+- A process that a job leaves behind gets 10 seconds to exit. Then it's killed, and the run fails. If it can't be killed, the run counts as running until it exits.
+- A new watcher waits for as long as an interrupted run has a process that it can't stop. It takes no file meanwhile, and only its log says why.
 - The watcher may take 10 seconds to notice a new day, a retry, a reopening, the end of a wait or a file that another machine wrote, and longer while it copies a large file. A job's time limit isn't enforced during a copy either.
 - Signals count as one until the watcher logs that it's stopping, a quarter of a second after it notices the first.
 - If the disk is full or failing, the watcher starts nothing and keeps trying. It doesn't exit with a run's end unrecorded, even under `--once`, unless it gets a second signal. If the disk won't even take a write in place, `status` says that the watcher is held up, and only the log says why.

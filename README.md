@@ -44,6 +44,10 @@ The exit code is 2 for a wrong command line or setting, and 1 for any other fail
 
 SIGTERM, SIGINT or SIGHUP lets the running jobs finish, and a second signal stops them. Under systemd, use `KillMode=mixed`, so that the signal reaches only the watcher. If the watcher is killed, so are its jobs.
 
+Each run has a helper process, stet-exec, which sees to that. If the helper is killed too, the run's other processes may live on, so the next watcher looks for them before it starts anything. It kills each process whose `SAMEDAY_` variables name that run's folder, and waits for any that it can't kill, or that has the run's log open for writing. A watcher that outlives a helper does the same, and counts that run as running until they're gone.
+
+**A process can hide from that,** and then overlap its own rerun. It has to lack both marks: its output and errors go elsewhere than the log, and /proc doesn't show the variables. That's so if it was started without them, as by `env -i` or by asking a server, if it has written over them, if it's another user's and the watcher isn't root, or if the folder has since been moved. On a network disk the log doesn't count.
+
 ## Files
 A *feed* is a series of files, one for each business date. A file can have any name, since its first line says what it is:
 
@@ -158,6 +162,7 @@ Reading the remembered file, making the two plans, working out a day's terms, tu
 
 **The watcher** starts only work that's ready in a plan that it has just made from the ledger and the books, for the clock's local date, and nothing for a date that those books have closed. It looks at the inbox before it starts anything. It picks the earliest ready day of every idle job, but that it then starts them, up to `max_running`, is only tested.
 - A job's process starts only after each of its inputs has passed the check below, and the run and its inputs have been written to the ledger.
+- An interrupted run is recorded as ended, which frees its job, only after a search has found nothing left of it. A process that isn't the watcher's child is signaled only if it was just seen to have the run's variables. What the search finds, and that it's also made when only the helper dies, are only tested.
 - A process counts as ending well only if it exits with 0 and leaves nothing running. A success is recorded only with outputs that were just checked and stored, each under its own feed's name and the run's date. That a bad ending is then recorded as a failure is only tested.
 - The inbox never takes a file of a feed that a job makes, or reads one that the system says is open for writing. It removes only the file that it has read, after the calls that store and sync it have succeeded, and the ledger has its revision.
 
@@ -172,6 +177,6 @@ The rest is only tested:
 - That a held-up watcher shows in the status for just that long, and exits with 1 if it's stopped.
 - Reading headers, counts, digests and jobs.json, the time zone, retries and signals.
 - That nothing is lost, no success is repeated and no day runs under a jobs.json that isn't remembered, through kills, power cuts and disk faults, and that a ledger that's damaged, cut short or missing stops the watcher. That's simulated.
-- Real processes, their exit codes and signals, slow uploads, a year's backlog and a 200 MB file, by the scripts in test/.
+- Real processes, their exit codes and signals, kills of the watcher and its helper, slow uploads, a year's backlog and a 200 MB file, by the scripts in test/.
 
 Measured by hand, a 2 GB file went through a job in 16 seconds, with 14 MB of memory. Two years' backlog for 20 trivial jobs, which is 14,600 runs, took two to three minutes. On that site, `close` and `reopen` each took under 0.1 seconds, and so did a status with 14,400 held corrections. With `close_after_days`, the backlog took about 30% longer, since its dates are closed as it goes.

@@ -2,7 +2,8 @@ stet 55 sha384:26ddffcae810c9e652173bd82c143449b901fbec22662ef3d37be99e9c436ea6b
 
 // All that this program may access. If its code needs more, stet check says what to add.
 limits src/main.stet
-  may read jobs.json, /etc/localtime, /usr/share/zoneinfo
+  may read jobs.json, /etc/localtime, /usr/share/zoneinfo, /proc
   may edit inbox, state
   may run anything  // The operator names each job's command in jobs.json.
-  only src/runner may use programs
+  only src/runner may use programs except ProcessControl.signal_exact
+  only src/remains may use ProcessControl.signal_exact

@@ -3,11 +3,13 @@ import children
 import exec
 import io
 import system
+import tasks
 import ./config { Config }
 import ./jobs { Job }
 import ./journal { Journal }
 import ./ledger { JobDay, RunId }
 import ./plan { Work }
+import ./remains
 import ./runs { Ending, Outcome }
 import ./workspace { BadFile }
 
@@ -15,8 +17,12 @@ import ./workspace { BadFile }
 // leaves behind have to exit.
 const grace = 10s
 
+// A run whose helper didn't see all its processes end. It counts as running until they have.
+data Unsettled { run: RunId, failure: Text?, is_logged: Bool = false }
+
 pub type Runner {
   commands: children.Children<RunId>,
+  unsettled: List<Unsettled> = [],
   // Runs that have ended, each with the reason if it failed. They stay here until that's recorded,
   // even through a full disk.
   ended: Deque<(RunId, Text?)> = Deque(),
@@ -28,16 +34,33 @@ pub type Runner {
 pub fn Runner.take_over(edit journal: Journal) -> Runner {
   claim before end(_, _, outcome) { outcome is :interrupted }
 
+  // A run stays unfinished in the ledger, and so keeps its job busy, until nothing's left of it.
+  claim before end(_, run, _) { last remains.stop(stopped) returned true and stopped == run }
+
   lock = io.lock("state/jobs.lock", 0s) catch io.Error { reason: :busy, .. } {
     Log.line("waiting for the last watcher's jobs to end")
     io.lock("state/jobs.lock")
   }
 
+  // By now each helper has ended its run's processes, unless it was killed too.
   for day in journal.ledger.running() {
-    end(edit journal, RunId { day, number: journal.ledger.runs_of(day).all.size }, :interrupted)
+    run = RunId { day, number: journal.ledger.runs_of(day).all.size }
+    var is_logged = false
+    while not is_gone(run, edit is_logged) { _ = tasks.sleep(1s) }
+    end(edit journal, run, :interrupted)
   }
 
   Runner { commands: children.Children<RunId>.new(0), lock }
+}
+
+fn is_gone(run: RunId, edit is_logged: Bool) -> Bool {
+  if remains.stop(run) { return true }
+  if not is_logged {
+    Log.line("{run.label()}: waiting for a process that it left running")
+  }
+
+  is_logged = true
+  false
 }
 
 pub fn Runner.start(edit self, job: Job, work: Work, edit journal: Journal) {
@@ -84,7 +107,12 @@ pub fn Runner.start(edit self, job: Job, work: Work, edit journal: Journal) {
 pub fn Runner.wait(edit self) {
   @commands.wait()
   while @commands.next() is some(event) {
-    if event is :exited(run, result) { @ended.push_back((run, failure_of(result))) }
+    :exited(run, result) = event else continue
+    if result.status is :exited(_) and result.complete {
+      @ended.push_back((run, failure_of(result)))
+    } else {
+      @unsettled.push(Unsettled { run, failure: failure_of(result) })
+    }
   }
 }
 
@@ -103,6 +131,7 @@ pub fn Runner.record_endings(edit self, config: Config, edit journal: Journal) {
     }
   }
 
+  @settle()
   while @ended.first() is some((run, failure)) {
     job = config.job(run.day.job) else panic("only the config's jobs are started")
     outcome: Outcome = if failure is some(reason) {
@@ -115,6 +144,18 @@ pub fn Runner.record_endings(edit self, config: Config, edit journal: Journal) {
 
     end(edit journal, run, outcome)
     _ = @ended.pop_front()
+  }
+}
+
+fn Runner.settle(edit self) {
+  var at = 0
+  while edit @unsettled.get(at) is some(left) {
+    if is_gone(left.run, edit left.is_logged) {
+      Unsettled { run, failure, .. } = @unsettled.remove(at)
+      @ended.push_back((run, failure))
+    } else {
+      at += 1
+    }
   }
 }
 

@@ -5,7 +5,7 @@ import server/scenarios {
   HostProcess, becomes_true, consistently, main_host, move_clock, run_command, set_disk_fault,
   start_command, wait, write_file,
 }
-import ./samples { feb }
+import ./samples { billing_json, feb }
 import ./site { data_file, files_at, send, send_day, starts, with_site }
 
 with scenarios
@@ -149,6 +149,48 @@ test "a watcher starts nothing while a process of the last one's jobs is left" {
     expect watcher.stderr().contains("waiting for the last watcher's jobs to end")
     main_host().run_function(() => { _ = held.take() })
     expect becomes_true(5s, () => starts().size == 1)
+  })
+}
+
+// Plays a process that rate's first run has left behind, and that can't be found or killed.
+fn open_log() -> io.File? {
+  main_host().run_function(() => {
+    io.open_to_write("state/runs/rate/2027-02-22/1/log") catch e { panic("can't open it: {e}") }
+  })
+}
+
+test "a run that was cut off isn't started again while a process still has its log open" {
+  with_site(() => {
+    first = busy_watcher()
+    var log = open_log()
+    first.signal(:kill)
+    expect first.wait_for_exit(1s) is not none
+    second = start_command("watch")
+    expect consistently(25s, () => starts().size == 1)
+    expect second.stderr().count("run 1: waiting for a process that it left running") == 1
+    main_host().run_function(() => { _ = log.take() })
+    expect becomes_true(5s, () => starts().size == 2)
+  })
+}
+
+test "a process that outlives its run's time limit keeps that job busy, and no other" {
+  with_site(() => {
+    write_file("jobs.json", billing_json.replace(`{"rated": {}}`, `{"payments": {}}`))
+    send_day(22, "hang")
+    watcher = start_command("watch")
+    expect becomes_true(5s, () => starts().size == 1)
+    var log = open_log()
+    wait(6m)
+    send("calls", 22, "fixed", revision: 2)
+    send("payments", 22, "p")
+    wait(2m)
+    expect starts()[1..] == ["balance 22 (p)"]
+    expect watcher.stderr().count("run 1: waiting for a process that it left running") == 1
+    expect run_command("status").stdout.contains("2027-02-22 running run 1")
+
+    main_host().run_function(() => { _ = log.take() })
+    expect becomes_true(11s, () => starts().last() == "rate 22 (fixed+r+t)")
+    expect watcher.stderr().contains("run 1: failed: it ran past its time limit")
   })
 }
 

@@ -16,6 +16,11 @@ fn top(run: RunId) -> Path {
   "state/runs/{run.day.job}/{run.day.date.text()}/{run.number}"
 }
 
+// The run's folder, as its variables name it. It needn't still be there.
+pub fn real_top(run: RunId) -> Text {
+  io.real_path("state") + top(run).display().trim_prefix("state")
+}
+
 pub fn folder(run: RunId, part: Part) -> Path { "{top(run)}/{part.name}" }
 
 pub fn log(run: RunId) -> Path { "{top(run)}/log" }

@@ -26,32 +26,40 @@ send() {
   mv inbox/a.part "inbox/a-$2"
 }
 
-# Makes a site, and returns once run 1's worker is sleeping for as many seconds as its record says.
-# The worker doesn't hold state/jobs.lock, just as if Python's subprocess had started it.
-# start_site FOLDER SECONDS WORKER
+# Makes a site, and returns once run 1's worker has started. That waits for a file named go, sleeps
+# for as many seconds as its record says, and writes that number as the bill. It doesn't hold
+# state/jobs.lock, just as if Python's subprocess had started it.
+# start_site FOLDER SECONDS KIND
 start_site() {
   mkdir -p "$1/inbox"
   cd "$1"
   cat > jobs.json << END
-{"jobs": {"j": {"command": ["./job"], "first_date": "$day", "inputs": {"a": {}}}}}
+{"jobs": {"j": {"command": ["./job", "$3"], "first_date": "$day", "inputs": {"a": {}}}}}
 END
-  echo "$3" > worker
   cat > job << 'END'
 #!/bin/sh
 exec 3>&-
 echo $PPID > helper
 flock -n working true || touch overlapped
 seconds=$(sed -n 2p "$SAMEDAY_INPUTS/a")
-work="touch started; sleep $seconds; echo $seconds > bill"
-case $(cat worker) in
-  plain) flock working sh -c "$work" ;;
-  daemon) setsid -w flock working sh -c "trap '' HUP INT TERM; $work" > /dev/null 2>&1 ;;
-  no-variables) env -i PATH="$PATH" flock working sh -c "$work" ;;
-  forking) flock working sh -c "for n in \$(seq 50); do sleep $seconds & sleep 0.02; touch started; done; $work" > /dev/null 2>&1 ;;
+case $1 in
+  plain) flock working ./worker "$seconds" ;;
+  daemon) trap '' HUP INT TERM; setsid -w flock working ./worker "$seconds" > /dev/null 2>&1 ;;
+  no-variables) env -i PATH="$PATH" flock working ./worker "$seconds" ;;
+  forking) flock working ./worker "$seconds" 50 > /dev/null 2>&1 ;;
 esac
 exit $?
 END
-  chmod +x job
+  cat > worker << 'END'
+#!/bin/sh
+touch started
+for _ in $(seq 600); do [ -f go ] || sleep 0.1; done
+for _ in $(seq "${2:-0}"); do sleep "$1" & sleep 0.02; done
+sleep "$1"
+wait
+echo "$1" > bill
+END
+  chmod +x job worker
   send "$2" 1
   "$PROGRAM" watch 2> watcher.log &
   watcher=$!
@@ -63,14 +71,16 @@ status_has() { "$PROGRAM" status | grep -qF -- "$1"; }
 
 # The same job runs all the while in another folder. Even a copy of that folder leaves it alone.
 other_site() (
-  start_site other 8 plain
+  start_site other 2 plain
   cp -R . ../copy
-  (cd ../copy && "$PROGRAM" watch --once 2> watcher.log)
+  (cd ../copy && touch go && "$PROGRAM" watch --once 2> watcher.log)
+  eventually test -f ../both-plain/bill
+  touch go
   eventually status_has "$day done run 1"
-  [ "$(cat bill)" = 8 ] || fail "the bill is $(cat bill)"
+  [ "$(cat bill)" = 2 ] || fail "the bill is $(cat bill)"
 )
 
-# crash VICTIM WORKER
+# crash VICTIM KIND
 crash() (
   start_site "$1-$2" 5 "$2"
 
@@ -83,6 +93,7 @@ crash() (
     both) kill -STOP $watcher && kill -9 "$(cat helper)" $watcher ;;  # So neither can clean up.
   esac
 
+  touch go
   send 1 2
   if [ "$1" = helper ]; then
     eventually status_has "$day done run 2"
@@ -99,8 +110,8 @@ crash() (
 other_site &
 sites=$!
 for victim in watcher helper both; do
-  for worker in plain daemon no-variables forking; do
-    crash $victim $worker &
+  for kind in plain daemon no-variables forking; do
+    crash $victim $kind &
     sites="$sites $!"
   done
 done
