@@ -3,7 +3,8 @@
 ## Open questions
 SPEC.md is a short brief. These are the places where another answer would change what gets billed.
 
-- **Should `close_after_days` close a date whose days aren't all done?** The ticket says that each date closes once it's old enough, but rule 11 forbids that, and such a day would never be billed. So the watcher stops at the date before the first unfinished day, and goes on once that's done. Until then the later dates stay open, and a late file still reruns them. The status shows that day and the closed date, but nothing raises an alarm.
+- **When the latest former maker is rerun, should an earlier one's old output stand in?** It doesn't, since rule 15 forbids an output that has been replaced. So on a date where `discount` replaced `base`'s price, a rerun of the retired `discount` leaves no price, and a job that requires one waits until it's sent.
+- **Should a job get the old output of a former maker that now reads from it?** For the same date it doesn't, and doesn't wait for it either, since each would wait for the other. Rule 15 is taken to cover only the outputs that a day could get.
 
 ## Rules that must always hold
 1. A job never gets a file of another business date, unless its rule lets an earlier one carry over.
@@ -16,7 +17,7 @@ SPEC.md is a short brief. These are the places where another answer would change
 8. The order of the jobs in jobs.json never changes where a day stands, or what it's given.
 9. No edit of jobs.json reruns a day that's done, changes which run it's done by, or drops a day that has ever succeeded, unless someone has accepted that edit, even after a crash. Reopening closed days accepts an edit that left them standing.
 10. Once `close` has exited 0, or the watcher has closed a date, no job starts for a closed date and no closed day's result changes until it's reopened, even after a crash.
-11. A date is closed only when every job's days through it are done. No edit takes a closed day away, or adds a day on a closed date, even with `--accept`.
+11. A date is closed only when every job's days through it are done, even under `close_after_days`. No edit takes a closed day away, or adds a day on a closed date, even with `--accept`.
 12. No held correction is lost: once everything is reopened, the results end up as if the books had never been closed.
 13. The watcher never closes a date that's more recent than `close_after_days` allows, and never opens one.
 14. Unless it's accepted, no edit changes what an open day that has to be redone can be given, or the outputs of a job that has succeeded and needs the previous day.

@@ -36,7 +36,7 @@ Each works in the current folder, which holds jobs.json.
 | `status` | Says what each job is waiting for, which date the books are closed through, which corrections are held, why any file was left in the inbox, and why the watcher is held up, if it is. |
 | `retry JOB [DATE]` | Has the watcher try failed runs again. |
 | `history JOB DATE` | Lists a day's runs, and the stored files that each read and wrote. |
-| `check` | Checks jobs.json, that it disturbs no day and fits the closed ones, and that no job will wait for good for an output. |
+| `check` | Checks jobs.json, that it disturbs no day and fits the closed ones, and that no job requires an output for a date that its maker doesn't run for. |
 | `close DATE` | Closes the books for that date and every earlier one. |
 | `reopen DATE` | Opens that date and every later one. |
 
@@ -96,7 +96,7 @@ With `"close_after_days": 7` at the top level of jobs.json, the watcher closes e
 
 The watcher does this when it starts, also under `--once`, and as each new day comes. It closes before it takes any file, so a late file that was waiting in the inbox is held. Each time that it moves the date, it logs the sentence that `close` prints. It never opens a date, whatever happens to the setting or the clock. A watcher that refuses an edit closes nothing, and nor do `status` and `check`.
 
-**A day that isn't done keeps its date and all the later ones open,** for every job, as it does for `close`. The watcher closes the dates before it, and goes on once it's done. Until then a late file still reruns those open days, so see to any old day that the status lists as waiting or failed.
+**A day that isn't done keeps its date and all the later ones open,** for every job, as it does for `close`. The watcher closes the dates before it, and goes on once it's done. Until then a late file still reruns those open days, and nothing raises an alarm, so see to any old day that the status lists as waiting or failed.
 
 **Stop the watcher before you reopen dates for an edit,** since a reopened date is closed again like any other. Then `reopen`, edit jobs.json, and start the watcher, with `--accept` if it asks. To have a late file billed, wait until the status lists it as held, and then `reopen`. Its days are rerun before they're closed again. One that's still in the inbox when you reopen may be held again.
 
@@ -115,6 +115,29 @@ If an edit disturbs a day, `watch` takes no file, starts nothing and exits with 
 An edit that takes a closed day away, or gives any job a new day on a closed date, is refused even with `--accept`. `watch` and `check` exit with 2, and name each such job and its first such date. Any other edit leaves closed days as they stand, and needs no flag on their account. Reopening them accepts it, and no edit stops a `reopen`.
 
 A renamed job is a new one. To leave the old days alone, give a new input a `from`. To retire a job, leave it in jobs.json and give it a `last_date`, and give an `until` to any rule that requires its outputs.
+
+## Limits
+Most of these give no warning. [A process that hides](#commands) is above, and NOTES.md has the smaller rules.
+
+**Corrections**
+- When an earlier run stands again, it isn't run again, so whatever the run in between did outside its outputs stays done. That happens when a correction is taken back, and when two corrections cancel out.
+- The highest revision counts, even a mistyped one. After revision 20270104, a revision 3 is taken and has no effect.
+- The same records with CR LF in place of LF are other records. They're refused under the same revision, and rerun the day under a higher one.
+- A correction that reruns a former maker leaves that date without the feed.
+
+**Edits**
+- A running watcher keeps the jobs.json that it started with, and nothing says so. It still bills a date that has since been made a holiday, and the next watcher then asks for `--accept`. So restart it after each edit.
+- An output that's added to a job isn't made for the days that are done. A day that requires it waits for good, and `check` passes that.
+- A job doesn't get a former maker's old output of its own date if that maker reads from it, even indirectly. If two jobs each read a feed that the other used to make, only one of them gets it.
+
+**Files**
+- A file that a job writes to `$SAMEDAY_OUTPUTS`, and that isn't in its `outputs`, is deleted when the run succeeds.
+- A stored output that's lost has to be restored from a backup, since nothing makes it again. Until then it stops a running total.
+- Removing state/books opens every date, and restoring an old state/ forgets the later runs. Either can bill days again.
+- A sender that opens one name again and again, as with `>>`, can have its upload cut in two, and an open with O_NONBLOCK can fail. Upload to a name that ends in .part, and rename it.
+- A link can't lead out of state/, though state/ itself may be one.
+
+After a second signal, the last page still shows the stopped runs as running. TZ can't name a zone with leap seconds, such as `right/UTC`. Power cuts and full disks have only been simulated, and network disks and other users haven't been tried.
 
 ## What's proved
 The proofs are about what's planned and recorded, and stop at the calls to the system. What the disk then holds, and what a job finds in its folder, are only tested. They say nothing of what a job does outside its outputs: when an earlier run stands again, the later run's work isn't undone.
