@@ -225,6 +225,17 @@ fn disturbed_dates(
   days = after.first_where(each => each.job.name == before.job.name)?.days else []
   dates = Set.of(days.map(day => day.date))
   results = Set.of(days.map(day => (day.date, day.counted_run())))
+
+  // Without these steps, the proof takes a long search.
+  prove identical(days, days_of(before.job.name, after))
+  prove every date: Date { dates.has(date) == days.any(other => other.date == date) }
+  prove every date: Date {
+    every run: Int {
+      results.has((date, run))
+        == any other in days { other.date == date and other.counted_run() == run }
+    }
+  }
+
   before.days.filter_map(day => {
     if day.is_closed { return none }
     is_kept = if day.counted_run() is some(run) {

@@ -72,9 +72,6 @@ proof fn old_outputs_are_added(
   }
 
   claim has_old_outputs(shelf, after, config, ledger)
-
-  prove has_old_outputs_of(shelf, before[next], config, ledger)
-  prove has_old_outputs_of(shelf, after[next], config, ledger)
 }
 
 proof fn old_outputs_stay_heeded(
@@ -110,10 +107,9 @@ proof fn old_outputs_stay_heeded(
     )
   }
 
+  // The new day's old outputs aren't due to a job that was planned before it, or isn't there yet.
   prove every at, reader in after {
     freshness.skips_no_old_output(reader, after[next], next < at, config, ledger)
-  } by {
-    old_maker_may_grow(reader, before[next], after[next], next < at, date, config, ledger)
   }
 }
 
@@ -146,25 +142,6 @@ proof fn reader_heeds_old_outputs(
       }
     }
   }
-}
-
-// A new day's old outputs aren't due to a job that was planned before it, or isn't there yet.
-proof fn old_maker_may_grow(
-  reader: Schedule,
-  before: Schedule,
-  after: Schedule,
-  is_maker_first: Bool,
-  date: Date,
-  config: Config,
-  ledger: Ledger,
-) {
-  require has_grown(before, after, date)
-  require freshness.skips_no_old_output(reader, before, is_maker_first, config, ledger)
-  require every day in reader.days {
-    day.date.day_number() < date.day_number() + if is_maker_first { 0 } else { 1 }
-  }
-
-  claim freshness.skips_no_old_output(reader, after, is_maker_first, config, ledger)
 }
 
 // Whose old output counts doesn't depend on the order of the jobs.
