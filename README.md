@@ -120,7 +120,7 @@ A renamed job is a new one. To leave the old days alone, give a new input a `fro
 Most of these give no warning. [A process that hides](#commands) is above, and NOTES.md has the smaller rules.
 
 **Corrections**
-- When an earlier run stands again, it isn't run again, so whatever the run in between did outside its outputs stays done. That happens when a correction is taken back, and when two corrections cancel out.
+- When an earlier run stands again, it isn't run again, so whatever the run in between did outside its outputs stays done. That happens when a correction is taken back, as when revision 3 has the records of revision 1, and when two corrections cancel out.
 - The highest revision counts, even a mistyped one. After revision 20270104, a revision 3 is taken and has no effect.
 - The same records with CR LF in place of LF are other records. They're refused under the same revision, and rerun the day under a higher one.
 - A correction that reruns a former maker leaves that date without the feed.
@@ -128,7 +128,7 @@ Most of these give no warning. [A process that hides](#commands) is above, and N
 **Edits**
 - A running watcher keeps the jobs.json that it started with, and nothing says so. It still bills a date that has since been made a holiday, and the next watcher then asks for `--accept`. So restart it after each edit.
 - An output that's added to a job isn't made for the days that are done. A day that requires it waits for good, and `check` passes that.
-- A job doesn't get a former maker's old output of its own date if that maker reads from it, even indirectly. If two jobs each read a feed that the other used to make, only one of them gets it.
+- A job doesn't get, or wait for, a former maker's old output of its own date if that maker reads from it, even indirectly. If two jobs each read a feed that the other used to make, only one of them gets it.
 
 **Files**
 - A file that a job writes to `$SAMEDAY_OUTPUTS`, and that isn't in its `outputs`, is deleted when the run succeeds.
