@@ -2,11 +2,10 @@ import server/scenarios {
   CommandResult, becomes_true, main_host, read_file, read_file_bytes, remove_file, run_command,
   start_command, wait, write_file,
 }
-import ./example {
-  balance, new_runs, rate, retired, send, status, watch_once, with_billed_site, with_new_site,
-  write_jobs,
+import ./example_site {
+  balance, new_runs, rate, retired, watch_once, with_billed_site, with_new_site, write_jobs,
 }
-import ./site { files_at }
+import ./machine { files_at, held, send, status }
 
 with scenarios
 
@@ -23,16 +22,6 @@ fn expect_unfinished(date: Str, days: [(Str, Str)]) {
   lines = days.map(((job, day)) => "sameday: nothing was closed, as {job} isn't done for {day}\n")
   expect run_command("close {date}") == CommandResult { exit_code: 1, stderr: lines.join("") }
   expect read_file_bytes("state/books") == before
-}
-
-// The status's held corrections, each with the record in its stored file in place of the path.
-fn held() -> List<Text> {
-  text = status()
-  (_, some(rest)) = text.cut_text("\nHeld corrections:\n") else return []
-  rest.cut_text("\n\n").0.lines().map(line => {
-    (row, some(path)) = line.trim().cut_text(", in ") else panic("a row has a path")
-    "{row} ({(read_file(path) else panic("it's in the store")).lines()[1]})"
-  })
 }
 
 test "late files for closed days are taken, and run nothing until those days are reopened" {

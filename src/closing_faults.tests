@@ -1,22 +1,16 @@
 // Closes and reopens the books beside other processes, and through kills, power cuts and disk
 // faults.
-import io
 import sim
 import server/scenarios {
   check_all_or_nothing, check_concurrent, main_host, move_clock, power_loss, run_command,
   start_command, wait, write_file,
 }
-import ./example {
-  balance, new_runs, rate, send, set_close_after_days, status, watch_once, with_billed_site,
-  write_jobs,
+import ./example_site {
+  balance, new_runs, rate, set_close_after_days, watch_once, with_billed_site, write_jobs,
 }
-import ./site { files_at }
+import ./machine { files_at, send, status, sync_disk, while_locked }
 
 with scenarios
-
-fn sync_disk() {
-  main_host().run_function(() => io.sync_tree(".") catch e { panic("can't sync: {e}") })
-}
 
 // Closing a date that's always closed changes nothing, and says what is.
 const show_books = "close 2026-01-01"
@@ -105,15 +99,13 @@ test "wherever a closing has got to when a correction comes, it's refused or the
 
 test "a watcher is held up while something keeps the books locked, and then carries on" {
   with_first_day_closed(() => {
-    var held: io.Lock? = main_host().run_function(() => {
-      io.lock("state/books.lock") catch e { panic("can't take the lock: {e}") }
+    while_locked("state/books.lock", () => {
+      send("calls", "2026-12-31", 8, revision: 2)
+      _ = start_command("watch")
+      wait(25s)
+      expect new_runs() == [] and status().contains("The watcher is held up: state/books.lock")
     })
 
-    send("calls", "2026-12-31", 8, revision: 2)
-    _ = start_command("watch")
-    wait(25s)
-    expect new_runs() == [] and status().contains("The watcher is held up: state/books.lock")
-    main_host().run_function(() => { _ = held.take() })
     wait(15s)
     expect new_runs() == reruns and not status().contains("held up")
   })
@@ -236,16 +228,14 @@ test "a watcher that can't close old dates is held up, and takes no file until i
     set_close_after_days("6")
     _ = start_command("watch")
     wait(1s)
-    var held: io.Lock? = main_host().run_function(() => {
-      io.lock("state/books.lock") catch e { panic("can't take the lock: {e}") }
+    while_locked("state/books.lock", () => {
+      move_clock(24h)
+      send("calls", "2027-01-04", 4, revision: 2)
+      wait(1m)
+      expect files_at("inbox/").size == 1
+      expect status().contains("The watcher is held up: state/books.lock")
     })
 
-    move_clock(24h)
-    send("calls", "2027-01-04", 4, revision: 2)
-    wait(1m)
-    expect files_at("inbox/").size == 1
-    expect status().contains("The watcher is held up: state/books.lock")
-    main_host().run_function(() => { _ = held.take() })
     wait(15s)
     expect new_runs() == [] and files_at("inbox/") == [] and not status().contains("held up")
     expect status().contains("closed through 2027-01-04")

@@ -1,14 +1,9 @@
 // Kills the watcher, cuts the power and fails the disk, at each step of a day's work.
-import io
-import server/scenarios { main_host, run_command, start_command }
-import ./site { data_file, files_at, send, send_day, starts, with_site }
+import server/scenarios { power_loss, run_command, start_command }
+import ./machine { data_file, files_at, send, sync_disk, watch_log }
+import ./traced_site { send_day, starts, with_site }
 
 with scenarios
-
-// The senders' files are on the disk before any fault begins.
-fn sync_inbox() {
-  main_host().run_function(() => io.sync_tree("inbox") catch e { panic("can't sync: {e}") })
-}
 
 // Returns the watcher's log. A watcher that can't record a run's end waits until it can, so it may
 // outlast the faults.
@@ -25,9 +20,9 @@ fn watch_with_faults() -> Text {
 
 // Does what an operator would. A fault can fail a job, as by filling its disk.
 fn recover() {
-  expect run_command("watch --once").exit_code == 0
+  _ = watch_log()
   for job in ["rate", "balance"] { _ = run_command("retry {job}") }
-  expect run_command("watch --once").exit_code == 0
+  _ = watch_log()
 }
 
 // Returns whether each recorded run succeeded, having checked that no run went unrecorded.
@@ -42,14 +37,14 @@ test "whatever fails, no file is lost and each job succeeds exactly once" {
   set_time_limit(300s)
   with_site(() => {
     send_day(22, "a")
-    sync_inbox()
+    sync_disk("inbox")
     log = watch_with_faults()
     before = starts()
     recover()
 
     expect files_at("inbox/").is_empty()
-    expect files_at("state/files/calls/") == [data_file("calls", 22, "a")]
-    expect files_at("state/files/balances/") == [data_file("balances", 22, "((a+r+t))")]
+    expect files_at("state/files/calls/") == [data_file("calls", "2027-02-22", "a")]
+    expect files_at("state/files/balances/") == [data_file("balances", "2027-02-22", "((a+r+t))")]
     for job in ["rate", "balance"] {
       runs = successes(job)
       expect runs.find(true) == runs.size - 1
@@ -65,8 +60,8 @@ test "whatever fails, a correction reaches every job, in order" {
   with_site(() => {
     send_day(22, "a")
     _ = run_command("watch --once")
-    send("calls", 22, "fixed", revision: 2)
-    sync_inbox()
+    send("calls", "2027-02-22", "fixed", revision: 2)
+    sync_disk("inbox")
     _ = watch_with_faults()
     recover()
 
@@ -82,7 +77,7 @@ test "a power cut after a kill doesn't bring back a file that was taken" {
   faults = "crash(Disk.sync_yielding, {each(28..=38)}), power_loss(end_of_command, 4)"
   with_site(() => {
     send_day(22, "a")
-    sync_inbox()
+    sync_disk("inbox")
     _ = simulate(replay: faults, () => run_command("watch --once"))
     recover()
     expect files_at("inbox/").is_empty()

@@ -1,17 +1,16 @@
-import io
 import sim
 import tasks
 import server/scenarios {
   becomes_true, main_host, move_clock, read_file, remove_file, run_command, start_command, wait,
   write_file,
 }
-import ./example {
-  balance, convert, new_runs, rate, retired, send, status, watch_once, with_billed_site,
-  with_new_site, write_jobs,
+import ./example_site {
+  balance, convert, new_runs, rate, retired, watch_once, with_billed_site, with_new_site,
+  write_jobs,
 }
 import ./ledger { JobDay }
+import ./machine { files_at, send, status, sync_disk }
 import ./runs { Inputs }
-import ./site { files_at }
 
 with scenarios
 
@@ -109,7 +108,7 @@ test "an edit that takes away a day that has ever succeeded disturbs it, though 
 // rate has failed on a correction, so all of balance's days wait.
 fn with_failed_rerun(feed: Str, date: Str, number: Int, scene: fn()) {
   with_billed_site([rate, balance], () => {
-    write_file("broken", "")
+    write_file("break-rate", "")
     send(feed, date, number, revision: 2)
     expect watch_once() == [] and status().contains("2026-12-30 failed run 2")
     scene()
@@ -218,7 +217,7 @@ test "whatever fails, no day is done under a file that isn't the remembered one"
   with_billed_site([rate, balance], () => {
     // One of the faults is a job that hangs.
     write_jobs([rate, later_balance().replace(`"inputs"`, `"time_limit_minutes": 5, "inputs"`)])
-    main_host().run_function(() => io.sync_tree(".") catch e { panic("can't sync: {e}") })
+    sync_disk()
     watcher = simulate(() => {
       process = start_command("watch --once --accept")
       _ = process.wait_for_exit(1m)

@@ -1,40 +1,9 @@
 // Feeds that have been taken out of a job's `outputs`, on a simulated machine with the real main.
-import io
-import time { Date }
-import server/scenarios { move_clock, read_file, remove_file, run_command, write_file }
-import ./example {
-  data_file, new_runs, number_in, retired, send, status, variable, watch_once, write_jobs,
-}
-import ./main
+import server/scenarios { read_file, remove_file, run_command, write_file }
+import ./example_site { new_runs, retired, watch_once, with_empty_site, write_jobs }
+import ./machine { send, status }
 
 with scenarios
-
-fn with_empty_site(scene: fn()) {
-  scenarios.run(main.main, autostart: false, other_programs: pretend_job, () => {
-    today = Date.of(2027, 1, 9) else panic("that's a date")
-    move_clock(today.start_of_day() + 9h - Clock.now())
-    scene()
-  })
-}
-
-fn pretend_job(name: Str) -> u8 {
-  work(name) catch _ { return 99 }
-  0
-}
-
-// Every job adds up its inputs, and writes the sum to every feed. A discount takes 20 off, and
-// a file such as break-clean makes that job fail.
-fn work(name: Str) {
-  if io.exists("./break-{name}") { fail io.error("./break-{name}", :exists) }
-  inputs = variable("SAMEDAY_INPUTS")
-  sum = io.list_names("{inputs}").sum(feed => number_in("{inputs}/{feed}"))
-  number = if name == "discount" { sum - 20 } else { sum }
-  date = variable("SAMEDAY_DATE")
-  io.update("runs", earlier => concat([earlier else [], "{name} {date} {number}\n"]))
-  for feed in ["list", "price", "cleaned", "roaming"] {
-    io.save("{variable("SAMEDAY_OUTPUTS")}/{feed}", data_file(feed, date, number), durable: false)
-  }
-}
 
 fn job(name: Str, first_date: Str, inputs: Str, outputs: Str) -> Text {
   """
@@ -93,17 +62,17 @@ test "a price that was replaced doesn't come back when the latest former maker i
   })
 }
 
-// The bill of 80 has a roaming charge of 30 from convert, which has since been retired.
+// The bill of 80 has a roaming charge of 30 from extract, which has since been retired.
 fn with_roaming_site(scene: fn()) {
   with_empty_site(() => {
     clean = job("clean", "2027-01-08", `{"raw": {}}`, `["cleaned"]`)
-    convert = job("convert", "2027-01-08", `{"cleaned": {}}`, `["roaming"]`)
+    extract = job("extract", "2027-01-08", `{"cleaned": {}}`, `["roaming"]`)
     bill = job("bill", "2027-01-08", `{"calls": {}, "roaming": {"optional": true}}`, "[]")
-    write_jobs([clean, convert, bill])
+    write_jobs([clean, extract, bill])
     write_file("inbox/raw", "HDR|raw|2027-01-08\n 30\nTRL|1\n")
     send("calls", "2027-01-08", 50)
     expect watch_once().last() == "bill 2027-01-08 80"
-    write_jobs([clean, retired(convert.replace(`["roaming"]`, "[]"), "2027-01-08"), bill])
+    write_jobs([clean, retired(extract.replace(`["roaming"]`, "[]"), "2027-01-08"), bill])
     expect watch_once() == []
     scene()
   })
@@ -122,8 +91,8 @@ test "a reader loses a former maker's output only once that job's rerun has ende
   with_roaming_site(() => {
     send("raw", "2027-01-08", 31, revision: 2)
     log = run_command("watch --once").stderr
-    expect new_runs() == ["clean 2027-01-08 31", "convert 2027-01-08 31", "bill 2027-01-08 50"]
-    expect log.cut_text("convert 2027-01-08 run 2: succeeded").1
+    expect new_runs() == ["clean 2027-01-08 31", "extract 2027-01-08 31", "bill 2027-01-08 50"]
+    expect log.cut_text("extract 2027-01-08 run 2: succeeded").1
         ?.contains("bill 2027-01-08 run 2: started")
       == true
     expect status().contains("2027-01-08 done run 2, with calls, but no roaming\n")
@@ -131,12 +100,12 @@ test "a reader loses a former maker's output only once that job's rerun has ende
 }
 
 test "a reader waits, and can't be closed, while a failure keeps an old output in doubt" {
-  broken = each("clean", "convert")
+  broken = each("clean", "extract")
   with_roaming_site(() => {
     write_file("break-{broken}", "")
     send("raw", "2027-01-08", 31, revision: 2)
     expect not watch_once().any(run => run.starts_with("bill"))
-    expect status().contains("2027-01-08 waiting for the job convert to settle its old roaming\n")
+    expect status().contains("2027-01-08 waiting for the job extract to settle its old roaming\n")
     closed = run_command("close 2027-01-08")
     expect closed.exit_code == 1 and closed.stderr.contains("bill isn't done for 2027-01-08")
 
@@ -164,7 +133,7 @@ test "an edit that would keep an old output from a day that has to be redone nee
     send("raw", "2027-01-08", 31, revision: 2)
     expect watch_once() == []
 
-    // This makes convert come after bill, though only for a later date's sake.
+    // This makes extract come after bill, though only for a later date's sake.
     jobs = read_file("jobs.json") else panic("there's a jobs.json")
     edited = jobs
       .replace(`{"cleaned": {}}`, `{"cleaned": {}, "list": {"from": "2027-01-09"}}`)

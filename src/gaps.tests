@@ -1,9 +1,10 @@
 import time { Date }
 import server/scenarios { CommandResult, run_command, write_file }
 import ./calendar { Weekday }
-import ./example {
-  balance, rate, retired, status, watch_once, with_billed_site, with_new_site, write_jobs,
+import ./example_site {
+  balance, rate, retired, watch_once, with_billed_site, with_new_site, write_jobs,
 }
+import ./machine { status }
 
 fn daily_balance() -> Text { balance.replace(`"calendar": "office",`, "") }
 

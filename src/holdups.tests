@@ -3,8 +3,9 @@ import server/scenarios {
   HostProcess, becomes_true, main_host, remove_file, run_command, set_disk_fault, start_command,
   wait, write_file,
 }
-import ./example { balance, new_runs, rate, send, status, with_billed_site }
-import ./site
+import ./example_site { balance, new_runs, rate, with_billed_site }
+import ./machine { send, status }
+import ./traced_site { send_day, starts, with_site }
 
 with scenarios
 
@@ -139,11 +140,11 @@ type Shutdown = job_ends | job_ends_after_trouble | second_signal
 test "a watcher that's stopped reports its trouble, unless the step that failed has since worked" {
   denied = each("inbox", "state/retries", "state/runs/rate/2027-02-23")
   (is_mended_first, shutdown) = (each(false, true), each(Shutdown.all))
-  site.with_site(() => {
-    site.send_day(22, "a")
+  with_site(() => {
+    send_day(22, "a")
     watcher = start_command("watch")
-    expect becomes_true(70s, () => site.starts().size == 2)  // So balance runs for a minute more.
-    site.send_day(23, "b")
+    expect becomes_true(70s, () => starts().size == 2)  // So balance runs for a minute more.
+    send_day(23, "b")
     main_host().edit_disk((edit disk) => disk.denied.push(denied))
     wait(11s)
     reason = logged_trouble(watcher) else panic("it's held up")

@@ -3,9 +3,10 @@ import server/scenarios {
   main_host, read_file, read_file_bytes, remove_file, run_command, write_file,
 }
 import ./ledger { JobDay }
+import ./machine { files_at, send }
 import ./runs { Ending }
 import ./samples { feb, noon }
-import ./site { files_at, send, send_day, starts, with_site }
+import ./traced_site { send_day, starts, with_site }
 
 with scenarios
 
@@ -60,7 +61,7 @@ test "a ledger that has been cut short doesn't bring back a file that was correc
   with_site(() => {
     send_day(22, "a")
     _ = run_command("watch --once")
-    send("calls", 22, "fixed", revision: 2)
+    send("calls", "2027-02-22", "fixed", revision: 2)
     _ = run_command("watch --once")
     main_host().edit_disk((edit disk) => {
       edit log = disk.files[log_file]
@@ -113,7 +114,7 @@ test "whatever the log loses, the ledger is used only if it still has every even
     send_day(22, "a")
     _ = run_command("watch --once")
     older_copy = read_file_bytes(log_file) else panic("there's a log")
-    send("calls", 22, "fixed", revision: 2)
+    send("calls", "2027-02-22", "fixed", revision: 2)
     _ = run_command("watch --once")
 
     recorded = readable_records()
@@ -145,7 +146,7 @@ test "a count that's missing, garbled or behind stops nothing, and the next even
       remove_file("state/ledger.count")
     }
 
-    send("calls", 23, "b")
+    send("calls", "2027-02-23", "b")
     expect run_command("watch --once").exit_code == 0 and starts().size == 2
     expect read_file("state/ledger.count") == "8\n" and readable_records()?.size == 8
   })

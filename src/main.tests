@@ -1,7 +1,8 @@
 // These tests run the real main on a simulated machine.
 import server/scenarios { CommandResult, read_file, remove_file, run_command, write_file }
+import ./machine { send }
 import ./samples { billing_json }
-import ./site { send, send_day, with_site }
+import ./traced_site { send_day, with_site }
 
 test "check lists the jobs, or says what's wrong with jobs.json" with scenarios {
   with_site(() => {
@@ -23,7 +24,7 @@ test "history lists each run, and the stored files that it read and wrote" with 
   with_site(() => {
     for day in [22, 23] { send_day(day, "a") }
     _ = run_command("watch --once")
-    send("calls", 23, "fixed", revision: 2)
+    send("calls", "2027-02-23", "fixed", revision: 2)
     _ = run_command("watch --once")
 
     // Each path is replaced by the record in its file.

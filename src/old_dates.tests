@@ -1,11 +1,11 @@
 // The watcher closes old dates by itself, under `close_after_days`.
 import time { Date }
 import server/scenarios { move_clock, read_file, run_command, start_command, wait, write_file }
-import ./example {
-  balance, new_runs, rate, send, set_close_after_days, status, watch_once, with_billed_site,
-  with_new_site, write_jobs,
+import ./example_site {
+  balance, new_runs, rate, set_close_after_days, watch_once, with_billed_site, with_new_site,
+  write_jobs,
 }
-import ./site { files_at }
+import ./machine { files_at, held, send, status, watch_log }
 
 with scenarios
 
@@ -23,19 +23,7 @@ fn expect_page(through: Str) {
 }
 
 // Runs `watch --once`, which has to succeed, and returns the closings that it logged.
-fn logged_closings() -> List<Text> {
-  result = run_command("watch --once")
-  expect result.exit_code == 0
-  closings(result.stderr)
-}
-
-// The status's held corrections, without their paths.
-fn held() -> List<Text> {
-  status().lines().filter_map(line => {
-    (row, some(_)) = line.trim().cut_text(", in state/files/") else return none
-    Text(row)
-  })
-}
+fn logged_closings() -> List<Text> { closings(watch_log()) }
 
 fn write_setting(value: Str) {
   write_jobs([rate, balance])
@@ -70,7 +58,7 @@ test "a late file that was waiting in the inbox is held" {
     send("calls", "2027-01-04", 4, revision: 2)
     expect watch_once() == ["rate 2027-01-04 20", "balance 2027-01-04 105"]
     expect files_at("inbox/") == []
-    expect held() == ["rate 2026-12-30: calls for 2026-12-30, revision 2"]
+    expect held() == ["rate 2026-12-30: calls for 2026-12-30, revision 2 (12)"]
   })
 }
 
@@ -93,7 +81,7 @@ test "a running watcher closes another date after each local midnight" {
     _ = watcher.wait_for_exit(1s)
     _ = start_command("TZ={zone} watch")
     wait(1m)
-    expect new_runs() == [] and held() == ["rate 2027-01-04: calls for 2027-01-04, revision 2"]
+    expect new_runs() == [] and held() == ["rate 2027-01-04: calls for 2027-01-04, revision 2 (4)"]
   })
 }
 

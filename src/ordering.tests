@@ -1,5 +1,6 @@
 import server/scenarios
-import ./example { balance, rate, status, watch_once, with_billed_site, write_jobs }
+import ./example_site { balance, rate, watch_once, with_billed_site, write_jobs }
+import ./machine { status }
 
 test "a job's old outputs stand, whether it's listed before their reader or after" with scenarios {
   emptied = rate.replace(`["rated"]`, "[]")

@@ -1,5 +1,5 @@
 import server/scenarios { becomes_true, read_file, start_command, write_file }
-import ./site { send_day, with_site }
+import ./traced_site { send_day, with_site }
 
 fn page_shows(text: Str) -> Bool {
   becomes_true(11s, () => read_file("state/status.html")?.contains(text) == true)

@@ -1,8 +1,8 @@
 import server/scenarios { run_command }
-import ./example {
-  balance, convert, new_runs, rate, retired, send, status, watch_once, with_billed_site,
-  with_new_site, write_jobs,
+import ./example_site {
+  balance, convert, rate, retired, watch_once, with_billed_site, with_new_site, write_jobs,
 }
+import ./machine { send, status }
 
 with scenarios
 
@@ -32,7 +32,7 @@ test "a file for a day after every job's last date stays in the inbox" {
     write_jobs([retired(rate, "2027-01-04"), retired(balance, "2027-01-04")])
     send("calls", "2027-01-05", 1)
     expect run_command("check").exit_code == 0 and watch_once() == []
-    expect status().contains("calls-2027-01-05: no job has a business day that uses calls")
+    expect status().contains("calls-2027-01-05-1: no job has a business day that uses calls")
 
     write_jobs([retired(rate, "2026-12-29"), balance])
     for command in ["check", "watch --once"] { expect run_command(command).exit_code == 2 }

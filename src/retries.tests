@@ -1,8 +1,9 @@
 import server/scenarios {
   CommandResult, becomes_true, move_clock, run_command, start_command, wait,
 }
+import ./machine { files_at, status }
 import ./samples { feb }
-import ./site { files_at, send_day, starts, with_site }
+import ./traced_site { send_day, starts, with_site }
 
 with scenarios
 
@@ -29,7 +30,7 @@ test "with no date, every failed day is retried, by the next watcher if none is 
     _ = run_command("watch --once")
     expect run_command("retry rate").stdout.lines().size == 2
     _ = run_command("watch --once")
-    expect run_command("status").stdout.contains("rate: 2 days done")
+    expect status().contains("rate: 2 days done")
   })
 }
 

@@ -1,28 +1,22 @@
 import server/scenarios { main_host, run_command, write_file }
+import ./machine { data_file, files_at, send, watch_log }
 import ./samples { billing_json }
-import ./site { data_file, files_at, send, send_day, starts, with_site }
+import ./traced_site { send_day, starts, with_site }
 
 with scenarios
-
-// Returns the watcher's log.
-fn run_all() -> Text {
-  result = run_command("watch --once")
-  expect result.exit_code == 0
-  result.stderr
-}
 
 test "a job gets its pinned files, and its output starts the next job" {
   with_site(() => {
     send_day(22, "a")
     send_day(23, "b")
-    _ = run_all()
+    _ = watch_log()
     expect starts().sorted() == [
       "balance 22 ((a+r+t))",
       "balance 23 (((a+r+t))+(b+r+t))",
       "rate 22 (a+r+t)",
       "rate 23 (b+r+t)",
     ]
-    expect files_at("state/files/rated/2027-02-23") == [data_file("rated", 23, "(b+r+t)")]
+    expect files_at("state/files/rated/2027-02-23") == [data_file("rated", "2027-02-23", "(b+r+t)")]
     expect files_at("state/runs/").all(log => log.is_empty())
   })
 }
@@ -30,10 +24,10 @@ test "a job gets its pinned files, and its output starts the next job" {
 test "a success isn't run again after a restart, a repeat or a new revision number" {
   with_site(() => {
     send_day(22, "a")
-    _ = run_all()
+    _ = watch_log()
     send_day(22, "a")
-    send("calls", 22, "a", revision: 2)
-    _ = run_all()
+    send("calls", "2027-02-22", "a", revision: 2)
+    _ = watch_log()
     expect starts().size == 2
   })
 }
@@ -51,12 +45,12 @@ test "a job that goes wrong triggers nothing, and stays failed until a correctio
   fault = each(Fault.all)
   with_site(() => {
     send_day(22, fault.name)
-    expect run_all().contains("rate 2027-02-22 run 1: failed: {fault.reason}")
-    _ = run_all()
+    expect watch_log().contains("rate 2027-02-22 run 1: failed: {fault.reason}")
+    _ = watch_log()
     expect starts().size == 1
 
-    send("calls", 22, "a", revision: 2)
-    _ = run_all()
+    send("calls", "2027-02-22", "a", revision: 2)
+    _ = watch_log()
     expect starts()[1..] == ["rate 22 (a+r+t)", "balance 22 ((a+r+t))"]
   })
 }
@@ -65,30 +59,30 @@ test "any exit code but 0 fails a run, even one that wrote a good output" {
   code = each(1, 2, 100, 101, 127, 137, 255)
   with_site(() => {
     send_day(22, "exit={code}")
-    expect run_all().contains("rate 2027-02-22 run 1: failed: exit code {code}\n")
+    expect watch_log().contains("rate 2027-02-22 run 1: failed: exit code {code}\n")
     expect starts().size == 1 and files_at("state/files/rated/").is_empty()
     expect files_at("state/runs/rate/2027-02-22/1/outputs/")
-      == [data_file("rated", 22, "(exit={code}+r+t)")]
+      == [data_file("rated", "2027-02-22", "(exit={code}+r+t)")]
   })
 }
 
 test "a stored file that has been altered is never given to a job, and can be sent again" {
   with_site(() => {
-    send("tariff", 20, "t")
-    _ = run_all()
+    send("tariff", "2027-02-20", "t")
+    _ = watch_log()
     main_host().edit_disk((edit disk) => {
       for path in disk.files.keys().filter(path => path.starts_with("state/files/tariff/")) {
-        disk.files[path] = copy data_file("tariff", 20, "cheap").bytes
+        disk.files[path] = copy data_file("tariff", "2027-02-20", "cheap").bytes
       }
     })
 
-    for feed in ["calls", "roaming"] { send(feed, 22, "a") }
-    expect run_all().contains("failed: the stored tariff for 2027-02-20 has been altered")
+    for feed in ["calls", "roaming"] { send(feed, "2027-02-22", "a") }
+    expect watch_log().contains("failed: the stored tariff for 2027-02-20 has been altered")
     expect starts().is_empty()
 
-    send("tariff", 20, "t")
+    send("tariff", "2027-02-20", "t")
     expect run_command("retry rate").exit_code == 0
-    _ = run_all()
+    _ = watch_log()
     expect starts()[0] == "rate 22 (a+a+t)"
   })
 }
@@ -96,11 +90,14 @@ test "a stored file that has been altered is never given to a job, and can be se
 test "a job isn't given files that a crash left in its folder" {
   with_site(() => {
     for part in ["inputs", "previous"] {
-      write_file("state/runs/rate/2027-02-22/1/{part}/stale", data_file("stale", 21, "stale"))
+      write_file(
+        "state/runs/rate/2027-02-22/1/{part}/stale",
+        data_file("stale", "2027-02-21", "stale"),
+      )
     }
 
     send_day(22, "a")
-    _ = run_all()
+    _ = watch_log()
     expect starts()[0] == "rate 22 (a+r+t)"
   })
 }
@@ -115,7 +112,7 @@ test "no more jobs run at once than max_running" {
     send_day(22, "a")
     send_day(23, "b")
     began = Clock.now()
-    _ = run_all()
+    _ = watch_log()
     expect (Clock.now() - began).seconds() / 60 == minutes
   })
 }

@@ -1,17 +1,19 @@
 import server/scenarios { becomes_true, run_command, start_command, write_file }
-import ./site { data_file, send, send_day, starts, with_site }
+import ./machine { data_file, send, status }
+import ./traced_site { send_day, starts, with_site }
 
 with scenarios
-
-fn status() -> Text { run_command("status").stdout }
 
 test "the status says where every open day stands, and why files were left" {
   with_site(() => {
     send_day(22, "a")
     send_day(23, "flaky")
-    send("calls", 25, "c")
-    write_file("inbox/short", data_file("calls", 26, "one\ntwo"))
-    write_file("inbox/typo", data_file("tariff", 26, "t").replace("2027-02-26", "2072-02-26"))
+    send("calls", "2027-02-25", "c")
+    write_file("inbox/short", data_file("calls", "2027-02-26", "one\ntwo"))
+    write_file(
+      "inbox/typo",
+      data_file("tariff", "2027-02-26", "t").replace("2027-02-26", "2072-02-26"),
+    )
     _ = run_command("watch --once")
     expect status() == """
       As of 2027-03-01 09:02 UTC
@@ -44,7 +46,7 @@ test "the status says where every open day stands, and why files were left" {
 test "the status works before any watcher has run, and shows a hostile name safely" {
   with_site(() => {
     expect status().contains("2027-02-22 waiting for calls; tariff, at most 7 days old")
-    write_file("inbox/a\nb", data_file("calls", 22, "a"))
+    write_file("inbox/a\nb", data_file("calls", "2027-02-22", "a"))
     expect status().ends_with("b: it's good, and hasn't been taken yet\n")
     expect not status().contains("a\nb")
   })
@@ -67,7 +69,7 @@ test "the status says when an earlier run stands again" {
   with_site(() => {
     send_day(22, "a")
     for revision, calls in ["a", "mistake", "a"] {
-      send("calls", 22, calls, revision: revision + 1)
+      send("calls", "2027-02-22", calls, revision: revision + 1)
       _ = run_command("watch --once")
     }
 
@@ -79,7 +81,7 @@ test "the status says that an earlier run stands again, even after later days ar
   with_site(() => {
     for day in [22, 23, 25, 26] { send_day(day, "a") }
     for revision, calls in ["a", "mistake", "a"] {
-      send("calls", 22, calls, revision: revision + 1)
+      send("calls", "2027-02-22", calls, revision: revision + 1)
       _ = run_command("watch --once")
     }
 

@@ -5,8 +5,9 @@ import server/scenarios {
   HostProcess, becomes_true, consistently, main_host, move_clock, run_command, set_disk_fault,
   start_command, wait, write_file,
 }
+import ./machine { data_file, files_at, send, status, while_locked }
 import ./samples { billing_json, feb }
-import ./site { data_file, files_at, send, send_day, starts, with_site }
+import ./traced_site { send_day, starts, with_site }
 
 with scenarios
 
@@ -21,8 +22,8 @@ fn busy_watcher() -> HostProcess {
 test "a job starts as soon as its last file is complete" {
   with_site(() => {
     _ = start_command("watch")
-    for feed in ["tariff", "roaming"] { send(feed, 22, feed) }
-    whole = data_file("calls", 22, "a")
+    for feed in ["tariff", "roaming"] { send(feed, "2027-02-22", feed) }
+    whole = data_file("calls", "2027-02-22", "a")
     write_file("inbox/calls", whole.trim_suffix("TRL|1\n"))
     expect consistently(25s, () => starts().is_empty())
     write_file("inbox/calls", whole)
@@ -32,7 +33,7 @@ test "a job starts as soon as its last file is complete" {
 
 test "a job goes without its optional file when the wait runs out" {
   with_site(() => {
-    for feed in ["tariff", "calls"] { send(feed, 22, feed) }
+    for feed in ["tariff", "calls"] { send(feed, "2027-02-22", feed) }
     _ = start_command("watch")
     wait(29m)
     expect starts().is_empty()
@@ -63,7 +64,7 @@ test "a correction that's in the inbox when a job ends is taken before the next 
     // Another machine's write to a network disk wakes nobody, and neither does this one.
     wait(55s)
     main_host().edit_disk((edit disk) => {
-      disk.files["inbox/fixed"] = copy data_file("calls", 22, "fixed", 2).bytes
+      disk.files["inbox/fixed"] = copy data_file("calls", "2027-02-22", "fixed", 2).bytes
     })
 
     wait(3m)
@@ -139,15 +140,13 @@ test "after a second signal or a kill, the unfinished run starts again" {
 test "a watcher starts nothing while a process of the last one's jobs is left" {
   with_site(() => {
     _ = run_command("watch --once")
-    var held: io.Lock? = main_host().run_function(() => {
-      io.lock("state/jobs.lock") catch e { panic("can't take the lock: {e}") }
+    while_locked("state/jobs.lock", () => {
+      send_day(22, "a")
+      watcher = start_command("watch")
+      expect consistently(25s, () => starts().is_empty())
+      expect watcher.stderr().contains("waiting for the last watcher's jobs to end")
     })
 
-    send_day(22, "a")
-    watcher = start_command("watch")
-    expect consistently(25s, () => starts().is_empty())
-    expect watcher.stderr().contains("waiting for the last watcher's jobs to end")
-    main_host().run_function(() => { _ = held.take() })
     expect becomes_true(5s, () => starts().size == 1)
   })
 }
@@ -181,12 +180,12 @@ test "a process that outlives its run's time limit keeps that job busy, and no o
     expect becomes_true(5s, () => starts().size == 1)
     var log = open_log()
     wait(6m)
-    send("calls", 22, "fixed", revision: 2)
-    send("payments", 22, "p")
+    send("calls", "2027-02-22", "fixed", revision: 2)
+    send("payments", "2027-02-22", "p")
     wait(2m)
     expect starts()[1..] == ["balance 22 (p)"]
     expect watcher.stderr().count("run 1: waiting for a process that it left running") == 1
-    expect run_command("status").stdout.contains("2027-02-22 running run 1")
+    expect status().contains("2027-02-22 running run 1")
 
     main_host().run_function(() => { _ = log.take() })
     expect becomes_true(11s, () => starts().last() == "rate 22 (fixed+r+t)")
@@ -206,7 +205,7 @@ test "a second watcher refuses to start" {
 test "a full disk loses no file, and the watcher carries on afterward" {
   with_site(() => {
     watcher = busy_watcher()
-    send("calls", 22, "fixed", revision: 2)
+    send("calls", "2027-02-22", "fixed", revision: 2)
     set_disk_fault(:full)
     wait(25s)
     expect watcher.stderr().count("held up") == 1 and files_at("inbox/").size == 1

@@ -1,24 +1,28 @@
-// A simulated machine that runs the real main, with the sample's jobs.
+// A site with the jobs of src/samples.tests, on Monday 2027-03-01. Their outputs spell out what
+// they were given, and they can be made to misbehave. src/machine.tests says when to use it.
 import io
 import system
 import tasks
 import time
-import server/scenarios { main_host, read_file, write_file }
+import server/scenarios { read_file }
+import ./machine { data_file, send, variable }
 import ./main
 import ./samples { billing_json, feb }
 
 pub fn with_site(scene: fn()) {
   files: [(Str, [u8])] = [("jobs.json", billing_json)]
-  scenarios.run(main.main, autostart: false, files: files, other_programs: pretend_job, scene)
+  scenarios.run(
+    main.main,
+    autostart: false,
+    files: files,
+    other_programs: name => trace_inputs(name) catch _ { 99 },
+    scene,
+  )
 }
 
 // Plays either job. It notes its start in a file, works for a minute, and writes one record that
 // spells out what it was given. Words in a record of its inputs make it misbehave.
-fn pretend_job(name: Str) -> u8 {
-  work(name) catch _ { 99 }
-}
-
-fn work(name: Str) -> u8 {
+fn trace_inputs(name: Str) -> u8 {
   day = time.Date.parse(variable("SAMEDAY_DATE").bytes)?.day else panic("that's not a date")
   record = "({(records_in("SAMEDAY_PREVIOUS") + records_in("SAMEDAY_INPUTS")).join("+")})"
   io.update("starts", earlier => concat([earlier else [], "{name} {day} {record}\n"]))
@@ -27,7 +31,8 @@ fn work(name: Str) -> u8 {
   if record.contains("mute") { return 0 }
 
   feed = if name == "rate" { "rated" } else { "balances" }
-  var output = data_file(feed, if record.contains("misdate") { day - 1 } else { day }, record)
+  date = feb(if record.contains("misdate") { day - 1 } else { day })
+  var output = data_file(feed, "{date}", record)
   if record.contains("miscount") { output = output.replace("TRL|1", "TRL|2") }
   if record.contains("misname") { output = output.replace("HDR|{feed}", "HDR|calls") }
   io.save("{variable("SAMEDAY_OUTPUTS")}/{feed}", output, durable: false)
@@ -40,8 +45,6 @@ fn exit_code_in(record: Str) -> u8 {
   u8(rest.cut('+').0.to_int() else panic("that's not an exit code"))
 }
 
-fn variable(name: Literal) -> Setting { Env.get(name) else panic("a variable isn't set") }
-
 fn records_in(name: Literal) -> List<Text> {
   folder: Path = "{variable(name)}"
   io.list_names(folder).map(feed => Text(io.read_text("{folder}/{feed}").lines()[1]))
@@ -52,26 +55,9 @@ pub fn starts() -> List<Text> {
   (read_file("starts") else "").lines().map(line => Text(line))
 }
 
-// A file with one record.
-pub fn data_file(feed: Str, day: Int, record: Str, revision: Int = 1) -> Text {
-  "HDR|{feed}|{feb(day)}|{revision}\n{record}\nTRL|1\n"
-}
-
-pub fn send(feed: Str, day: Int, record: Str, revision: Int = 1) {
-  write_file("inbox/{feed}-{day}-{revision}", data_file(feed, day, record, revision))
-}
-
-// Returns the contents of the files whose paths begin this way, in the order of their paths.
-pub fn files_at(prefix: Str) -> List<Text> {
-  main_host().edit_disk((edit disk) => {
-    paths = disk.files.keys().filter(path => path.starts_with(prefix)).sorted()
-    paths.map(path => disk.files[path].utf8_lossy())
-  })
-}
-
 // With a roaming file, rating has nothing to wait for.
 pub fn send_day(day: Int, calls: Str) {
-  send("tariff", 20, "t")
-  send("roaming", day, "r")
-  send("calls", day, calls)
+  send("tariff", "2027-02-20", "t")
+  send("roaming", "{feb(day)}", "r")
+  send("calls", "{feb(day)}", calls)
 }

@@ -1,8 +1,10 @@
-// A simulated machine with the jobs of example/, on Saturday 2027-01-09. It runs the real main.
+// A site with the jobs of example/, on Saturday 2027-01-09. There's one customer, so every file has
+// one number: minutes, cents a minute, or cents. Most tests of whole commands use this site.
 import io
 import tasks
 import time { Date }
-import server/scenarios { move_clock, read_file, remove_file, run_command, write_file }
+import server/scenarios { move_clock, read_file, remove_file, write_file }
+import ./machine { data_file, send, variable, watch_log }
 import ./main
 
 pub const rate = `
@@ -47,20 +49,23 @@ pub fn set_close_after_days(value: Str) {
   write_file("jobs.json", "\{\"close_after_days\": {value}, {rest.trim_prefix("\{")}")
 }
 
-// There's one customer, so every file has one number: minutes, cents a minute, or cents.
-pub fn data_file(feed: Str, date: Str, number: Int, revision: Int = 1) -> Text {
-  "HDR|{feed}|{date}|{revision}\n{number}\nTRL|1\n"
-}
-
-pub fn send(feed: Str, date: Str, number: Int, revision: Int = 1) {
-  write_file("inbox/{feed}-{date}", data_file(feed, date, number, revision))
+// A site with no jobs.json and no files.
+pub fn with_empty_site(scene: fn()) {
+  scenarios.run(
+    main.main,
+    autostart: false,
+    other_programs: name => bill(name) catch _ { 99 },
+    () => {
+      today = Date.of(2027, 1, 9) else panic("that's a date")
+      move_clock(today.start_of_day() + 9h - Clock.now())
+      scene()
+    },
+  )
 }
 
 // A site that has never run. The tariff and three days' calls are in its inbox.
 pub fn with_new_site(jobs: [Str], scene: fn()) {
-  scenarios.run(main.main, autostart: false, other_programs: pretend_job, () => {
-    today = Date.of(2027, 1, 9) else panic("that's a date")
-    move_clock(today.start_of_day() + 9h - Clock.now())
+  with_empty_site(() => {
     write_jobs(jobs)
     send("tariff", "2026-12-15", 5)
     for (date, minutes) in [("2026-12-30", 10), ("2026-12-31", 7), ("2027-01-04", 3)] {
@@ -74,8 +79,7 @@ pub fn with_new_site(jobs: [Str], scene: fn()) {
 // The same site, once it has billed those three days.
 pub fn with_billed_site(jobs: [Str], scene: fn()) {
   with_new_site(jobs, () => {
-    expect run_command("watch --once").exit_code == 0
-    expect new_runs().size == 3 * jobs.size
+    expect watch_once().size == 3 * jobs.size
     scene()
   })
 }
@@ -89,21 +93,14 @@ pub fn new_runs() -> List<Text> {
 
 // Runs `watch --once`, which has to succeed, and returns what it ran.
 pub fn watch_once(flags: Str = "") -> List<Text> {
-  expect run_command("watch --once {flags}").exit_code == 0
+  _ = watch_log(flags)
   new_runs()
 }
 
-pub fn status() -> Text { run_command("status").stdout }
-
-fn pretend_job(name: Str) -> u8 {
-  work(name) catch _ { return 99 }
-  0
-}
-
-// A call of less than no minutes makes the job fail. So does a file named broken, for the command
-// "rate" alone. A file named slow makes it take a minute.
-fn work(name: Str) {
-  if io.exists("broken") and name == "rate" { fail io.error("broken", :exists) }
+// A call of less than no minutes makes the job fail. So does a file such as break-rate, for that
+// command alone. A file named slow makes it take a minute.
+fn bill(name: Str) -> u8 {
+  if io.exists("./break-{name}") { fail io.error("./break-{name}", :exists) }
   inputs = variable("SAMEDAY_INPUTS")
   if number_in("{inputs}/calls") < 0 { fail io.error("{inputs}/calls", :invalid) }
   (feeds, number) = match name {
@@ -117,9 +114,13 @@ fn work(name: Str) {
       name_before = if io.exists("{previous}/owed") { "owed" } else { "balances" }
       ("balances owed summary", number_in("{previous}/{name_before}") + number_in("{inputs}/rated"))
     }
-    else => {
+    "balance" => {
       opening = number_in("{variable("SAMEDAY_PREVIOUS")}/balances")
       ("balances", opening + number_in("{inputs}/rated"))
+    }
+    else => {  // Any other command adds up its inputs, and a discount takes 20 off.
+      sum = io.list_names("{inputs}").sum(feed => number_in("{inputs}/{feed}"))
+      ("list price cleaned roaming", if name == "discount" { sum - 20 } else { sum })
     }
   }
 
@@ -129,12 +130,12 @@ fn work(name: Str) {
   for feed in feeds.words() {
     io.save("{variable("SAMEDAY_OUTPUTS")}/{feed}", data_file(feed, date, number), durable: false)
   }
+
+  0
 }
 
-pub fn variable(name: Literal) -> Setting { Env.get(name) else panic("a variable isn't set") }
-
 // A file that the job wasn't given counts as 0.
-pub fn number_in(path: Path) -> Int {
+fn number_in(path: Path) -> Int {
   text = io.read_text(path) catch io.Error { reason: :missing, .. } { return 0 }
   text.lines()[1].trim().to_int() else panic("a record is a number")
 }
