@@ -1,35 +1,12 @@
 #!/bin/sh
 # Runs the built program, $PROGRAM, and closes and reopens the books beside a real watcher and job.
 set -eu
+. "$(dirname "$0")/helpers.sh"
 
 first=$(date -d '2 days ago' +%F)
 second=$(date -d "$first + 1 day" +%F)
 watcher=
 trap '[ -z "$watcher" ] || kill -9 "$watcher" 2> /dev/null || true' EXIT
-
-fail() {
-  echo "$1"
-  cat watcher.log
-  exit 1
-}
-
-# Waits up to 30 seconds for a command to succeed.
-eventually() {
-  for _ in $(seq 300); do
-    if "$@"; then return; fi
-    sleep 0.1
-  done
-  fail "this never came true: $*"
-}
-
-status_has() { "$PROGRAM" status | grep -qF -- "$1"; }
-starts_are() { [ "$(cat starts 2> /dev/null | xargs)" = "$1" ]; }
-
-# send DATE RECORD REVISION
-send() {
-  printf 'HDR|calls|%s|%s\n%s\nTRL|1\n' "$1" "$3" "$2" > inbox/calls.part
-  mv inbox/calls.part "inbox/calls-$1-$3"
-}
 
 cat > jobs.json << END
 {"jobs": {"rate": {"command": ["./rate"], "first_date": "$first", "inputs": {"calls": {}}}}}
@@ -44,8 +21,8 @@ END
 chmod +x rate
 
 mkdir inbox
-send "$first" billed 1
-send "$second" gated 1
+send calls "$first" billed 1
+send calls "$second" gated 1
 "$PROGRAM" watch 2> watcher.log &
 watcher=$!
 eventually starts_are "billed gated"
@@ -58,7 +35,7 @@ grep -q "rate isn't done for $second" refusal || fail "the running day wasn't na
 timeout 20 "$PROGRAM" close "$first" > /dev/null || fail "the first day wasn't closed"
 touch gate
 
-send "$first" late 2
+send calls "$first" late 2
 eventually status_has "rate $first: calls for $first, revision 2"
 grep -q late "$("$PROGRAM" status | sed -n 's/.*revision 2, in //p')" || fail "the path is wrong"
 eventually status_has "rate: 2 days done"

@@ -1,6 +1,7 @@
 #!/bin/sh
 # Runs the built program, $PROGRAM, on real processes that do all their work and then end badly.
 set -eu
+. "$(dirname "$0")/helpers.sh"
 
 day=$(date -d yesterday +%F)
 
@@ -27,12 +28,6 @@ mkdir inbox
 printf 'HDR|calls|%s\nTRL|0\n' "$day" > inbox/calls
 "$PROGRAM" watch --once 2> watcher.log
 "$PROGRAM" watch --once 2>> watcher.log
-
-fail() {
-  echo "$1"
-  cat watcher.log
-  exit 1
-}
 
 for ending in $endings; do
   case $ending in

@@ -2,12 +2,7 @@
 # Runs the built program, $PROGRAM, on a large file, and on a year's backlog that's then closed,
 # corrected and reopened.
 set -eu
-
-fail() {
-  echo "$1"
-  tail watcher.log
-  exit 1
-}
+. "$(dirname "$0")/helpers.sh"
 
 days=365
 first=$(date -d "$days days ago" +%F)

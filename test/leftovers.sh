@@ -2,29 +2,9 @@
 # Runs the built program, $PROGRAM, and kills its watcher, its helper or both, while a job has a
 # worker that could live on. Each case has a site of its own, and they all run at once.
 set -eu
+. "$(dirname "$0")/helpers.sh"
 
 day=$(date -d yesterday +%F)
-
-fail() {
-  echo "$(basename "$PWD"): $1"
-  cat watcher.log
-  exit 1
-}
-
-# Waits up to 30 seconds for a command to succeed.
-eventually() {
-  for _ in $(seq 300); do
-    if "$@"; then return; fi
-    sleep 0.1
-  done
-  fail "this never came true: $*"
-}
-
-# send SECONDS REVISION
-send() {
-  printf 'HDR|a|%s|%s\n%s\nTRL|1\n' "$day" "$2" "$1" > inbox/a.part
-  mv inbox/a.part "inbox/a-$2"
-}
 
 # Makes a site, and returns once run 1's worker has started. That waits for a file named go, sleeps
 # for as many seconds as its record says, and writes that number as the bill. It doesn't hold
@@ -60,14 +40,12 @@ wait
 echo "$1" > bill
 END
   chmod +x job worker
-  send "$2" 1
+  send a "$day" "$2" 1
   "$PROGRAM" watch 2> watcher.log &
   watcher=$!
   trap 'kill -9 $watcher 2> /dev/null || true' EXIT
   eventually test -f started
 }
-
-status_has() { "$PROGRAM" status | grep -qF -- "$1"; }
 
 # The same job runs all the while in another folder. Even a copy of that folder leaves it alone.
 other_site() (
@@ -94,7 +72,7 @@ crash() (
   esac
 
   touch go
-  send 1 2
+  send a "$day" 1 2
   if [ "$1" = helper ]; then
     eventually status_has "$day done run 2"
   else

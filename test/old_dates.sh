@@ -1,19 +1,14 @@
 #!/bin/sh
 # Runs the built program, $PROGRAM, on a year's backlog under close_after_days.
 set -eu
-
-fail() {
-  echo "$1"
-  tail watcher.log
-  exit 1
-}
+. "$(dirname "$0")/helpers.sh"
 
 # It's about noon in this zone, so the date can't change while this runs.
 export TZ="NOON$(($(date -u +%-H) - 12))"
 days_ago() { date -d "$1 days ago" +%F; }
 
-# send AGE REVISION
-send() { printf 'HDR|calls|%s|%s\n%s\nTRL|1\n' "$(days_ago "$1")" "$2" "$2" > "inbox/$1"; }
+# send_aged AGE REVISION
+send_aged() { send calls "$(days_ago "$1")" "$2" "$2"; }
 
 # watch_once RUNS AGE expects that many runs, and the books closed through the date of that age.
 watch_once() {
@@ -32,14 +27,14 @@ END
 
 # One day's file is missing, and that keeps the later dates open.
 mkdir inbox
-for age in $(seq 365); do send "$age" 1; done
-rm inbox/30
+for age in $(seq 365); do send_aged "$age" 1; done
+rm "inbox/calls-$(days_ago 30)-1"
 watch_once 364 31
 
-send 30 1
+send_aged 30 1
 watch_once 1 7
 [ "$(grep -cxF "$sentence" watcher.log)" = 1 ] || fail "the closing wasn't logged once"
 
-for age in 365 7 6; do send $age 2; done
+for age in 365 7 6; do send_aged $age 2; done
 watch_once 1 7
 [ "$("$PROGRAM" status | grep -c 'revision 2')" = 2 ] || fail "two corrections aren't held"

@@ -1,38 +1,15 @@
 #!/bin/sh
 # Runs the built program, $PROGRAM, with real processes, signals and files, in an empty folder.
 set -eu
+. "$(dirname "$0")/helpers.sh"
 
 day=$(date -d yesterday +%F)
 watcher=
 trap '[ -z "$watcher" ] || kill -9 "$watcher" 2> /dev/null || true' EXIT
 
-fail() {
-  echo "$1"
-  cat watcher.log
-  exit 1
-}
-
-# Waits up to 30 seconds for a command to succeed.
-eventually() {
-  for _ in $(seq 300); do
-    if "$@"; then return; fi
-    sleep 0.1
-  done
-  fail "this never came true: $*"
-}
-
-status_has() { "$PROGRAM" status | grep -qF -- "$1"; }
-starts_are() { [ "$(cat starts 2> /dev/null | xargs)" = "$1" ]; }
-
 start_watcher() {
   "$PROGRAM" watch 2>> watcher.log &
   watcher=$!
-}
-
-# send RECORD REVISION
-send() {
-  printf 'HDR|calls|%s|%s\n%s\nTRL|1\n' "$day" "$2" "$1" > inbox/calls.part
-  mv inbox/calls.part "inbox/calls-$2"
 }
 
 cat > jobs.json << END
@@ -68,7 +45,7 @@ END
 
 # A command that can't be run fails the day, until it's mended and retried.
 mkdir inbox
-send first 1
+send calls "$day" first 1
 start_watcher
 eventually status_has "$day failed run 1: its command"
 chmod +x rate
@@ -94,7 +71,7 @@ ln -s ../outside inbox/link
 eventually status_has "$day done run 3"
 
 # A killed watcher's job dies with all that it started, before the next watcher runs it again.
-send slow 3
+send calls "$day" slow 3
 eventually test -s worker
 kill -9 "$watcher"
 wait "$watcher" 2> /dev/null || true
@@ -103,7 +80,7 @@ eventually status_has "$day done run 5"
 starts_are "first upload slow slow" || fail "the starts were $(xargs < starts)"
 
 # A job that exits while its work goes on in the background hasn't succeeded.
-send leaves 4
+send calls "$day" leaves 4
 eventually status_has "$day failed run 6: it left a process running"
 
 # The inbox can be removed and made again.
@@ -111,7 +88,7 @@ rm -r inbox
 eventually test -d inbox
 
 # SIGTERM lets the running job finish.
-send gated 5
+send calls "$day" gated 5
 eventually starts_are "first upload slow slow leaves gated"
 kill "$watcher"
 eventually grep -q stopping watcher.log
@@ -125,7 +102,7 @@ grep -q 'The watcher has stopped' state/status.html || fail "the page is stale"
 hold_up() {
   mv state/runs runs
   touch state/runs
-  send "held-$1" "$1"
+  send calls "$day" "held-$1" "$1"
   eventually status_has "The watcher is held up: state/runs/rate/$day/"
 }
 
