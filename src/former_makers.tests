@@ -1,7 +1,13 @@
-// Feeds that have been taken out of a job's `outputs`, on a simulated machine with the real main.
+// Worked cases of feeds that have been taken out of a job's `outputs`. The drawn ones are in
+// src/former_makers_drawn.tests.
 import server/scenarios { read_file, remove_file, run_command, write_file }
-import ./example_site { new_runs, retired, watch_once, with_empty_site, write_jobs }
+import ./config
+import ./example_site {
+  balance, new_runs, rate, retired, watch_once, with_billed_site, with_empty_site, write_jobs,
+}
 import ./machine { send, status }
+import ./memory_site { Site, digests, site_with_calls }
+import ./samples { feb }
 
 with scenarios
 
@@ -38,6 +44,65 @@ fn with_price_site(scene: fn()) {
   })
 }
 
+// The bill of 80 has a roaming charge of 30 from extract, which has since been retired.
+fn with_roaming_site(scene: fn()) {
+  with_empty_site(() => {
+    clean = job("clean", "2027-01-08", `{"raw": {}}`, `["cleaned"]`)
+    extract = job("extract", "2027-01-08", `{"cleaned": {}}`, `["roaming"]`)
+    bill = job("bill", "2027-01-08", `{"calls": {}, "roaming": {"optional": true}}`, "[]")
+    write_jobs([clean, extract, bill])
+    write_file("inbox/raw", "HDR|raw|2027-01-08\n 30\nTRL|1\n")
+    send("calls", "2027-01-08", 50)
+    expect watch_once().last() == "bill 2027-01-08 80"
+    write_jobs([clean, retired(extract.replace(`["roaming"]`, "[]"), "2027-01-08"), bill])
+    expect watch_once() == []
+    scene()
+  })
+}
+
+// Both jobs have run for the 22nd, when "rate" stops making "rated". `new_source` is any other job.
+fn site_after_handover(new_source: Str) -> Site {
+  var site = site_with_calls([22])
+  _ = site.run_all()
+  job = `"command": ["job"], "first_date": "2027-02-22"`
+  site.config = config.parse("""
+    \{"jobs": \{
+      {new_source}
+      "rate": \{{job}, "inputs": \{"calls": \{}, "tariff": \{"carry_days": 7}}},
+      "balance": \{{job}, "inputs": \{"rated": \{}}, "outputs": ["balances"]}
+    }}
+    """)
+  site
+}
+
+test "a job's old outputs stand, whether it's listed before their reader or after" {
+  emptied = rate.replace(`["rated"]`, "[]")
+  jobs = each<[Str]>([emptied, balance], [balance, emptied])
+  with_billed_site([rate, balance], () => {
+    write_jobs(jobs)
+    expect status().contains("rate: 3 days done") and status().contains("balance: 3 days done")
+    expect watch_once() == []
+  })
+}
+
+test "a job's old output doesn't hide a correction, once that feed comes from outside" {
+  var site = site_after_handover("")
+  expect site.run_all().is_empty()
+  site.deliver("rated", 22, "fixed", 2)
+  expect site.run_all() == ["balance 22"]
+  expect site.standing("balance", 22) is :done(_, outputs, _) and digests(outputs) == ["(fixed)"]
+}
+
+test "a job's old output doesn't stand in for that of the job that now makes the feed" {
+  var site = site_after_handover(`
+    "rerate": {
+      "command": ["job"], "first_date": "2027-02-22", "inputs": {"calls": {}}, "outputs": ["rated"]
+    },
+    `)
+  expect site.standing("balance", 22) == :waiting([:output("rated", feb(22), "rerate")])
+  expect site.run_all() == ["rerate 22", "balance 22"]
+}
+
 test "the latest former maker's output is used, even if it reads from an earlier one" {
   (is_closed, first, is_reversed) = (each(false, true), each(0..3), each(false, true))
   with_price_site(() => {
@@ -59,22 +124,6 @@ test "a price that was replaced doesn't come back when the latest former maker i
     send("fees", "2027-01-04", 1)
     expect watch_once() == ["discount 2027-01-04 81"]
     expect status().contains("2027-01-04 waiting for price, at most 31 days old")
-  })
-}
-
-// The bill of 80 has a roaming charge of 30 from extract, which has since been retired.
-fn with_roaming_site(scene: fn()) {
-  with_empty_site(() => {
-    clean = job("clean", "2027-01-08", `{"raw": {}}`, `["cleaned"]`)
-    extract = job("extract", "2027-01-08", `{"cleaned": {}}`, `["roaming"]`)
-    bill = job("bill", "2027-01-08", `{"calls": {}, "roaming": {"optional": true}}`, "[]")
-    write_jobs([clean, extract, bill])
-    write_file("inbox/raw", "HDR|raw|2027-01-08\n 30\nTRL|1\n")
-    send("calls", "2027-01-08", 50)
-    expect watch_once().last() == "bill 2027-01-08 80"
-    write_jobs([clean, retired(extract.replace(`["roaming"]`, "[]"), "2027-01-08"), bill])
-    expect watch_once() == []
-    scene()
   })
 }
 

@@ -2,6 +2,7 @@
 //
 // A new test should start from src/example_site.tests, whose jobs work out bills. Use
 // src/traced_site.tests if it's about just which files a job got, or about a job that misbehaves.
+// A test of the plan or the books alone needs no machine, and uses src/memory_site.tests.
 import io
 import server/scenarios { main_host, read_file, run_command, write_file }
 
