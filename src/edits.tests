@@ -1,8 +1,8 @@
 // Edits of jobs.json that disturb open days. The edits_*.tests files have the other kinds.
 import tasks
 import server/scenarios {
-  becomes_true, main_host, move_clock, read_file, remove_file, run_command, start_command,
-  write_file,
+  CommandResult, becomes_true, main_host, move_clock, read_file, remove_file, run_command,
+  start_command, write_file,
 }
 import ./edits_helpers {
   balance_disturbed, expect_refusal, independent_balance, later_balance, rate_disturbed,
@@ -108,6 +108,22 @@ test "a day that has to be redone is disturbed by new terms, even if it still ha
     expect_refusal([rate_disturbed])
     write_jobs([rate, balance, convert])
     expect_refusal([rate_disturbed])
+  })
+}
+
+test "a day that has to be redone is disturbed by a change to a rule, but not to its wait" {
+  tariff = each(`{"carry_days": 30}`, `{"carry_days": 31, "optional": true}`)
+  with_failed_rerun("tariff", "2026-12-15", 6, () => {
+    expect status().count("failed run 2") == 3
+    write_jobs([rate.replace(`{"carry_days": 31}`, tariff), balance])
+    advice = "those days have been done. Undo the edit, or use `watch --accept` to go ahead"
+    expect run_command("check") == CommandResult {
+      exit_code: 2,
+      stderr: "sameday: jobs.json: job {rate_disturbed}\nsameday: jobs.json: {advice}\n",
+    }
+
+    write_jobs([rate.replace(`"optional": true`, `"optional": true, "wait_minutes": 5`), balance])
+    expect run_command("check").exit_code == 0
   })
 }
 

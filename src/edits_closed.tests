@@ -1,6 +1,6 @@
 // Edits of jobs.json while some dates are closed, and as they're reopened.
 import sim
-import server/scenarios { remove_file, run_command, start_command, wait, write_file }
+import server/scenarios { CommandResult, remove_file, run_command, start_command, wait, write_file }
 import ./edits_helpers {
   added, balance_disturbed, close, expect_refusal, later_balance, rate_disturbed, reopen,
   taken_away,
@@ -50,6 +50,17 @@ test "any other edit leaves closed days standing, until they're reopened" {
     reopen("2027-01-04")
     expect status().contains("2027-01-04 waiting for fees")
     expect run_command("check").exit_code == 0 and watch_once() == []
+  })
+}
+
+test "reopen says when it accepts an edit" {
+  with_billed_site([rate, balance], () => {
+    close("2027-01-04")
+    write_jobs([rate_with_fees(), balance])
+    expect run_command("reopen 2027-01-04") == CommandResult {
+      stdout: "The books are closed through 2027-01-03.\n",
+      stderr: "this accepts the edit of jobs.json, which the next watcher will use\n",
+    }
   })
 }
 

@@ -51,6 +51,14 @@ test "a reader can't outlast its maker, however far off that is" with scenarios 
   })
 }
 
+test "a retired maker's last output carries over until it's too old" with scenarios {
+  with_billed_site([rate, balance], () => {
+    carrying = balance.replace(`"rated": {}`, `"rated": {"carry_days": 31}`)
+    write_jobs([retired(rate, "2027-01-04"), carrying])
+    expect run_command("check") == refusal("2027-02-05")
+  })
+}
+
 test "check counts from the local date, and reports an edit's harm as well" with scenarios {
   with_billed_site([rate, balance], () => {
     write_jobs([rate, daily_balance()])

@@ -4,7 +4,8 @@ import sim
 import server/scenarios {
   becomes_true, main_host, read_file, run_command, start_command, wait, write_file,
 }
-import ./machine { data_file, files_at, send, watch_log }
+import ./example_site { balance, rate, watch_once, with_billed_site }
+import ./machine { data_file, files_at, send, status, watch_log }
 import ./traced_site { with_site }
 
 with scenarios
@@ -74,6 +75,17 @@ test "a repeat is dropped, but other records need a new revision" {
     expect watch_log().contains("dropped calls-2027-02-22-1") and files_at("inbox/").is_empty()
     send("calls", "2027-02-22", "other")
     expect watch_log().contains("a correction needs a higher one") and files_at("inbox/").size == 1
+  })
+}
+
+test "the same records with CR LF line ends are other records" {
+  with_billed_site([rate, balance], () => {
+    write_file("inbox/calls", data_file("calls", "2026-12-30", 10).replace("\n", "\r\n"))
+    expect watch_once() == [] and files_at("inbox/").size == 1
+    expect status().contains("a correction needs a higher one")
+
+    write_file("inbox/calls", data_file("calls", "2026-12-30", 10, 2).replace("\n", "\r\n"))
+    expect watch_once() == ["rate 2026-12-30 50"] and files_at("inbox/").is_empty()
   })
 }
 

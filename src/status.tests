@@ -1,4 +1,5 @@
 import server/scenarios { becomes_true, run_command, start_command, write_file }
+import ./example_site { balance, rate, watch_once, with_billed_site }
 import ./machine { data_file, send, status }
 import ./traced_site { send_day, starts, with_site }
 
@@ -87,5 +88,20 @@ test "the status says that an earlier run stands again, even after later days ar
 
     expect status()
       .contains("2027-02-22 done run 1, with rated. It stands again, in place of run 2")
+  })
+}
+
+test "the status counts every day that's done, and lists the last three" {
+  with_billed_site([rate, balance], () => {
+    send("calls", "2027-01-05", 1)
+    expect watch_once().size == 2
+    expect status().contains("""
+      rate: 4 days done
+        2026-12-31 done run 1, with calls, tariff of 2026-12-15, but no roaming
+        2027-01-04 done run 1, with calls, tariff of 2026-12-15, but no roaming
+        2027-01-05 done run 1, with calls, tariff of 2026-12-15, but no roaming
+        2027-01-06 waiting for calls
+
+      """)
   })
 }

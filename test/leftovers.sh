@@ -85,8 +85,37 @@ crash() (
   [ "$(cat bill)" = 1 ] || fail "the bill is $(cat bill)"
 )
 
+# Of three processes that look like run 1's, only the one with that run's own variable is killed.
+lookalikes() (
+  start_site lookalikes 0 plain
+  runs=$(pwd -P)/state/runs/j/$day
+  env PWD="$runs/1/outputs" sleep 60 &
+  in_its_folder=$!
+  env SAMEDAY_INPUTS="$runs/10/inputs" sleep 60 &
+  of_run_10=$!
+  env SAMEDAY_INPUTS="$runs/1/inputs" sleep 60 &
+  of_run_1=$!
+  for pid in $in_its_folder $of_run_10 $of_run_1; do eventually grep -qx sleep /proc/$pid/comm; done
+
+  kill -9 $watcher
+  wait $watcher || true
+  touch go
+  "$PROGRAM" watch --once 2>> watcher.log
+  status_has "$day done run 2" || fail "run 2 wasn't made"
+
+  # The exit code says which signal each died of: the watcher's SIGKILL, or this SIGTERM.
+  exit_codes=
+  for pid in $in_its_folder $of_run_10 $of_run_1; do
+    kill $pid 2> /dev/null || true
+    wait $pid || exit_codes="$exit_codes $?"
+  done
+  [ "$exit_codes" = " 143 143 137" ] || fail "the three processes' exit codes were$exit_codes"
+)
+
 other_site &
 sites=$!
+lookalikes &
+sites="$sites $!"
 for victim in watcher helper both; do
   for kind in plain daemon no-variables forking; do
     crash $victim $kind &
