@@ -67,7 +67,7 @@ pub fn reopen(date: Date) {
 
 fn lock_books() -> Locked {
   // No state is made in a folder that isn't a site's.
-  if not io.exists("state") { _ = edits.current_source() }
+  if not io.exists("state") { _ = edits.current_text() }
   io.make_folders("state")
   books_file.lock(forever)
 }

@@ -10,7 +10,7 @@ pub type Config {
   pub readonly jobs: List<Job>,
   pub readonly max_running: Size,
   pub readonly close_after_days: Days?,
-  pub readonly source: List<u8>,  // the text that it was read from
+  pub readonly text: List<u8>,  // the jobs.json that it was read from
 } where fit_together(@jobs)
 
 // No feed is made by two jobs, and each job comes after those whose outputs it reads.
@@ -77,14 +77,14 @@ pub fn parse(text: [u8]) -> Config {
     jobs: in_dependency_order(all_jobs),
     max_running: file.max_running,
     close_after_days: file.close_after_days,
-    source: text,
+    text: text,
   }
 }
 
 pub fn Config.job(self, name: Str) -> read Job? { @jobs.first_where(job => job.name == name) }
 
 // Returns the job that writes this feed, or none if its files come from outside.
-pub fn Config.producer(self, feed: Str) -> read Job? {
+pub fn Config.maker_of(self, feed: Str) -> read Job? {
   @jobs.first_where(job => job.outputs.has(feed))
 }
 
@@ -101,7 +101,7 @@ pub fn Config.with_former_makers(self, makers: Map<Text, List<Text>>) -> Config 
   var edges = List<(Text, Text)>(), order = copy names
   for job in @jobs {
     for feed, _ in job.inputs {
-      if @producer(feed) is some(producer) { edges.push((job.name, producer.name)) }
+      if @maker_of(feed) is some(maker) { edges.push((job.name, maker.name)) }
     }
   }
 
@@ -181,21 +181,21 @@ fn check_need(job: Str, feed: Str, need: Need) {
 fn invalid_job(name: Str, problem: Str) -> Invalid { Invalid { message: "job {name}: {problem}" } }
 
 fn in_dependency_order(unordered: [Job]) -> List<Job> {
-  var producers = Map<Text, Int>()
+  var makers = Map<Text, Int>()
   for at, job in unordered {
     for feed in job.outputs {
-      if producers.get(feed) is some(other) {
+      if makers.get(feed) is some(other) {
         fail invalid_job(job.name, "{feed} is already an output of {unordered[other].name}")
       }
 
-      producers[feed] = at
+      makers[feed] = at
     }
   }
 
   var reads_from = List<(Int, Int)>()
   for at, job in unordered {
     for feed, _ in job.inputs {
-      if producers.get(feed) is some(producer) { reads_from.push((at, producer)) }
+      if makers.get(feed) is some(maker) { reads_from.push((at, maker)) }
     }
   }
 

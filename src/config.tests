@@ -8,7 +8,7 @@ fn problem_with(part: Str, replacement: Str) -> Text {
 
 test "a job comes after the one whose output it reads" {
   expect billing().jobs.map(job => job.name) == ["rate", "balance"]
-  expect billing().producer("rated")?.name == "rate" and billing().producer("calls") is none
+  expect billing().maker_of("rated")?.name == "rate" and billing().maker_of("calls") is none
 }
 
 test "a job runs from its first date, but not on weekends or holidays" {

@@ -23,15 +23,15 @@ const accepted_file: Path = "state/accepted"
 // jobs.json can't be read, which is a wrong setting and not trouble with the state.
 pub data Unreadable { message: Text }
 
-pub fn current_source() -> List<u8> {
+pub fn current_text() -> List<u8> {
   io.read("jobs.json") catch e { fail Unreadable { message: e.unquoted() } }
 }
 
-pub fn current() -> Config { config.parse(current_source()) }
+pub fn current() -> Config { config.parse(current_text()) }
 
 pub fn remembered() -> Config? {
-  source = io.read(remembered_file) catch io.Error { reason: :missing, .. } { return none }
-  config.parse(source) catch _ {
+  text = io.read(remembered_file) catch io.Error { reason: :missing, .. } { return none }
+  config.parse(text) catch _ {
     fail error.other("state/jobs.json is damaged, so only `watch --accept` can replace it")
   }
 }
@@ -39,9 +39,9 @@ pub fn remembered() -> Config? {
 pub fn remember(config: Config) {
   // It's the text that was parsed, whatever jobs.json holds by now, and it survives a power cut.
   claim if succeeds { io.save returned _ }
-  claim before io.save(_, text, is_durable) { text == config.source and is_durable }
+  claim before io.save(_, text, is_durable) { text == config.text and is_durable }
 
-  io.save(remembered_file, config.source)
+  io.save(remembered_file, config.text)
   if io.exists(accepted_file) { io.remove(accepted_file) }
 }
 
@@ -55,18 +55,18 @@ pub fn accept_for_reopening(books: Books) {
 
   edited = current()
   original = remembered() else return
-  if original.source == edited.source { return }
+  if original.text == edited.text { return }
   last_date = last_date_run(journal.read()) else return
   if closed_objections(edited, books).is_empty() and objections(edited, books).is_empty() {
-    io.save(accepted_file, concat(["{last_date}\n", edited.source]))
+    io.save(accepted_file, concat(["{last_date}\n", edited.text]))
     Log.line("this accepts the edit of jobs.json, which the next watcher will use")
   }
 }
 
 fn accepted_through(edited: Config) -> Date? {
   contents = io.read(accepted_file) catch io.Error { reason: :missing, .. } { return none }
-  (date, some(source)) = contents.cut('\n') else return none
-  if source == edited.source { Date.parse(date) } else { none }
+  (date, some(text)) = contents.cut('\n') else return none
+  if text == edited.text { Date.parse(date) } else { none }
 }
 
 fn last_date_run(ledger: Ledger) -> Date? { ledger.runs.map((day, _) => day.date).max() }
@@ -120,7 +120,7 @@ fn first_new_day(job: Job, books: Books) -> Date? {
 // Says why this config can't take the remembered one's place unasked. It changes nothing.
 pub fn objections(edited: Config, books: Books) -> List<Text> {
   original = remembered() else return []
-  if original.source == edited.source { return [] }
+  if original.text == edited.text { return [] }
 
   // The runs of a watcher that's stopped for this edit may never end.
   now = Clock.now()

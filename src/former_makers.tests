@@ -60,14 +60,14 @@ fn with_roaming_site(scene: fn()) {
   })
 }
 
-// Both jobs have run for the 22nd, when "rate" stops making "rated". `new_source` is any other job.
-fn site_after_handover(new_source: Str) -> Site {
+// Both jobs have run for the 22nd, when "rate" stops making "rated". `new_maker` is any other job.
+fn site_after_handover(new_maker: Str) -> Site {
   var site = site_with_calls([22])
   _ = site.run_all()
   job = `"command": ["job"], "first_date": "2027-02-22"`
   site.config = config.parse("""
     \{"jobs": \{
-      {new_source}
+      {new_maker}
       "rate": \{{job}, "inputs": \{"calls": \{}, "tariff": \{"carry_days": 7}}},
       "balance": \{{job}, "inputs": \{"rated": \{}}, "outputs": ["balances"]}
     }}

@@ -108,8 +108,8 @@ fn History.output(self, job: Str, feed: Str) -> Version? {
 }
 
 // The job that makes the feed now, if it has the file, or else the last other one to have made it.
-fn History.source(self, feed: Str) -> Text? {
-  present = @site.config.producer(feed)?.name
+fn History.maker_of(self, feed: Str) -> Text? {
+  present = @site.config.maker_of(feed)?.name
   if present is some(job) and @output(job, feed) is not none { return Text(job) }
   copy @made_by.last_where(((made, job)) => made == feed and job != present)?.1
 }
@@ -188,7 +188,7 @@ test "however feeds have moved, no day is done with an output that another job h
   if corrected is some(stage) { history.correct(stage) }
   history.run_all()
   for (_, feed, version) in history.outputs_used() {
-    expect history.source(feed) is some(maker) and history.output(maker, feed) == version
+    expect history.maker_of(feed) is some(maker) and history.output(maker, feed) == version
   }
 }
 
@@ -198,11 +198,11 @@ test "however feeds have moved, a day waits for each output that it had and that
   corrected: Stage,
 ) {
   var history = History.of(layouts + layouts.last_items(1).map(last => last.without(is_taken_out)))
-  used = history.outputs_used().map(((reader, feed, _)) => (reader, history.source(feed)))
+  used = history.outputs_used().map(((reader, feed, _)) => (reader, history.maker_of(feed)))
   history.correct(corrected)
   for _ in ["before the rerun", "once it has failed"] {
-    for (reader, source) in used {
-      if source is some(maker) and history.site.standing(maker, 22) is not :done(_, _, _) {
+    for (reader, its_maker) in used {
+      if its_maker is some(maker) and history.site.standing(maker, 22) is not :done(_, _, _) {
         expect history.site.standing(reader, 22) is :waiting(_)
       }
     }

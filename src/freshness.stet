@@ -117,7 +117,13 @@ pub spec fn has_as_late(job: Job, date: Date, files: Files, feed: Text, file_dat
 }
 
 // The job makes this feed, or it's the latest of those that used to, and made it for this date.
-pub spec fn is_source(job: Job, feed: Text, date: Date, config: Config, ledger: Ledger) -> Bool {
+pub spec fn is_maker_that_counts(
+  job: Job,
+  feed: Text,
+  date: Date,
+  config: Config,
+  ledger: Ledger,
+) -> Bool {
   job.outputs.has(feed) or old_outputs.is_latest(job.name, feed, date, config, ledger)
 }
 
@@ -131,7 +137,7 @@ pub spec fn is_current(
   ledger: Ledger,
 ) -> Bool {
   ledger.newest(feed, version.date)?.version == version or any maker in all {
-    is_source(maker.job, feed, version.date, config, ledger)
+    is_maker_that_counts(maker.job, feed, version.date, config, ledger)
       and any made in maker.days { output_of(made, feed) == version }
   }
 }

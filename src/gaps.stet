@@ -7,7 +7,7 @@ import ./jobs { Job, Need }
 // Names the first gap from today on, for each job and feed that has one.
 pub fn objections(config: Config, today: Date) -> List<Text> {
   config.jobs.flat_map(reader => reader.inputs.filter_map((feed, need) => {
-    maker = try config.producer(feed)
+    maker = try config.maker_of(feed)
     date = try first_gap(reader, need, maker, today)
     "job {reader.name}: it requires {feed} for {date}, but {reason(maker)}"
   }))

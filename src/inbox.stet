@@ -165,7 +165,7 @@ fn check_wanted(file: Envelope, config: Config, ledger: Ledger) {
   }
 
   envelope.Header { feed, date, revision } = file.header
-  if config.producer(feed) is some(job) {
+  if config.maker_of(feed) is some(job) {
     fail Refusal { reason: "{feed} is made by the job {job.name}" }
   }
 

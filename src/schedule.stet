@@ -202,7 +202,7 @@ pub fn Schedule.offer_outputs(self, date: Date, edit shelf: Shelf, config: Confi
     if offer is :present(version, _) and (old shelf).get(feed) != offer {
       @days.last()?.standing is some(:done(_, outputs, _))
         and outputs.get(feed) == version
-        and freshness.is_source(@job, feed, date, config, ledger)
+        and freshness.is_maker_that_counts(@job, feed, date, config, ledger)
     }
   }
 
@@ -328,7 +328,7 @@ fn standing_of(
     // job's output isn't late, since it will never come.
     found.waits.retain(wait => {
       :late_file(feed, _) = wait else return true
-      runs.all.is_empty() and config.producer(feed)?.is_retired_on(date) != true
+      runs.all.is_empty() and config.maker_of(feed)?.is_retired_on(date) != true
     })
   }
 

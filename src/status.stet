@@ -126,21 +126,21 @@ fn Facts.describe_wait(self, job: Job, date: Date, wait: Wait) -> Text {
   match wait {
     :file(feed) => {
       var text = copy feed
-      maker = @config.producer(feed)
+      made_by = @config.maker_of(feed)
       need = job.inputs[feed]
-      if maker is some(producer) { text += " from the job {producer.name}" }
+      if made_by is some(maker) { text += " from the job {maker.name}" }
       if need.carry_days > 0 {
         text += ", at most {need.carry_days.with_noun("day", "days")} old"
       }
 
-      if maker is some(producer) and gaps.is_gap(job, need, producer, date) {
-        text += ", but {gaps.reason(producer)}"
+      if made_by is some(maker) and gaps.is_gap(job, need, maker, date) {
+        text += ", but {gaps.reason(maker)}"
       }
 
       text
     }
     :output(feed, made_for, maker) => {
-      verb = if @config.producer(feed)?.name == maker { "make" } else { "settle its old" }
+      verb = if @config.maker_of(feed)?.name == maker { "make" } else { "settle its old" }
       "the job {maker} to {verb} {feed}{if made_for == date { "" } else { " for {made_for}" }}"
     }
     :late_file(feed, until) => "{feed}, but only until {local_time(@zone, until)}"

@@ -8,15 +8,15 @@ import ./old_outputs
 data Rule { optional: Bool, carry_days: Size }
 
 // A job that makes a feed for a date, or whose old output of it counts.
-data Source { feed: Text, date: Date, job: Text, is_former: Bool }
+data Maker { feed: Text, date: Date, job: Text, is_former: Bool }
 
-pub data Terms { rules: Map<Text, Rule>, sources: Set<Source>, previous_day: Date? }
+pub data Terms { rules: Map<Text, Rule>, makers: Set<Maker>, previous_day: Date? }
 
 // Returns none if there's no such day. The config's jobs have to be in the order of the plan.
 pub fn of(name: Str, date: Date, config: Config, ledger: Ledger) -> Terms? {
   position = try config.jobs.find_where(job => job.name == name and job.runs_on(date))
   job = config.jobs[position]
-  var terms = Terms { rules: Map(), sources: Set(), previous_day: previous_day(job, date) }
+  var terms = Terms { rules: Map(), makers: Set(), previous_day: previous_day(job, date) }
   for feed, need in job.inputs {
     if not need.applies_on(date) { continue }
     terms.rules[feed] = Rule { optional: need.optional, carry_days: need.carry_days }
@@ -33,7 +33,7 @@ pub fn of(name: Str, date: Date, config: Config, ledger: Ledger) -> Terms? {
         }
 
         if counts {
-          terms.sources.add(Source { feed, date: made, job: maker.name, is_former })
+          terms.makers.add(Maker { feed, date: made, job: maker.name, is_former })
         }
       }
     }
