@@ -88,47 +88,11 @@ pub fn Config.maker_of(self, feed: Str) -> read Job? {
   @jobs.first_where(job => job.outputs.has(feed))
 }
 
-// A job's old outputs stand after their feed is taken out of its `outputs`, and jobs.json no longer
-// says who reads from it. So this orders the jobs by the ledger's `makers` as well. It settles each
-// pair whose order could change a plan, and leaves none to the order of the file.
-pub fn Config.with_former_makers(self, makers: Map<Text, List<Text>>) -> Config {
+// Returns it with its jobs in this order, which has to keep each after those that it reads from.
+pub fn Config.reordered(self, names: [Text]) -> Config {
   claim is_permutation(result.jobs, @jobs)
 
-  wanted = @former_dependencies(makers)
-  if wanted.is_empty() { return self }
-
-  names = @jobs.map(job => Text(job.name))
-  var edges = List<(Text, Text)>(), order = copy names
-  for job in @jobs {
-    for feed, _ in job.inputs {
-      if @maker_of(feed) is some(maker) { edges.push((job.name, maker.name)) }
-    }
-  }
-
-  for edge in wanted {
-    edges.push(edge)
-    match graph.dependency_order(names, edges) {
-      :sorted(sorted) => order = sorted
-      :cycle(_) => _ = edges.pop()  // That pair already has to go the other way.
-    }
-  }
-
-  Config { ..self, jobs: @jobs.sorted_by(job => order.find(job.name) else panic("it was sorted")) }
-}
-
-// Returns pairs of a job and a former maker of a feed that it reads. Where pairs conflict the
-// earlier one wins, so they're listed in an order that doesn't depend on the file's.
-fn Config.former_dependencies(self, makers: Map<Text, List<Text>>) -> List<(Text, Text)> {
-  var pairs = List<(Text, Text)>()
-  for feed, names in makers {
-    for maker in names.filter(name => @job(name) is some(job) and not job.outputs.has(feed)) {
-      for job in @jobs {
-        if job.inputs.has(feed) { pairs.push((job.name, maker)) }
-      }
-    }
-  }
-
-  pairs.sorted()
+  Config { ..self, jobs: @jobs.sorted_by(job => names.find(job.name) else panic("each is named")) }
 }
 
 fn read_job(name: Str, entry: JobEntry, calendars: Map<Text, Calendar>) -> Job {

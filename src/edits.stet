@@ -7,6 +7,7 @@ import io
 import time { Date }
 import ./books { Books }
 import ./config { Config }
+import ./former_makers { PlanOrder }
 import ./jobs { Job }
 import ./journal
 import ./ledger { JobDay, Ledger }
@@ -131,10 +132,7 @@ pub fn objections(edited: Config, books: Books) -> List<Text> {
   last_date = last_date_run(ledger) else return []
   before = plan.schedules(original, ledger, books, last_date, now)
   after = plan.schedules(edited, ledger, books, last_date, now)
-  both = Versions {
-    original: original.with_former_makers(ledger.makers),
-    edited: edited.with_former_makers(ledger.makers),
-  }
+  both = Versions { original: PlanOrder(original, ledger), edited: PlanOrder(edited, ledger) }
 
   accepted = accepted_through(edited)
   var lines = before.filter_map(schedule => {
@@ -179,7 +177,7 @@ fn output_objections(original: Config, edited: Config, ledger: Ledger) -> List<T
 }
 
 // Both files' jobs, in the order that they're planned.
-data Versions { original: Config, edited: Config }
+data Versions { original: PlanOrder, edited: PlanOrder }
 
 fn Versions.keep_terms(self, job: Str, date: Date, ledger: Ledger) -> Bool {
   terms.of(job, date, @original, ledger) == terms.of(job, date, @edited, ledger)

@@ -2,9 +2,9 @@
 // written in terms of the ledger and the finished plan, so it doesn't depend on the shelf.
 import time { Date }
 import ./config { Config }
+import ./former_makers
 import ./jobs { Job }
 import ./ledger { Ledger }
-import ./old_outputs
 import ./runs { Files, Version }
 import ./schedule { Day, Schedule }
 
@@ -79,7 +79,7 @@ pub spec fn is_old_and_due(
   config: Config,
   ledger: Ledger,
 ) -> Bool {
-  old_outputs.is_latest(job.name, feed, made.date, config, ledger) and is_due(made, feed)
+  former_makers.is_latest(job.name, feed, made.date, config, ledger) and is_due(made, feed)
 }
 
 // No day of the reader's that's ready or done has gone without such an output, or fallen back on an
@@ -124,7 +124,7 @@ pub spec fn is_maker_that_counts(
   config: Config,
   ledger: Ledger,
 ) -> Bool {
-  job.outputs.has(feed) or old_outputs.is_latest(job.name, feed, date, config, ledger)
+  job.outputs.has(feed) or former_makers.is_latest(job.name, feed, date, config, ledger)
 }
 
 // It's the highest revision of a file from outside, or an output of a day that's done, which no

@@ -92,6 +92,14 @@ pub fn Job.latest_day(self, up_to: Date) -> Date? {
   none
 }
 
+// Returns the job's business days whose outputs a reader's rule accepts for a run on `date`.
+pub fn Job.days_accepted_by(self, need: Need, date: Date) -> List<Date> {
+  oldest = max(@first_date, date.plus_days(-need.carry_days) else @first_date)
+  var days = oldest.through(date)
+  days.retain(day => @runs_on(day))
+  days
+}
+
 // Whether the job has a business day on which it could be given this file.
 pub fn Job.can_use(self, feed: Str, file_date: Date) -> Bool {
   need = @inputs.get(feed) else return false

@@ -27,7 +27,7 @@ pub type Ledger {
   // By feed and business date, in the order that they came.
   pub readonly deliveries: Map<(Text, Date), List<Delivery>> = Map(),
   pub readonly runs: Map<JobDay, Runs> = Map(),
-  // The jobs that have made each feed, with the latest to do so first.
+  // The jobs that have made each feed, with the latest to do so first, for src/former_makers.stet.
   pub readonly makers: Map<Text, List<Text>> = Map(),
 }
   // Every file is kept under its own business date, whether it came from outside or from a run.

@@ -1,15 +1,15 @@
 // Works out every job's schedule from the ledger, and which runs to start next. Nothing here is
 // saved, so a plan can't go stale.
-part plan_proof, old_outputs_proof
+part plan_proof, former_makers_proof
 
 import time { Date }
 import ./books { Books }
 import ./config { Config }
+import ./former_makers { PlanOrder }
 import ./freshness
 import ./jobs { Job }
 import ./ledger { JobDay, Ledger }
 import ./matching { Offer, Shelf }
-import ./old_outputs
 import ./runs { Inputs, Version }
 import ./schedule { Day, Schedule }
 
@@ -66,7 +66,7 @@ pub fn schedules(
     freshness.has_only_current_files(reader, result, config, ledger)
   }
 
-  ordered = config.with_former_makers(ledger.makers)
+  ordered = PlanOrder(config, ledger).config
   all = plan_in_order(ordered, ledger, books, today, now)
   proof order_picks_no_maker(all, ordered, config, ledger)
   prove identical(all.map(each => each.job), ordered.jobs)

@@ -2,11 +2,11 @@
 import time { Date }
 import ./books { Books }
 import ./config { Config }
+import ./former_makers
 import ./freshness
 import ./jobs { Job }
 import ./ledger { Delivery, JobDay, Ledger }
 import ./matching { Shelf, Wait }
-import ./old_outputs
 import ./runs { Ending, Files, Inputs, Runs }
 
 // `failed` and `done` are about the inputs that the day should have now. So a correction needs no
@@ -235,12 +235,14 @@ pub fn Schedule.offer_outputs(self, date: Date, edit shelf: Shelf, config: Confi
       }
 
       invariant every each, _ in outputs {
-        if not _rest.has(each) and old_outputs.is_latest(@job.name, each, date, config, ledger) {
+        if not _rest.has(each) and former_makers.is_latest(@job.name, each, date, config, ledger) {
           shelf.get(each)?.date() == date
         }
       }
 
-      if @speaks_for(feed, date, shelf, config, ledger) { shelf[feed] = :present(version, at) }
+      if former_makers.may_offer_output(@job, feed, date, shelf, config, ledger) {
+        shelf[feed] = :present(version, at)
+      }
     }
   } else if day.is_expected {
     // Any of the day's successes may stand again, with feeds that the job no longer makes.
@@ -251,29 +253,16 @@ pub fn Schedule.offer_outputs(self, date: Date, edit shelf: Shelf, config: Confi
       }
 
       invariant every each in feeds[..passed] {
-        if old_outputs.is_latest(@job.name, each, date, config, ledger) {
+        if former_makers.is_latest(@job.name, each, date, config, ledger) {
           shelf.get(each)?.date() == date
         }
       }
 
-      if @speaks_for(feed, date, shelf, config, ledger) { shelf[feed] = :coming(date, @job.name) }
+      if former_makers.may_offer_output(@job, feed, date, shelf, config, ledger) {
+        shelf[feed] = :coming(date, @job.name)
+      }
     }
   }
-}
-
-// The job may no longer make this feed. Then a file of this date from outside comes first, and so
-// does one from the job that makes it now, or from a later former maker.
-fn Schedule.speaks_for(
-  self,
-  feed: Text,
-  date: Date,
-  shelf: Shelf,
-  config: Config,
-  ledger: Ledger,
-) -> Bool {
-  @job.outputs.has(feed)
-    or shelf.get(feed)?.date() != date
-      and old_outputs.maker(feed, date, config, ledger) == @job.name
 }
 
 // It's done by the run with this number, whatever files there are now. It lacks that run only under

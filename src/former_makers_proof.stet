@@ -170,8 +170,8 @@ proof fn same_makers(ordered: Config, config: Config, ledger: Ledger) {
   claim every feed: Text {
     every date: Date {
       every job: Text {
-        old_outputs.is_latest(job, feed, date, ordered, ledger)
-          == old_outputs.is_latest(job, feed, date, config, ledger)
+        former_makers.is_latest(job, feed, date, ordered, ledger)
+          == former_makers.is_latest(job, feed, date, config, ledger)
       }
     }
   }
@@ -179,8 +179,8 @@ proof fn same_makers(ordered: Config, config: Config, ledger: Ledger) {
   prove every feed: Text {
     every date: Date {
       every job: Text {
-        old_outputs.has_one(job, feed, date, ordered, ledger)
-          == old_outputs.has_one(job, feed, date, config, ledger)
+        former_makers.has_old_output(job, feed, date, ordered, ledger)
+          == former_makers.has_old_output(job, feed, date, config, ledger)
       }
     }
   }
