@@ -5,9 +5,11 @@ import time { Date }
 import zone { Zone }
 import ./books { Books }
 import ./books_file { Locked }
+import ./config_file
 import ./edits
 import ./journal
 import ./plan
+import ./remembered
 import ./watcher
 
 pub fn close(zone: Zone, date: Date) {
@@ -34,7 +36,7 @@ fn close_open_date(edit locked: Locked, zone: Zone, date: Date) {
     fail error.other("nothing was closed, as {date} is after today")
   }
 
-  config = edits.remembered() else edits.current()
+  config = remembered.read() else config_file.read()
 
   // No run starts while the books are locked. So if there's no watcher now, none is under way.
   is_watched = watcher.is_running()
@@ -67,7 +69,7 @@ pub fn reopen(date: Date) {
 
 fn lock_books() -> Locked {
   // No state is made in a folder that isn't a site's.
-  if not io.exists("state") { _ = edits.current_text() }
+  if not io.exists("state") { _ = config_file.read_text() }
   io.make_folders("state")
   books_file.lock(forever)
 }

@@ -1,50 +1,20 @@
-// Remembers the jobs.json that the watcher last started with, and finds the days that an edit of it
-// disturbs. Those are done under the remembered file and aren't done by the same run under the new
+// Finds the days that an edit of jobs.json disturbs.
+// Those are done under the remembered file and aren't done by the same run under the new
 // one, or have ever succeeded and would be gone, or redone on other terms. Closed days can't be
 // disturbed, added or taken away. An edit can also break a running total, by changing its outputs.
-import error
 import io
 import time { Date }
 import ./books { Books }
 import ./config { Config }
+import ./config_file
 import ./former_makers { PlanOrder }
 import ./jobs { Job }
 import ./journal
 import ./ledger { JobDay, Ledger }
 import ./plan
+import ./remembered
 import ./schedule { Day, Schedule }
 import ./terms
-
-const remembered_file: Path = "state/jobs.json"
-
-// An edit that `reopen` has accepted, and that no watcher has started with yet. It has a line with
-// the last date that had run by then, and then the edited jobs.json.
-const accepted_file: Path = "state/accepted"
-
-// jobs.json can't be read, which is a wrong setting and not trouble with the state.
-pub data Unreadable { message: Text }
-
-pub fn current_text() -> List<u8> {
-  io.read("jobs.json") catch e { fail Unreadable { message: e.unquoted() } }
-}
-
-pub fn current() -> Config { config.parse(current_text()) }
-
-pub fn remembered() -> Config? {
-  text = io.read(remembered_file) catch io.Error { reason: :missing, .. } { return none }
-  config.parse(text) catch _ {
-    fail error.other("state/jobs.json is damaged, so only `watch --accept` can replace it")
-  }
-}
-
-pub fn remember(config: Config) {
-  // It's the text that was parsed, whatever jobs.json holds by now, and it survives a power cut.
-  claim if succeeds { io.save returned _ }
-  claim before io.save(_, text, is_durable) { text == config.text and is_durable }
-
-  io.save(remembered_file, config.text)
-  if io.exists(accepted_file) { io.remove(accepted_file) }
-}
 
 // Call this before days are reopened. If jobs.json has an edit that needs no flag while they're
 // closed, it then needs none for any day that has run so far, as if a watcher had started with it.
@@ -54,20 +24,14 @@ pub fn accept_for_reopening(books: Books) {
     last closed_objections(_, _) returned lines and lines.is_empty()
   }
 
-  edited = current()
-  original = remembered() else return
+  edited = config_file.read()
+  original = remembered.read() else return
   if original.text == edited.text { return }
   last_date = last_date_run(journal.read()) else return
   if closed_objections(edited, books).is_empty() and objections(edited, books).is_empty() {
-    io.save(accepted_file, concat(["{last_date}\n", edited.text]))
+    remembered.accept(edited, through: last_date)
     Log.line("this accepts the edit of jobs.json, which the next watcher will use")
   }
-}
-
-fn accepted_through(edited: Config) -> Date? {
-  contents = io.read(accepted_file) catch io.Error { reason: :missing, .. } { return none }
-  (date, some(text)) = contents.cut('\n') else return none
-  if text == edited.text { Date.parse(date) } else { none }
 }
 
 fn last_date_run(ledger: Ledger) -> Date? { ledger.runs.map((day, _) => day.date).max() }
@@ -120,7 +84,7 @@ fn first_new_day(job: Job, books: Books) -> Date? {
 
 // Says why this config can't take the remembered one's place unasked. It changes nothing.
 pub fn objections(edited: Config, books: Books) -> List<Text> {
-  original = remembered() else return []
+  original = remembered.read() else return []
   if original.text == edited.text { return [] }
 
   // The runs of a watcher that's stopped for this edit may never end.
@@ -134,7 +98,7 @@ pub fn objections(edited: Config, books: Books) -> List<Text> {
   after = plan.schedules(edited, ledger, books, last_date, now)
   both = Versions { original: PlanOrder(original, ledger), edited: PlanOrder(edited, ledger) }
 
-  accepted = accepted_through(edited)
+  accepted = remembered.accepted_through(edited)
   var lines = before.filter_map(schedule => {
     var dates = disturbed_dates(schedule, after, both, ledger)
     if accepted is some(through) { dates.retain(date => date > through) }

@@ -11,9 +11,10 @@ import ./books_file
 import ./closing
 import ./commands
 import ./config
-import ./edits
+import ./config_file
 import ./inbox
 import ./ledger { JobDay }
+import ./remembered
 import ./runner
 import ./watcher
 
@@ -39,7 +40,7 @@ Command is cli.Cli
 claim never uses exec.start except [runner.Runner.start]
 claim never uses runner.Runner.start except [watcher.Watcher.start_ready_work]
 claim never uses io.Folder.remove except [inbox.take_file]
-claim never uses edits.remember except [watcher.Watcher.round]
+claim never uses remembered.save except [watcher.Watcher.round]
 
 claim never uses books_file.Locked.save except [
   closing.close,
@@ -51,14 +52,14 @@ fn local_zone() -> zone.Zone { zone.local(system.time_zone()) }
 
 fn run(command: Command) {
   match command {
-    :watch(options) => watcher.run(edits.current(), local_zone(), options.once, options.accept)
-    :status => commands.print_status(edits.current(), local_zone())
-    :retry(job, date) => commands.retry(edits.current(), local_zone(), job, date)
+    :watch(options) => watcher.run(config_file.read(), local_zone(), options.once, options.accept)
+    :status => commands.print_status(config_file.read(), local_zone())
+    :retry(job, date) => commands.retry(config_file.read(), local_zone(), job, date)
     :history(job, date) => {
-      _ = edits.current()  // In the wrong folder, that says more than an empty history would.
+      _ = config_file.read()  // In the wrong folder, that says more than an empty history would.
       commands.print_history(local_zone(), JobDay { job, date })
     }
-    :check => commands.check(edits.current(), local_zone())
+    :check => commands.check(config_file.read(), local_zone())
     :close(date) => closing.close(local_zone(), date)
     :reopen(date) => closing.reopen(date)
   }
@@ -72,7 +73,7 @@ pub fn main() -> u8 {
   command = cli.read<Command>("sameday") catch e { return cli.report(e) }
   run(command) catch e {
     return match e {
-      edits.Unreadable(unreadable) => report(2, unreadable.message)
+      config_file.Unreadable(unreadable) => report(2, unreadable.message)
       config.Invalid(invalid) => report(2, "jobs.json: {invalid.message}")
       io.Error(trouble) => report(1, trouble.unquoted())
       config.Objections(objections) => {

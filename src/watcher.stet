@@ -16,6 +16,7 @@ import ./inbox { Inbox }
 import ./journal { Journal }
 import ./page
 import ./plan
+import ./remembered
 import ./retries
 import ./runner { Runner }
 import ./status { Facts }
@@ -135,21 +136,21 @@ fn Watcher.round(edit self, signals: SignalQueue, edit reached: Step) {
 
   // Nor under a jobs.json that a restart wouldn't remember.
   claim before Inbox.take_files(_, _, _) {
-    old @is_config_remembered or edits.remember(config: old @config) returned _
+    old @is_config_remembered or remembered.save(config: old @config) returned _
   }
 
   // The same goes for closing old dates, which comes before any file is taken.
   claim before Watcher.close_old_dates(_) {
     Journal.check_durable returned _
-      and (old @is_config_remembered or edits.remember(config: old @config) returned _)
+      and (old @is_config_remembered or remembered.save(config: old @config) returned _)
   }
 
   claim before Inbox.take_files(_, _, _) { Watcher.close_old_dates returned _ }
 
-  claim if @is_config_remembered { old @is_config_remembered or edits.remember returned _ }
+  claim if @is_config_remembered { old @is_config_remembered or remembered.save returned _ }
 
   // Accepted or not, a jobs.json is remembered only if it fits the books, which are locked.
-  claim before edits.remember(config) {
+  claim before remembered.save(config) {
     last edits.closed_objections(checked, checked_books) returned lines
       and lines.is_empty()
       and identical(checked, config)
@@ -171,7 +172,7 @@ fn Watcher.round(edit self, signals: SignalQueue, edit reached: Step) {
     if not lines.is_empty() { fail Objections { lines } }
 
     // It's saved even if it's the same, since a watcher that was killed may not have synced it.
-    edits.remember(@config)
+    remembered.save(@config)
     @is_config_remembered = true
   }
 
