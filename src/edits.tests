@@ -1,5 +1,6 @@
 // Edits of jobs.json that disturb open days. The edits_*.tests files have the other kinds.
 import tasks
+import time { Date }
 import server/scenarios {
   CommandResult, becomes_true, main_host, move_clock, read_file, remove_file, run_command,
   start_command, write_file,

@@ -50,6 +50,8 @@ pub fn Ledger.has_any_success(self, job: Str) -> Bool {
   @runs.any((day, runs) => day.job == job and runs.has_any_success())
 }
 
+pub fn Ledger.last_date_run(self) -> Date? { @runs.map((day, _) => day.date).max() }
+
 // Returns the delivery that counts. That's the highest revision, whenever it came.
 pub fn Ledger.newest(self, feed: Str, date: Date) -> read Delivery? {
   claim if result is some(newest) { newest.version.date == date }

@@ -55,7 +55,7 @@ type Watcher {
 pub fn run(config: Config, zone: Zone, once: Bool, accept: Bool) {
   // Unless the edit is accepted, no work is done under a jobs.json that there's an objection to.
   claim before Watcher.work(watcher, _, _) {
-    accept or any edits.objections(checked, _) returned lines {
+    accept or any edits.objections_until_accepted(checked, _) returned lines {
       lines.is_empty() and identical(checked, watcher.config)
     }
   }
@@ -71,9 +71,7 @@ pub fn run(config: Config, zone: Zone, once: Bool, accept: Bool) {
   }
 
   // This comes after the lock, so that no other day can be done in the meantime.
-  books = books_file.read()
-  var lines = edits.closed_objections(config, books)
-  if not accept { lines += edits.objections(config, books) }
+  lines = edits.objections(config, books_file.read(), is_accepted: accept)
   if not lines.is_empty() { fail Objections { lines } }
 
   var journal = Journal.open()
