@@ -13,7 +13,7 @@ import ./remembered
 import ./watcher
 
 pub fn close(zone: Zone, date: Date) {
-  var locked = lock_books()
+  var locked = make_state_and_lock()
   if locked.books.is_closed(date) {
     books_file.sync()
   } else {
@@ -50,7 +50,7 @@ fn close_open_date(edit locked: Locked, zone: Zone, date: Date) {
 }
 
 pub fn reopen(date: Date) {
-  var locked = lock_books()
+  var locked = make_state_and_lock()
   if locked.books.is_closed(date) {
     // A file that's missing, invalid or damaged doesn't stop a reopening. No edit is accepted then.
     edits.accept_for_reopening(locked.books) catch e {
@@ -67,7 +67,7 @@ pub fn reopen(date: Date) {
   Console.print(locked.books.summary())
 }
 
-fn lock_books() -> Locked {
+fn make_state_and_lock() -> Locked {
   // No state is made in a folder that isn't a site's.
   if not io.exists("state") { _ = config_file.read_text() }
   io.make_folders("state")

@@ -40,7 +40,7 @@ Command is cli.Cli
 claim never uses exec.start except [runner.Runner.start]
 claim never uses runner.Runner.start except [watcher.Watcher.start_ready_work]
 claim never uses io.Folder.remove except [inbox.take_file]
-claim never uses remembered.save except [watcher.Watcher.round]
+claim never uses remembered.save except [watcher.Watcher.remember_config_once]
 
 claim never uses books_file.Locked.save except [
   closing.close,

@@ -46,7 +46,7 @@ type Watcher {
   inbox: Inbox = Inbox.new(),
   phase: Phase = :working,
   is_config_remembered: Bool = false,
-  closed_through: Date? = none,  // as of the last time that this watcher synced the books
+  synced_through: Date? = none,  // the books' closing date when this watcher last synced them
   troubles: Troubles = Troubles.new(),
   page_saved: MonotonicTime? = none,
 }
@@ -124,56 +124,35 @@ fn Watcher.try_round(edit self, signals: SignalQueue) {
   }
 }
 
+// A restart would find the ledger that this watcher has, and would remember its jobs.json.
+spec fn is_on_disk(watcher: Watcher) -> Bool {
+  Journal.check_durable returned _
+    and (watcher.is_config_remembered or remembered.save(config: watcher.config) returned _)
+}
+
 // `reached` is left at the first step that didn't succeed.
 fn Watcher.round(edit self, signals: SignalQueue, edit reached: Step) {
-  // The inbox comes before any start, so that no job runs on a file whose correction is there.
-  claim before Watcher.start_ready_work(_, _) { Inbox.take_files returned _ }
-
-  // Nothing is taken or started on a ledger that a restart might not find.
-  claim before Inbox.take_files(_, _, _) { Journal.check_durable returned _ }
-
-  // Nor under a jobs.json that a restart wouldn't remember.
+  // Nothing is closed or taken on the strength of what a restart might not find, and old dates are
+  // closed before any file is taken.
+  claim before Watcher.close_old_dates(_) { is_on_disk(old self) }
   claim before Inbox.take_files(_, _, _) {
-    old @is_config_remembered or remembered.save(config: old @config) returned _
+    is_on_disk(old self) and Watcher.close_old_dates returned _
   }
-
-  // The same goes for closing old dates, which comes before any file is taken.
-  claim before Watcher.close_old_dates(_) {
-    Journal.check_durable returned _
-      and (old @is_config_remembered or remembered.save(config: old @config) returned _)
-  }
-
-  claim before Inbox.take_files(_, _, _) { Watcher.close_old_dates returned _ }
 
   claim if @is_config_remembered { old @is_config_remembered or remembered.save returned _ }
 
-  // Accepted or not, a jobs.json is remembered only if it fits the books, which are locked.
-  claim before remembered.save(config) {
-    last edits.closed_objections(checked, checked_books) returned lines
-      and lines.is_empty()
-      and identical(checked, config)
-      and any books_file.lock(_) returned locked { identical(checked_books, locked.books) }
+  // No job runs on a file whose correction is in the inbox, or after a signal that came while a
+  // large file was copied.
+  claim before Watcher.start_ready_work(_, _) {
+    Inbox.take_files returned _ and last SignalQueue.next returned none
   }
-
-  // A signal that comes while a large file is copied starts nothing.
-  claim before Watcher.start_ready_work(_, _) { last SignalQueue.next returned none }
 
   @journal.check_durable()
   @runner.record_endings(@config, edit @journal)
   reached = :taking
   if @phase is not :working { return }
 
-  if not @is_config_remembered {
-    // Until now, `close` has gone by the old jobs.json, and may have closed more dates.
-    locked = books_file.lock(books_wait)
-    lines = edits.closed_objections(@config, locked.books)
-    if not lines.is_empty() { fail Objections { lines } }
-
-    // It's saved even if it's the same, since a watcher that was killed may not have synced it.
-    remembered.save(@config)
-    @is_config_remembered = true
-  }
-
+  @remember_config_once()
   @close_old_dates()
   events_before = @journal.event_count
   @inbox.take_files(@config, edit @journal)
@@ -183,17 +162,39 @@ fn Watcher.round(edit self, signals: SignalQueue, edit reached: Step) {
   // A file that takes a correction back finishes days with no run, so there may be no next round.
   if @journal.event_count > events_before { @close_old_dates() }
 
-  locked = @lock_books()
+  locked = @lock_synced_books()
   if signals.next(wait: 0s) is not none { return @handle_signal(signals) }
   @start_ready_work(locked)
   reached = :end
 }
 
-// Nothing is done on the strength of a closing or a reopening that a power cut could undo.
-fn Watcher.lock_books(edit self) -> Locked {
+// A round calls this, and not `run`, so that a full disk or locked books only hold the watcher up.
+fn Watcher.remember_config_once(edit self) {
+  // Accepted or not, a jobs.json is remembered only if it fits the books, which are locked.
+  claim before remembered.save(config) {
+    last edits.closed_objections(checked, checked_books) returned lines
+      and lines.is_empty()
+      and identical(checked, config)
+      and any books_file.lock(_) returned locked { identical(checked_books, locked.books) }
+  }
+
+  if @is_config_remembered { return }
+
+  // Until now, `close` has gone by the old jobs.json, and may have closed more dates.
   locked = books_file.lock(books_wait)
-  if locked.books.through != @closed_through { books_file.sync() }
-  @closed_through = locked.books.through
+  lines = edits.closed_objections(@config, locked.books)
+  if not lines.is_empty() { fail Objections { lines } }
+
+  // It's saved even if it's the same, since a watcher that was killed may not have synced it.
+  remembered.save(@config)
+  @is_config_remembered = true
+}
+
+// Nothing is done on the strength of a closing or a reopening that a power cut could undo.
+fn Watcher.lock_synced_books(edit self) -> Locked {
+  locked = books_file.lock(books_wait)
+  if locked.books.through != @synced_through { books_file.sync() }
+  @synced_through = locked.books.through
   locked
 }
 
@@ -226,7 +227,7 @@ fn Watcher.close_old_dates(edit self) {
   claim before Log.line(_) { Locked.save returned _ }
 
   days = @config.close_after_days else return
-  var locked = @lock_books()
+  var locked = @lock_synced_books()
   now = Clock.now()
   limit = @zone.to_local(now).date.plus_days(-days) else return
   if locked.books.is_closed(limit) { return }
@@ -235,7 +236,7 @@ fn Watcher.close_old_dates(edit self) {
   books.close_up_to(limit, plan.schedules(@config, @journal.ledger, locked.books, limit, now))
   if books.through == locked.books.through { return }
   locked.save(books)
-  @closed_through = books.through
+  @synced_through = books.through
   Log.line("{system.unquoted_line(books.summary())}")
 }
 
