@@ -17,15 +17,17 @@ import ./workspace { BadFile }
 // leaves behind have to exit.
 const grace = 10s
 
+// A run whose command has ended, with the reason if it failed.
+data Ended { run: RunId, failure: Text? }
+
 // A run whose helper didn't see all its processes end. It counts as running until they have.
-data Unsettled { run: RunId, failure: Text?, is_logged: Bool = false }
+data Unsettled { ended: Ended, is_wait_logged: Bool = false }
 
 pub type Runner {
   commands: children.Children<RunId>,
   unsettled: List<Unsettled> = [],
-  // Runs that have ended, each with the reason if it failed. They stay here until that's recorded,
-  // even through a full disk.
-  ended: Deque<(RunId, Text?)> = Deque(),
+  // These stay here until their ends are recorded, even through a full disk.
+  ended: Deque<Ended> = Deque(),
   // Every job's process tree shares this lock, so it outlasts a watcher that's killed.
   lock: io.Lock,
 }
@@ -45,21 +47,22 @@ pub fn Runner.take_over(edit journal: Journal) -> Runner {
   // By now each helper has ended its run's processes, unless it was killed too.
   for day in journal.ledger.running() {
     run = RunId { day, number: journal.ledger.runs_of(day).all.size }
-    var is_logged = false
-    while not is_gone(run, edit is_logged) { _ = tasks.sleep(1s) }
+    var is_wait_logged = false
+    while not stop_remains(run, edit is_wait_logged) { _ = tasks.sleep(1s) }
     end(edit journal, run, :interrupted)
   }
 
   Runner { commands: children.Children<RunId>.new(0), lock }
 }
 
-fn is_gone(run: RunId, edit is_logged: Bool) -> Bool {
+// Kills what's left of the run, and returns whether it's all gone. If not, it logs that once.
+fn stop_remains(run: RunId, edit is_wait_logged: Bool) -> Bool {
   if remains.stop(run) { return true }
-  if not is_logged {
+  if not is_wait_logged {
     Log.line("{run.label()}: waiting for a process that it left running")
   }
 
-  is_logged = true
+  is_wait_logged = true
   false
 }
 
@@ -94,7 +97,7 @@ pub fn Runner.start(edit self, job: Job, work: Work, edit journal: Journal) {
 
   journal.record(:started(work.day, work.inputs, Clock.now()))
   Log.line("{run.label()}: started")
-  if problem is some(bad) { return @ended.push_back((run, bad.reason)) }
+  if problem is some(bad) { return @ended.push_back(Ended { run, failure: bad.reason }) }
 
   command = exec.any_program(job.command[0], job.command[1..])
   started = exec.start(command, options)
@@ -108,10 +111,11 @@ pub fn Runner.wait(edit self) {
   @commands.wait()
   while @commands.next() is some(event) {
     :exited(run, result) = event else continue
+    ended = Ended { run, failure: failure_of(result) }
     if result.status is :exited(_) and result.complete {
-      @ended.push_back((run, failure_of(result)))
+      @ended.push_back(ended)
     } else {
-      @unsettled.push(Unsettled { run, failure: failure_of(result) })
+      @unsettled.push(Unsettled { ended })
     }
   }
 }
@@ -132,7 +136,7 @@ pub fn Runner.record_endings(edit self, config: Config, edit journal: Journal) {
   }
 
   @settle()
-  while @ended.first() is some((run, failure)) {
+  while @ended.first() is some(Ended { run, failure }) {
     job = config.job(run.day.job) else panic("only the config's jobs are started")
     outcome: Outcome = if failure is some(reason) {
       :failed(reason)
@@ -150,9 +154,8 @@ pub fn Runner.record_endings(edit self, config: Config, edit journal: Journal) {
 fn Runner.settle(edit self) {
   var at = 0
   while edit @unsettled.get(at) is some(left) {
-    if is_gone(left.run, edit left.is_logged) {
-      Unsettled { run, failure, .. } = @unsettled.remove(at)
-      @ended.push_back((run, failure))
+    if stop_remains(left.ended.run, edit left.is_wait_logged) {
+      @ended.push_back(@unsettled.remove(at).ended)
     } else {
       at += 1
     }
