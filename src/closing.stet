@@ -39,9 +39,7 @@ fn close_open_date(edit locked: Locked, zone: Zone, date: Date) {
   config = remembered.read() else config_file.read()
 
   // No run starts while the books are locked. So if there's no watcher now, none is under way.
-  is_watched = watcher.is_running()
-  var ledger = journal.read()
-  if not is_watched { ledger.interrupt_runs(now) }
+  ledger = watcher.presence().read_ledger(now)
 
   var books = copy locked.books
   books.close(date, plan.schedules(config, ledger, locked.books, date, now))

@@ -30,17 +30,20 @@ pub fn check(config: Config, zone: Zone) {
 }
 
 pub fn print_status(config: Config, zone: Zone) {
-  is_watched = watcher.is_running()
+  presence = watcher.presence()
   now = Clock.now()
   books = books_file.read()
-  var ledger = journal.read()
-  if not is_watched { ledger.interrupt_runs(now) }
+  ledger = presence.read_ledger(now)
 
-  warning: Text? = if is_watched { holdups.current_warning() } else { "No watcher is running." }
+  warning: Text? = if presence.is_running {
+    holdups.current_warning()
+  } else {
+    "No watcher is running."
+  }
 
   // The inbox may be just what holds the watcher up, and that mustn't hide the warning.
   leftovers = inbox.survey(config, ledger) catch e {
-    if not is_watched or warning is none { fail e }
+    if not presence.is_running or warning is none { fail e }
     Log.line("can't list the inbox: {e}")
     []
   }

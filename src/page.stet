@@ -1,6 +1,6 @@
 // The status as one web page, which needs no other file and reloads itself.
 import markup
-import ./status { JobStatus, Status }
+import ./status { JobStatus, Section, Status }
 
 const style: Html = embed "page_style.html"
 
@@ -8,19 +8,7 @@ pub fn render(status: Status) -> Html {
   warning: Html = if status.warning is some(text) { "<p class='warning'>{text}</p>" } else { "" }
   closing: Html = if status.closing is some(text) { "<p>{text}</p>" } else { "" }
   var sections = status.jobs.map(job => job_section(job))
-  if not status.held_corrections.is_empty() {
-    sections.push(list_section("Held corrections", status.held_corrections))
-  }
-
-  if not status.leftovers.is_empty() {
-    sections.push(
-      list_section("In the inbox", status.leftovers.map(file => "{file.name}: {file.reason}"))
-    )
-  }
-
-  if not status.early_files.is_empty() {
-    sections.push(list_section("Kept for a later date", status.early_files))
-  }
+  for section in status.sections { sections.push(list_section(section)) }
 
   """
     <!doctype html>
@@ -52,8 +40,8 @@ fn job_section(job: JobStatus) -> Html {
   "<section><h2>{job.name} <span class='note'>{days_done} done</span></h2><table>{rows}</table></section>\n"
 }
 
-fn list_section(title: Str, lines: [Text]) -> Html {
+fn list_section(section: Section) -> Html {
   var items = List<Html>()
-  for line in lines { items.push("<li>{line}</li>") }
-  "<section><h2>{title}</h2><ul>{items}</ul></section>\n"
+  for line in section.lines { items.push("<li>{line}</li>") }
+  "<section><h2>{section.heading}</h2><ul>{items}</ul></section>\n"
 }

@@ -23,14 +23,15 @@ pub data Row { date: Date, state: State, detail: Text }
 // others.
 pub data JobStatus { name: Text, days_done: Int, rows: List<Row> }
 
+// A list that comes after the jobs, and is left out if it's empty.
+pub data Section { heading: Text, lines: List<Text> }
+
 pub data Status {
   as_of: Text,
   warning: Text?,
   closing: Text?,  // which date the books are closed through, if any
   jobs: List<JobStatus>,
-  held_corrections: List<Text>,
-  leftovers: List<Leftover>,
-  early_files: List<Text>,  // those dated after today, which may be mistakes
+  sections: List<Section>,
 }
 
 // What a status is worked out from.
@@ -47,15 +48,28 @@ const done_days_shown = 3
 pub fn Facts.status(self, leftovers: [Leftover], warning: Text?) -> Status {
   today = @zone.to_local(@now).date
   schedules = plan.schedules(@config, @ledger, @books, today, @now)
+
+  // Files that are dated after today may be mistakes.
   early = @ledger.deliveries.keys().filter(((_, date)) => date > today).sorted()
+  var sections: List<Section> = [
+    Section {
+      heading: "Held corrections",
+      lines: schedules.flat_map(each => held_corrections(each)),
+    },
+    Section { heading: "In the inbox", lines: leftovers.map(file => "{file.name}: {file.reason}") },
+    Section {
+      heading: "Kept for a later date",
+      lines: early.map(((feed, date)) => "{feed} for {date}"),
+    },
+  ]
+
+  sections.retain(section => not section.lines.is_empty())
   Status {
     as_of: local_time(@zone, @now),
     warning,
     closing: @books.through.map(_ => @books.summary()),
     jobs: schedules.map(schedule => @job_status(schedule)),
-    held_corrections: schedules.flat_map(schedule => held_corrections(schedule)),
-    leftovers,
-    early_files: early.map(((feed, date)) => "{feed} for {date}"),
+    sections,
   }
 }
 
@@ -175,12 +189,10 @@ pub fn Status.text(self) -> Text {
     for row in job.rows { lines.push("  {row.date} {row.state.name} {row.detail}") }
   }
 
-  if not @held_corrections.is_empty() { lines.append(["", "Held corrections:"]) }
-  for correction in @held_corrections { lines.push("  {correction}") }
-  if not @leftovers.is_empty() { lines.append(["", "In the inbox:"]) }
-  for file in @leftovers { lines.push("  {file.name}: {file.reason}") }
-  if not @early_files.is_empty() { lines.append(["", "Kept for a later date:"]) }
-  for file in @early_files { lines.push("  {file}") }
+  for section in @sections {
+    lines.append(["", "{section.heading}:"])
+    for line in section.lines { lines.push("  {line}") }
+  }
 
   // Senders choose the names of files, so those could hold anything.
   lines.map(line => "{printf.replace_control_chars(line)}\n").join("")

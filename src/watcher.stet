@@ -14,6 +14,7 @@ import ./edits
 import ./holdups { Notice, Step, Troubles }
 import ./inbox { Inbox }
 import ./journal { Journal }
+import ./ledger { Ledger }
 import ./page
 import ./plan
 import ./remembered
@@ -65,7 +66,7 @@ pub fn run(config: Config, zone: Zone, once: Bool, accept: Bool) {
   io.make_folders("state")
 
   // The system releases the lock however this process ends, so it's never left stale. The wait is
-  // for `is_running`, which holds it for a moment.
+  // for `is_locked`, which holds it for a moment.
   _lock = io.lock(lock_file, 1s) catch io.Error { reason: :busy, .. } {
     fail error.other("another watcher is using this folder")
   }
@@ -82,7 +83,19 @@ pub fn run(config: Config, zone: Zone, once: Bool, accept: Bool) {
   if watcher.troubles.reason() is some(message) { fail error.other(system.unquoted_line(message)) }
 }
 
-pub fn is_running() -> Bool {
+// Whether another process has found a watcher running.
+pub type Presence { pub readonly is_running: Bool }
+
+pub fn presence() -> Presence { Presence { is_running: is_locked() } }
+
+// Reads the ledger for that process. With no watcher, a run that hasn't ended was interrupted.
+pub fn Presence.read_ledger(self, now: Moment) -> Ledger {
+  var ledger = journal.read()
+  if not @is_running { ledger.interrupt_runs(now) }
+  ledger
+}
+
+fn is_locked() -> Bool {
   file = io.open(lock_file) catch io.Error { reason: :missing, .. } { return false }
   file.lock(0s, shared: true) catch io.Error { reason: :busy, .. } { return true }
   false
@@ -214,9 +227,11 @@ fn Watcher.close_old_dates(edit self) {
   // As with `close`, every day through the date is done, and is given the run that it's done by.
   claim before Locked.save(held, saved) {
     saved.through is some(through)
-      and last plan.schedules(planned_config, ledger, planned_books, today, _) returned schedules
+      and last plan.schedules(
+        planned_config, planned_ledger, planned_books, today, _,
+      ) returned schedules
       and identical(planned_config, old @config)
-      and identical(ledger, old @journal.ledger)
+      and identical(planned_ledger, old @journal.ledger)
       and identical(planned_books, held.books)
       and through.day_number() <= today.day_number()
       and is_done_through(schedules, through)
