@@ -14,9 +14,7 @@ pub data Unfinished { days: List<JobDay> }
 
 pub fn Books.new() -> Books { Books {} }
 
-pub fn Books.is_closed(self, date: Date) -> Bool {
-  @through is some(through) and date.day_number() <= through.day_number()
-}
+pub fn Books.is_closed(self, date: Date) -> Bool { @through is some(through) and date <= through }
 
 pub fn Books.summary(self) -> Text {
   through = @through else return "No date is closed."
@@ -37,7 +35,7 @@ spec fn reaches(plan: [Schedule], date: Date) -> Bool {
 pub spec fn is_done_through(plan: [Schedule], date: Date) -> Bool {
   every each in plan {
     every day in each.days {
-      if day.date.day_number() <= date.day_number() { day.standing is :done(_, _, _) }
+      if day.date <= date { day.standing is :done(_, _, _) }
     }
   }
 }
@@ -75,22 +73,13 @@ pub fn Books.close(edit self, date: Date, plan: [Schedule]) {
   claim keeps_closed_days(old self, self)
 
   // Each day that this closes is given the run that it's done by.
-  claim if succeeds {
-    every each in plan {
-      every day in each.days {
-        (old self).is_closed(day.date)
-          or day.date.day_number() > date.day_number()
-          or @runs.get(JobDay { job: each.job.name, date: day.date }) is some(run)
-            and is_done_by(plan, each.job.name, day.date, run)
-      }
-    }
-  }
+  claim if succeeds { has_runs_of(plan, old self, self) }
 
-  unfinished = first_unfinished_days(plan).filter(day => day.date.day_number() <= date.day_number())
+  unfinished = first_unfinished_days(plan).filter(day => day.date <= date)
   if not unfinished.is_empty() { fail Unfinished { days: unfinished } }
   for each in plan {
     for day in each.days {
-      if @is_closed(day.date) or day.date.day_number() > date.day_number() { continue }
+      if @is_closed(day.date) or day.date > date { continue }
       run = day.counted_run() else panic("every day is done")
       @runs[JobDay { job: each.job.name, date: day.date }] = run
     }
@@ -105,8 +94,7 @@ pub fn Books.close_up_to(edit self, limit: Date, plan: [Schedule]) {
 
   claim every date: Date {
     @is_closed(date)
-      == ((old self).is_closed(date)
-        or date.day_number() <= limit.day_number() and is_done_through(plan, date))
+      == ((old self).is_closed(date) or date <= limit and is_done_through(plan, date))
   }
 
   claim has_runs_of(plan, old self, self) and keeps_closed_days(old self, self)
@@ -119,18 +107,16 @@ pub fn Books.close_up_to(edit self, limit: Date, plan: [Schedule]) {
 // Returns the latest date up to `limit` that every job is done through.
 fn last_done_date(plan: [Schedule], limit: Date) -> Date? {
   claim every date: Date {
-    (result is some(through) and date.day_number() <= through.day_number())
-      == (date.day_number() <= limit.day_number() and is_done_through(plan, date))
+    (result is some(through) and date <= through) == (date <= limit and is_done_through(plan, date))
   }
 
-  first = first_unfinished_days(plan).map(day => day.date).min_by(date => date.day_number())
-    else return limit
-  if first.day_number() > limit.day_number() { limit } else { first.plus_days(-1) }
+  first = first_unfinished_days(plan).map(day => day.date).min() else return limit
+  if first > limit { limit } else { first.plus_days(-1) }
 }
 
 fn first_unfinished_days(plan: [Schedule]) -> List<JobDay> {
   claim every date: Date {
-    is_done_through(plan, date) == every day in result { day.date.day_number() > date.day_number() }
+    is_done_through(plan, date) == every day in result { day.date > date }
   }
 
   plan.filter_map(each => {
@@ -142,7 +128,7 @@ fn first_unfinished_days(plan: [Schedule]) -> List<JobDay> {
 // Opens this date and every later one.
 pub fn Books.reopen(edit self, date: Date) {
   claim every other: Date {
-    @is_closed(other) == ((old self).is_closed(other) and other.day_number() < date.day_number())
+    @is_closed(other) == ((old self).is_closed(other) and other < date)
   }
 
   // The days that stay closed keep their runs, and the others are forgotten.
@@ -155,6 +141,6 @@ pub fn Books.reopen(edit self, date: Date) {
   }
 
   if not @is_closed(date) { return }
-  @runs.retain((day, _) => day.date.day_number() < date.day_number())
+  @runs.retain((day, _) => day.date < date)
   @through = date.plus_days(-1)
 }

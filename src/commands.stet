@@ -23,8 +23,8 @@ pub fn check(config: Config, zone: Zone) {
 
   // A closed day waits for nothing.
   today = zone.to_local(Clock.now()).date
-  from = max(today, books.through?.plus_days(1) else today)
-  lines = gaps.objections(config, from) + edits.objections(config, books)
+  first_open_date = max(today, books.through?.plus_days(1) else today)
+  lines = gaps.objections(config, first_open_date) + edits.objections(config, books)
   if not lines.is_empty() { fail Objections { lines } }
   for job in config.jobs { Console.print(job.name) }
 }

@@ -3,7 +3,7 @@ import graph
 import json { Json }
 import time { Date }
 import ./calendar { Calendar }
-import ./jobs { Job, Minutes, Name, Need }
+import ./jobs { Job, Need }
 
 // The plan's proof relies on the order of the jobs, so that's checked once they've been sorted.
 pub type Config {
@@ -41,6 +41,8 @@ pub data Invalid { message: Text }
 // The file is valid, but would do harm. Each line is a message.
 pub data Objections { lines: List<Text> }
 
+// The upper bound is a u32's, as for `wait_minutes`. It's there so that any value fits a Size, and
+// as minutes, a Duration.
 type AtLeastOne = Int where 1 <= it <= 4_294_967_295
 
 type Days = Int where it >= 1

@@ -21,8 +21,7 @@ pub spec fn keeps_up(
   if job.inputs.get(feed) is some(need)
       and need.applies_on(date)
       and need.accepts(file_date, date) {
-    files.get(feed) is some(used)
-      and (used.date.day_number() > file_date.day_number() or used == version)
+    files.get(feed) is some(used) and (used.date > file_date or used == version)
   } else {
     true
   }
@@ -96,7 +95,7 @@ pub spec fn skips_no_old_output(
       every made in maker.days {
         every feed: Text {
           if is_old_and_due(maker.job, made, feed, config, ledger)
-              and (is_maker_first or made.date.day_number() < day.date.day_number()) {
+              and (is_maker_first or made.date < day.date) {
             has_as_late(reader.job, day.date, inputs.files, feed, made.date)
           }
         }
@@ -110,7 +109,7 @@ pub spec fn has_as_late(job: Job, date: Date, files: Files, feed: Text, file_dat
   if job.inputs.get(feed) is some(need)
       and need.applies_on(date)
       and need.accepts(file_date, date) {
-    files.get(feed) is some(used) and used.date.day_number() >= file_date.day_number()
+    files.get(feed) is some(used) and used.date >= file_date
   } else {
     true
   }

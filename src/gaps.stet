@@ -4,11 +4,11 @@ import time { Date }
 import ./config { Config }
 import ./jobs { Job, Need }
 
-// Names the first gap from today on, for each job and feed that has one.
-pub fn objections(config: Config, today: Date) -> List<Text> {
+// Names the first gap from the date `earliest` on, for each job and feed that has one.
+pub fn objections(config: Config, earliest: Date) -> List<Text> {
   config.jobs.flat_map(reader => reader.inputs.filter_map((feed, need) => {
     maker = try config.maker_of(feed)
-    date = try first_gap(reader, need, maker, today)
+    date = try first_gap(reader, need, maker, earliest)
     "job {reader.name}: it requires {feed} for {date}, but {reason(maker)}"
   }))
 }
@@ -30,8 +30,8 @@ pub fn is_gap(reader: Job, need: Need, maker: Job, date: Date) -> Bool {
 
 // A gap could be centuries away, so this doesn't try every date. The day a week before the first
 // gap wasn't one, and only these turning points can make one week differ from the last.
-fn first_gap(reader: Job, need: Need, maker: Job, today: Date) -> Date? {
-  var of_reader: List<Date> = [today, reader.first_date] + reader.calendar.holidays.keys()
+fn first_gap(reader: Job, need: Need, maker: Job, earliest: Date) -> Date? {
+  var of_reader: List<Date> = [earliest, reader.first_date] + reader.calendar.holidays.keys()
   if need.from is some(from) { of_reader.push(from) }
   var of_maker = maker.calendar.holidays.keys()
   if maker.last_date is some(last) { of_maker.push(last) }
@@ -39,7 +39,7 @@ fn first_gap(reader: Job, need: Need, maker: Job, today: Date) -> Date? {
   // A day that the maker misses isn't felt until its earlier output is too old to carry over.
   candidates = of_reader.flat_map(date => within_a_week(date, 0))
     + of_maker.flat_map(date => within_a_week(date, need.carry_days))
-  candidates.filter(date => date >= today and is_gap(reader, need, maker, date)).min()
+  candidates.filter(date => date >= earliest and is_gap(reader, need, maker, date)).min()
 }
 
 // The dates up to a week either side of `days_later` days after `date`.

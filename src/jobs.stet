@@ -29,8 +29,7 @@ pub Need is Json
 
 pub fn Need.applies_on(self, date: Date) -> Bool {
   claim result
-    == not (@from is some(from) and date.day_number() < from.day_number()
-      or @until is some(until) and date.day_number() > until.day_number())
+    == not (@from is some(from) and date < from or @until is some(until) and date > until)
 
   time.days_between(@from else date, date) >= 0 and time.days_between(date, @until else date) >= 0
 }
@@ -54,15 +53,13 @@ pub data Job {
   time_limit: Duration = forever,
 }
 
-pub fn Job.is_retired_on(self, date: Date) -> Bool {
-  @last_date is some(last) and date.day_number() > last.day_number()
-}
+pub fn Job.is_retired_on(self, date: Date) -> Bool { @last_date is some(last) and date > last }
 
 pub fn Job.runs_on(self, date: Date) -> Bool {
   // A job works on every date from its first to its last, apart from its holidays and closed
   // weekdays.
   claim result
-    == (@first_date.day_number() <= date.day_number() <= (@last_date else date).day_number()
+    == (@first_date <= date <= (@last_date else date)
       and not @calendar.holidays.has(date)
       and @calendar.closed_on.all(weekday => Int(weekday) + 1 != date.weekday()))
 
@@ -73,18 +70,14 @@ pub fn Job.runs_on(self, date: Date) -> Bool {
 
 // Returns the job's latest business day that's no later than this date.
 pub fn Job.latest_day(self, up_to: Date) -> Date? {
-  claim if result is some(latest) {
-    @runs_on(latest) and latest.day_number() <= up_to.day_number()
-  }
+  claim if result is some(latest) { @runs_on(latest) and latest <= up_to }
 
   claim every other: Date {
-    if @runs_on(other) and other.day_number() <= up_to.day_number() {
-      result is some(latest) and other.day_number() <= latest.day_number()
-    }
+    if @runs_on(other) and other <= up_to { result is some(latest) and other <= latest }
   }
 
   var date = if @last_date is some(last) and @is_retired_on(up_to) { last } else { up_to }
-  while date.day_number() >= @first_date.day_number() {
+  while date >= @first_date {
     if @runs_on(date) { return date }
     date = try date.plus_days(-1)
   }

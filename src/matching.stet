@@ -1,6 +1,6 @@
 // Picks the files for one job on one business date, or says what's missing.
 import time { Date }
-import ./jobs { Job, Minutes, Need }
+import ./jobs { Job, Minutes }
 import ./runs { Files, Version }
 
 // What a feed has for some date. `coming` is an output that this job is making, or that's in doubt.

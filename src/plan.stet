@@ -235,7 +235,7 @@ pub fn next_work(all: [Schedule], busy: [JobDay]) -> List<Work> {
     every day in schedule.days {
       if day.standing is :ready(_) and not busy.any(other => other.job == schedule.job.name) {
         any work in result {
-          work.day.job == schedule.job.name and work.day.date.day_number() <= day.date.day_number()
+          work.day.job == schedule.job.name and work.day.date <= day.date
         }
       }
     }

@@ -1,4 +1,5 @@
-// What's true of the shelf while a plan is being made.
+// What's true of the shelf while a plan is being made. This proof counts in day numbers, as
+// `Schedule.end` does, and compares dates that way too, since mixing the two makes it much slower.
 part of plan
 
 // What `schedules` claims, of the days that have been planned so far.

@@ -7,7 +7,7 @@ import tasks
 import ./config { Config }
 import ./jobs { Job }
 import ./journal { Journal }
-import ./ledger { JobDay, RunId }
+import ./ledger { RunId }
 import ./plan { Work }
 import ./remains
 import ./runs { Ending, Outcome }

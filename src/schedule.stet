@@ -34,14 +34,12 @@ pub fn Day.counted_run(self) -> Int? {
   if @standing is :done(run, _, _) { run } else { none }
 }
 
-// `days` covers the dates before the day number `end`.
+// `days` covers the dates before the day number `end`, which may be past the last Date there is.
 pub type Schedule { pub readonly job: Job, pub readonly days: List<Day>, pub readonly end: Int }
   // It lists just the job's business days, in order, and skips none.
   claim every day in @days { @job.runs_on(day.date) and day.date.day_number() < @end }
   claim every later in 0..@days.size {
-    every earlier in 0..later {
-      @days[earlier].date.day_number() < @days[later].date.day_number()
-    }
+    every earlier in 0..later { @days[earlier].date < @days[later].date }
   }
   claim every date: Date {
     if @job.runs_on(date) and date.day_number() < @end {
@@ -51,7 +49,7 @@ pub type Schedule { pub readonly job: Job, pub readonly days: List<Day>, pub rea
 
   // It has no day after the job's last date, so nothing is ever ready for one.
   claim every day in @days {
-    if @job.last_date is some(last) { day.date.day_number() <= last.day_number() }
+    if @job.last_date is some(last) { day.date <= last }
   }
 
   // A day is ready only with all its required files, and none of a wrong date.

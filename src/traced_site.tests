@@ -1,7 +1,6 @@
 // A site with the jobs of src/samples.tests, on Monday 2027-03-01. Their outputs spell out what
 // they were given, and they can be made to misbehave. src/machine.tests says when to use it.
 import io
-import system
 import tasks
 import time
 import server/scenarios { read_file }

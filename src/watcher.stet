@@ -233,7 +233,7 @@ fn Watcher.close_old_dates(edit self) {
       and identical(planned_config, old @config)
       and identical(planned_ledger, old @journal.ledger)
       and identical(planned_books, held.books)
-      and through.day_number() <= today.day_number()
+      and through <= today
       and is_done_through(schedules, through)
       and has_runs_of(schedules, held.books, saved)
   }

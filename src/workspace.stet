@@ -1,7 +1,7 @@
 // A run's own folder. It has copies of the inputs, so that a job can't spoil the store's.
 import file_details
 import io
-import ./envelope { Envelope }
+import ./envelope
 import ./ledger { RunId }
 import ./runs { Files, Inputs, Version }
 import ./store
