@@ -17,6 +17,7 @@ import ./ledger { JobDay }
 import ./remembered
 import ./runner
 import ./watcher
+import ./edits
 
 // Starts each job once all its inputs for one business date are present.
 type Command =
@@ -36,11 +37,12 @@ data Watch {
 Command is cli.Cli
 
 // These functions claim when a job may start, when a file may leave the inbox, when an edit of
-// jobs.json is remembered and how the books may change, and there's no way around them.
+// jobs.json is remembered or accepted and how the books may change, and there's no way around them.
 claim never uses exec.start except [runner.Runner.start]
 claim never uses runner.Runner.start except [watcher.Watcher.start_ready_work]
 claim never uses io.Folder.remove except [inbox.take_file]
 claim never uses remembered.save except [watcher.Watcher.remember_config_once]
+claim never uses remembered.accept except [edits.accept_for_reopening]
 
 claim never uses books_file.Locked.save except [
   closing.close,
