@@ -26,6 +26,7 @@
 
 ### Runs
 - A job needs at least one file of the date itself. On a day when it can only get carried files, or none, it waits for good, and `check` passes that.
+- A day also waits for good if it requires an output whose maker has no day that the rule accepts, and the status says so. `check` names the first such open day from today on, and exits with 2, but `watch` still starts.
 - A job takes its earliest ready date first. Unless it needs the previous day, a late or failed day doesn't hold up later ones.
 - An optional or carried input that another job makes is waited for while that job's run is on its way, or has to be redone. If that job is itself missing a file, or has failed and never succeeded, the input is just late.
 - After a job's last date, nobody waits for its outputs' `wait_minutes`. The inbox takes no file of those feeds, and no other job may make them.
@@ -38,17 +39,21 @@
 - An old output is in doubt whenever that day of its maker's isn't done. That's so even after a rerun has lost the feed, since the earlier run could stand again.
 
 ### Edits
+- An edit *disturbs* an open day that's done under the remembered file and isn't done by the same run under the new one. It also disturbs an open day that has ever succeeded, if that day or its job is gone, or if the day isn't done now and the edit changes its terms, even if it still has to wait. Undoing an accepted edit is judged in the same way.
+- A day's *terms* are the input rules that cover its date apart from `wait_minutes`, which job makes a feed for each date that those rules accept, which former maker's old output it could get, and which previous day it needs.
+- A watcher that refuses an edit takes, starts and closes nothing. No edit stops a `reopen`. One that leaves closed days standing needs no flag on their account, and nor does a change to `close_after_days`.
 - An edit is judged on every day that has run, whatever the clock says, and as if any unfinished runs had been interrupted. Files that are still in the inbox don't count, so one that the edit makes usable comes as a correction.
-- A day's terms include which former maker's old output it could get. Undoing an accepted edit is judged like any other edit, so it needs `--accept` if it changes the terms of a day that has succeeded and is now waiting.
 - A change to a job's `outputs` needs `--accept` if the job needs the previous day in either the remembered jobs.json or the new one. Their order doesn't count.
 - An edit that `reopen` accepts is accepted just as it's written, and for the dates up to the last that had run by then. One that `watch` would have refused still needs `--accept`.
 - Under an edit that's refused, the status shows a new day on a closed date as waiting for the books to be reopened.
 
 ### The books
-- A closed day has a held correction for each file that it would now be given, even if it would also wait for another, and even if it's an edit that gives it the file.
+- `close` goes by the remembered jobs.json if there is one, and doesn't count files that are still in the inbox. It closes nothing, and exits with 1, for a date after today or if a day isn't done, and then it names each job's first such day. If a watcher is about to rerun a day, either the closing is refused or that rerun never starts.
+- A closed day has a held correction for each file from outside that it would now be given and didn't have, even if it would also wait for another, and even if it's an edit that gives it the file.
 - `close` and `reopen` wait while the watcher copies a job's inputs. If one of them keeps the watcher waiting for 10 seconds, the watcher is held up until it ends.
 - If `close` or `reopen` is killed, or the disk fails, the change is made in whole or not at all. Running it again settles it.
 - Only the watcher writes the page, so with none running it doesn't show a `close` or a `reopen`.
+- `close_after_days` is a whole number of at least 1. Only the watcher acts on it, also under `--once`. It closes the dates before the first day that isn't done, and logs each closing in the words of `close`.
 - Reopening the first business day leaves the dates before it closed, and `close_after_days` closes those too. So moving a `first_date` back takes a `reopen` of the new first date.
 - A watcher that can't close the old dates is held up, and takes no file until it can. One that has been told to stop closes no more. One that's killed, or whose disk fails, just as it closes a date may not log that.
 
@@ -57,10 +62,10 @@
 - Signals count as one until the watcher logs that it's stopping, a quarter of a second after it notices the first.
 - If the disk is full or failing, the watcher starts nothing and keeps trying. It doesn't exit with a run's end unrecorded, even under `--once`, unless it gets a second signal. If the disk won't even take a write in place, `status` says that the watcher is held up, and only the log says why.
 - A watcher that's told to stop while it's held up exits with 1 and the reason. From then on it only records the ends of runs, so that's the only trouble that it can see mended.
-- A new watcher waits for as long as an interrupted run has a process that it can't stop. It takes no file meanwhile, and only its log says why.
+- If a run's helper process is killed, the watcher, or else the next one, kills each process whose `SAMEDAY_` variables name that run's folder. It waits for any that it can't kill, or that has the run's log open for writing, and the run counts as running until they're gone. A new watcher takes no file meanwhile, and only its log says why.
 
 ### Damage in state/
-- No file is ever deleted from the store. One that's been damaged fails the run that needs it. Sending the file again mends it, and the run can then be retried. A damaged output has to be restored from a backup.
+- No file is ever deleted from the store. One that's been damaged fails the run that needs it. Sending the file again mends it, and the run can then be retried.
 - The remembered jobs.json is state/jobs.json. If it's damaged, `check`, `close` and `watch` exit with 1 until `watch --accept` replaces it. If it's removed, the next edit needs no flag, but still has to fit the closed days.
 - If state/books is damaged, no job starts, and every command but `history` exits with 1, apart from a running watcher, which is held up.
-- If any of the ledger can't be read, or it has fewer events than state/ledger.count says, the watcher doesn't start, and the ledger is left as it is. Removing that file accepts the loss: forgotten runs are made again, and forgotten files have to be sent again. A closed day whose run is forgotten waits to be reopened first. Restoring all of state/ from an old backup loses them in the same way.
+- If any of the ledger can't be read, or it has fewer events than state/ledger.count says, the watcher doesn't start, and the ledger is left as it is. Removing that file accepts the loss: forgotten runs are made again, and forgotten files have to be sent again. A closed day whose run is forgotten waits to be reopened first.
